@@ -1,0 +1,46 @@
+// These tests run the real server beside an empty database, on a simulated network and clock.
+import json
+import keys { FakeKeys }
+import server/db { Schema }
+import server/scenarios { TestClient, anonymous, as_user }
+import server/test_db
+
+with scenarios
+
+const admin_token: Str = "the admin's token for tests"
+
+// The test database accepts any client, so its password is empty.
+with Keys, KeyChecks =
+  FakeKeys.with_keys([("DATABASE_URL", "".bytes), ("ADMIN_TOKEN", admin_token.bytes)])
+
+fn with_server(scene: fn()) { test_db.run(main, database.Migrations.steps, scene) }
+
+// ## Accounts
+
+fn with_token(name: Str, token: Str) -> TestClient {
+  as_user(name).with_header("authorization", "Bearer {token}")
+}
+
+fn staff() -> TestClient { with_token("admin", admin_token) }
+
+data Party { id: Int, client: TestClient }
+
+fn add_party(name: Str, role: Role) -> Party {
+  body = json.object().put("name", name).put("role", role).put("contact", "{name}@example.com")
+  id = staff().post("/accounts", body.finish()).int_at("id")
+  Party { id, client: with_token(name, staff().post("/accounts/{id}/token", "").text_at("token")) }
+}
+
+test "only staff hand out tokens, and a new token ends the last one" {
+  with_server(() => {
+    ann = add_party("ann", each(Role.customer, :supplier))
+    expect ann.client.get("/me").text_at("name") == "ann"
+    expect anonymous().get("/me").status() == 401
+    expect ann.client.get("/accounts").status() == 403
+    expect ann.client.post("/accounts", `{"name":"bo","role":"staff"}`).status() == 403
+    expect ann.client.post("/accounts/{ann.id}/token", "").status() == 403
+    expect staff().get("/accounts").text_at("items.1.contact") == "ann@example.com"
+    expect staff().post("/accounts/{ann.id}/token", "").status() == 201
+    expect ann.client.get("/me").status() == 401
+  })
+}
