@@ -1,5 +1,7 @@
 // Decides whether a batch's handling was certified. Nothing here reads the clock or the database,
 // so the answer depends only on the days of the handling, and never on the day that it's asked.
+part coverage_rules
+
 import json { Json }
 import sql { Row }
 import time { DayNumber }
@@ -43,6 +45,11 @@ fn Certificate.applies_to(self, meat: Meat, step: Step) -> Bool {
 // Returns the last day of the unbroken run of days, starting at `day`, on which the certificate is
 // in force. That's none if it isn't in force on `day`.
 fn Register.in_force_through(self, certificate: Certificate, day: Int) -> DayNumber? {
+  claim (result is not none) == is_in_force(@suspensions, certificate, day)
+  claim if result is some(end) {
+    day <= end and every later in day..=end { is_in_force(@suspensions, certificate, later) }
+  }
+
   if not certificate.period.has(day) { return none }
 
   var last = certificate.period.last
@@ -57,6 +64,13 @@ fn Register.in_force_through(self, certificate: Certificate, day: Int) -> DayNum
 
 // Like `in_force_through`, for any one of the body's certificates that applies to the step.
 fn Register.certified_through(self, body_id: Int, meat: Meat, step: Step, day: Int) -> DayNumber? {
+  claim (result is not none) == is_certified(@certificates, @suspensions, body_id, meat, step, day)
+  claim if result is some(end) {
+    day <= end and every later in day..=end {
+      is_certified(@certificates, @suspensions, body_id, meat, step, later)
+    }
+  }
+
   for certificate in @certificates {
     if certificate.body_id != body_id or not certificate.applies_to(meat, step) { continue }
     if @in_force_through(certificate, day) is some(last) { return last }
@@ -67,8 +81,16 @@ fn Register.certified_through(self, body_id: Int, meat: Meat, step: Step, day: I
 
 // Whether this one body certified every day of the step. A renewal may take over partway.
 pub fn Register.body_covers(self, body_id: Int, meat: Meat, step: Step) -> Bool {
+  claim result == is_step_covered(@certificates, @suspensions, body_id, meat, step)
+  claim never panics
+  claim terminates
+
   var day: Int = step.period.first
   while day <= step.period.last {
+    invariant every earlier in step.period.first..day {
+      is_certified(@certificates, @suspensions, body_id, meat, step, earlier)
+    }
+
     last = @certified_through(body_id, meat, step, day) else return false
     day = last + 1
   }
@@ -79,6 +101,8 @@ pub fn Register.body_covers(self, body_id: Int, meat: Meat, step: Step) -> Bool 
 // Whether each step is covered by one of the accepted bodies. A batch with no steps has nothing to
 // show for itself, so it isn't covered.
 pub fn Register.covers(self, batch: Batch, accepted: [Int]) -> Bool {
+  claim result == is_covered(@certificates, @suspensions, batch, accepted)
+
   not batch.steps.is_empty()
     and batch.steps.all(step => accepted.any(body_id => @body_covers(body_id, batch.meat, step)))
 }

@@ -1,0 +1,103 @@
+// What it means to be covered, stated one day at a time, and what follows from that. These
+// definitions call none of the code that they judge.
+part of coverage
+
+spec fn is_in_force(suspensions: [Suspension], certificate: Certificate, day: Int) -> Bool {
+  certificate.period.first <= day <= certificate.period.last and every suspension in suspensions {
+    suspension.certificate_id != certificate.id
+      or day < suspension.period.first
+      or suspension.period.last < day
+  }
+}
+
+spec fn is_certified(
+  certificates: [Certificate],
+  suspensions: [Suspension],
+  body_id: Int,
+  meat: Meat,
+  step: Step,
+  day: Int,
+) -> Bool {
+  any certificate in certificates {
+    certificate.is_verified
+      and certificate.body_id == body_id
+      and certificate.premises_id == step.premises_id
+      and certificate.activities.has(step.activity)
+      and certificate.meats.has(meat)
+      and is_in_force(suspensions, certificate, day)
+  }
+}
+
+spec fn is_step_covered(
+  certificates: [Certificate],
+  suspensions: [Suspension],
+  body_id: Int,
+  meat: Meat,
+  step: Step,
+) -> Bool {
+  every day in step.period.first..=step.period.last {
+    is_certified(certificates, suspensions, body_id, meat, step, day)
+  }
+}
+
+spec fn is_covered(
+  certificates: [Certificate],
+  suspensions: [Suspension],
+  batch: Batch,
+  accepted: [Int],
+) -> Bool {
+  batch.steps.size > 0 and every step in batch.steps {
+    any body_id in accepted {
+      is_step_covered(certificates, suspensions, body_id, batch.meat, step)
+    }
+  }
+}
+
+// Move a certificate's expiry to any day from the step's last onward. A step that was covered still
+// is.
+pub proof fn later_expiry_never_disqualifies(
+  before: Register,
+  after: Register,
+  at: Size,
+  body_id: Int,
+  meat: Meat,
+  step: Step,
+) {
+  require after.suspensions == before.suspensions
+  require at < before.certificates.size == after.certificates.size
+  require every other in 0..before.certificates.size {
+    other == at or after.certificates[other] == before.certificates[other]
+  }
+
+  require Certificate { ..after.certificates[at], period: before.certificates[at].period }
+    == before.certificates[at]
+  require after.certificates[at].period.first == before.certificates[at].period.first
+  require after.certificates[at].period.last >= step.period.last
+
+  claim if before.body_covers(body_id, meat, step) { after.body_covers(body_id, meat, step) }
+}
+
+// The harm to a caterer: meat that was handled on a day when every certificate that the premises
+// had from their bodies was unverified, out of date or suspended.
+pub proof fn one_bad_day_spoils_a_batch(
+  register: Register,
+  batch: Batch,
+  accepted: [Int],
+  step: Step,
+  day: Int,
+) {
+  require batch.steps.has(step) and step.period.first <= day <= step.period.last
+  require every certificate in register.certificates {
+    if certificate.premises_id == step.premises_id and accepted.has(certificate.body_id) {
+      not certificate.is_verified
+        or day < certificate.period.first
+        or certificate.period.last < day
+        or any suspension in register.suspensions {
+          suspension.certificate_id == certificate.id
+            and suspension.period.first <= day <= suspension.period.last
+        }
+    }
+  }
+
+  claim not register.covers(batch, accepted)
+}
