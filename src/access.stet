@@ -1,6 +1,7 @@
 // Who is calling, and which rows they may reach. A statement takes each table from one of these
 // functions, so a handler can't forget the caller's condition.
 
+import error
 import json { Json }
 import keys
 import sql { Row }
@@ -8,6 +9,7 @@ import server/auth
 import server/http { SignedIn, Staff }
 import server/row_ids
 import server/tables
+import server/verbs
 
 // ## Callers
 
@@ -41,6 +43,20 @@ pub fn account_id(user: SignedIn<Text>) -> Int {
   user.id.to_int() else panic("sign_in gives every caller their account's number")
 }
 
+fn check_role(user: SignedIn<Text>, allowed: [Role]) {
+  if not allowed.any(role => Int(role) == user.role) { fail error.forbidden() }
+}
+
+pub check SupplierOrStaff { id: Int, is_staff: Bool }
+
+pub SupplierOrStaff is verbs.Caller<Text> {
+  checks = ["not a customer"]
+  fn admit(take by: SignedIn<Text>, _given: (), edit _tx: verbs.NoDatabase) -> SupplierOrStaff {
+    check_role(by, [:supplier, :staff])
+    SupplierOrStaff { id: account_id(by), is_staff: by.role == Int(Role.staff) }
+  }
+}
+
 // ## Accounts
 
 pub type Accounts {}
@@ -61,4 +77,37 @@ pub fn accounts_for_staff(_: Staff<Text>) -> sql.Writable<Accounts, sql.Everyone
 
 pub fn own_account(user: SignedIn<Text>) -> sql.Rows<Accounts> {
   Accounts.rows().where("id = {account_id(user)}").read_only()
+}
+
+// ## The register
+// Who certifies whom is no secret, so anyone who is signed in may read it.
+
+pub type Bodies {}
+Bodies is tables.Shared { name = "body" }
+
+pub Bodies is row_ids.Table {
+  Key = Int
+  fn column() -> row_ids.Column { Bodies.whole().ids_in("id") }
+}
+
+pub fn bodies() -> sql.Rows<Bodies> { Bodies.rows().read_only() }
+
+pub fn bodies_for_staff(_: Staff<Text>) -> sql.Writable<Bodies, sql.Everyone> { Bodies.rows() }
+
+pub type AllPremises {}
+
+AllPremises is tables.Shared {
+  name = "premises"
+  fixed = ["name", "address"]
+}
+
+pub AllPremises is row_ids.Table {
+  Key = Int
+  fn column() -> row_ids.Column { AllPremises.whole().ids_in("id") }
+}
+
+pub fn premises() -> sql.Rows<AllPremises> { AllPremises.rows().read_only() }
+
+pub fn premises_to_add(_: SupplierOrStaff) -> sql.Writable<AllPremises, sql.Everyone> {
+  AllPremises.rows()
 }

@@ -23,5 +23,17 @@ pub Migrations is db.Schema {
         insert into account (name, role, contact) values ('admin', 'staff', '')
         """,
     ),
+    db.step(
+      "create_directory",
+      """
+        create table body (id bigserial primary key, name text not null);
+        create unique index body_once on body (lower(name));
+        create table premises (
+          id bigserial primary key,
+          name text not null,
+          address text not null);
+        create unique index premises_once on premises (lower(name), lower(address))
+        """,
+    ),
   ]
 }

@@ -44,3 +44,29 @@ test "only staff hand out tokens, and a new token ends the last one" {
     expect ann.client.get("/me").status() == 401
   })
 }
+
+// ## Bodies and premises
+
+fn add_body(name: Str) -> Int {
+  staff().post("/bodies", json.object().put("name", name).finish()).int_at("id")
+}
+
+fn add_premises(name: Str) -> Int {
+  body = json.object().put("name", name).put("address", "Bradford").finish()
+  staff().post("/premises", body).int_at("id")
+}
+
+test "staff list bodies, suppliers may list premises too, and neither is listed twice" {
+  with_server(() => {
+    (supplier, customer) = (add_party("sam", :supplier).client, add_party("ann", :customer).client)
+    _ = (add_body("HMC"), add_premises("Abattoir"))
+    expect staff().post("/bodies", `{"name":" hmc"}`).status() == 409
+    expect staff().post("/bodies", `{"name":" "}`).status() == 400
+    expect supplier.post("/bodies", `{"name":"HFA"}`).status() == 403
+    expect supplier.post("/premises", `{"name":"abattoir","address":"Bradford"}`).status() == 409
+    expect supplier.post("/premises", `{"name":"Abattoir","address":"Leeds"}`).status() == 201
+    expect customer.post("/premises", `{"name":"Kitchen","address":"Leeds"}`).status() == 403
+    expect customer.get("/bodies").text_at("items.0.name") == "HMC"
+    expect customer.get("/premises").int_at("items.size") == 2
+  })
+}
