@@ -43,6 +43,8 @@ pub fn account_id(user: SignedIn<Text>) -> Int {
   user.id.to_int() else panic("sign_in gives every caller their account's number")
 }
 
+pub fn staff_id(staff: Staff<Text>) -> Int { account_id(http.caller_of_staff(staff)) }
+
 fn check_role(user: SignedIn<Text>, allowed: [Role]) {
   if not allowed.any(role => Int(role) == user.role) { fail error.forbidden() }
 }
@@ -110,4 +112,26 @@ pub fn premises() -> sql.Rows<AllPremises> { AllPremises.rows().read_only() }
 
 pub fn premises_to_add(_: SupplierOrStaff) -> sql.Writable<AllPremises, sql.Everyone> {
   AllPremises.rows()
+}
+
+pub type Certificates {}
+
+Certificates is tables.Shared {
+  name = "certificate"
+  fixed = ["body_id", "premises_id", "number", "activities", "meats", "first_day", "last_day"]
+}
+
+pub Certificates is row_ids.Table {
+  Key = Int
+  fn column() -> row_ids.Column { Certificates.whole().ids_in("id") }
+}
+
+pub fn certificates() -> sql.Rows<Certificates> { Certificates.rows().read_only() }
+
+pub fn certificates_to_add(_: SupplierOrStaff) -> sql.Writable<Certificates, sql.Everyone> {
+  Certificates.rows().restrict_to("verified_by is null")
+}
+
+pub fn certificates_for_staff(_: Staff<Text>) -> sql.Writable<Certificates, sql.Everyone> {
+  Certificates.rows()
 }

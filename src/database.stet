@@ -1,5 +1,6 @@
 // The tables.
 import server/db
+import server/db_rules
 import server/idempotency_sql
 
 pub type Migrations {}
@@ -35,5 +36,25 @@ pub Migrations is db.Schema {
         create unique index premises_once on premises (lower(name), lower(address))
         """,
     ),
+    db.step(
+      "create_certificate",
+      """
+        create table certificate (
+          id bigserial primary key,
+          body_id bigint not null references body,
+          premises_id bigint not null references premises,
+          number text not null,
+          activities text[] not null,
+          meats text[] not null,
+          first_day date not null,
+          last_day date not null check (first_day <= last_day),
+          verified_by bigint references account,
+          verified_at timestamptz check ((verified_by is null) = (verified_at is null)));
+        create unique index certificate_once on certificate
+          (premises_id, body_id, lower(number), first_day, last_day, activities, meats)
+        """,
+    ),
+    db_rules.on_update("verified_certificate_is_final", "certificate", "old.verified_by is null"),
+    db_rules.on_delete("verified_certificate_is_kept", "certificate", "old.verified_by is null"),
   ]
 }

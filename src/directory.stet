@@ -51,3 +51,19 @@ fn add_premises(caller: SupplierOrStaff, edit tx: Tx, new: NewPremises) -> Creat
 
   Created(premises)
 }
+
+// Refuses the request if `field` names a body that isn't listed.
+pub fn check_bodies(edit tx: Tx, field: Str, ids: [Int]) {
+  listed = tx.all<Int>("select id from {access.bodies()} where id = any({ids})")
+  if ids.first_where(id => not listed.has(id)) is some(unknown) {
+    fail fields.invalid(field, "there's no body {unknown}")
+  }
+}
+
+// Refuses the request if `field` names premises that aren't listed.
+pub fn check_premises(edit tx: Tx, field: Str, ids: [Int]) {
+  listed = tx.all<Int>("select id from {access.premises()} where id = any({ids})")
+  if ids.first_where(id => not listed.has(id)) is some(unknown) {
+    fail fields.invalid(field, "there are no premises {unknown}")
+  }
+}

@@ -1,4 +1,6 @@
 // The kinds of input that several routes share.
+import error
+import time { Date }
 import server/owned
 
 pub type Name = Text
@@ -8,3 +10,13 @@ pub type Remark = Text where it.char_count() <= 2000, "must have at most 2000 ch
 
 // Reads a list's `after` and `limit` from the query string.
 pub type Paging = owned.Wanted<100>
+
+pub type Day = Date where it.year >= 1, "can't be in the year 0, which the database doesn't have"
+
+pub fn check_days(first_day: Date, last_day: Date) {
+  if last_day < first_day { fail invalid("last_day", "can't be before first_day") }
+}
+
+pub fn invalid(field: Str, take reason: error.Sentence) -> error.Error {
+  error.with_field(error.bad_request(reason), field)
+}

@@ -1,8 +1,9 @@
 // These tests run the real server beside an empty database, on a simulated network and clock.
 import json
 import keys { FakeKeys }
+import sql
 import server/db { Schema }
-import server/scenarios { TestClient, anonymous, as_user }
+import server/scenarios { Reply, TestClient, anonymous, as_user }
 import server/test_db
 
 with scenarios
@@ -68,5 +69,110 @@ test "staff list bodies, suppliers may list premises too, and neither is listed 
     expect customer.post("/premises", `{"name":"Kitchen","address":"Leeds"}`).status() == 403
     expect customer.get("/bodies").text_at("items.0.name") == "HMC"
     expect customer.get("/premises").int_at("items.size") == 2
+  })
+}
+
+// ## Certificates
+
+// Every date in these tests is a day of January 2027.
+fn january(day: Int) -> Text { "2027-01-{day.zero_pad(2)}" }
+
+data Scope {
+  activities: List<Text> = ["slaughter", "cutting", "storage"],
+  meats: List<Text> = ["lamb"],
+}
+
+fn certificate_json(
+  body_id: Int,
+  premises_id: Int,
+  first: Int,
+  last: Int,
+  scope: Scope = Scope {},
+) -> Text {
+  json.object()
+    .put("body_id", body_id)
+    .put("premises_id", premises_id)
+    .put("number", "C-1")
+    .put("activities", scope.activities)
+    .put("meats", scope.meats)
+    .put("first_day", january(first))
+    .put("last_day", january(last))
+    .finish()
+}
+
+fn certify(body_id: Int, premises_id: Int, first: Int, last: Int, scope: Scope = Scope {}) -> Int {
+  entered =
+    staff().post("/certificates", certificate_json(body_id, premises_id, first, last, scope))
+  id = entered.int_at("id")
+  expect staff().post("/certificates/{id}/verify", "").status() == 200
+  id
+}
+
+test "a supplier may enter a certificate, but only staff verify or reject it" {
+  with_server(() => {
+    (sam, body_id, premises_id) =
+      (add_party("sam", :supplier).client, add_body("HMC"), add_premises("Abattoir"))
+    id = sam.post("/certificates", certificate_json(body_id, premises_id, 1, 9)).int_at("id")
+    forged = sam.post("/certificates", certificate_json(body_id, premises_id, 1, 31)).int_at("id")
+    expect sam.post("/certificates/{id}/verify", "").status() == 403
+    expect sam.delete("/certificates/{id}").status() == 403
+    expect sam.get("/certificates/{id}").json_at("verified_by") == "null"
+
+    expect staff().post("/certificates/{id}/verify", "").int_at("verified_by") == 1
+    expect add_party("zara", :staff).client
+        .post("/certificates/{id}/verify", "")
+        .int_at("verified_by")
+      == 1
+    expect staff().get("/certificates?is_verified=false").int_at("items.0.id") == forged
+    expect staff().delete("/certificates/{id}").text_at("code") == "verified"
+    expect staff().delete("/certificates/{forged}").status() == 204
+    expect staff().get("/certificates?premises_id={premises_id}").int_at("items.size") == 1
+  })
+}
+
+fn refused_field(reply: Reply) -> Text {
+  expect reply.status() == 400
+  reply.text_at("field")
+}
+
+test "a certificate is refused if it makes no sense, or is a copy" {
+  with_server(() => {
+    (body_id, premises_id) = (add_body("HMC"), add_premises("Abattoir"))
+    good = certificate_json(body_id, premises_id, 1, 9)
+    for (bad, field) in [
+      (certificate_json(99, premises_id, 1, 9), "body_id"),
+      (certificate_json(body_id, 99, 1, 9), "premises_id"),
+      (certificate_json(body_id, premises_id, 9, 8), "last_day"),
+      (certificate_json(body_id, premises_id, 1, 32), "last_day"),
+      (certificate_json(body_id, premises_id, 1, 9, Scope { meats: [] }), "meats"),
+      (good.replace("2027-01-01", "0000-01-01"), "first_day"),
+    ] {
+      expect refused_field(staff().post("/certificates", bad)) == field
+    }
+
+    expect staff().post("/certificates", good).status() == 201
+    reordered = Scope { activities: ["storage", "cutting", "slaughter"], meats: ["lamb", "lamb"] }
+    expect staff()
+        .post("/certificates", certificate_json(body_id, premises_id, 1, 9, reordered))
+        .status()
+      == 409
+  })
+}
+
+// Sends a statement that no route would.
+fn is_refused_by_database(statement: sql.Statement) -> Bool {
+  with db.Pool = db.new_pool(), db.Db = test_db.of_scene() {
+    db.transaction(tx => tx.execute(statement)) catch _ { return true }
+  }
+
+  false
+}
+
+test "the database keeps a verified certificate as it is" {
+  with_server(() => {
+    _ = certify(add_body("HMC"), add_premises("Abattoir"), 1, 9)
+    expect not is_refused_by_database("update account set contact = ''")
+    expect is_refused_by_database("update certificate set last_day = first_day")
+    expect is_refused_by_database("delete from certificate")
   })
 }
