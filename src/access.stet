@@ -49,6 +49,16 @@ fn check_role(user: SignedIn<Text>, allowed: [Role]) {
   if not allowed.any(role => Int(role) == user.role) { fail error.forbidden() }
 }
 
+pub check Supplier { pub readonly id: Int }
+
+pub Supplier is verbs.Caller<Text> {
+  checks = ["not a customer", "not staff"]
+  fn admit(take by: SignedIn<Text>, _given: (), edit _tx: verbs.NoDatabase) -> Supplier {
+    check_role(by, [:supplier])
+    Supplier { id: account_id(by) }
+  }
+}
+
 pub check SupplierOrStaff { id: Int, is_staff: Bool }
 
 pub SupplierOrStaff is verbs.Caller<Text> {
@@ -134,4 +144,38 @@ pub fn certificates_to_add(_: SupplierOrStaff) -> sql.Writable<Certificates, sql
 
 pub fn certificates_for_staff(_: Staff<Text>) -> sql.Writable<Certificates, sql.Everyone> {
   Certificates.rows()
+}
+
+// ## Batches
+
+pub type Batches {}
+
+Batches is tables.Shared {
+  name = "batch"
+  fixed = ["supplier_id", "reference", "meat"]
+}
+
+pub Batches is row_ids.Table {
+  Key = Int
+  fn column() -> row_ids.Column { Batches.whole().ids_in("id") }
+}
+
+pub fn own_batches(supplier: Supplier) -> sql.Writable<Batches, sql.Everyone> {
+  Batches.rows().restrict_to("supplier_id = {supplier.id}")
+}
+
+// Staff reach every batch, and a supplier only their own.
+pub fn batches(caller: SupplierOrStaff) -> sql.Writable<Batches, sql.Everyone> {
+  if caller.is_staff { Batches.rows() } else { Batches.rows().where("supplier_id = {caller.id}") }
+}
+
+pub type Steps {}
+Steps is tables.Shared { name = "step" }
+
+pub fn steps_of(rows: sql.Rows<Batches>) -> sql.Rows<Steps> {
+  Steps.rows().where("batch_id in (select id from {rows})").read_only()
+}
+
+pub fn steps_to_add(supplier: Supplier) -> sql.Writable<Steps, sql.Everyone> {
+  Steps.rows().restrict_to("batch_id in (select id from {own_batches(supplier)})")
 }

@@ -70,7 +70,7 @@ fn add_certificate(
   edit tx: Tx,
   new: NewCertificate,
 ) -> Created<Certificate> {
-  fields.check_days(new.first_day, new.last_day)
+  fields.check_days("last_day", new.first_day, new.last_day)
   directory.check_bodies(edit tx, "body_id", [new.body_id])
   directory.check_premises(edit tx, "premises_id", [new.premises_id])
 

@@ -56,5 +56,28 @@ pub Migrations is db.Schema {
     ),
     db_rules.on_update("verified_certificate_is_final", "certificate", "old.verified_by is null"),
     db_rules.on_delete("verified_certificate_is_kept", "certificate", "old.verified_by is null"),
+    db.step(
+      "create_batch",
+      """
+        create table batch (
+          id bigserial primary key,
+          supplier_id bigint not null references account,
+          reference text not null,
+          meat text not null,
+          status text not null default 'available');
+        create unique index batch_once on batch (supplier_id, reference) where status <> 'withdrawn';
+        create index batch_by_supplier on batch (supplier_id, id);
+        create table step (
+          batch_id bigint not null references batch,
+          position int not null,
+          activity text not null,
+          premises_id bigint not null references premises,
+          first_day date not null,
+          last_day date not null check (first_day <= last_day),
+          primary key (batch_id, position))
+        """,
+    ),
+    db_rules.on_update("step_is_final", "step", "false"),
+    db_rules.on_delete("step_is_kept", "step", "false"),
   ]
 }

@@ -176,3 +176,60 @@ test "the database keeps a verified certificate as it is" {
     expect is_refused_by_database("delete from certificate")
   })
 }
+
+// ## Batches
+
+data Handled is json.Json { activity: Text, premises_id: Int, first_day: Text, last_day: Text }
+
+fn handled(activity: Str, premises_id: Int, first: Int, last: Int) -> Handled {
+  Handled { activity, premises_id, first_day: january(first), last_day: january(last) }
+}
+
+fn enter_batch(supplier: Party, reference: Str, steps: [Handled], meat: Str = "lamb") -> Reply {
+  body = json.object().put("reference", reference).put("meat", meat).put("steps", steps)
+  supplier.client.post("/batches", body.finish())
+}
+
+test "a supplier enters a batch, which only they and staff can reach" {
+  with_server(() => {
+    (sam, tariq, plant) =
+      (add_party("sam", :supplier), add_party("tariq", :supplier), add_premises("Plant"))
+    steps = [handled("slaughter", plant, 2, 2), handled("storage", plant, 2, 5)]
+    id = enter_batch(sam, "L1", steps).int_at("id")
+    expect sam.client.get("/batches/{id}").json_at("steps") == json.encode(steps)
+    expect staff().get("/batches").int_at("items.0.supplier_id") == sam.id
+    expect tariq.client.get("/batches").int_at("items.size") == 0
+    expect tariq.client.post("/batches/{id}/withdraw", "").status() == 404
+    expect enter_batch(add_party("ann", :customer), "L1", steps).status() == 403
+    expect is_refused_by_database("update step set last_day = first_day")
+    expect is_refused_by_database("delete from step")
+  })
+}
+
+test "a batch is refused unless its steps tell its whole story" {
+  with_server(() => {
+    (sam, plant) = (add_party("sam", :supplier), add_premises("Plant"))
+    slaughter = handled("slaughter", plant, 2, 2)
+    expect refused_field(enter_batch(sam, "L1", [])) == "steps"
+    expect refused_field(enter_batch(sam, "L1", [slaughter, handled("storage", plant, 4, 5)]))
+      == "steps"
+    expect refused_field(enter_batch(sam, "L1", [slaughter, handled("storage", 99, 3, 5)]))
+      == "steps"
+    expect refused_field(enter_batch(sam, "L1", [slaughter, handled("storage", plant, 3, 2)]))
+      == "steps[1].last_day"
+    expect sam.client.get("/batches").int_at("items.size") == 0
+  })
+}
+
+test "withdrawing a batch is final, and frees its reference for a correction" {
+  with_server(() => {
+    (sam, steps) =
+      (add_party("sam", :supplier), [handled("slaughter", add_premises("Plant"), 2, 2)])
+    id = enter_batch(sam, "L1", steps).int_at("id")
+    expect staff().post("/batches/{id}/sell-out", "").text_at("status") == "sold_out"
+    expect enter_batch(sam, "L1", steps).status() == 409
+    expect sam.client.post("/batches/{id}/withdraw", "").text_at("status") == "withdrawn"
+    expect sam.client.post("/batches/{id}/sell-out", "").status() == 409
+    expect enter_batch(sam, "L1", steps).status() == 201
+  })
+}

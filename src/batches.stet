@@ -1,0 +1,137 @@
+// Suppliers enter batches, each with the steps of its handling. Those never change afterward.
+import error
+import json { Json }
+import sql { Row }
+import server/db { Page, Tx }
+import server/http { Created }
+import server/row_ids { Id }
+import server/verbs { Verbs }
+import ./access { Batches, Supplier, SupplierOrStaff }
+import ./coverage { Activity, Meat }
+import ./directory
+import ./fields { Day, Name, Paging }
+import ./handling
+
+pub fn add_routes(edit router: http.Router<Text>) {
+  router.query("GET /batches", list_batches)
+  router.query("GET /batches/:id", show_batch)
+  router.change("POST /batches", add_batch)
+  router.change("POST /batches/:id/sell-out", sell_out)
+  router.change("POST /batches/:id/withdraw", withdraw)
+}
+
+// Only an available batch is offered. One that's sold out may still be delivered to the orders that
+// have it, and one that's withdrawn may not.
+pub type Status = available | sold_out | withdrawn
+pub Status is Json, Row
+
+pub data Step is Json, Row { activity: Activity, premises_id: Int, first_day: Day, last_day: Day }
+
+pub data Batch is Json {
+  id: Id<Batches>,
+  supplier_id: Int,
+  reference: Text,
+  meat: Meat,
+  status: Status,
+  steps: List<Step>,
+}
+
+pub fn Step.to_check(self) -> coverage.Step {
+  coverage.Step {
+    activity: @activity,
+    premises_id: @premises_id,
+    period: fields.period(@first_day, @last_day),
+  }
+}
+
+data BatchRow is Row {
+  id: Id<Batches>,
+  supplier_id: Int,
+  reference: Text,
+  meat: Meat,
+  status: Status,
+}
+
+data StepRow is Row { batch_id: Int, position: Int, step: Step }
+
+// Returns those of `rows` that have one of the ids, oldest first.
+pub fn load(edit tx: Tx, rows: sql.Rows<Batches>, ids: [Int]) -> List<Batch> {
+  steps = tx.all<StepRow>(
+    "select * from {access.steps_of(rows)} where batch_id = any({ids}) order by position"
+  )
+  var steps_by_batch = Map<Int, List<Step>>()
+  for row in steps {
+    steps_by_batch.get_or_insert(row.batch_id, []).push(row.step)
+  }
+
+  tx.all<BatchRow>("select * from {rows} where id = any({ids}) order by id").map(row => Batch {
+    id: row.id,
+    supplier_id: row.supplier_id,
+    reference: row.reference,
+    meat: row.meat,
+    status: row.status,
+    steps: steps_by_batch.get(row.id.value) else panic("a batch is saved with its steps"),
+  })
+}
+
+pub fn find(edit tx: Tx, rows: sql.Rows<Batches>, id: Int) -> Batch? {
+  load(edit tx, rows, [id]).pop()
+}
+
+data Listed is Row { id: Int }
+
+fn list_batches(caller: SupplierOrStaff, edit tx: Tx, paging: Paging) -> Page<Batch> {
+  rows = access.batches(caller).read_only()
+  page = tx.page<Listed>(rows, "id", paging.page())
+  Page { items: load(edit tx, rows, page.items.map(item => item.id)), next: page.next }
+}
+
+fn show_batch(caller: SupplierOrStaff, edit tx: Tx, id: Int) -> Batch {
+  error.found(find(edit tx, access.batches(caller).read_only(), id))
+}
+
+type Steps = List<Step> where it.size <= 100, "must have at most 100 steps"
+data NewBatch is Json { reference: Name, meat: Meat, steps: Steps }
+
+fn add_batch(supplier: Supplier, edit tx: Tx, new: NewBatch) -> Created<Batch> {
+  for at, step in new.steps {
+    fields.check_days("steps[{at}].last_day", step.first_day, step.last_day)
+  }
+
+  if handling.fault(new.steps.map(step => step.to_check())) is some(fault) {
+    fail fields.invalid("steps", "{fault.reason}")
+  }
+
+  directory.check_premises(edit tx, "steps", new.steps.map(step => step.premises_id))
+
+  batches = access.own_batches(supplier)
+  batch_id = tx.execute_one<Int>("""
+    insert into {batches} (supplier_id, reference, meat)
+    values ({supplier.id}, {new.reference.trim()}, {new.meat}) on conflict do nothing returning id
+    """)
+    else fail error.conflict("another of your batches has that reference", code: "duplicate")
+
+  steps =
+    List.filled_by(new.steps.size, at => StepRow { batch_id, position: at, step: new.steps[at] })
+  _ = tx.insert_all(access.steps_to_add(supplier), steps)
+  Created(error.found(find(edit tx, batches.read_only(), batch_id)))
+}
+
+fn sell_out(caller: SupplierOrStaff, edit tx: Tx, id: Int) -> Batch {
+  stop_offering(caller, edit tx, id, :sold_out)
+}
+
+fn withdraw(caller: SupplierOrStaff, edit tx: Tx, id: Int) -> Batch {
+  stop_offering(caller, edit tx, id, :withdrawn)
+}
+
+fn stop_offering(caller: SupplierOrStaff, edit tx: Tx, id: Int, status: Status) -> Batch {
+  batches = access.batches(caller)
+  batch = error.found(find(edit tx, batches.read_only(), id))
+  if batch.status == :withdrawn and status != :withdrawn {
+    fail error.conflict("that batch has been withdrawn", code: "withdrawn")
+  }
+
+  tx.must_change("update {batches} set status = {status} where id = {id}")
+  Batch { ..batch, status }
+}

@@ -1,0 +1,21 @@
+import time { DayNumber }
+import ./coverage { Activity, Period }
+
+fn fault_of(steps: [(Activity, DayNumber, DayNumber)]) -> Fault? {
+  fault(steps.map(((activity, first, last)) => Step {
+    activity,
+    premises_id: 1,
+    period: Period { first, last },
+  }))
+}
+
+test fault_of {
+  [(:slaughter, 1, 1)]                     => none
+  [(:slaughter, 1, 1), (:cutting, 1, 2), (:storage, 3, 9)] => none
+  [(:slaughter, 1, 1), (:storage, 1, 9), (:cutting, 3, 3), (:storage, 10, 12)] => none
+  []                                       => :no_slaughter
+  [(:storage, 1, 9)]                       => :no_slaughter
+  [(:slaughter, 1, 1), (:slaughter, 2, 2)] => :second_slaughter
+  [(:slaughter, 2, 2), (:cutting, 1, 3)]   => :out_of_order
+  [(:slaughter, 1, 1), (:cutting, 3, 3)]   => :missing_days
+}
