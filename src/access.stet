@@ -69,6 +69,16 @@ pub SupplierOrStaff is verbs.Caller<Text> {
   }
 }
 
+pub check CustomerOrStaff { id: Int, is_staff: Bool }
+
+pub CustomerOrStaff is verbs.Caller<Text> {
+  checks = ["not a supplier"]
+  fn admit(take by: SignedIn<Text>, _given: (), edit _tx: verbs.NoDatabase) -> CustomerOrStaff {
+    check_role(by, [:customer, :staff])
+    CustomerOrStaff { id: account_id(by), is_staff: by.role == Int(Role.staff) }
+  }
+}
+
 // ## Accounts
 
 pub type Accounts {}
@@ -178,4 +188,20 @@ pub fn steps_of(rows: sql.Rows<Batches>) -> sql.Rows<Steps> {
 
 pub fn steps_to_add(supplier: Supplier) -> sql.Writable<Steps, sql.Everyone> {
   Steps.rows().restrict_to("batch_id in (select id from {own_batches(supplier)})")
+}
+
+// ## Customers
+// Staff act for any customer, and a customer only for themselves.
+
+pub fn customers(caller: CustomerOrStaff) -> sql.Rows<Accounts> {
+  rows = Accounts.rows().where("role = 'customer'").read_only()
+  if caller.is_staff { rows } else { rows.where("id = {caller.id}") }
+}
+
+pub type Acceptances {}
+Acceptances is tables.Shared { name = "acceptance" }
+
+pub fn acceptances(caller: CustomerOrStaff) -> sql.Writable<Acceptances, sql.Everyone> {
+  rows = Acceptances.rows()
+  if caller.is_staff { rows } else { rows.restrict_to("customer_id = {caller.id}") }
 }

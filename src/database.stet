@@ -79,5 +79,14 @@ pub Migrations is db.Schema {
     ),
     db_rules.on_update("step_is_final", "step", "false"),
     db_rules.on_delete("step_is_kept", "step", "false"),
+    db.step(
+      "create_acceptance",
+      """
+        create table acceptance (
+          customer_id bigint not null references account,
+          body_id bigint not null references body,
+          primary key (customer_id, body_id))
+        """,
+    ),
   ]
 }

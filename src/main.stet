@@ -12,6 +12,7 @@ import ./access { Role }
 import ./accounts
 import ./batches
 import ./certificates
+import ./customers
 import ./database
 import ./directory
 
@@ -20,6 +21,7 @@ fn add_routes(edit router: http.Router<Text>) {
   directory.add_routes(edit router)
   certificates.add_routes(edit router)
   batches.add_routes(edit router)
+  customers.add_routes(edit router)
   router.health("/healthz", () => true)
 }
 

@@ -233,3 +233,29 @@ test "withdrawing a batch is final, and frees its reference for a correction" {
     expect enter_batch(sam, "L1", steps).status() == 201
   })
 }
+
+// ## Customers
+
+fn accept(customer: Party, body_ids: [Int]) -> Reply {
+  customer.client.put(
+    "/customers/{customer.id}/bodies",
+    json.object().put("body_ids", body_ids).finish(),
+  )
+}
+
+test "a customer or staff choose which bodies that customer accepts" {
+  with_server(() => {
+    (ann, bo, hmc, hfa) =
+      (add_party("ann", :customer), add_party("bo", :customer), add_body("HMC"), add_body("HFA"))
+    path = "/customers/{ann.id}/bodies"
+    expect ann.client.get(path).json_at("body_ids") == "[]"
+    expect accept(ann, [hfa, hmc, hfa]).json_at("body_ids") == "[{hmc},{hfa}]"
+    expect refused_field(accept(ann, [hmc, 99])) == "body_ids"
+    expect staff().get(path).json_at("body_ids") == "[{hmc},{hfa}]"
+    expect bo.client.get(path).status() == 404
+    expect bo.client.put(path, `{"body_ids":[]}`).status() == 404
+    expect staff().put("/customers/1/bodies", `{"body_ids":[]}`).status() == 404
+    expect staff().put(path, `{"body_ids":[]}`).status() == 200
+    expect ann.client.get(path).json_at("body_ids") == "[]"
+  })
+}
