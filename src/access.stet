@@ -179,6 +179,11 @@ pub fn batches(caller: SupplierOrStaff) -> sql.Writable<Batches, sql.Everyone> {
   if caller.is_staff { Batches.rows() } else { Batches.rows().where("supplier_id = {caller.id}") }
 }
 
+// A customer is shown only those that suit their order, so package.stet limits who may call this.
+pub fn available_batches() -> sql.Rows<Batches> {
+  Batches.rows().where("status = 'available'").read_only()
+}
+
 pub type Steps {}
 Steps is tables.Shared { name = "step" }
 
@@ -203,5 +208,22 @@ Acceptances is tables.Shared { name = "acceptance" }
 
 pub fn acceptances(caller: CustomerOrStaff) -> sql.Writable<Acceptances, sql.Everyone> {
   rows = Acceptances.rows()
+  if caller.is_staff { rows } else { rows.restrict_to("customer_id = {caller.id}") }
+}
+
+pub type Orders {}
+
+Orders is tables.Shared {
+  name = "customer_order"
+  fixed = ["customer_id", "meat"]
+}
+
+pub Orders is row_ids.Table {
+  Key = Int
+  fn column() -> row_ids.Column { Orders.whole().ids_in("id") }
+}
+
+pub fn orders(caller: CustomerOrStaff) -> sql.Writable<Orders, sql.Everyone> {
+  rows = Orders.rows()
   if caller.is_staff { rows } else { rows.restrict_to("customer_id = {caller.id}") }
 }

@@ -44,6 +44,10 @@ pub fn Step.to_check(self) -> coverage.Step {
   }
 }
 
+pub fn Batch.to_check(self) -> coverage.Batch {
+  coverage.Batch { meat: @meat, steps: @steps.map(step => step.to_check()) }
+}
+
 data BatchRow is Row {
   id: Id<Batches>,
   supplier_id: Int,

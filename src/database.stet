@@ -88,5 +88,17 @@ pub Migrations is db.Schema {
           primary key (customer_id, body_id))
         """,
     ),
+    db.step(
+      "create_order",
+      """
+        create table customer_order (
+          id bigserial primary key,
+          customer_id bigint not null references account,
+          meat text not null,
+          details text not null);
+        create index order_by_customer on customer_order (customer_id, id);
+        create index batch_on_offer on batch (meat, id) where status = 'available'
+        """,
+    ),
   ]
 }

@@ -15,6 +15,7 @@ import ./certificates
 import ./customers
 import ./database
 import ./directory
+import ./orders
 
 fn add_routes(edit router: http.Router<Text>) {
   accounts.add_routes(edit router)
@@ -22,6 +23,7 @@ fn add_routes(edit router: http.Router<Text>) {
   certificates.add_routes(edit router)
   batches.add_routes(edit router)
   customers.add_routes(edit router)
+  orders.add_routes(edit router)
   router.health("/healthz", () => true)
 }
 

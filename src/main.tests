@@ -259,3 +259,88 @@ test "a customer or staff choose which bodies that customer accepts" {
     expect ann.client.get(path).json_at("body_ids") == "[]"
   })
 }
+
+// ## Offers
+
+// A supplier, and a plant that HMC certifies for lamb throughout January. Ann accepts only HMC.
+data Shop { sam: Party, ann: Party, hmc: Int, hfa: Int, plant: Int, certificate: Int }
+
+fn open_shop() -> Shop {
+  (hmc, hfa, plant) = (add_body("HMC"), add_body("HFA"), add_premises("Plant"))
+  (sam, ann) = (add_party("sam", :supplier), add_party("ann", :customer))
+  _ = accept(ann, [hmc])
+  Shop { sam, ann, hmc, hfa, plant, certificate: certify(hmc, plant, 1, 31) }
+}
+
+// Lamb that's slaughtered at the plant on the first day, and stored there through the last.
+fn Shop.add_batch(self, first: Int, last: Int) -> Int {
+  steps = [handled("slaughter", @plant, first, first), handled("storage", @plant, first, last)]
+  enter_batch(@sam, "L{first}-{last}", steps).int_at("id")
+}
+
+fn place_order(customer: Party, meat: Str = "lamb") -> Int {
+  customer.client.post("/customers/{customer.id}/orders", json.object().put("meat", meat).finish())
+    .int_at("id")
+}
+
+fn listed(page: Reply, field: Str = "id") -> List<Int> {
+  List.filled_by(page.int_at("items.size"), at => page.int_at("items.{at}.{field}"))
+}
+
+fn offers(order: Int) -> List<Int> { listed(staff().get("/orders/{order}/offers")) }
+
+test "a batch is offered once each of its steps has a verified certificate from an accepted body" {
+  with_server(() => {
+    (shop, cold_store) = (open_shop(), add_premises("Cold store"))
+    steps = [handled("slaughter", shop.plant, 2, 2), handled("storage", cold_store, 3, 9)]
+    (batch, order) = (enter_batch(shop.sam, "L1", steps).int_at("id"), place_order(shop.ann))
+    _ = certify(shop.hmc, cold_store, 1, 8)
+    _ = certify(shop.hmc, cold_store, 1, 31, Scope { activities: ["cutting"] })
+    _ = certify(shop.hmc, cold_store, 1, 31, Scope { meats: ["beef"] })
+    renewal =
+      staff().post("/certificates", certificate_json(shop.hmc, cold_store, 9, 9)).int_at("id")
+    _ = certify(shop.hfa, cold_store, 1, 31)
+    expect offers(order) == []
+
+    _ = accept(shop.ann, [shop.hmc, shop.hfa])
+    expect offers(order) == [batch]
+    _ = accept(shop.ann, [shop.hmc])
+    expect offers(order) == []
+
+    // The clock says March, so every one of these certificates has long since expired.
+    _ = staff().post("/certificates/{renewal}/verify", "")
+    expect listed(shop.ann.client.get("/orders/{order}/offers")) == [batch]
+    expect offers(place_order(shop.ann, "beef")) == []
+
+    _ = staff().post("/batches/{batch}/{each("sell-out", "withdraw")}", "")
+    expect offers(order) == []
+  })
+}
+
+test "offers come in pages, which skip what isn't covered" {
+  with_server(() => {
+    shop = open_shop()
+    (first, second) = (shop.add_batch(1, 2), shop.add_batch(3, 4))
+    _ = enter_batch(shop.sam, "L1", [handled("slaughter", add_premises("Yard"), 2, 2)])
+    third = shop.add_batch(5, 6)
+    path = "/orders/{place_order(shop.ann)}/offers?limit=2"
+    page = staff().get(path)
+    expect listed(page) == [first, second]
+    last_page = staff().get("{path}&after={page.text_at("next")}")
+    expect listed(last_page) == [third] and not last_page.contains(`"next":"`)
+    expect refused_field(staff().get("{path}&after=x")) == "after"
+  })
+}
+
+test "only a customer and staff reach that customer's orders" {
+  with_server(() => {
+    (shop, bo) = (open_shop(), add_party("bo", :customer))
+    (order, _) = (place_order(shop.ann), place_order(bo))
+    expect listed(shop.ann.client.get("/orders")) == [order]
+    expect listed(staff().get("/orders?customer_id={shop.ann.id}")) == [order]
+    expect bo.client.get("/orders/{order}").status() == 404
+    expect bo.client.get("/orders/{order}/offers").status() == 404
+    expect bo.client.post("/customers/{shop.ann.id}/orders", `{"meat":"lamb"}`).status() == 404
+    expect shop.sam.client.get("/orders").status() == 403
+  })
+}

@@ -1,0 +1,22 @@
+// Reads what the coverage check needs from the database. The SQL picks rows out by their premises
+// alone, and leaves dates, scope and verification to that check.
+import server/db { Tx }
+import ./access
+import ./batches { Batch }
+import ./certificates { Certificate }
+import ./coverage { Register }
+import ./fields
+
+// Long lists are checked this many batches at a time, which bounds a request's memory, and how long
+// it keeps its core from others.
+pub const chunk_size = 200
+
+// Returns the certificates of all the premises that handled these batches.
+pub fn load_for(edit tx: Tx, handled: [Batch]) -> Register {
+  premises_ids = Set.of(handled.flat_map(batch => batch.steps.map(step => step.premises_id))).keys()
+  rows = access.certificates().where("premises_id = any({premises_ids})")
+  Register {
+    certificates: tx.all<Certificate>("select * from {rows}").map(row => row.to_check()),
+    suspensions: [],
+  }
+}
