@@ -79,6 +79,10 @@ pub CustomerOrStaff is verbs.Caller<Text> {
   }
 }
 
+pub fn for_any_customer(staff: Staff<Text>) -> CustomerOrStaff {
+  CustomerOrStaff { id: staff_id(staff), is_staff: true }
+}
+
 // ## Accounts
 
 pub type Accounts {}
@@ -178,6 +182,8 @@ pub fn own_batches(supplier: Supplier) -> sql.Writable<Batches, sql.Everyone> {
 pub fn batches(caller: SupplierOrStaff) -> sql.Writable<Batches, sql.Everyone> {
   if caller.is_staff { Batches.rows() } else { Batches.rows().where("supplier_id = {caller.id}") }
 }
+
+pub fn batches_for_staff(_: Staff<Text>) -> sql.Rows<Batches> { Batches.rows().read_only() }
 
 // A customer is shown only those that suit their order, so package.stet limits who may call this.
 pub fn available_batches() -> sql.Rows<Batches> {

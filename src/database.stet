@@ -100,5 +100,23 @@ pub Migrations is db.Schema {
         create index batch_on_offer on batch (meat, id) where status = 'available'
         """,
     ),
+    db.step(
+      "add_order_batch",
+      """
+        alter table customer_order
+          add column status text not null default 'open',
+          add column batch_id bigint references batch,
+          add column accepted_body_ids bigint[],
+          add check ((batch_id is not null) = (status in ('allocated', 'delivered'))),
+          add check ((batch_id is null) = (accepted_body_ids is null));
+        create index order_by_batch on customer_order (batch_id)
+        """,
+    ),
+    db_rules.on_update(
+      "closed_order_is_final",
+      "customer_order",
+      "old.status in ('open', 'allocated')",
+    ),
+    db_rules.on_delete("order_is_kept", "customer_order", "false"),
   ]
 }

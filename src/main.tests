@@ -344,3 +344,64 @@ test "only a customer and staff reach that customer's orders" {
     expect shop.sam.client.get("/orders").status() == 403
   })
 }
+
+// ## Filling orders
+
+fn allocate(order: Int, batch: Int) -> Reply {
+  staff().put("/orders/{order}/batch", json.object().put("batch_id", batch).finish())
+}
+
+fn deliver(order: Int) -> Reply { staff().post("/orders/{order}/deliver", "") }
+
+test "staff can allocate only a batch that would be offered" {
+  with_server(() => {
+    shop = open_shop()
+    (good, sold, order) = (shop.add_batch(1, 2), shop.add_batch(3, 4), place_order(shop.ann))
+    uncertified = enter_batch(shop.sam, "L1", [handled("slaughter", add_premises("Yard"), 2, 2)])
+    _ = staff().post("/batches/{sold}/sell-out", "")
+    expect allocate(order, uncertified.int_at("id")).text_at("code") == "not_covered"
+    expect allocate(order, sold).text_at("code") == "unavailable"
+    expect allocate(place_order(shop.ann, "beef"), good).text_at("code") == "wrong_meat"
+    expect refused_field(allocate(order, 99)) == "batch_id"
+    expect shop.ann.client.put("/orders/{order}/batch", `{"batch_id":1}`).status() == 403
+    expect deliver(order).text_at("code") == "no_batch"
+
+    expect allocate(order, good).text_at("status") == "allocated"
+    expect listed(staff().get("/orders?batch_id={good}&status=allocated")) == [order]
+    expect shop.ann.client.get("/orders/{order}").json_at("accepted_body_ids") == "[{shop.hmc}]"
+  })
+}
+
+test "a delivery is checked again, and is then final" {
+  with_server(() => {
+    shop = open_shop()
+    (withdrawn, batch, order) = (shop.add_batch(1, 2), shop.add_batch(3, 4), place_order(shop.ann))
+    _ = allocate(order, withdrawn)
+    _ = staff().post("/batches/{withdrawn}/withdraw", "")
+    expect deliver(order).text_at("code") == "withdrawn"
+
+    _ = allocate(order, batch)
+    _ = staff().post("/batches/{batch}/sell-out", "")
+    _ = accept(shop.ann, [shop.hfa])
+    expect deliver(order).text_at("code") == "not_covered"
+    _ = accept(shop.ann, [shop.hmc, shop.hfa])
+    expect deliver(order).json_at("accepted_body_ids") == "[{shop.hmc},{shop.hfa}]"
+
+    expect allocate(order, shop.add_batch(5, 6)).text_at("code") == "closed"
+    expect shop.ann.client.post("/orders/{order}/cancel", "").text_at("code") == "closed"
+    expect is_refused_by_database("update customer_order set batch_id = 1")
+    expect is_refused_by_database("delete from customer_order")
+  })
+}
+
+test "a canceled order gives up its batch" {
+  with_server(() => {
+    shop = open_shop()
+    (batch, order) = (shop.add_batch(1, 2), place_order(shop.ann))
+    _ = allocate(order, batch)
+    expect add_party("bo", :customer).client.post("/orders/{order}/cancel", "").status() == 404
+    expect shop.ann.client.post("/orders/{order}/cancel", "").text_at("status") == "canceled"
+    expect staff().get("/orders/{order}").json_at("batch_id") == "null"
+    expect allocate(order, batch).text_at("code") == "closed"
+  })
+}

@@ -3,7 +3,7 @@ import error
 import json { Json }
 import sql { Row }
 import server/db { Page, Tx }
-import server/http { Created }
+import server/http { Created, Staff }
 import server/row
 import server/row_ids { Id }
 import server/verbs { Verbs }
@@ -19,9 +19,31 @@ pub fn add_routes(edit router: http.Router<Text>) {
   router.read("GET /orders", list_orders)
   router.read("GET /orders/:id", show_order)
   router.query("GET /orders/:id/offers", list_offers)
+  router.change("PUT /orders/:id/batch", allocate)
+  router.change("POST /orders/:id/deliver", deliver)
+  router.change("POST /orders/:id/cancel", cancel)
 }
 
-data Order { id: Id<Orders>, customer_id: Int, meat: Meat, details: Text }
+table Status | is_closed: Bool {
+  open       | false
+  allocated  | false
+  delivered  | true
+  canceled   | true
+}
+
+Status is Json, Row
+
+data Order {
+  id: Id<Orders>,
+  customer_id: Int,
+  meat: Meat,
+  details: Text,
+  status: Status,
+  batch_id: Int?,
+  // The customer's bodies when the batch was allocated or delivered. A suspension is judged by
+  // these.
+  accepted_body_ids: List<Int>?,
+}
 
 Order is Json { writes_null = true }
 Order is Row
@@ -36,11 +58,17 @@ fn place_order(caller: CustomerOrStaff, edit tx: Tx, id: Int, new: NewOrder) -> 
     """)))
 }
 
-data Filter is http.Query { customer_id: Int? = none }
+data Filter is http.Query {
+  customer_id: Int? = none,
+  batch_id: Int? = none,
+  status: Status? = none,
+}
 
 fn list_orders(caller: CustomerOrStaff, filter: Filter, paging: Paging) -> Page<Order> {
   var rows = access.orders(caller)
   if filter.customer_id is some(id) { rows = rows.where("customer_id = {id}") }
+  if filter.batch_id is some(id) { rows = rows.where("batch_id = {id}") }
+  if filter.status is some(status) { rows = rows.where("status = {status}") }
   db.page<Order>(rows, "id", paging.page())
 }
 
@@ -76,4 +104,71 @@ fn list_offers(caller: CustomerOrStaff, edit tx: Tx, id: Int, paging: Paging) ->
       offers.push(batch)
     }
   }
+}
+
+// ## Filling an order
+
+fn find_unclosed(caller: CustomerOrStaff, edit tx: Tx, id: Int) -> Order {
+  order = error.found(tx.find<Order>(access.orders(caller), id))
+  if order.status.is_closed {
+    fail error.conflict("that order is {order.status}", code: "closed")
+  }
+
+  order
+}
+
+// This is the only way that an order gets a batch. The check and the write are in one serializable
+// transaction, so a suspension either comes first and is seen here, or comes after and sees the
+// order.
+fn fill(staff: Staff<Text>, edit tx: Tx, order: Order, batch: Batch, status: Status) -> Order {
+  caller = access.for_any_customer(staff)
+  accepted = customers.accepted_bodies(caller, edit tx, order.customer_id)
+  if not register.load_for(edit tx, [batch]).covers(batch.to_check(), accepted) {
+    fail error.conflict(
+      "the customer's bodies don't cover every step of that batch",
+      code: "not_covered",
+    )
+  }
+
+  filled = Order { ..copy order, status, batch_id: batch.id.value, accepted_body_ids: accepted }
+  tx.save(access.orders(caller), order, filled)
+  filled
+}
+
+data Allocation is Json { batch_id: Int }
+
+// Until an order is delivered, another batch may take the place of the one that it has.
+fn allocate(staff: Staff<Text>, edit tx: Tx, id: Int, wanted: Allocation) -> Order {
+  order = find_unclosed(access.for_any_customer(staff), edit tx, id)
+  batch = batches.find(edit tx, access.batches_for_staff(staff), wanted.batch_id)
+    else fail fields.invalid("batch_id", "there's no batch {wanted.batch_id}")
+  if batch.status != :available {
+    fail error.conflict("that batch is no longer available", code: "unavailable")
+  }
+
+  if batch.meat != order.meat {
+    fail error.conflict("that batch is {batch.meat}", code: "wrong_meat")
+  }
+
+  fill(staff, edit tx, order, batch, :allocated)
+}
+
+// Coverage is checked again, since the register or the customer's bodies may have changed.
+fn deliver(staff: Staff<Text>, edit tx: Tx, id: Int) -> Order {
+  order = find_unclosed(access.for_any_customer(staff), edit tx, id)
+  batch_id = order.batch_id else fail error.conflict("that order has no batch", code: "no_batch")
+  batch = batches.find(edit tx, access.batches_for_staff(staff), batch_id)
+    else panic("a foreign key keeps an order's batch")
+  if batch.status == :withdrawn {
+    fail error.conflict("its batch has been withdrawn", code: "withdrawn")
+  }
+
+  fill(staff, edit tx, order, batch, :delivered)
+}
+
+fn cancel(caller: CustomerOrStaff, edit tx: Tx, id: Int) -> Order {
+  order = find_unclosed(caller, edit tx, id)
+  canceled = Order { ..copy order, status: :canceled, batch_id: none, accepted_body_ids: none }
+  tx.save(access.orders(caller), order, canceled)
+  canceled
 }
