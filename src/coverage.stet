@@ -106,3 +106,25 @@ pub fn Register.covers(self, batch: Batch, accepted: [Int]) -> Bool {
   not batch.steps.is_empty()
     and batch.steps.all(step => accepted.any(body_id => @body_covers(body_id, batch.meat, step)))
 }
+
+// An order that has been given a batch, with the bodies that its customer accepted at the time.
+pub data Order { id: Int, batch: Batch, accepted: List<Int> }
+
+// Returns the ids of the orders that are covered now, and won't be once `suspension` is added.
+pub fn Register.orders_losing_coverage(self, suspension: Suspension, orders: [Order]) -> List<Int> {
+  claim every id: Int {
+    result.has(id) == any order in orders {
+      order.id == id
+        and is_covered(@certificates, @suspensions, order.batch, order.accepted)
+        and not is_covered(@certificates, @suspensions + [suspension], order.batch, order.accepted)
+    }
+  }
+
+  after = Register { certificates: @certificates, suspensions: @suspensions + [suspension] }
+  orders
+    .filter(
+      order => @covers(order.batch, order.accepted)
+        and not after.covers(order.batch, order.accepted)
+    )
+    .map(order => order.id)
+}

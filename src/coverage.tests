@@ -92,3 +92,24 @@ test "a step may last from the first day of the calendar to the last" {
   always = days(-719_528, 2_932_896)
   expect register([certificate(1, hmc, always)]).covers(stored([always]), [hmc])
 }
+
+test "an order loses coverage only if it had some, and nothing else covers it" {
+  known = register(
+    [certificate(1, hmc, days(0, 99)), certificate(2, hfa, days(0, 99))],
+    [Suspension { certificate_id: 1, period: days(30, 30) }],
+  )
+
+  orders = [
+    Order { id: 1, batch: stored([days(10, 19)]), accepted: [hmc] },  // It ended the day before.
+    Order { id: 2, batch: stored([days(10, 20)]), accepted: [hmc] },
+    Order { id: 3, batch: stored([days(10, 20)]), accepted: [hmc, hfa] },  // HFA still covers it.
+    Order { id: 4, batch: stored([days(20, 30)]), accepted: [hmc] },       // It was lost already.
+    Order { id: 5, batch: stored([days(40, 45)]), accepted: [hmc] },
+    Order { id: 6, batch: stored([days(41, 45)]), accepted: [hmc] },  // It began the day after.
+  ]
+
+  expect known.orders_losing_coverage(
+    Suspension { certificate_id: 1, period: days(20, 40) },
+    orders,
+  ) == [2, 5]
+}

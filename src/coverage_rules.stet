@@ -101,3 +101,45 @@ pub proof fn one_bad_day_spoils_a_batch(
 
   claim not register.covers(batch, accepted)
 }
+
+// The harm of a false alarm. A suspension costs an order nothing unless the batch was at that
+// certificate's premises on a suspended day. So a notice needs to look at only those orders.
+pub proof fn suspension_spares_other_days_and_premises(
+  register: Register,
+  suspension: Suspension,
+  order: Order,
+) {
+  require every certificate in register.certificates {
+    every step in order.batch.steps {
+      certificate.id != suspension.certificate_id
+        or certificate.premises_id != step.premises_id
+        or step.period.last < suspension.period.first
+        or suspension.period.last < step.period.first
+    }
+  }
+
+  claim not register.orders_losing_coverage(suspension, [order]).has(order.id)
+}
+
+// The harm of a loss with no notice. Only a new suspension has a notice, so verifying a
+// certificate, or shortening or rescinding a suspension, must never take coverage away.
+pub proof fn only_a_new_suspension_takes_coverage(
+  before: Register,
+  after: Register,
+  batch: Batch,
+  accepted: [Int],
+) {
+  require every certificate in before.certificates {
+    not certificate.is_verified or after.certificates.has(certificate)
+  }
+
+  require every remaining in after.suspensions {
+    any earlier in before.suspensions {
+      earlier.certificate_id == remaining.certificate_id
+        and earlier.period.first <= remaining.period.first
+        and remaining.period.last <= earlier.period.last
+    }
+  }
+
+  claim if before.covers(batch, accepted) { after.covers(batch, accepted) }
+}
