@@ -160,6 +160,27 @@ pub fn certificates_for_staff(_: Staff<Text>) -> sql.Writable<Certificates, sql.
   Certificates.rows()
 }
 
+// ## Suspensions
+
+pub type Suspensions {}
+
+Suspensions is tables.Shared {
+  name = "suspension"
+  fixed = ["certificate_id", "first_day"]
+}
+
+pub Suspensions is row_ids.Table {
+  Key = Int
+  fn column() -> row_ids.Column { Suspensions.whole().ids_in("id") }
+}
+
+pub fn suspensions_for_staff(_: Staff<Text>) -> sql.Writable<Suspensions, sql.Everyone> {
+  Suspensions.rows()
+}
+
+// For the coverage check, whoever is asking. package.stet limits who may call this.
+pub fn standing_suspensions() -> sql.Rows<Suspensions> { Suspensions.rows().read_only() }
+
 // ## Batches
 
 pub type Batches {}

@@ -118,5 +118,20 @@ pub Migrations is db.Schema {
       "old.status in ('open', 'allocated')",
     ),
     db_rules.on_delete("order_is_kept", "customer_order", "false"),
+    db.step(
+      "create_suspension",
+      """
+        create table suspension (
+          id bigint primary key,
+          certificate_id bigint not null references certificate,
+          first_day date not null,
+          last_day date check (first_day <= last_day),
+          reason text not null,
+          recorded_by bigint not null references account,
+          recorded_at timestamptz not null default now());
+        create index suspension_by_certificate on suspension (certificate_id, id)
+        """,
+    ),
+    db_rules.on_delete("suspension_is_kept", "suspension", "false"),
   ]
 }

@@ -16,6 +16,7 @@ import ./customers
 import ./database
 import ./directory
 import ./orders
+import ./suspensions
 
 fn add_routes(edit router: http.Router<Text>) {
   accounts.add_routes(edit router)
@@ -24,6 +25,7 @@ fn add_routes(edit router: http.Router<Text>) {
   batches.add_routes(edit router)
   customers.add_routes(edit router)
   orders.add_routes(edit router)
+  suspensions.add_routes(edit router)
   router.health("/healthz", () => true)
 }
 

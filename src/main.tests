@@ -405,3 +405,53 @@ test "a canceled order gives up its batch" {
     expect allocate(order, batch).text_at("code") == "closed"
   })
 }
+
+// ## Suspensions
+
+fn suspend(certificate: Int, first: Int, last: Int? = none, by: TestClient = staff()) -> Reply {
+  body =
+    json.object().put("first_day", january(first)).put("last_day", last.map(day => january(day)))
+  by.post("/certificates/{certificate}/suspensions", body.finish())
+}
+
+test "a suspension stops the offer and delivery of batches that were handled during it" {
+  with_server(() => {
+    shop = open_shop()
+    (before, during, after) = (shop.add_batch(1, 9), shop.add_batch(5, 10), shop.add_batch(13, 15))
+    order = place_order(shop.ann)
+    _ = allocate(order, during)
+    expect suspend(shop.certificate, 10, 12, by: shop.sam.client).status() == 403
+    expect suspend(shop.certificate, 10, 12).status() == 201
+    expect offers(order) == [before, after]
+    expect deliver(order).text_at("code") == "not_covered"
+
+    id = suspend(shop.certificate, 14).int_at("id")
+    expect offers(order) == [before]
+    expect staff().get("/suspensions/{id}").json_at("last_day") == "null"
+    expect listed(staff().get("/suspensions?certificate_id={shop.certificate}")).size == 2
+    expect is_refused_by_database("delete from suspension")
+  })
+}
+
+test "a suspension has to fall on one of its certificate's days" {
+  with_server(() => {
+    certificate = certify(add_body("HMC"), add_premises("Plant"), 10, 20)
+    expect suspend(certificate, 1, 9).text_at("code") == "wrong_days"
+    expect suspend(certificate, 21).text_at("code") == "wrong_days"
+    expect refused_field(suspend(certificate, 15, 14)) == "last_day"
+    expect suspend(99, 15).status() == 404
+    expect suspend(certificate, 1, 10).status() == 201 and suspend(certificate, 20).status() == 201
+  })
+}
+
+test "a certificate that was suspended before it was verified can't shed that" {
+  with_server(() => {
+    shop = open_shop()
+    pending =
+      staff().post("/certificates", certificate_json(shop.hfa, shop.plant, 1, 31)).int_at("id")
+    _ = (suspend(pending, 1), accept(shop.ann, [shop.hfa]), shop.add_batch(1, 2))
+    expect staff().delete("/certificates/{pending}").text_at("code") == "suspended"
+    expect staff().post("/certificates/{pending}/verify", "").status() == 200
+    expect offers(place_order(shop.ann)) == []
+  })
+}

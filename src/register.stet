@@ -5,18 +5,21 @@ import ./access
 import ./batches { Batch }
 import ./certificates { Certificate }
 import ./coverage { Register }
-import ./fields
+import ./suspensions { Suspension }
 
 // Long lists are checked this many batches at a time, which bounds a request's memory, and how long
 // it keeps its core from others.
 pub const chunk_size = 200
 
-// Returns the certificates of all the premises that handled these batches.
+// Returns the certificates of all the premises that handled these batches, and their suspensions.
 pub fn load_for(edit tx: Tx, handled: [Batch]) -> Register {
   premises_ids = Set.of(handled.flat_map(batch => batch.steps.map(step => step.premises_id))).keys()
   rows = access.certificates().where("premises_id = any({premises_ids})")
+  suspended = tx.all<Suspension>(
+    "select * from {access.standing_suspensions()} where certificate_id in (select id from {rows})"
+  )
   Register {
     certificates: tx.all<Certificate>("select * from {rows}").map(row => row.to_check()),
-    suspensions: [],
+    suspensions: suspended.map(row => row.to_check()),
   }
 }

@@ -1,0 +1,80 @@
+// Staff record that a body has suspended a certificate, often from a day that has already passed.
+import error
+import json { Json }
+import sql { Row }
+import time { Date }
+import server/db { Page, Tx }
+import server/http { Created, Staff }
+import server/row
+import server/row_ids { Id }
+import server/verbs { Verbs }
+import ./access { Suspensions }
+import ./certificates { Certificate }
+import ./coverage
+import ./fields { Day, Paging, Remark }
+
+pub fn add_routes(edit router: http.Router<Text>) {
+  router.change("POST /certificates/:id/suspensions", suspend)
+  router.read("GET /suspensions", list_suspensions)
+  router.read("GET /suspensions/:id", show_suspension)
+}
+
+pub data Suspension {
+  id: Id<Suspensions>,
+  certificate_id: Int,
+  first_day: Date,
+  last_day: Date?,  // It's none until further notice.
+  reason: Text,
+  recorded_by: Int,
+  recorded_at: Moment,
+}
+
+pub Suspension is Json { writes_null = true }
+pub Suspension is Row
+
+const end_of_calendar = Date { year: 9999, month: 12, day: 31 }
+
+pub fn Suspension.ends_on(self) -> Date { @last_day else end_of_calendar }
+
+pub fn Suspension.to_check(self) -> coverage.Suspension {
+  coverage.Suspension {
+    certificate_id: @certificate_id,
+    period: fields.period(@first_day, @ends_on()),
+  }
+}
+
+data NewSuspension is Json { first_day: Day, last_day: Day? = none, reason: Remark = "" }
+
+fn suspend(staff: Staff<Text>, edit tx: Tx, id: Int, new: NewSuspension) -> Created<Suspension> {
+  certificate = error.found(tx.find<Certificate>(access.certificates(), id))
+  ends_on = new.last_day else end_of_calendar
+  fields.check_days("last_day", new.first_day, ends_on)
+
+  // That would suspend nothing. Most likely it was meant for a renewal, or the certificate before.
+  if ends_on < certificate.first_day or certificate.last_day < new.first_day {
+    fail error.conflict("that certificate isn't valid on any of those days", code: "wrong_days")
+  }
+
+  // Notices rely on ids being in the order of the commits, which a sequence doesn't promise.
+  rows = access.suspensions_for_staff(staff)
+  next_id = row.required(tx.one<Int>("select coalesce(max(id), 0) + 1 from {rows}"))
+  suspension = row.required(tx.execute_one<Suspension>("""
+    insert into {rows} (id, certificate_id, first_day, last_day, reason, recorded_by)
+    values ({next_id}, {id}, {new.first_day}, {new.last_day}, {new.reason}, {access.staff_id(staff)})
+    returning *
+    """))
+
+  Created(suspension)
+}
+
+data Filter is http.Query { certificate_id: Int? = none }
+
+fn list_suspensions(staff: Staff<Text>, filter: Filter, paging: Paging) -> Page<Suspension> {
+  var rows = access.suspensions_for_staff(staff)
+  if filter.certificate_id is some(id) { rows = rows.where("certificate_id = {id}") }
+  db.page<Suspension>(rows, "id", paging.page())
+}
+
+fn show_suspension(staff: Staff<Text>, id: Int) -> Suspension {
+  error.found(db.find<Suspension>(access.suspensions_for_staff(staff), id))
+}
