@@ -181,6 +181,11 @@ pub fn suspensions_for_staff(_: Staff<Text>) -> sql.Writable<Suspensions, sql.Ev
 // For the coverage check, whoever is asking. package.stet limits who may call this.
 pub fn standing_suspensions() -> sql.Rows<Suspensions> { Suspensions.rows().read_only() }
 
+pub type Notices {}
+Notices is tables.Shared { name = "notice" }
+
+pub fn notices(_: Staff<Text>) -> sql.Writable<Notices, sql.Everyone> { Notices.rows() }
+
 // ## Batches
 
 pub type Batches {}

@@ -133,5 +133,19 @@ pub Migrations is db.Schema {
         """,
     ),
     db_rules.on_delete("suspension_is_kept", "suspension", "false"),
+    db.step(
+      "create_notice",
+      """
+        create table notice (
+          suspension_id bigint not null references suspension,
+          order_id bigint not null references customer_order,
+          batch_id bigint not null references batch,
+          accepted_body_ids bigint[] not null,
+          primary key (suspension_id, order_id));
+        create index step_by_premises on step (premises_id, last_day)
+        """,
+    ),
+    db_rules.on_update("notice_is_final", "notice", "false"),
+    db_rules.on_delete("notice_is_kept", "notice", "false"),
   ]
 }

@@ -15,6 +15,7 @@ import ./certificates
 import ./customers
 import ./database
 import ./directory
+import ./notices
 import ./orders
 import ./suspensions
 
@@ -26,6 +27,7 @@ fn add_routes(edit router: http.Router<Text>) {
   customers.add_routes(edit router)
   orders.add_routes(edit router)
   suspensions.add_routes(edit router)
+  notices.add_routes(edit router)
   router.health("/healthz", () => true)
 }
 

@@ -2,6 +2,7 @@
 import json
 import keys { FakeKeys }
 import sql
+import tasks
 import server/db { Schema }
 import server/scenarios { Reply, TestClient, anonymous, as_user }
 import server/test_db
@@ -453,5 +454,106 @@ test "a certificate that was suspended before it was verified can't shed that" {
     expect staff().delete("/certificates/{pending}").text_at("code") == "suspended"
     expect staff().post("/certificates/{pending}/verify", "").status() == 200
     expect offers(place_order(shop.ann)) == []
+  })
+}
+
+// ## Notices
+
+fn filled_order(customer: Party, batch: Int) -> Int {
+  order = place_order(customer)
+  expect allocate(order, batch).status() == 200
+  order
+}
+
+fn notice(suspension: Int) -> List<Int> {
+  listed(staff().get("/suspensions/{suspension}/notice"), "order_id")
+}
+
+test "a backdated suspension's notice has exactly the orders that lost their coverage" {
+  with_server(() => {
+    (shop, bo) = (open_shop(), add_party("bo", :customer))
+    _ = (accept(bo, [shop.hmc, shop.hfa]), certify(shop.hfa, shop.plant, 1, 31))
+    (ends_on_it, begins_on_it) = (shop.add_batch(5, 10), shop.add_batch(12, 15))
+    (delivered, allocated) =
+      (filled_order(shop.ann, ends_on_it), filled_order(shop.ann, begins_on_it))
+    expect deliver(delivered).status() == 200
+
+    // None of these is affected. Bo's is still covered by HFA.
+    _ = (
+      filled_order(shop.ann, shop.add_batch(5, 9)),
+      filled_order(shop.ann, shop.add_batch(13, 15)),
+    )
+    _ = (place_order(shop.ann), filled_order(bo, ends_on_it))
+    _ = staff().post("/orders/{filled_order(shop.ann, ends_on_it)}/cancel", "")
+
+    id = suspend(shop.certificate, 10, 12).int_at("id")
+    expect notice(id) == [delivered, allocated]
+    expect staff().get("/suspensions/{id}/notice").text_at("items.0.batch_reference") == "L5-10"
+    customers = staff().get("/suspensions/{id}/customers")
+    expect listed(customers) == [shop.ann.id]
+    expect customers.text_at("items.0.contact") == "ann@example.com"
+    expect shop.ann.client.get("/suspensions/{id}/notice").status() == 403
+    expect staff().get("/suspensions/99/notice").status() == 404
+
+    // They can't lose it twice, and giving one another batch doesn't rewrite the notice.
+    expect notice(suspend(shop.certificate, 10, 12).int_at("id")) == []
+    expect allocate(allocated, shop.add_batch(20, 21)).status() == 200
+    expect listed(staff().get("/suspensions/{id}/notice"), "batch_id") == [ends_on_it, begins_on_it]
+    expect is_refused_by_database("update notice set batch_id = 1")
+    expect is_refused_by_database("delete from notice")
+  })
+}
+
+test "a customer who has since dropped the body is still notified, even if the batch is withdrawn" {
+  with_server(() => {
+    shop = open_shop()
+    batch = shop.add_batch(1, 2)
+    order = filled_order(shop.ann, batch)
+    _ = (deliver(order), accept(shop.ann, []), staff().post("/batches/{batch}/withdraw", ""))
+    expect notice(suspend(shop.certificate, 1).int_at("id")) == [order]
+  })
+}
+
+test "an allocation that races a suspension is either refused or on its notice" {
+  with_server(() => {
+    shop = open_shop()
+    (batch, order) = (shop.add_batch(1, 2), place_order(shop.ann))
+    replies = simulate(only: [], () => {
+      tasks.map_index(2, i => if i == 0 {
+        allocate(order, batch)
+      } else {
+        suspend(shop.certificate, 1)
+      })
+    })
+
+    expect replies[0].status() == 200 or replies[0].text_at("code") == "not_covered"
+    expect notice(replies[1].int_at("id")) == if replies[0].status() == 200 { [order] } else { [] }
+  })
+}
+
+test "if two suspensions at once take an order's coverage between them, the later one lists it" {
+  with_server(() => {
+    shop = open_shop()
+    _ = accept(shop.ann, [shop.hmc, shop.hfa])
+    certificates = [shop.certificate, certify(shop.hfa, shop.plant, 1, 31)]
+    order = filled_order(shop.ann, shop.add_batch(1, 2))
+    ids = simulate(
+      only: [],
+      () => tasks.map_index(2, i => suspend(certificates[i], 1).int_at("id")),
+    )
+    expect ids.sorted().map(id => notice(id)) == [[], [order]]
+  })
+}
+
+test "whatever fails, a retried suspension is saved once, with its notice" {
+  set_time_limit(5m)
+  with_server(() => {
+    shop = open_shop()
+    order = filled_order(shop.ann, shop.add_batch(1, 2))
+    retrying = staff().with_header("idempotency-key", "k")
+    _ = simulate(() => suspend(shop.certificate, 1, by: retrying))
+    id = suspend(shop.certificate, 1, by: retrying).int_at("id")
+    expect listed(staff().get("/suspensions")) == [id]
+    expect notice(id) == [order]
   })
 }

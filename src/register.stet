@@ -12,14 +12,15 @@ import ./suspensions { Suspension }
 pub const chunk_size = 200
 
 // Returns the certificates of all the premises that handled these batches, and their suspensions.
-pub fn load_for(edit tx: Tx, handled: [Batch]) -> Register {
+// `before_suspension` leaves out that one and all that were recorded after it.
+pub fn load_for(edit tx: Tx, handled: [Batch], before_suspension: Int? = none) -> Register {
   premises_ids = Set.of(handled.flat_map(batch => batch.steps.map(step => step.premises_id))).keys()
   rows = access.certificates().where("premises_id = any({premises_ids})")
-  suspended = tx.all<Suspension>(
-    "select * from {access.standing_suspensions()} where certificate_id in (select id from {rows})"
-  )
+  var suspended = access.standing_suspensions().where("certificate_id in (select id from {rows})")
+  if before_suspension is some(id) { suspended = suspended.where("id < {id}") }
+
   Register {
     certificates: tx.all<Certificate>("select * from {rows}").map(row => row.to_check()),
-    suspensions: suspended.map(row => row.to_check()),
+    suspensions: tx.all<Suspension>("select * from {suspended}").map(row => row.to_check()),
   }
 }

@@ -12,6 +12,7 @@ import ./access { Suspensions }
 import ./certificates { Certificate }
 import ./coverage
 import ./fields { Day, Paging, Remark }
+import ./notices
 
 pub fn add_routes(edit router: http.Router<Text>) {
   router.change("POST /certificates/:id/suspensions", suspend)
@@ -64,6 +65,12 @@ fn suspend(staff: Staff<Text>, edit tx: Tx, id: Int, new: NewSuspension) -> Crea
     returning *
     """))
 
+  notices.draw_up(
+    staff,
+    edit tx,
+    suspension,
+    access.orders(access.for_any_customer(staff)).read_only(),
+  )
   Created(suspension)
 }
 

@@ -1,0 +1,93 @@
+// A suspension's notice lists the orders that lost their coverage by it, and so whom to notify.
+// It's saved with the suspension, and later changes to the orders take nothing off it.
+import error
+import json { Json }
+import sql { Row }
+import server/db { Page, Tx }
+import server/http { Staff }
+import server/verbs { Verbs }
+import ./access { Notices, Orders }
+import ./batches
+import ./coverage
+import ./fields { Paging }
+import ./register
+import ./suspensions { Suspension }
+
+pub fn add_routes(edit router: http.Router<Text>) {
+  router.query("GET /suspensions/:id/notice", list_entries)
+  router.query("GET /suspensions/:id/customers", list_customers)
+}
+
+// An order with the batch and the bodies that it was judged by, as a notice keeps it.
+data Judged is Row {
+  suspension_id: Int,
+  order_id: Int,
+  batch_id: Int,
+  accepted_body_ids: List<Int>,
+}
+
+// Adds those of `orders` that were covered until this suspension came, and weren't after it.
+pub fn draw_up(staff: Staff<Text>, edit tx: Tx, suspension: Suspension, orders: sql.Rows<Orders>) {
+  all_batches = access.batches_for_staff(staff)
+
+  // No other order can be affected, by `coverage.suspension_spares_other_days_and_premises`.
+  exposed = tx.all<Int>("""
+    select id from {orders} where batch_id in (
+      select batch_id from {access.steps_of(all_batches)}
+      where first_day <= {suspension.ends_on()} and last_day >= {suspension.first_day}
+        and premises_id = (
+          select premises_id from {access.certificates()} where id = {suspension.certificate_id}))
+    order by batch_id
+    """)
+
+  for ids in exposed.chunks(register.chunk_size) {
+    judged = tx.all<Judged>("""
+      select {suspension.id}::bigint as suspension_id, id as order_id, batch_id, accepted_body_ids
+      from {orders} where id = any({ids}) and batch_id is not null and accepted_body_ids is not null
+      """)
+    handled = batches.load(edit tx, all_batches, judged.map(order => order.batch_id))
+    earlier = register.load_for(edit tx, handled, before_suspension: suspension.id.value)
+    lost = earlier.orders_losing_coverage(suspension.to_check(), to_check(judged, handled))
+    _ = tx.insert_all(access.notices(staff), judged.filter(order => lost.has(order.order_id)))
+  }
+}
+
+fn to_check(orders: [Judged], handled: [batches.Batch]) -> List<coverage.Order> {
+  by_id = Map.of(handled, batch => (batch.id.value, batch.to_check()))
+  orders.map(order => coverage.Order {
+    id: order.order_id,
+    batch: by_id.get(order.batch_id) else panic("a foreign key keeps an order's batch"),
+    accepted: order.accepted_body_ids,
+  })
+}
+
+// Fails with 404 if there's no such suspension, so that a wrong id doesn't read as an empty notice.
+fn notice_of(staff: Staff<Text>, edit tx: Tx, id: Int) -> sql.Rows<Notices> {
+  _ = error.found(tx.find<Suspension>(access.suspensions_for_staff(staff), id))
+  access.notices(staff).where("suspension_id = {id}").read_only()
+}
+
+data Entry is Json, Row { order_id: Int, customer_id: Int, batch_id: Int, batch_reference: Text }
+
+fn list_entries(staff: Staff<Text>, edit tx: Tx, id: Int, paging: Paging) -> Page<Entry> {
+  notice = notice_of(staff, edit tx, id)
+  entries: sql.Rows<Entry> = """
+    select notice.order_id, customer_order.customer_id, notice.batch_id,
+      batch.reference as batch_reference
+    from {notice}
+      join {access.orders(access.for_any_customer(staff))} on customer_order.id = notice.order_id
+      join {access.batches_for_staff(staff)} on batch.id = notice.batch_id
+    """
+  tx.page<Entry>(entries, "order_id", paging.page())
+}
+
+data Customer is Json, Row { id: Int, name: Text, contact: Text }
+
+fn list_customers(staff: Staff<Text>, edit tx: Tx, id: Int, paging: Paging) -> Page<Customer> {
+  notice = notice_of(staff, edit tx, id)
+  caller = access.for_any_customer(staff)
+  customers = access.customers(caller).where("""
+    id in (select customer_id from {access.orders(caller)} where id in (select order_id from {notice}))
+    """)
+  tx.page<Customer>(customers, "id", paging.page())
+}
