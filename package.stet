@@ -8,5 +8,5 @@ limits src/main.stet
   // One file says which rows a statement can reach. Plain SQL can reach any.
   only src/access may use server/tables
   only src/orders may use src/access.available_batches
-  only src/register may use src/access.standing_suspensions
+  only src/register, src/notices may use src/access.standing_suspensions
   nobody may use db.unchecked

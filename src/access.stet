@@ -179,7 +179,9 @@ pub fn suspensions_for_staff(_: Staff<Text>) -> sql.Writable<Suspensions, sql.Ev
 }
 
 // For the coverage check, whoever is asking. package.stet limits who may call this.
-pub fn standing_suspensions() -> sql.Rows<Suspensions> { Suspensions.rows().read_only() }
+pub fn standing_suspensions() -> sql.Rows<Suspensions> {
+  Suspensions.rows().where("rescinded_at is null").read_only()
+}
 
 pub type Notices {}
 Notices is tables.Shared { name = "notice" }

@@ -147,5 +147,19 @@ pub Migrations is db.Schema {
     ),
     db_rules.on_update("notice_is_final", "notice", "false"),
     db_rules.on_delete("notice_is_kept", "notice", "false"),
+    db.step(
+      "add_suspension_rescinded",
+      """
+        alter table suspension add column rescinded_at timestamptz
+        """,
+    ),
+    db_rules.on_update(
+      "suspension_only_shrinks",
+      "suspension",
+      """
+        old.rescinded_at is null and new.certificate_id = old.certificate_id
+          and new.first_day = old.first_day and (old.last_day is null or new.last_day <= old.last_day)
+        """,
+    ),
   ]
 }

@@ -557,3 +557,60 @@ test "whatever fails, a retried suspension is saved once, with its notice" {
     expect notice(id) == [order]
   })
 }
+
+// ## Lifting and rescinding
+
+fn lift(suspension: Int, last: Int) -> Reply {
+  staff()
+    .post("/suspensions/{suspension}/lift", json.object().put("last_day", january(last)).finish())
+}
+
+fn rescind(suspension: Int) -> Reply { staff().post("/suspensions/{suspension}/rescind", "") }
+
+fn covered_again(suspension: Int) -> List<Bool> {
+  page = staff().get("/suspensions/{suspension}/notice")
+  List.filled_by(
+    page.int_at("items.size"),
+    at => page.json_at("items.{at}.is_covered_again") == "true",
+  )
+}
+
+test "lifting or rescinding a suspension gives coverage back, and can't take any" {
+  with_server(() => {
+    shop = open_shop()
+    (early, late) = (shop.add_batch(5, 10), shop.add_batch(11, 15))
+    orders = [filled_order(shop.ann, early), filled_order(shop.ann, late)]
+    id = suspend(shop.certificate, 5).int_at("id")
+    expect covered_again(id) == [false, false]
+
+    expect refused_field(lift(id, 4)) == "last_day"
+    expect lift(id, 10).text_at("last_day") == "2027-01-10"
+    expect offers(orders[0]) == [late] and covered_again(id) == [false, true]
+    expect lift(id, 11).text_at("code") == "longer"
+    expect is_refused_by_database("update suspension set last_day = last_day + 1")
+    expect is_refused_by_database("update suspension set last_day = null")
+
+    expect rescind(id).status() == 200
+    expect offers(orders[0]) == [early, late] and covered_again(id) == [true, true]
+    expect notice(id) == orders
+    expect lift(id, 9).text_at("code") == "rescinded"
+    expect is_refused_by_database("update suspension set rescinded_at = null")
+  })
+}
+
+test "when a suspension is replaced by a correction, the correction's notice misses nobody" {
+  with_server(() => {
+    shop = open_shop()
+    (early, late) =
+      (filled_order(shop.ann, shop.add_batch(1, 2)), filled_order(shop.ann, shop.add_batch(11, 15)))
+    mistaken = suspend(shop.certificate, 1).int_at("id")
+    (correct, repeated) =
+      (suspend(shop.certificate, 10).int_at("id"), suspend(shop.certificate, 10).int_at("id"))
+    expect notice(mistaken) == [early, late] and notice(correct) == []
+
+    for _ in 0..2 { expect lift(mistaken, 5).status() == 200 }
+    expect notice(correct) == [late] and notice(repeated) == []
+    expect rescind(correct).status() == 200
+    expect notice(repeated) == [late]
+  })
+}

@@ -48,8 +48,25 @@ pub fn draw_up(staff: Staff<Text>, edit tx: Tx, suspension: Suspension, orders: 
     handled = batches.load(edit tx, all_batches, judged.map(order => order.batch_id))
     earlier = register.load_for(edit tx, handled, before_suspension: suspension.id.value)
     lost = earlier.orders_losing_coverage(suspension.to_check(), to_check(judged, handled))
-    _ = tx.insert_all(access.notices(staff), judged.filter(order => lost.has(order.order_id)))
+    _ = tx.insert_all(
+      access.notices(staff),
+      judged.filter(order => lost.has(order.order_id)),
+      on_conflict: "do nothing",
+    )
   }
+}
+
+// Call this once a suspension has been shortened or rescinded. A later one may have left an order
+// off its notice only because this one had already taken its coverage, and now has to list it.
+pub fn hand_on(staff: Staff<Text>, edit tx: Tx, amended_id: Int) {
+  notice = notice_of(staff, edit tx, amended_id)
+  listed = access.orders(access.for_any_customer(staff))
+    .where("id in (select order_id from {notice})")
+    .read_only()
+  later = tx.all<Suspension>(
+    "select * from {access.standing_suspensions()} where id > {amended_id} order by id"
+  )
+  for suspension in later { draw_up(staff, edit tx, suspension, listed) }
 }
 
 fn to_check(orders: [Judged], handled: [batches.Batch]) -> List<coverage.Order> {
@@ -67,18 +84,42 @@ fn notice_of(staff: Staff<Text>, edit tx: Tx, id: Int) -> sql.Rows<Notices> {
   access.notices(staff).where("suspension_id = {id}").read_only()
 }
 
-data Entry is Json, Row { order_id: Int, customer_id: Int, batch_id: Int, batch_reference: Text }
+data EntryRow is Row { judged: Judged, customer_id: Int, batch_reference: Text }
+
+data Entry is Json {
+  order_id: Int,
+  customer_id: Int,
+  batch_id: Int,
+  batch_reference: Text,
+  is_covered_again: Bool,  // A lifted suspension or a new certificate can make this true.
+}
 
 fn list_entries(staff: Staff<Text>, edit tx: Tx, id: Int, paging: Paging) -> Page<Entry> {
   notice = notice_of(staff, edit tx, id)
-  entries: sql.Rows<Entry> = """
-    select notice.order_id, customer_order.customer_id, notice.batch_id,
-      batch.reference as batch_reference
+  all_batches = access.batches_for_staff(staff)
+  rows: sql.Rows<EntryRow> = """
+    select notice.*, customer_order.customer_id, batch.reference as batch_reference
     from {notice}
       join {access.orders(access.for_any_customer(staff))} on customer_order.id = notice.order_id
-      join {access.batches_for_staff(staff)} on batch.id = notice.batch_id
+      join {all_batches} on batch.id = notice.batch_id
     """
-  tx.page<Entry>(entries, "order_id", paging.page())
+  page = tx.page<EntryRow>(rows, "order_id", paging.page())
+
+  handled = batches.load(edit tx, all_batches, page.items.map(row => row.judged.batch_id))
+  current = register.load_for(edit tx, handled)
+  orders = to_check(page.items.map(row => row.judged), handled)
+  var entries = List<Entry>()
+  for at, row in page.items {
+    entries.push(Entry {
+      order_id: row.judged.order_id,
+      customer_id: row.customer_id,
+      batch_id: row.judged.batch_id,
+      batch_reference: row.batch_reference,
+      is_covered_again: current.covers(orders[at].batch, orders[at].accepted),
+    })
+  }
+
+  Page { items: entries, next: page.next }
 }
 
 data Customer is Json, Row { id: Int, name: Text, contact: Text }

@@ -18,6 +18,8 @@ pub fn add_routes(edit router: http.Router<Text>) {
   router.change("POST /certificates/:id/suspensions", suspend)
   router.read("GET /suspensions", list_suspensions)
   router.read("GET /suspensions/:id", show_suspension)
+  router.change("POST /suspensions/:id/lift", lift)
+  router.change("POST /suspensions/:id/rescind", rescind)
 }
 
 pub data Suspension {
@@ -28,6 +30,7 @@ pub data Suspension {
   reason: Text,
   recorded_by: Int,
   recorded_at: Moment,
+  rescinded_at: Moment?,
 }
 
 pub Suspension is Json { writes_null = true }
@@ -84,4 +87,51 @@ fn list_suspensions(staff: Staff<Text>, filter: Filter, paging: Paging) -> Page<
 
 fn show_suspension(staff: Staff<Text>, id: Int) -> Suspension {
   error.found(db.find<Suspension>(access.suspensions_for_staff(staff), id))
+}
+
+// ## Lifting and rescinding
+// These only ever give coverage back. To suspend more days, staff record another suspension, which
+// has a notice of its own.
+
+fn find_standing(staff: Staff<Text>, edit tx: Tx, id: Int) -> Suspension {
+  suspension = error.found(tx.find<Suspension>(access.suspensions_for_staff(staff), id))
+  if suspension.rescinded_at is not none {
+    fail error.conflict("that suspension has been rescinded", code: "rescinded")
+  }
+
+  suspension
+}
+
+data Lifting is Json { last_day: Day }
+
+// The suspension still counts through `last_day`.
+fn lift(staff: Staff<Text>, edit tx: Tx, id: Int, lifting: Lifting) -> Suspension {
+  suspension = find_standing(staff, edit tx, id)
+  fields.check_days("last_day", suspension.first_day, lifting.last_day)
+  if lifting.last_day > suspension.ends_on() {
+    fail error.conflict("to suspend more days, record another suspension", code: "longer")
+  }
+
+  amend(staff, edit tx, id, "last_day = {lifting.last_day}")
+}
+
+// For a suspension that was recorded by mistake, or that the body has overturned.
+fn rescind(staff: Staff<Text>, edit tx: Tx, id: Int) -> Suspension {
+  _ = find_standing(staff, edit tx, id)
+  amend(staff, edit tx, id, "rescinded_at = now()")
+}
+
+fn amend(
+  staff: Staff<Text>,
+  edit tx: Tx,
+  id: Int,
+  change: sql.Assign<Suspensions, sql.Everyone>,
+) -> Suspension {
+  amended = row.required(
+    tx.execute_one<Suspension>(
+      "update {access.suspensions_for_staff(staff)} set {change} where id = {id} returning *"
+    )
+  )
+  notices.hand_on(staff, edit tx, id)
+  amended
 }
