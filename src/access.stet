@@ -261,3 +261,7 @@ pub fn orders(caller: CustomerOrStaff) -> sql.Writable<Orders, sql.Everyone> {
   rows = Orders.rows()
   if caller.is_staff { rows } else { rows.restrict_to("customer_id = {caller.id}") }
 }
+
+pub fn ordered_batches(caller: CustomerOrStaff) -> sql.Rows<Batches> {
+  Batches.rows().where("id in (select batch_id from {orders(caller)})").read_only()
+}

@@ -98,13 +98,52 @@ pub fn Register.body_covers(self, body_id: Int, meat: Meat, step: Step) -> Bool 
   true
 }
 
+// Returns each body that covers the step, once.
+pub fn Register.covering_bodies(self, meat: Meat, step: Step) -> List<Int> {
+  claim every body_id: Int {
+    result.has(body_id) == is_step_covered(@certificates, @suspensions, body_id, meat, step)
+  }
+
+  var bodies = List<Int>()
+  for at, certificate in @certificates {
+    invariant every body_id in bodies {
+      is_step_covered(@certificates, @suspensions, body_id, meat, step)
+    }
+
+    invariant every body_id: Int {
+      if is_step_covered(@certificates, @suspensions, body_id, meat, step)
+          and is_certified(
+            @certificates[..at],
+            @suspensions,
+            body_id,
+            meat,
+            step,
+            step.period.first,
+          ) {
+        bodies.has(body_id)
+      }
+    }
+
+    // Any such body has a certificate for the step's first day.
+    if not certificate.applies_to(meat, step) or not certificate.period.has(step.period.first) {
+      continue
+    }
+
+    if @body_covers(certificate.body_id, meat, step) { bodies.push_unique(certificate.body_id) }
+  }
+
+  bodies
+}
+
 // Whether each step is covered by one of the accepted bodies. A batch with no steps has nothing to
 // show for itself, so it isn't covered.
 pub fn Register.covers(self, batch: Batch, accepted: [Int]) -> Bool {
   claim result == is_covered(@certificates, @suspensions, batch, accepted)
 
   not batch.steps.is_empty()
-    and batch.steps.all(step => accepted.any(body_id => @body_covers(body_id, batch.meat, step)))
+    and batch.steps.all(
+      step => @covering_bodies(batch.meat, step).any(body_id => accepted.has(body_id))
+    )
 }
 
 // An order that has been given a batch, with the bodies that its customer accepted at the time.

@@ -17,6 +17,7 @@ import ./database
 import ./directory
 import ./notices
 import ./orders
+import ./reports
 import ./suspensions
 
 fn add_routes(edit router: http.Router<Text>) {
@@ -28,6 +29,7 @@ fn add_routes(edit router: http.Router<Text>) {
   orders.add_routes(edit router)
   suspensions.add_routes(edit router)
   notices.add_routes(edit router)
+  reports.add_routes(edit router)
   router.health("/healthz", () => true)
 }
 

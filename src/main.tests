@@ -614,3 +614,24 @@ test "when a suspension is replaced by a correction, the correction's notice mis
     expect notice(repeated) == [late]
   })
 }
+
+// ## Reports
+
+test "a report shows which bodies cover each step" {
+  with_server(() => {
+    shop = open_shop()
+    _ = (certify(shop.hfa, shop.plant, 1, 6), certify(shop.hmc, shop.plant, 2, 20))
+    (batch, unfilled) = (shop.add_batch(5, 10), place_order(shop.ann))
+    path = "/orders/{filled_order(shop.ann, batch)}/coverage"
+    report = shop.sam.client.get("/batches/{batch}/coverage")
+    expect report.json_at("steps.0.covering_body_ids") == "[{shop.hmc},{shop.hfa}]"
+    expect report.json_at("steps.1.covering_body_ids") == "[{shop.hmc}]"
+    expect shop.ann.client.get(path).json_at("is_covered") == "true"
+
+    // Either of HMC's certificates would do, so both have to be suspended.
+    for id in listed(staff().get("/certificates")) { _ = suspend(id, 10) }
+    expect shop.ann.client.get(path).json_at("is_covered") == "false"
+    expect shop.ann.client.get(path).json_at("steps.1.covering_body_ids") == "[]"
+    expect shop.ann.client.get("/orders/{unfilled}/coverage").text_at("code") == "no_batch"
+  })
+}

@@ -24,16 +24,16 @@ pub fn add_routes(edit router: http.Router<Text>) {
   router.change("POST /orders/:id/cancel", cancel)
 }
 
-table Status | is_closed: Bool {
-  open       | false
-  allocated  | false
-  delivered  | true
-  canceled   | true
+pub table Status | is_closed: Bool {
+  open           | false
+  allocated      | false
+  delivered      | true
+  canceled       | true
 }
 
-Status is Json, Row
+pub Status is Json, Row
 
-data Order {
+pub data Order {
   id: Id<Orders>,
   customer_id: Int,
   meat: Meat,
@@ -45,8 +45,8 @@ data Order {
   accepted_body_ids: List<Int>?,
 }
 
-Order is Json { writes_null = true }
-Order is Row
+pub Order is Json { writes_null = true }
+pub Order is Row
 
 data NewOrder is Json { meat: Meat, details: Remark = "" }
 
