@@ -635,3 +635,198 @@ test "a report shows which bodies cover each step" {
     expect shop.ann.client.get("/orders/{unfilled}/coverage").text_at("code") == "no_batch"
   })
 }
+
+// ## A model
+// It's written from the spec's words, and keeps the days of each certificate and suspension as a
+// list. Bodies, premises, customers and the rest are known by their positions.
+
+type Few = Int where 0 <= it <= 1
+type Pick = Int where 0 <= it <= 11
+type Early = Int where 1 <= it <= 6
+
+type Action =
+  | certify(body: Few, premises: Few, from: Early, to: Early, stores: Bool)
+  | accept(customer: Few, first_body: Bool, second_body: Bool)
+  | allocate(order: Pick, batch: Pick)
+  | deliver(order: Pick)
+  | cancel(order: Pick)
+  | suspend(certificate: Pick, from: Early, to: Early)
+  | lift(suspension: Pick)
+  | rescind(suspension: Pick)
+
+type Actions = List<Action> where it.size <= 16
+
+data ModelCertificate { id: Int, body: Int, premises: Int, days: List<Int>, stores: Bool }
+data ModelSuspension { id: Int, certificate_id: Int, days: List<Int> }
+data ModelStep { premises: Int, is_storage: Bool, days: List<Int> }
+data ModelBatch { id: Int, steps: List<ModelStep> }
+
+data ModelOrder {
+  id: Int,
+  customer: Int,
+  batch: Int? = none,
+  bodies: List<Int> = [],
+  is_closed: Bool = false,
+}
+
+data Model {
+  bodies: List<Int>,
+  premises: List<Int>,
+  customers: List<Party>,
+  accepted: List<List<Int>> = [[], []],
+  certificates: List<ModelCertificate> = [],
+  suspensions: List<ModelSuspension> = [],
+  batches: List<ModelBatch> = [],
+  orders: List<ModelOrder> = [],
+}
+
+fn days_between(a: Int, b: Int) -> List<Int> {
+  List.filled_by((a - b).abs() + 1, n => min(a, b) + n)
+}
+
+fn Model.held_certificate(self, step: ModelStep, body: Int, day: Int) -> Bool {
+  @certificates.any(held => {
+    held.body == body
+      and held.premises == step.premises
+      and (held.stores or not step.is_storage)
+      and held.days.has(day)
+      and not @suspensions.any(s => s.certificate_id == held.id and s.days.has(day))
+  })
+}
+
+fn Model.is_covered(self, batch: Int, bodies: [Int]) -> Bool {
+  @batches[batch].steps.all(
+    step => bodies.any(body => step.days.all(day => @held_certificate(step, body, day)))
+  )
+}
+
+fn Model.uncovered_orders(self) -> List<Int> {
+  @orders
+    .filter(order => order.batch is some(batch) and not @is_covered(batch, order.bodies))
+    .map(order => order.id)
+}
+
+// Gives the order the batch if the rules allow it, and expects the server to have done the same.
+fn Model.fill(edit self, at: Int, batch: Int?, closes: Bool, reply: Reply) {
+  bodies = @accepted[@orders[at].customer]
+  may = not @orders[at].is_closed and batch is some(wanted) and @is_covered(wanted, bodies)
+  expect reply.status() == if may { 200 } else { 409 }
+  if may {
+    @orders[at] = ModelOrder { ..@orders[at], batch, bodies, is_closed: closes }
+  }
+}
+
+// Does the action on both the server and the model.
+fn Model.act(edit self, action: Action) {
+  match action {
+    :certify(body, premises, from, to, stores) => {
+      days = days_between(from, to)
+      if @certificates.any(
+        c => (c.body, c.premises, c.stores) == (body, premises, stores) and c.days == days
+      ) {
+        return
+      }
+
+      scope = if stores { Scope {} } else { Scope { activities: ["slaughter"] } }
+      id = certify(@bodies[body], @premises[premises], min(from, to), max(from, to), scope)
+      @certificates.push(ModelCertificate { id, body, premises, days, stores })
+    }
+    :accept(customer, first_body, second_body) => {
+      @accepted[customer] = [0, 1].filter(body => [first_body, second_body][body])
+      expect accept(@customers[customer], @accepted[customer].map(body => @bodies[body])).status()
+        == 200
+    }
+    :allocate(order, batch) => {
+      (at, wanted) = (order % @orders.size, batch % @batches.size)
+      @fill(at, wanted, false, allocate(@orders[at].id, @batches[wanted].id))
+    }
+    :deliver(order) => {
+      at = order % @orders.size
+      @fill(at, @orders[at].batch, true, deliver(@orders[at].id))
+    }
+    :cancel(pick) => {
+      edit order = @orders[pick % @orders.size]
+      expect staff().post("/orders/{order.id}/cancel", "").status()
+        == if order.is_closed { 409 } else { 200 }
+      if not order.is_closed {
+        order = ModelOrder { id: order.id, customer: order.customer, is_closed: true }
+      }
+    }
+    :suspend(pick, from, to) => {
+      (certificate, days) = (@certificates[pick % @certificates.size], days_between(from, to))
+      reply = suspend(certificate.id, min(from, to), max(from, to))
+      if not days.any(day => certificate.days.has(day)) {
+        expect reply.status() == 409
+        return
+      }
+
+      (id, lost_before) = (reply.int_at("id"), @uncovered_orders())
+      @suspensions.push(ModelSuspension { id, certificate_id: certificate.id, days })
+      expect notice(id) == @uncovered_orders().filter(order => not lost_before.has(order))
+    }
+    :lift(pick) => if not @suspensions.is_empty() {
+      edit suspension = @suspensions[pick % @suspensions.size]
+      suspension.days.truncate(1)
+      expect lift(suspension.id, suspension.days[0]).status() == 200
+    }
+    :rescind(pick) => if not @suspensions.is_empty() {
+      expect rescind(@suspensions.remove(pick % @suspensions.size).id).status() == 200
+    }
+  }
+}
+
+// Starts with filled orders, so that nearly every action has something to affect.
+fn busy_model() -> Model {
+  var model = Model {
+    bodies: [add_body("HMC"), add_body("HFA")],
+    premises: [add_premises("Abattoir"), add_premises("Cold store")],
+    customers: [add_party("ann", :customer), add_party("bo", :customer)],
+  }
+
+  sam = add_party("sam", :supplier)
+  for (killed, store, through) in [(1, 0, 2), (2, 1, 5), (5, 1, 6)] {
+    id = enter_batch(sam, "L{killed}", [
+      handled("slaughter", model.premises[0], killed, killed),
+      handled("storage", model.premises[store], killed + 1, through),
+    ]).int_at("id")
+    model.batches.push(ModelBatch {
+      id,
+      steps: [
+        ModelStep { premises: 0, is_storage: false, days: [killed] },
+        ModelStep { premises: store, is_storage: true, days: days_between(killed + 1, through) },
+      ],
+    })
+  }
+
+  for at in 0..6 {
+    model.orders.push(ModelOrder { id: place_order(model.customers[at % 2]), customer: at % 2 })
+  }
+
+  model.act(:certify(0, 0, 1, 6, true))
+  model.act(:certify(0, 1, 1, 3, true))
+  model.act(:certify(0, 1, 4, 6, true))
+  model.act(:certify(1, 0, 1, 4, false))
+  model.act(:accept(0, true, false))
+  model.act(:accept(1, true, true))
+  for at in 0..6 { model.act(:allocate(at, at)) }
+  model
+}
+
+test "offers and notices agree with the model" (actions: Actions) {
+  set_time_limit(5m)
+  with_server(() => {
+    var model = busy_model()
+    for action in actions {
+      model.act(action)
+      for order in model.orders[..2] {
+        covered = [0, 1, 2].filter(batch => model.is_covered(batch, model.accepted[order.customer]))
+        expect offers(order.id) == covered.map(batch => model.batches[batch].id)
+      }
+
+      // Whatever happened, nobody has uncovered meat without being on a standing suspension's
+      // notice.
+      notified = model.suspensions.flat_map(suspension => notice(suspension.id))
+      expect model.uncovered_orders().all(order => notified.has(order))
+    }
+  })
+}
