@@ -3,7 +3,9 @@ import json
 import keys { FakeKeys }
 import sql
 import tasks
+import server/access_test { Customer }
 import server/db { Schema }
+import server/request_search
 import server/scenarios { Reply, TestClient, anonymous, as_user }
 import server/test_db
 
@@ -628,6 +630,9 @@ test "a report shows which bodies cover each step" {
     expect report.json_at("steps.1.covering_body_ids") == "[{shop.hmc}]"
     expect shop.ann.client.get(path).json_at("is_covered") == "true"
 
+    expect add_party("bo", :customer).client.get(path).status() == 404
+    expect add_party("tariq", :supplier).client.get("/batches/{batch}/coverage").status() == 404
+
     // Either of HMC's certificates would do, so both have to be suspended.
     for id in listed(staff().get("/certificates")) { _ = suspend(id, 10) }
     expect shop.ann.client.get(path).json_at("is_covered") == "false"
@@ -829,4 +834,77 @@ test "offers and notices agree with the model" (actions: Actions) {
       expect model.uncovered_orders().all(order => notified.has(order))
     }
   })
+}
+
+// ## Every route
+
+fn with_common_body(scene: fn()) {
+  with_server(() => {
+    _ = add_body("HMC")
+    scene()
+  })
+}
+
+// A supplier and a caterer who deal only with each other, and have been through every route.
+fn set_up_business(name: Str) -> Customer {
+  (supplier, caterer) =
+    (add_party("{name} meats", :supplier), add_party("{name} catering", :customer))
+  (body_id, plant) = (listed(staff().get("/bodies"))[0], add_premises("{name} plant"))
+  certificate = certify(body_id, plant, 1, 31)
+  _ = supplier.client.post("/certificates", certificate_json(body_id, plant, 1, 9))
+  _ = accept(caterer, [body_id])
+  for day in [2, 3] {
+    batch =
+      enter_batch(supplier, "{name} {day}", [handled("slaughter", plant, day, day)]).int_at("id")
+    order = filled_order(caterer, batch)
+    _ = caterer.client.get("/orders/{order}/coverage")
+    if day == 2 { _ = deliver(order) }
+  }
+
+  _ = lift(suspend(certificate, 2).int_at("id"), 2)
+  Customer {
+    people: [caterer.client, supplier.client],
+    staff: [staff()],
+    staff_only: [
+      "/accounts",
+      "/suspensions/*",
+      "POST /bodies",
+      "DELETE /certificates/:id",
+      "/certificates/:id/verify",
+      "/certificates/:id/suspensions",
+      "/orders/:id/batch",
+      "/orders/:id/deliver",
+    ],
+    refused: [
+      (caterer.client, "/batches/*"),
+      (caterer.client, "POST /premises"),
+      (caterer.client, "POST /certificates"),
+      (supplier.client, "/orders/*"),
+      (supplier.client, "/customers/*"),
+    ],
+  }
+}
+
+// This finds each route by itself, including any that's added later.
+test "each route keeps businesses apart" {
+  set_time_limit(5m)
+  access_test.run(with_common_body, set_up_business, [
+    // The register is common to all, since one abattoir serves many suppliers.
+    :shared_input("POST /batches", "premises_id"),
+    :shared("/bodies"),
+    :shared("/premises"),
+    :shared("/certificates"),
+    :shared("GET /certificates/:id"),
+    // A caterer is offered any supplier's batches, though only for an order of their own.
+    :shared_reply("GET /orders/:id/offers"),
+    // Trying this would sign the test's own people out. The first test in this file covers it.
+    :untested("POST /accounts/:id/token"),
+  ])
+}
+
+test "no sequence of requests gets a 500, or breaks one of the database's rules" (
+  seed: request_search.Seed,
+) {
+  set_time_limit(5m)
+  request_search.run(with_common_body, seed, set_up_business, requests: 400)
 }
