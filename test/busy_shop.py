@@ -1,0 +1,155 @@
+#!/usr/bin/env python3
+"""Runs two copies of the built server on one database, with lists longer than the server's chunks,
+the largest batch that it takes, and allocations that race a suspension."""
+import http.client
+import json
+import os
+import subprocess
+import time
+from concurrent.futures import ThreadPoolExecutor
+from datetime import date, timedelta
+
+ADMIN = "the-admin-token-for-this-script"
+PORTS = [int(os.environ["PORT"]), int(os.environ["PORT"]) + 1]
+ORDERS = 450  # The server checks 200 at a time.
+
+
+def send(method, path, body=None, token=ADMIN, copy=0):
+    connection = http.client.HTTPConnection("127.0.0.1", PORTS[copy], timeout=60)
+    try:
+        headers = {"authorization": f"Bearer {token}", "content-type": "application/json"}
+        connection.request(method, path, None if body is None else json.dumps(body), headers)
+        reply = connection.getresponse()
+        return reply.status, reply.read()
+    finally:
+        connection.close()
+
+
+def call(method, path, body=None, **options):
+    status, reply = send(method, path, body, **options)
+    assert status in (200, 201), (method, path, status, reply)
+    return json.loads(reply)
+
+
+def listed(path, field="id"):
+    found, after = [], ""
+    while after is not None:
+        page = call("GET", f"{path}?after={after}")
+        found += [item[field] for item in page["items"]]
+        after = page.get("next")
+    return found
+
+
+def wait_until_up(copy):
+    for _ in range(600):
+        try:
+            if send("GET", "/healthz", copy=copy)[0] == 200:
+                return
+        except OSError:
+            pass
+        time.sleep(0.1)
+    raise SystemExit("the server didn't start")
+
+
+def day(number):
+    return str(date(2025, 1, 1) + timedelta(number))
+
+
+class Shop:
+    """One supplier, one caterer, and a plant whose certificate is for all time."""
+
+    def __init__(self):
+        supplier = call("POST", "/accounts", {"name": "Sam", "role": "supplier"})["id"]
+        self.supplier_token = call("POST", f"/accounts/{supplier}/token")["token"]
+        self.customer = call("POST", "/accounts", {"name": "Ann", "role": "customer"})["id"]
+        body = call("POST", "/bodies", {"name": "HMC"})["id"]
+        call("PUT", f"/customers/{self.customer}/bodies", {"body_ids": [body]})
+        self.plant = call("POST", "/premises", {"name": "Plant", "address": "Bradford"})["id"]
+        self.certificate = call("POST", "/certificates", {
+            "body_id": body, "premises_id": self.plant, "number": "C-1",
+            "activities": ["slaughter", "storage"], "meats": ["lamb", "beef", "goat"],
+            "first_day": "0001-01-01", "last_day": "9999-12-31",
+        })["id"]
+        call("POST", f"/certificates/{self.certificate}/verify")
+
+    def add_batch(self, meat, periods):
+        steps = [
+            {"activity": "storage" if at else "slaughter", "premises_id": self.plant,
+             "first_day": first, "last_day": last}
+            for at, (first, last) in enumerate(periods)
+        ]
+        batch = {"reference": f"{meat} {periods[0][0]}", "meat": meat, "steps": steps}
+        return call("POST", "/batches", batch, token=self.supplier_token)["id"]
+
+    def order(self, meat):
+        return call("POST", f"/customers/{self.customer}/orders", {"meat": meat})["id"]
+
+    def suspend(self, first, last):
+        period = {"first_day": first, "last_day": last}
+        return call("POST", f"/certificates/{self.certificate}/suspensions", period)["id"]
+
+
+def long_lists(shop):
+    batches = [shop.add_batch("lamb", [(day(n), day(n))]) for n in range(ORDERS)]
+    orders = [shop.order("lamb") for _ in batches]
+    for order, batch in zip(orders, batches):
+        call("PUT", f"/orders/{order}/batch", {"batch_id": batch})
+    assert listed(f"/orders/{orders[0]}/offers") == batches
+
+    suspension = shop.suspend(day(5), day(ORDERS - 6))
+    assert listed(f"/suspensions/{suspension}/notice", "order_id") == orders[5:-5]
+    assert listed(f"/suspensions/{suspension}/customers") == [shop.customer]
+    assert listed(f"/orders/{orders[0]}/offers") == batches[:5] + batches[-5:]
+    call("POST", f"/suspensions/{suspension}/rescind")
+
+
+def largest_batch(shop):
+    periods = [(f"{n * 100 + 1:04}-01-01", f"{min(n * 100 + 100, 9999):04}-12-31") for n in range(100)]
+    batch, order = shop.add_batch("beef", periods), shop.order("beef")
+    call("PUT", f"/orders/{order}/batch", {"batch_id": batch})
+    suspension = shop.suspend("9999-12-31", None)
+    assert listed(f"/suspensions/{suspension}/notice", "order_id") == [order]
+    steps = call("GET", f"/orders/{order}/coverage")["steps"]
+    assert [bool(step["covering_body_ids"]) for step in steps] == [True] * 99 + [False]
+
+
+def race(shop, when):
+    """One copy allocates a batch while the other suspends it. No allocation may miss the notice."""
+    batch = shop.add_batch("goat", [(when, when)])
+    orders = [shop.order("goat") for _ in range(24)]
+
+    def allocate(order):
+        status, reply = send("PUT", f"/orders/{order}/batch", {"batch_id": batch}, copy=1)
+        assert status == 200 or json.loads(reply).get("code") == "not_covered", (status, reply)
+        return status == 200
+
+    with ThreadPoolExecutor(4) as pool:
+        allocations = [pool.submit(allocate, order) for order in orders]
+        allocations[3].result()
+        suspension = shop.suspend(when, when)
+    allocated = [order for order, done in zip(orders, allocations) if done.result()]
+    assert listed(f"/suspensions/{suspension}/notice", "order_id") == allocated
+
+
+def main():
+    servers = []
+    try:
+        for port in PORTS:
+            settings = {**os.environ, "PORT": str(port), "ADMIN_TOKEN": ADMIN}
+            servers.append(subprocess.Popen([os.environ["PROGRAM"]], env=settings))
+        for copy in range(len(PORTS)):
+            wait_until_up(copy)
+
+        shop = Shop()
+        long_lists(shop)
+        largest_batch(shop)
+        for number in range(10):
+            race(shop, day(1000 + number))
+    finally:
+        for server in servers:
+            server.terminate()
+        for server in servers:
+            server.wait()
+
+
+main()
