@@ -1,5 +1,5 @@
-// Reads what the coverage check needs from the database. The SQL picks rows out by their premises
-// alone, and leaves dates, scope and verification to that check.
+// Reads what the coverage check needs from the database. The SQL only leaves out certificates for
+// other premises or other times, and that check decides the rest.
 import server/db { Tx }
 import ./access
 import ./batches { Batch }
@@ -11,11 +11,15 @@ import ./suspensions { Suspension }
 // it keeps its core from others.
 pub const chunk_size = 200
 
-// Returns the certificates of all the premises that handled these batches, and their suspensions.
+// Returns the certificates that may bear on these batches, and their suspensions.
 // `before_suspension` leaves out that one and all that were recorded after it.
 pub fn load_for(edit tx: Tx, handled: [Batch], before_suspension: Int? = none) -> Register {
-  premises_ids = Set.of(handled.flat_map(batch => batch.steps.map(step => step.premises_id))).keys()
-  rows = access.certificates().where("premises_id = any({premises_ids})")
+  steps = handled.flat_map(batch => copy batch.steps)
+  premises_ids = Set.of(steps.map(step => step.premises_id)).keys()
+  earliest = steps.min_by(step => step.first_day)?.first_day
+  latest = steps.max_by(step => step.last_day)?.last_day
+  rows = access.certificates()
+    .where("premises_id = any({premises_ids}) and first_day <= {latest} and last_day >= {earliest}")
   var suspended = access.standing_suspensions().where("certificate_id in (select id from {rows})")
   if before_suspension is some(id) { suspended = suspended.where("id < {id}") }
 
