@@ -15,3 +15,22 @@
 4. A certificate counts only once staff have verified it, and only for its own premises, activities and meats.
 5. The record that an order was judged on isn't rewritten afterward.
 6. No caterer sees another's orders, and no supplier sees or changes another's batches.
+
+## Other rules
+
+- Periods are whole days, and include both their first and their last. A certificate covers its last day, and a suspension spoils every day that it touches.
+- Today's date plays no part. A step may be in the future, and is judged by the certificates and suspensions known so far.
+- A batch has one slaughter, which comes first, and at most 100 steps, in the order that they began. Steps may overlap.
+- A batch is offered until it's sold out or withdrawn. Quantities aren't tracked, so any number of orders may have it.
+- A sold-out batch may still be delivered to the orders that have it. A withdrawn one may not.
+- To correct a batch, its supplier withdraws it and enters it again. That makes no notice, so staff look up the old batch's orders.
+- A supplier can't use one reference for two batches, unless the first is withdrawn.
+- An order is for one meat, and has one batch, which staff may swap until it's delivered.
+- Offers, allocations and deliveries go by the bodies that the customer accepts at that moment. A new customer accepts none.
+- A certificate can't be entered twice with the same details. To correct a verified one, staff verify the right one first, and then suspend the wrong one from its first day.
+- A certificate that has ever been suspended can't be rejected, even if it's unverified.
+- A suspension has to include at least one of its certificate's days.
+- A notice covers allocated and delivered orders. It leaves out one that had already lost its coverage, or that another certificate still covers.
+- Nothing is taken off a notice. Each line says whether its batch is covered again.
+- When a suspension is lifted or rescinded, any of its orders that now owe their loss to a later suspension are added to that one's notice.
+- The service sends no messages. Staff contact the customers on a notice.
