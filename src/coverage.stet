@@ -87,6 +87,7 @@ pub fn Register.body_covers(self, body_id: Int, meat: Meat, step: Step) -> Bool 
 
   var day: Int = step.period.first
   while day <= step.period.last {
+    // The loop jumps over whole runs of days, and all that it has passed are certified.
     invariant every earlier in step.period.first..day {
       is_certified(@certificates, @suspensions, body_id, meat, step, earlier)
     }
@@ -106,10 +107,6 @@ pub fn Register.covering_bodies(self, meat: Meat, step: Step) -> List<Int> {
 
   var bodies = List<Int>()
   for at, certificate in @certificates {
-    invariant every body_id in bodies {
-      is_step_covered(@certificates, @suspensions, body_id, meat, step)
-    }
-
     invariant every body_id: Int {
       if is_step_covered(@certificates, @suspensions, body_id, meat, step)
           and is_certified(

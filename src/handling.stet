@@ -25,7 +25,6 @@ pub fn fault(steps: [Step]) -> Fault? {
 
   var known_through = steps[0].period.last
   for at in 1..steps.size {
-    invariant every earlier in 0..at { steps[earlier].period.last <= known_through }
     invariant every day in steps[0].period.first..=known_through { is_accounted_for(steps, day) }
 
     step = steps[at]
