@@ -8,29 +8,63 @@ pub table Fault    | reason: Literal {
   missing_days     | "must account for every day from the first to the last"
 }
 
+spec fn begins_with_slaughter(steps: [Step]) -> Bool {
+  steps.size > 0 and steps[0].activity == :slaughter
+}
+
+spec fn has_later_slaughter(steps: [Step]) -> Bool {
+  any at in 1..steps.size { steps[at].activity == :slaughter }
+}
+
+spec fn is_in_order(steps: [Step]) -> Bool {
+  every later in 0..steps.size {
+    every earlier in 0..later { steps[earlier].period.first <= steps[later].period.first }
+  }
+}
+
 spec fn is_accounted_for(steps: [Step], day: Int) -> Bool {
   any step in steps { step.period.first <= day <= step.period.last }
 }
 
-// Steps may overlap, as when meat is cut during its storage.
-pub fn fault(steps: [Step]) -> Fault? {
-  claim if result is none { steps.size > 0 and steps[0].activity == :slaughter }
-  claim if result is none {
-    every later in steps {
-      every day in steps[0].period.first..=later.period.last { is_accounted_for(steps, day) }
+spec fn has_no_gap(steps: [Step]) -> Bool {
+  every from in steps {
+    every to in steps {
+      every day in from.period.first..=to.period.last { is_accounted_for(steps, day) }
     }
   }
+}
+
+// Steps may overlap, as when meat is cut during its storage.
+pub fn fault(steps: [Step]) -> Fault? {
+  claim (result is none)
+    == (begins_with_slaughter(steps)
+      and not has_later_slaughter(steps)
+      and is_in_order(steps)
+      and has_no_gap(steps))
+
+  // A supplier isn't sent to mend what's right. A gap may be filled by a step that's out of order.
+  claim if result == :no_slaughter { not begins_with_slaughter(steps) }
+  claim if result == :second_slaughter { has_later_slaughter(steps) }
+  claim if result == :out_of_order { not is_in_order(steps) }
+  claim if result == :missing_days and is_in_order(steps) { not has_no_gap(steps) }
+  claim never panics
 
   if steps.is_empty() or steps[0].activity != :slaughter { return :no_slaughter }
 
   var known_through = steps[0].period.last
   for at in 1..steps.size {
     invariant every day in steps[0].period.first..=known_through { is_accounted_for(steps, day) }
+    invariant every done in 0..at { steps[done].period.last <= known_through }
+    invariant is_in_order(steps[..at])
 
     step = steps[at]
     if step.activity == :slaughter { return :second_slaughter }
     if step.period.first < steps[at - 1].period.first { return :out_of_order }
-    if step.period.first > known_through + 1 { return :missing_days }
+    if step.period.first > known_through + 1 {
+      prove if is_in_order(steps) { not is_accounted_for(steps, known_through + 1) }
+      return :missing_days
+    }
+
     known_through = max(known_through, step.period.last)
   }
 
