@@ -161,5 +161,28 @@ pub Migrations is db.Schema {
           and new.first_day = old.first_day and (old.last_day is null or new.last_day <= old.last_day)
         """,
     ),
+    db_rules.on_update(
+      "batch_is_final",
+      "batch",
+      """
+        new.supplier_id = old.supplier_id and new.reference = old.reference and new.meat = old.meat
+        """,
+    ),
+    db_rules.on_update(
+      "batch_never_returns",
+      "batch",
+      "old.status = 'available' or new.status in (old.status, 'withdrawn')",
+    ),
+    db_rules.on_insert(
+      "ordered_batch_gains_no_step",
+      "step",
+      "not exists (select 1 from customer_order where customer_order.batch_id = new.batch_id)",
+    ),
+    db_rules.on_update("premises_are_final", "premises", "false"),
+    db_rules.on_update(
+      "order_keeps_customer_and_meat",
+      "customer_order",
+      "new.customer_id = old.customer_id and new.meat = old.meat",
+    ),
   ]
 }

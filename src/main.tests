@@ -162,21 +162,25 @@ test "a certificate is refused if it makes no sense, or is a copy" {
   })
 }
 
-// Sends a statement that no route would.
-fn is_refused_by_database(statement: sql.Statement) -> Bool {
+// Sends a statement that no route would, and returns the name of the rule that refuses it. Any
+// other failure fails the test, so that a slip in the statement can't pass for a refusal.
+fn rule_against(statement: sql.Statement) -> Text? {
   with db.Pool = db.new_pool(), db.Db = test_db.of_scene() {
-    db.transaction(tx => tx.execute(statement)) catch _ { return true }
+    db.transaction(tx => tx.execute(statement)) catch e {
+      return "{e.reason}".strip_prefix("it broke the rule ") else fail e
+    }
   }
 
-  false
+  none
 }
 
 test "the database keeps a verified certificate as it is" {
   with_server(() => {
     _ = certify(add_body("HMC"), add_premises("Abattoir"), 1, 9)
-    expect not is_refused_by_database("update account set contact = ''")
-    expect is_refused_by_database("update certificate set last_day = first_day")
-    expect is_refused_by_database("delete from certificate")
+    expect rule_against("update account set contact = ''") is none
+    expect rule_against("update certificate set last_day = first_day")
+      == "verified_certificate_is_final"
+    expect rule_against("delete from certificate") == "verified_certificate_is_kept"
   })
 }
 
@@ -204,8 +208,8 @@ test "a supplier enters a batch, which only they and staff can reach" {
     expect tariq.client.get("/batches").int_at("items.size") == 0
     expect tariq.client.post("/batches/{id}/withdraw", "").status() == 404
     expect enter_batch(add_party("ann", :customer), "L1", steps).status() == 403
-    expect is_refused_by_database("update step set last_day = first_day")
-    expect is_refused_by_database("delete from step")
+    expect rule_against("update step set last_day = first_day") == "step_is_final"
+    expect rule_against("delete from step") == "step_is_kept"
   })
 }
 
@@ -392,8 +396,8 @@ test "a delivery is checked again, and is then final" {
 
     expect allocate(order, shop.add_batch(5, 6)).text_at("code") == "closed"
     expect shop.ann.client.post("/orders/{order}/cancel", "").text_at("code") == "closed"
-    expect is_refused_by_database("update customer_order set batch_id = 1")
-    expect is_refused_by_database("delete from customer_order")
+    expect rule_against("update customer_order set batch_id = 1") == "closed_order_is_final"
+    expect rule_against("delete from customer_order") == "order_is_kept"
   })
 }
 
@@ -406,6 +410,39 @@ test "a canceled order gives up its batch" {
     expect shop.ann.client.post("/orders/{order}/cancel", "").text_at("status") == "canceled"
     expect staff().get("/orders/{order}").json_at("batch_id") == "null"
     expect allocate(order, batch).text_at("code") == "closed"
+  })
+}
+
+test "the database keeps the record that an order was judged on" {
+  with_server(() => {
+    shop = open_shop()
+    _ = allocate(place_order(shop.ann), shop.add_batch(1, 2))
+    expect rule_against("update batch set meat = 'beef'") == "batch_is_final"
+    expect rule_against("update batch set reference = 'other'") == "batch_is_final"
+    expect rule_against("update batch set supplier_id = 1") == "batch_is_final"
+    expect rule_against("update premises set name = 'Yard'") == "premises_are_final"
+    expect rule_against("update premises set address = 'Leeds'") == "premises_are_final"
+    expect rule_against("update customer_order set meat = 'beef'")
+      == "order_keeps_customer_and_meat"
+    expect rule_against("update customer_order set customer_id = 1")
+      == "order_keeps_customer_and_meat"
+    expect rule_against("""
+        insert into step (batch_id, position, activity, premises_id, first_day, last_day)
+        select batch_id, 2, 'cutting', premises_id, first_day, last_day from step where position = 1
+        """)
+      == "ordered_batch_gains_no_step"
+  })
+}
+
+test "the database never lets a batch go back to an earlier status" {
+  with_server(() => {
+    _ = open_shop().add_batch(1, 2)
+    expect rule_against("update batch set status = 'sold_out'") is none
+    expect rule_against("update batch set status = 'available'") == "batch_never_returns"
+    expect rule_against("update batch set status = 'withdrawn'") is none
+    expect rule_against("update batch set status = 'withdrawn'") is none
+    expect rule_against("update batch set status = 'sold_out'") == "batch_never_returns"
+    expect rule_against("update batch set status = 'available'") == "batch_never_returns"
   })
 }
 
@@ -432,7 +469,9 @@ test "a suspension stops the offer and delivery of batches that were handled dur
     expect offers(order) == [before]
     expect staff().get("/suspensions/{id}").json_at("last_day") == "null"
     expect listed(staff().get("/suspensions?certificate_id={shop.certificate}")).size == 2
-    expect is_refused_by_database("delete from suspension")
+
+    // The other has a notice, whose foreign key would keep it anyway.
+    expect rule_against("delete from suspension where id = {id}") == "suspension_is_kept"
   })
 }
 
@@ -501,8 +540,8 @@ test "a backdated suspension's notice has exactly the orders that lost their cov
     expect notice(suspend(shop.certificate, 10, 12).int_at("id")) == []
     expect allocate(allocated, shop.add_batch(20, 21)).status() == 200
     expect listed(staff().get("/suspensions/{id}/notice"), "batch_id") == [ends_on_it, begins_on_it]
-    expect is_refused_by_database("update notice set batch_id = 1")
-    expect is_refused_by_database("delete from notice")
+    expect rule_against("update notice set batch_id = 1") == "notice_is_final"
+    expect rule_against("delete from notice") == "notice_is_kept"
   })
 }
 
@@ -589,14 +628,15 @@ test "lifting or rescinding a suspension gives coverage back, and can't take any
     expect lift(id, 10).text_at("last_day") == "2027-01-10"
     expect offers(orders[0]) == [late] and covered_again(id) == [false, true]
     expect lift(id, 11).text_at("code") == "longer"
-    expect is_refused_by_database("update suspension set last_day = last_day + 1")
-    expect is_refused_by_database("update suspension set last_day = null")
+    expect rule_against("update suspension set last_day = last_day + 1")
+      == "suspension_only_shrinks"
+    expect rule_against("update suspension set last_day = null") == "suspension_only_shrinks"
 
     expect rescind(id).status() == 200
     expect offers(orders[0]) == [early, late] and covered_again(id) == [true, true]
     expect notice(id) == orders
     expect lift(id, 9).text_at("code") == "rescinded"
-    expect is_refused_by_database("update suspension set rescinded_at = null")
+    expect rule_against("update suspension set rescinded_at = null") == "suspension_only_shrinks"
   })
 }
 
