@@ -29,8 +29,8 @@
 - Offers, allocations and deliveries go by the bodies that the customer accepts at that moment. A new customer accepts none.
 - A certificate can't be entered twice with the same details. To correct a verified one, staff verify the right one first, and then suspend the wrong one from its first day.
 - A certificate that has ever been suspended can't be rejected, even if it's unverified.
-- A suspension has to include at least one of its certificate's days.
+- When it's recorded, a suspension has to include at least one of its certificate's days.
 - A notice covers allocated and delivered orders. It leaves out one that had already lost its coverage, or that another certificate still covers.
 - Nothing is taken off a notice. Each line says whether its batch is covered again.
-- When a suspension is lifted or rescinded, any of its orders that now owe their loss to a later suspension are added to that one's notice.
+- An uncovered order owes its loss to the first standing suspension that, with those before it, leaves it uncovered. When a lift or a rescind moves that to a later suspension, the order is added to that one's notice.
 - The service sends no messages. Staff contact the customers on a notice.

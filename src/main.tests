@@ -657,6 +657,38 @@ test "when a suspension is replaced by a correction, the correction's notice mis
   })
 }
 
+// A delivered order whose slaughter two bodies cover, and whose storage one does.
+data TwiceCovered { shop: Shop, order: Int, slaughter: [Int; 2], storage: Int }
+
+fn deliver_twice_covered() -> TwiceCovered {
+  (shop, cold_store) = (open_shop(), add_premises("Cold store"))
+  slaughter = [shop.certificate, certify(shop.hfa, shop.plant, 1, 31)]
+  storage = certify(shop.hmc, cold_store, 1, 31)
+  _ = accept(shop.ann, [shop.hmc, shop.hfa])
+  steps = [handled("slaughter", shop.plant, 2, 2), handled("storage", cold_store, 3, 9)]
+  order = filled_order(shop.ann, enter_batch(shop.sam, "L1", steps).int_at("id"))
+  expect deliver(order).status() == 200
+  TwiceCovered { shop, order, slaughter, storage }
+}
+
+test "an order is handed on even by a suspension whose notice it was never on" {
+  with_server(() => {
+    TwiceCovered { shop, order, slaughter, storage } = deliver_twice_covered()
+    ids = [slaughter[0], slaughter[1], storage].map(id => suspend(id, 1).int_at("id"))
+    expect ids.map(id => notice(id)) == [[], [order], []]
+
+    // The first body covers the slaughter again, so the loss is now owed to the third alone.
+    amended = if each(true, false) { rescind(ids[0]) } else { lift(ids[0], 1) }
+    expect amended.status() == 200
+    expect ids.map(id => notice(id)) == [[], [order], [order]]
+    expect listed(staff().get("/suspensions/{ids[2]}/customers")) == [shop.ann.id]
+    expect covered_again(ids[1]) == [false] and covered_again(ids[2]) == [false]
+
+    expect rescind(ids[2]).status() == 200
+    expect covered_again(ids[1]) == [true] and covered_again(ids[2]) == [true]
+  })
+}
+
 // ## Reports
 
 test "a report shows which bodies cover each step" {

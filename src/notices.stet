@@ -3,10 +3,11 @@
 import error
 import json { Json }
 import sql { Row }
+import time { Date }
 import server/db { Page, Tx }
 import server/http { Staff }
 import server/verbs { Verbs }
-import ./access { Notices, Orders }
+import ./access { Notices, Orders, Steps }
 import ./batches
 import ./coverage
 import ./fields { Paging }
@@ -26,17 +27,22 @@ data Judged is Row {
   accepted_body_ids: List<Int>,
 }
 
+// Some days of one certificate, on which coverage has been taken away or given.
+pub data Reach { certificate_id: Int, first_day: Date, last_day: Date }
+
+// No other batch can be affected, by `coverage.suspension_spares_other_days_and_premises`.
+fn Reach.steps(self, staff: Staff<Text>) -> sql.Rows<Steps> {
+  access.steps_of(access.batches_for_staff(staff)).where("""
+    first_day <= {@last_day} and last_day >= {@first_day} and premises_id = (
+      select premises_id from {access.certificates()} where id = {@certificate_id})
+    """)
+}
+
 // Adds those of `orders` that were covered until this suspension came, and weren't after it.
 pub fn draw_up(staff: Staff<Text>, edit tx: Tx, suspension: Suspension, orders: sql.Rows<Orders>) {
   all_batches = access.batches_for_staff(staff)
-
-  // No other order can be affected, by `coverage.suspension_spares_other_days_and_premises`.
   exposed = tx.all<Int>("""
-    select id from {orders} where batch_id in (
-      select batch_id from {access.steps_of(all_batches)}
-      where first_day <= {suspension.ends_on()} and last_day >= {suspension.first_day}
-        and premises_id = (
-          select premises_id from {access.certificates()} where id = {suspension.certificate_id}))
+    select id from {orders} where batch_id in (select batch_id from {suspension.reach().steps(staff)})
     order by batch_id
     """)
 
@@ -56,17 +62,23 @@ pub fn draw_up(staff: Staff<Text>, edit tx: Tx, suspension: Suspension, orders: 
   }
 }
 
-// Call this once a suspension has been shortened or rescinded. A later one may have left an order
-// off its notice only because this one had already taken its coverage, and now has to list it.
-pub fn hand_on(staff: Staff<Text>, edit tx: Tx, amended_id: Int) {
-  notice = notice_of(staff, edit tx, amended_id)
-  listed = access.orders(access.for_any_customer(staff))
-    .where("id in (select order_id from {notice})")
-    .read_only()
-  later = tx.all<Suspension>(
-    "select * from {access.standing_suspensions()} where id > {amended_id} order by id"
-  )
-  for suspension in later { draw_up(staff, edit tx, suspension, listed) }
+// Call this once coverage has been given back. A suspension may have left an order off its notice
+// only because an earlier one had already taken its coverage, and now has to list it. The order is
+// on that earlier one's notice, which needn't be the one that was amended, though it's no older.
+pub fn hand_on(staff: Staff<Text>, edit tx: Tx, restored: Reach, since_suspension: Int) {
+  lines = access.notices(staff).read_only().where("""
+    suspension_id >= {since_suspension} and batch_id in (select batch_id from {restored.steps(staff)})
+    """)
+  later = tx.all<Suspension>("""
+    select * from {access.standing_suspensions()}
+    where id > (select min(suspension_id) from {lines}) order by id
+    """)
+
+  for suspension in later {
+    listed = access.orders(access.for_any_customer(staff))
+      .where("id in (select order_id from {lines} where suspension_id < {suspension.id})")
+    draw_up(staff, edit tx, suspension, listed.read_only())
+  }
 }
 
 fn to_check(orders: [Judged], handled: [batches.Batch]) -> List<coverage.Order> {

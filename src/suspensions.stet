@@ -12,7 +12,7 @@ import ./access { Suspensions }
 import ./certificates { Certificate }
 import ./coverage
 import ./fields { Day, Paging, Remark }
-import ./notices
+import ./notices { Reach }
 
 pub fn add_routes(edit router: http.Router<Text>) {
   router.change("POST /certificates/:id/suspensions", suspend)
@@ -45,6 +45,10 @@ pub fn Suspension.to_check(self) -> coverage.Suspension {
     certificate_id: @certificate_id,
     period: fields.period(@first_day, @ends_on()),
   }
+}
+
+pub fn Suspension.reach(self) -> Reach {
+  Reach { certificate_id: @certificate_id, first_day: @first_day, last_day: @ends_on() }
 }
 
 data NewSuspension is Json { first_day: Day, last_day: Day? = none, reason: Remark = "" }
@@ -112,26 +116,29 @@ fn lift(staff: Staff<Text>, edit tx: Tx, id: Int, lifting: Lifting) -> Suspensio
     fail error.conflict("to suspend more days, record another suspension", code: "longer")
   }
 
-  amend(staff, edit tx, id, "last_day = {lifting.last_day}")
+  amend(staff, edit tx, suspension, "last_day = {lifting.last_day}")
 }
 
 // For a suspension that was recorded by mistake, or that the body has overturned.
 fn rescind(staff: Staff<Text>, edit tx: Tx, id: Int) -> Suspension {
-  _ = find_standing(staff, edit tx, id)
-  amend(staff, edit tx, id, "rescinded_at = now()")
+  suspension = find_standing(staff, edit tx, id)
+  amend(staff, edit tx, suspension, "rescinded_at = now()")
 }
 
 fn amend(
   staff: Staff<Text>,
   edit tx: Tx,
-  id: Int,
+  suspension: Suspension,
   change: sql.Assign<Suspensions, sql.Everyone>,
 ) -> Suspension {
+  id = suspension.id.value
   amended = row.required(
     tx.execute_one<Suspension>(
       "update {access.suspensions_for_staff(staff)} set {change} where id = {id} returning *"
     )
   )
-  notices.hand_on(staff, edit tx, id)
+
+  // The days that were given back are among those that it had before.
+  notices.hand_on(staff, edit tx, suspension.reach(), id)
   amended
 }
