@@ -32,5 +32,5 @@
 - When it's recorded, a suspension has to include at least one of its certificate's days.
 - A notice covers allocated and delivered orders. It leaves out one that had already lost its coverage, or that another certificate still covers.
 - Nothing is taken off a notice. Each line says whether its batch is covered again.
-- An uncovered order owes its loss to the first standing suspension that, with those before it, leaves it uncovered. When a lift or a rescind moves that to a later suspension, the order is added to that one's notice.
+- An uncovered order owes its loss to the first standing suspension that, with those before it, leaves it uncovered. When a lift, a rescind or a newly verified certificate moves that to a later suspension, the order is added to that one's notice.
 - The service sends no messages. Staff contact the customers on a notice.

@@ -11,6 +11,7 @@ import ./access { Certificates, SupplierOrStaff }
 import ./coverage { Activity, Meat }
 import ./directory
 import ./fields { Day, Name, Paging }
+import ./notices { Reach }
 
 pub fn add_routes(edit router: http.Router<Text>) {
   router.read("GET /certificates", list_certificates)
@@ -109,7 +110,10 @@ fn verify(staff: Staff<Text>, edit tx: Tx, id: Int) -> Certificate {
     update {certificates} set verified_by = {access.staff_id(staff)}, verified_at = now()
     where id = {id} and verified_by is null
     """)
-  error.found(tx.find<Certificate>(certificates, id))
+  verified = error.found(tx.find<Certificate>(certificates, id))
+  days = Reach { certificate_id: id, first_day: verified.first_day, last_day: verified.last_day }
+  notices.hand_on(staff, edit tx, days)
+  verified
 }
 
 fn reject(staff: Staff<Text>, edit tx: Tx, id: Int) {

@@ -689,6 +689,33 @@ test "an order is handed on even by a suspension whose notice it was never on" {
   })
 }
 
+test "an order is handed on when a new certificate makes up for an earlier suspension" {
+  with_server(() => {
+    TwiceCovered { shop, order, slaughter, storage } = deliver_twice_covered()
+    ids = [slaughter[0], slaughter[1], storage].map(id => suspend(id, 1).int_at("id"))
+    entered = staff().post("/certificates", certificate_json(shop.hfa, shop.plant, 2, 2))
+    expect ids.map(id => notice(id)) == [[], [order], []]
+
+    expect staff().post("/certificates/{entered.int_at("id")}/verify", "").status() == 200
+    expect ids.map(id => notice(id)) == [[], [order], [order]]
+  })
+}
+
+test "a suspension that races the return of coverage still lists the order" {
+  with_server(() => {
+    TwiceCovered { shop, order, slaughter, storage } = deliver_twice_covered()
+    earlier = slaughter.map(id => suspend(id, 1).int_at("id"))
+    entered = staff().post("/certificates", certificate_json(shop.hfa, shop.plant, 2, 2))
+    path = each("/suspensions/{earlier[0]}/rescind", "/certificates/{entered.int_at("id")}/verify")
+    replies = simulate(only: [], () => {
+      tasks.map_index(2, i => if i == 0 { staff().post(path, "") } else { suspend(storage, 1) })
+    })
+
+    expect replies[0].status() == 200
+    expect notice(replies[1].int_at("id")) == [order]
+  })
+}
+
 // ## Reports
 
 test "a report shows which bodies cover each step" {

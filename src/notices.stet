@@ -62,10 +62,11 @@ pub fn draw_up(staff: Staff<Text>, edit tx: Tx, suspension: Suspension, orders: 
   }
 }
 
-// Call this once coverage has been given back. A suspension may have left an order off its notice
-// only because an earlier one had already taken its coverage, and now has to list it. The order is
-// on that earlier one's notice, which needn't be the one that was amended, though it's no older.
-pub fn hand_on(staff: Staff<Text>, edit tx: Tx, restored: Reach, since_suspension: Int) {
+// Call this once coverage has been given, by verifying a certificate or amending a suspension. A
+// suspension may have left an order off its notice only because an earlier one had already taken
+// its coverage, and now has to list it. The order is on that earlier one's notice, which needn't be
+// the one that was amended, though it's no older.
+pub fn hand_on(staff: Staff<Text>, edit tx: Tx, restored: Reach, since_suspension: Int = 0) {
   lines = access.notices(staff).read_only().where("""
     suspension_id >= {since_suspension} and batch_id in (select batch_id from {restored.steps(staff)})
     """)

@@ -139,6 +139,6 @@ fn amend(
   )
 
   // The days that were given back are among those that it had before.
-  notices.hand_on(staff, edit tx, suspension.reach(), id)
+  notices.hand_on(staff, edit tx, suspension.reach(), since_suspension: id)
   amended
 }
