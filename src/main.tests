@@ -748,26 +748,56 @@ type Few = Int where 0 <= it <= 1
 type Pick = Int where 0 <= it <= 11
 type Early = Int where 1 <= it <= 6
 
+table Extent     | scope: Scope {
+  everything     | Scope { meats: ["lamb", "beef"] }
+  only_lamb      | Scope {}
+  only_beef      | Scope { meats: ["beef"] }
+  only_slaughter | Scope { activities: ["slaughter"], meats: ["lamb", "beef"] }
+  no_cutting     | Scope { activities: ["slaughter", "storage"], meats: ["lamb", "beef"] }
+  no_slaughter   | Scope { activities: ["cutting", "storage"], meats: ["lamb", "beef"] }
+}
+
 type Action =
-  | certify(body: Few, premises: Few, from: Early, to: Early, stores: Bool)
+  | certify(body: Few, premises: Few, from: Early, to: Early, extent: Extent, is_verified: Bool)
+  | verify(certificate: Pick)
+  | reject(certificate: Pick)
+  | sell_out(batch: Pick)
+  | withdraw(batch: Pick)
   | accept(customer: Few, first_body: Bool, second_body: Bool)
   | allocate(order: Pick, batch: Pick)
   | deliver(order: Pick)
   | cancel(order: Pick)
-  | suspend(certificate: Pick, from: Early, to: Early)
-  | lift(suspension: Pick)
+  | suspend(certificate: Pick, from: Early, to: Early?)
+  | lift(suspension: Pick, last: Early)
   | rescind(suspension: Pick)
 
-type Actions = List<Action> where it.size <= 16
+type Actions = List<Action> where it.size <= 24
 
-data ModelCertificate { id: Int, body: Int, premises: Int, days: List<Int>, stores: Bool }
+data ModelCertificate {
+  id: Int,
+  body: Int,
+  premises: Int,
+  days: List<Int>,
+  extent: Extent,
+  is_verified: Bool = false,
+}
+
+// One that has been rescinded has no days.
 data ModelSuspension { id: Int, certificate_id: Int, days: List<Int> }
-data ModelStep { premises: Int, is_storage: Bool, days: List<Int> }
-data ModelBatch { id: Int, steps: List<ModelStep> }
+data ModelStep { activity: Text, premises: Int, days: List<Int> }
+
+data ModelBatch {
+  id: Int,
+  meat: Text,
+  steps: List<ModelStep>,
+  is_sold_out: Bool = false,
+  is_withdrawn: Bool = false,
+}
 
 data ModelOrder {
   id: Int,
   customer: Int,
+  meat: Text,
   batch: Int? = none,
   bodies: List<Int> = [],
   is_closed: Bool = false,
@@ -776,6 +806,7 @@ data ModelOrder {
 data Model {
   bodies: List<Int>,
   premises: List<Int>,
+  supplier: Party,
   customers: List<Party>,
   accepted: List<List<Int>> = [[], []],
   certificates: List<ModelCertificate> = [],
@@ -788,20 +819,24 @@ fn days_between(a: Int, b: Int) -> List<Int> {
   List.filled_by((a - b).abs() + 1, n => min(a, b) + n)
 }
 
-fn Model.held_certificate(self, step: ModelStep, body: Int, day: Int) -> Bool {
+fn Model.held_certificate(self, meat: Str, step: ModelStep, body: Int, day: Int) -> Bool {
   @certificates.any(held => {
-    held.body == body
+    held.is_verified
+      and held.body == body
       and held.premises == step.premises
-      and (held.stores or not step.is_storage)
+      and held.extent.scope.activities.has(step.activity)
+      and held.extent.scope.meats.has(meat)
       and held.days.has(day)
       and not @suspensions.any(s => s.certificate_id == held.id and s.days.has(day))
   })
 }
 
 fn Model.is_covered(self, batch: Int, bodies: [Int]) -> Bool {
-  @batches[batch].steps.all(
-    step => bodies.any(body => step.days.all(day => @held_certificate(step, body, day)))
-  )
+  @batches[batch].steps.all(step => {
+    bodies.any(
+      body => step.days.all(day => @held_certificate(@batches[batch].meat, step, body, day))
+    )
+  })
 }
 
 fn Model.uncovered_orders(self) -> List<Int> {
@@ -810,73 +845,132 @@ fn Model.uncovered_orders(self) -> List<Int> {
     .map(order => order.id)
 }
 
-// Gives the order the batch if the rules allow it, and expects the server to have done the same.
-fn Model.fill(edit self, at: Int, batch: Int?, closes: Bool, reply: Reply) {
-  bodies = @accepted[@orders[at].customer]
-  may = not @orders[at].is_closed and batch is some(wanted) and @is_covered(wanted, bodies)
-  expect reply.status() == if may { 200 } else { 409 }
-  if may {
-    @orders[at] = ModelOrder { ..@orders[at], batch, bodies, is_closed: closes }
-  }
+fn Model.suits(self, order: ModelOrder, at: Int) -> Bool {
+  batch = @batches[at]
+  batch.meat == order.meat
+    and not batch.is_sold_out
+    and not batch.is_withdrawn
+    and @is_covered(at, @accepted[order.customer])
+}
+
+// Expects the server to have done what was asked if the rules allow it, and else to have refused.
+fn is_done(reply: Reply, is_allowed: Bool, status: Int = 200) -> Bool {
+  expect reply.status() == if is_allowed { status } else { 409 }
+  is_allowed
 }
 
 // Does the action on both the server and the model.
 fn Model.act(edit self, action: Action) {
   match action {
-    :certify(body, premises, from, to, stores) => {
+    :certify(body, premises, from, to, extent, is_verified) => {
       days = days_between(from, to)
-      if @certificates.any(
-        c => (c.body, c.premises, c.stores) == (body, premises, stores) and c.days == days
-      ) {
-        return
-      }
-
-      scope = if stores { Scope {} } else { Scope { activities: ["slaughter"] } }
-      id = certify(@bodies[body], @premises[premises], min(from, to), max(from, to), scope)
-      @certificates.push(ModelCertificate { id, body, premises, days, stores })
+      is_new = not @certificates.any(
+        c => (c.body, c.premises, c.extent) == (body, premises, extent) and c.days == days
+      )
+      details = certificate_json(
+        @bodies[body],
+        @premises[premises],
+        min(from, to),
+        max(from, to),
+        extent.scope,
+      )
+      reply = @supplier.client.post("/certificates", details)
+      if not is_done(reply, is_new, 201) { return }
+      @certificates.push(ModelCertificate { id: reply.int_at("id"), body, premises, days, extent })
+      if is_verified { @verify(@certificates.size - 1) }
+    }
+    :verify(pick) => @verify(pick % @certificates.size)
+    :reject(pick) => {
+      at = pick % @certificates.size
+      id = @certificates[at].id
+      may = not @certificates[at].is_verified and not @suspensions.any(s => s.certificate_id == id)
+      if is_done(staff().delete("/certificates/{id}"), may, 204) { @certificates.remove(at) }
+    }
+    :sell_out(pick) => {
+      edit batch = @batches[pick % @batches.size]
+      reply = @supplier.client.post("/batches/{batch.id}/sell-out", "")
+      if is_done(reply, not batch.is_withdrawn) { batch.is_sold_out = true }
+    }
+    :withdraw(pick) => {
+      edit batch = @batches[pick % @batches.size]
+      expect @supplier.client.post("/batches/{batch.id}/withdraw", "").status() == 200
+      batch.is_withdrawn = true
     }
     :accept(customer, first_body, second_body) => {
       @accepted[customer] = [0, 1].filter(body => [first_body, second_body][body])
       expect accept(@customers[customer], @accepted[customer].map(body => @bodies[body])).status()
         == 200
     }
-    :allocate(order, batch) => {
-      (at, wanted) = (order % @orders.size, batch % @batches.size)
-      @fill(at, wanted, false, allocate(@orders[at].id, @batches[wanted].id))
+    :allocate(pick, batch) => {
+      (at, wanted) = (pick % @orders.size, batch % @batches.size)
+      order = @orders[at]
+      may = not order.is_closed and @suits(order, wanted)
+      if is_done(allocate(order.id, @batches[wanted].id), may) {
+        @orders[at] = ModelOrder { ..order, batch: wanted, bodies: @accepted[order.customer] }
+      }
     }
-    :deliver(order) => {
-      at = order % @orders.size
-      @fill(at, @orders[at].batch, true, deliver(@orders[at].id))
+    :deliver(pick) => {
+      at = pick % @orders.size
+      (order, bodies) = (@orders[at], @accepted[@orders[at].customer])
+      may = not order.is_closed
+        and order.batch is some(batch)
+        and not @batches[batch].is_withdrawn
+        and @is_covered(batch, bodies)
+      if is_done(deliver(order.id), may) {
+        @orders[at] = ModelOrder { ..order, bodies, is_closed: true }
+      }
     }
     :cancel(pick) => {
       edit order = @orders[pick % @orders.size]
-      expect staff().post("/orders/{order.id}/cancel", "").status()
-        == if order.is_closed { 409 } else { 200 }
-      if not order.is_closed {
-        order = ModelOrder { id: order.id, customer: order.customer, is_closed: true }
+      if is_done(staff().post("/orders/{order.id}/cancel", ""), not order.is_closed) {
+        order = ModelOrder { ..order, batch: none, bodies: [], is_closed: true }
       }
     }
     :suspend(pick, from, to) => {
-      (certificate, days) = (@certificates[pick % @certificates.size], days_between(from, to))
-      reply = suspend(certificate.id, min(from, to), max(from, to))
-      if not days.any(day => certificate.days.has(day)) {
-        expect reply.status() == 409
-        return
-      }
+      // No date in these tests is after the 31st, so that stands for until further notice.
+      (certificate, days) =
+        (@certificates[pick % @certificates.size], days_between(from, to else 31))
+      reply = suspend(certificate.id, days[0], to.map(day => max(from, day)))
+      if not is_done(reply, days.any(day => certificate.days.has(day)), 201) { return }
 
       (id, lost_before) = (reply.int_at("id"), @uncovered_orders())
       @suspensions.push(ModelSuspension { id, certificate_id: certificate.id, days })
       expect notice(id) == @uncovered_orders().filter(order => not lost_before.has(order))
     }
-    :lift(pick) => if not @suspensions.is_empty() {
+    :lift(pick, last) => if not @suspensions.is_empty() {
       edit suspension = @suspensions[pick % @suspensions.size]
-      suspension.days.truncate(1)
-      expect lift(suspension.id, suspension.days[0]).status() == 200
+      reply = lift(suspension.id, last)
+      if suspension.days.first() is some(first) and last < first {
+        expect refused_field(reply) == "last_day"
+      } else if is_done(reply, suspension.days.has(last)) {
+        suspension.days.retain(day => day <= last)
+      }
     }
     :rescind(pick) => if not @suspensions.is_empty() {
-      expect rescind(@suspensions.remove(pick % @suspensions.size).id).status() == 200
+      edit suspension = @suspensions[pick % @suspensions.size]
+      if is_done(rescind(suspension.id), not suspension.days.is_empty()) { suspension.days.clear() }
     }
   }
+}
+
+fn Model.verify(edit self, at: Int) {
+  expect staff().post("/certificates/{@certificates[at].id}/verify", "").status() == 200
+  @certificates[at].is_verified = true
+}
+
+// Each step is its activity, its premises, and its first and last day.
+fn Model.add_batch(edit self, meat: Str, steps: [(Str, Int, Int, Int)]) {
+  entered =
+    steps.map(((activity, at, first, last)) => handled(activity, @premises[at], first, last))
+  @batches.push(ModelBatch {
+    id: enter_batch(@supplier, "B{@batches.size}", entered, meat).int_at("id"),
+    meat,
+    steps: steps.map(((activity, premises, first, last)) => ModelStep {
+      activity,
+      premises,
+      days: days_between(first, last),
+    }),
+  })
 }
 
 // Starts with filled orders, so that nearly every action has something to affect.
@@ -884,36 +978,49 @@ fn busy_model() -> Model {
   var model = Model {
     bodies: [add_body("HMC"), add_body("HFA")],
     premises: [add_premises("Abattoir"), add_premises("Cold store")],
+    supplier: add_party("sam", :supplier),
     customers: [add_party("ann", :customer), add_party("bo", :customer)],
   }
 
-  sam = add_party("sam", :supplier)
-  for (killed, store, through) in [(1, 0, 2), (2, 1, 5), (5, 1, 6)] {
-    id = enter_batch(sam, "L{killed}", [
-      handled("slaughter", model.premises[0], killed, killed),
-      handled("storage", model.premises[store], killed + 1, through),
-    ]).int_at("id")
-    model.batches.push(ModelBatch {
-      id,
-      steps: [
-        ModelStep { premises: 0, is_storage: false, days: [killed] },
-        ModelStep { premises: store, is_storage: true, days: days_between(killed + 1, through) },
-      ],
-    })
-  }
+  model.add_batch("lamb", [("slaughter", 0, 2, 2), ("storage", 1, 3, 5)])
+  model.add_batch("beef", [("slaughter", 0, 1, 2), ("storage", 1, 2, 6), ("cutting", 0, 4, 4)])
+  model.add_batch("lamb", [("slaughter", 0, 1, 1), ("storage", 0, 2, 2)])
+  model.add_batch("lamb", [("slaughter", 0, 5, 5), ("storage", 1, 6, 6)])
+  model.add_batch("lamb", [("slaughter", 0, 3, 3), ("cutting", 1, 3, 4)])
 
-  for at in 0..6 {
-    model.orders.push(ModelOrder { id: place_order(model.customers[at % 2]), customer: at % 2 })
-  }
-
-  model.act(:certify(0, 0, 1, 6, true))
-  model.act(:certify(0, 1, 1, 3, true))
-  model.act(:certify(0, 1, 4, 6, true))
-  model.act(:certify(1, 0, 1, 4, false))
+  model.act(:certify(0, 0, 1, 6, :everything, true))
+  model.act(:certify(1, 0, 1, 4, :only_slaughter, true))
+  model.act(:certify(0, 1, 1, 3, :everything, true))
+  model.act(:certify(1, 0, 1, 6, :only_lamb, false))
+  model.act(:certify(0, 1, 4, 6, :no_slaughter, true))
+  model.act(:certify(1, 1, 1, 6, :no_cutting, false))
   model.act(:accept(0, true, false))
   model.act(:accept(1, true, true))
-  for at in 0..6 { model.act(:allocate(at, at)) }
+
+  // Each customer has an order of each batch.
+  for batch in 0..model.batches.size {
+    for customer in 0..2 {
+      meat = model.batches[batch].meat
+      model.orders.push(ModelOrder {
+        id: place_order(model.customers[customer], meat),
+        customer,
+        meat,
+      })
+
+      model.act(:allocate(model.orders.size - 1, batch))
+    }
+  }
+
+  expect model.orders.all(order => order.batch is not none)
   model
+}
+
+fn Model.check_offers(self) {
+  // These are each customer's first order of each meat.
+  for order in @orders[..4] {
+    suitable = List.filled_by(@batches.size, at => at).filter(batch => @suits(order, batch))
+    expect offers(order.id) == suitable.map(batch => @batches[batch].id)
+  }
 }
 
 test "offers and notices agree with the model" (actions: Actions) {
@@ -922,14 +1029,12 @@ test "offers and notices agree with the model" (actions: Actions) {
     var model = busy_model()
     for action in actions {
       model.act(action)
-      for order in model.orders[..2] {
-        covered = [0, 1, 2].filter(batch => model.is_covered(batch, model.accepted[order.customer]))
-        expect offers(order.id) == covered.map(batch => model.batches[batch].id)
-      }
+      model.check_offers()
 
       // Whatever happened, nobody has uncovered meat without being on a standing suspension's
       // notice.
-      notified = model.suspensions.flat_map(suspension => notice(suspension.id))
+      standing = model.suspensions.filter(suspension => not suspension.days.is_empty())
+      notified = standing.flat_map(suspension => notice(suspension.id))
       expect model.uncovered_orders().all(order => notified.has(order))
     }
   })
