@@ -782,8 +782,14 @@ data ModelCertificate {
   is_verified: Bool = false,
 }
 
-// One that has been rescinded has no days.
-data ModelSuspension { id: Int, certificate_id: Int, days: List<Int> }
+// One that has been rescinded has no days. Its notice has each order as it was when it was listed.
+data ModelSuspension {
+  id: Int,
+  certificate_id: Int,
+  days: List<Int>,
+  notice: List<ModelOrder> = [],
+}
+
 data ModelStep { activity: Text, premises: Int, days: List<Int> }
 
 data ModelBatch {
@@ -831,18 +837,34 @@ fn Model.held_certificate(self, meat: Str, step: ModelStep, body: Int, day: Int)
   })
 }
 
-fn Model.is_covered(self, batch: Int, bodies: [Int]) -> Bool {
-  @batches[batch].steps.all(step => {
-    bodies.any(
-      body => step.days.all(day => @held_certificate(@batches[batch].meat, step, body, day))
-    )
-  })
+fn Model.covers_step(self, meat: Str, step: ModelStep, body: Int) -> Bool {
+  step.days.all(day => @held_certificate(meat, step, body, day))
+}
+
+fn Model.is_covered(self, at: Int, bodies: [Int]) -> Bool {
+  batch = @batches[at]
+  batch.steps.all(step => bodies.any(body => @covers_step(batch.meat, step, body)))
 }
 
 fn Model.uncovered_orders(self) -> List<Int> {
   @orders
     .filter(order => order.batch is some(batch) and not @is_covered(batch, order.bodies))
     .map(order => order.id)
+}
+
+// Goes through the suspensions as they now stand, and lists each order under the one that takes its
+// coverage. Unlike the server, this looks at every order and every suspension, whatever has
+// changed.
+fn Model.update_notices(edit self) {
+  var replayed = Model { ..self, suspensions: [] }
+  for edit suspension in @suspensions {
+    lost_before = replayed.uncovered_orders()
+    replayed.suspensions.push(suspension)
+    lost = replayed.uncovered_orders().filter(id => not lost_before.has(id))
+    suspension.notice.extend(replayed.orders.filter(order => lost.has(order.id)))
+    suspension.notice.sort_by(order => order.id)
+    suspension.notice.dedup_by(order => order.id)
+  }
 }
 
 fn Model.suits(self, order: ModelOrder, at: Int) -> Bool {
@@ -951,6 +973,8 @@ fn Model.act(edit self, action: Action) {
       if is_done(rescind(suspension.id), not suspension.days.is_empty()) { suspension.days.clear() }
     }
   }
+
+  @update_notices()
 }
 
 fn Model.verify(edit self, at: Int) {
@@ -1023,6 +1047,48 @@ fn Model.check_offers(self) {
   }
 }
 
+fn Model.check_notices(self) {
+  var notified = List<Int>()
+  for suspension in @suspensions {
+    page = staff().get("/suspensions/{suspension.id}/notice")
+    expect listed(page, "order_id") == suspension.notice.map(order => order.id)
+    for at, order in suspension.notice {
+      batch = order.batch else panic("only a filled order can lose its coverage")
+      expect page.int_at("items.{at}.customer_id") == @customers[order.customer].id
+      expect page.int_at("items.{at}.batch_id") == @batches[batch].id
+      expect page.json_at("items.{at}.is_covered_again") == "{@is_covered(batch, order.bodies)}"
+    }
+
+    to_notify =
+      [0, 1].filter(customer => suspension.notice.any(order => order.customer == customer))
+    expect listed(staff().get("/suspensions/{suspension.id}/customers"))
+      == to_notify.map(customer => @customers[customer].id)
+    if not suspension.days.is_empty() { notified.extend(listed(page, "order_id")) }
+  }
+
+  // Whatever happened, nobody has uncovered meat without being on a standing suspension's notice.
+  expect @uncovered_orders().all(order => notified.has(order))
+}
+
+// Compares what each order was left with, and what its report says of that.
+fn Model.check_orders(self) {
+  for order in @orders {
+    saved = staff().get("/orders/{order.id}")
+    expect saved.json_at("batch_id") == json.encode(order.batch.map(at => @batches[at].id))
+    at = order.batch else continue
+    expect saved.json_at("accepted_body_ids")
+      == json.encode(order.bodies.map(body => @bodies[body]))
+
+    report = @customers[order.customer].client.get("/orders/{order.id}/coverage")
+    expect report.json_at("is_covered") == "{@is_covered(at, order.bodies)}"
+    for position, step in @batches[at].steps {
+      covering = [0, 1].filter(body => @covers_step(@batches[at].meat, step, body))
+      expect report.json_at("steps.{position}.covering_body_ids")
+        == json.encode(covering.map(body => @bodies[body]))
+    }
+  }
+}
+
 test "offers and notices agree with the model" (actions: Actions) {
   set_time_limit(5m)
   with_server(() => {
@@ -1030,12 +1096,42 @@ test "offers and notices agree with the model" (actions: Actions) {
     for action in actions {
       model.act(action)
       model.check_offers()
+      model.check_notices()
+    }
 
-      // Whatever happened, nobody has uncovered meat without being on a standing suspension's
-      // notice.
-      standing = model.suspensions.filter(suspension => not suspension.days.is_empty())
-      notified = standing.flat_map(suspension => notice(suspension.id))
-      expect model.uncovered_orders().all(order => notified.has(order))
+    model.check_orders()
+  })
+}
+
+data Suspended { certificate: Pick, from: Early, to: Early? }
+data Amended { suspension: Pick, lifted_on: Early? }
+
+// An order is only handed on after several suspensions, which the test above seldom draws. So this
+// one begins with five, and then gives coverage back.
+test "orders are handed on as in the model" (
+  suspended: [Suspended; 5],
+  amended: [Amended; 4],
+  verifies_on_turn: [Early; 2],
+) {
+  set_time_limit(5m)
+  with_server(() => {
+    var model = busy_model()
+    pending = [0, 1, 2, 3, 4, 5].filter(at => not model.certificates[at].is_verified)
+    for new in suspended { model.act(:suspend(new.certificate, new.from, new.to)) }
+
+    for turn, change in amended {
+      for at, certificate in pending {
+        if verifies_on_turn[at] != turn + 1 { continue }
+        model.act(:verify(certificate))
+        model.check_notices()
+      }
+
+      model.act(match change.lifted_on {
+        some(last) => :lift(change.suspension, last)
+        none => :rescind(change.suspension)
+      })
+
+      model.check_notices()
     }
   })
 }
