@@ -46,10 +46,13 @@ pub fn draw_up(staff: Staff<Text>, edit tx: Tx, suspension: Suspension, orders: 
     order by batch_id
     """)
 
+  // Naming `orders` again would have the database work out its condition for each chunk.
+  all_orders = access.orders(access.for_any_customer(staff))
   for ids in exposed.chunks(register.chunk_size) {
     judged = tx.all<Judged>("""
       select {suspension.id}::bigint as suspension_id, id as order_id, batch_id, accepted_body_ids
-      from {orders} where id = any({ids}) and batch_id is not null and accepted_body_ids is not null
+      from {all_orders}
+      where id = any({ids}) and batch_id is not null and accepted_body_ids is not null
       """)
     handled = batches.load(edit tx, all_batches, judged.map(order => order.batch_id))
     earlier = register.load_for(edit tx, handled, before_suspension: suspension.id.value)
