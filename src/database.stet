@@ -173,16 +173,75 @@ pub Migrations is db.Schema {
       "batch",
       "old.status = 'available' or new.status in (old.status, 'withdrawn')",
     ),
-    db_rules.on_insert(
-      "ordered_batch_gains_no_step",
-      "step",
-      "not exists (select 1 from customer_order where customer_order.batch_id = new.batch_id)",
+    // All of a batch's steps come in one statement. As one of db_rules, a rule that looked at the
+    // batch's orders would make them take turns.
+    db.step(
+      "batch_gains_no_step",
+      """
+        create function check_added_steps() returns trigger language plpgsql as $$
+        begin
+          if exists (
+            select 1 from added group by batch_id
+            having count(*) <> (select count(*) from step where step.batch_id = added.batch_id))
+          then
+            raise 'that batch has its steps' using errcode = '23R01', constraint = 'batch_gains_no_step';
+          end if;
+          return null;
+        end $$;
+        create trigger steps_are_added after insert on step referencing new table as added
+          for each statement execute function check_added_steps()
+        """,
     ),
     db_rules.on_update("premises_are_final", "premises", "false"),
     db_rules.on_update(
       "order_keeps_customer_and_meat",
       "customer_order",
       "new.customer_id = old.customer_id and new.meat = old.meat",
+    ),
+    // A second opinion on coverage.stet, so it's worked out in another way: from the days that each
+    // body's certificates have left, once their suspensions are taken out. As one of db_rules, it
+    // would make all writes of orders take turns, which serializable transactions have no need of.
+    // It fails with the same code as they do, which the server reports as its own bug.
+    db.step(
+      "order_gets_suitable_batch",
+      """
+        create function check_filled_order() returns trigger language plpgsql as $$
+        declare broken text;
+        begin
+          if not exists (
+            select 1 from batch where id = new.batch_id and meat = new.meat
+              and (status = 'available' or status = 'sold_out' and id = old.batch_id))
+          then broken = 'order_gets_batch_on_offer';
+          elsif new.accepted_body_ids <> array(
+            select body_id from acceptance where customer_id = new.customer_id order by body_id)
+          then broken = 'order_gets_accepted_bodies';
+          elsif (
+            select bool_and(exists (
+              select 1
+              from certificate, unnest(
+                datemultirange(daterange(certificate.first_day, certificate.last_day, '[]')) - (
+                  select coalesce(range_agg(daterange(first_day, last_day, '[]')), datemultirange())
+                  from suspension where certificate_id = certificate.id and rescinded_at is null)
+              ) as days_in_force
+              where premises_id = step.premises_id and body_id = any(new.accepted_body_ids)
+                and step.activity = any(activities) and new.meat = any(meats)
+                and verified_by is not null
+                and certificate.first_day <= step.last_day and certificate.last_day >= step.first_day
+              group by body_id
+              having range_agg(days_in_force) @> daterange(step.first_day, step.last_day, '[]')))
+            from step where batch_id = new.batch_id) is not true
+          then broken = 'order_gets_covered_batch';
+          else return null;
+          end if;
+          raise '% would be broken', broken using errcode = '23R01', constraint = broken;
+        end $$;
+        create trigger order_is_added_filled after insert on customer_order for each row
+          when (new.batch_id is not null) execute function check_filled_order();
+        create trigger order_is_filled after update on customer_order for each row
+          when (new.batch_id is not null and (new.status, new.batch_id, new.accepted_body_ids)
+            is distinct from (old.status, old.batch_id, old.accepted_body_ids))
+          execute function check_filled_order()
+        """,
     ),
   ]
 }

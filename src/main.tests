@@ -167,6 +167,7 @@ test "a certificate is refused if it makes no sense, or is a copy" {
 fn rule_against(statement: sql.Statement) -> Text? {
   with db.Pool = db.new_pool(), db.Db = test_db.of_scene() {
     db.transaction(tx => tx.execute(statement)) catch e {
+      expect e.status == 500  // so that the request search would notice it
       return "{e.reason}".strip_prefix("it broke the rule ") else fail e
     }
   }
@@ -394,9 +395,11 @@ test "a delivery is checked again, and is then final" {
     _ = accept(shop.ann, [shop.hmc, shop.hfa])
     expect deliver(order).json_at("accepted_body_ids") == "[{shop.hmc},{shop.hfa}]"
 
-    expect allocate(order, shop.add_batch(5, 6)).text_at("code") == "closed"
+    suitable = shop.add_batch(5, 6)
+    expect allocate(order, suitable).text_at("code") == "closed"
     expect shop.ann.client.post("/orders/{order}/cancel", "").text_at("code") == "closed"
-    expect rule_against("update customer_order set batch_id = 1") == "closed_order_is_final"
+    expect rule_against("update customer_order set batch_id = {suitable}")
+      == "closed_order_is_final"
     expect rule_against("delete from customer_order") == "order_is_kept"
   })
 }
@@ -430,7 +433,46 @@ test "the database keeps the record that an order was judged on" {
         insert into step (batch_id, position, activity, premises_id, first_day, last_day)
         select batch_id, 2, 'cutting', premises_id, first_day, last_day from step where position = 1
         """)
-      == "ordered_batch_gains_no_step"
+      == "batch_gains_no_step"
+  })
+}
+
+// Does what `allocate` does, without asking the server.
+fn rule_against_allocating(order: Int, batch: Int, body_ids: [Int]) -> Text? {
+  rule_against("""
+    update customer_order
+    set status = 'allocated', batch_id = {batch}, accepted_body_ids = {body_ids}::int8[]
+    where id = {order}
+    """)
+}
+
+test "the database gives an order only a batch on offer, judged by its customer's bodies" {
+  with_server(() => {
+    shop = open_shop()
+    (sold, withdrawn, good) = (shop.add_batch(1, 2), shop.add_batch(3, 4), shop.add_batch(5, 6))
+    (order, beef, pending) =
+      (place_order(shop.ann), place_order(shop.ann, "beef"), filled_order(shop.ann, withdrawn))
+    _ = staff().post("/batches/{sold}/sell-out", "")
+    _ = staff().post("/batches/{withdrawn}/withdraw", "")
+    for (id, batch) in [(order, sold), (order, withdrawn), (beef, good)] {
+      expect rule_against_allocating(id, batch, [shop.hmc]) == "order_gets_batch_on_offer"
+    }
+
+    expect rule_against("update customer_order set status = 'delivered' where id = {pending}")
+      == "order_gets_batch_on_offer"
+    expect rule_against_allocating(order, good, [shop.hmc, shop.hfa])
+      == "order_gets_accepted_bodies"
+    expect rule_against_allocating(order, good, [shop.hmc]) is none
+
+    _ = suspend(shop.certificate, 6)
+    expect rule_against("update customer_order set status = 'delivered' where id = {order}")
+      == "order_gets_covered_batch"
+    expect rule_against("""
+        insert into customer_order (customer_id, meat, details, status, batch_id, accepted_body_ids)
+        select customer_id, meat, details, status, batch_id, accepted_body_ids
+        from customer_order where id = {order}
+        """)
+      == "order_gets_covered_batch"
   })
 }
 
@@ -1089,6 +1131,23 @@ fn Model.check_orders(self) {
   }
 }
 
+// Tries each batch on a new order behind the server's back, since the server would never send the
+// database one that it should refuse.
+fn Model.check_database(self) {
+  for at, batch in @batches {
+    for customer, bodies in @accepted {
+      order = ModelOrder {
+        id: place_order(@customers[customer], batch.meat),
+        customer,
+        meat: batch.meat,
+      }
+
+      refusal = rule_against_allocating(order.id, batch.id, bodies.map(body => @bodies[body]))
+      expect (refusal is none) == @suits(order, at)
+    }
+  }
+}
+
 test "offers and notices agree with the model" (actions: Actions) {
   set_time_limit(5m)
   with_server(() => {
@@ -1100,6 +1159,7 @@ test "offers and notices agree with the model" (actions: Actions) {
     }
 
     model.check_orders()
+    model.check_database()
   })
 }
 
