@@ -257,7 +257,10 @@ pub Orders is row_ids.Table {
   fn column() -> row_ids.Column { Orders.whole().ids_in("id") }
 }
 
-pub fn orders(caller: CustomerOrStaff) -> sql.Writable<Orders, sql.Everyone> {
+pub fn orders(caller: CustomerOrStaff) -> sql.Rows<Orders> { orders_to_change(caller).read_only() }
+
+// main.stet limits who may call this.
+pub fn orders_to_change(caller: CustomerOrStaff) -> sql.Writable<Orders, sql.Everyone> {
   rows = Orders.rows()
   if caller.is_staff { rows } else { rows.restrict_to("customer_id = {caller.id}") }
 }

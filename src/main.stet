@@ -20,6 +20,13 @@ import ./orders
 import ./reports
 import ./suspensions
 
+// No route saves an order with a batch unless the same transaction has shown that it's covered.
+claim before orders.save(_, _, _, order) inside db.change {
+  order.batch_id is none or orders.is_shown_covered(order)
+}
+
+claim never uses access.orders_to_change except [access.orders, orders.place_order, orders.save]
+
 fn add_routes(edit router: http.Router<Text>) {
   accounts.add_routes(edit router)
   directory.add_routes(edit router)

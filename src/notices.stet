@@ -81,7 +81,7 @@ pub fn hand_on(staff: Staff<Text>, edit tx: Tx, restored: Reach, since_suspensio
   for suspension in later {
     listed = access.orders(access.for_any_customer(staff))
       .where("id in (select order_id from {lines} where suspension_id < {suspension.id})")
-    draw_up(staff, edit tx, suspension, listed.read_only())
+    draw_up(staff, edit tx, suspension, listed)
   }
 }
 

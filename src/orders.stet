@@ -53,7 +53,7 @@ data NewOrder is Json { meat: Meat, details: Remark = "" }
 fn place_order(caller: CustomerOrStaff, edit tx: Tx, id: Int, new: NewOrder) -> Created<Order> {
   customers.check_customer(caller, edit tx, id)
   Created(row.required(tx.execute_one<Order>("""
-    insert into {access.orders(caller)} (customer_id, meat, details)
+    insert into {access.orders_to_change(caller)} (customer_id, meat, details)
     values ({id}, {new.meat}, {new.details}) returning *
     """)))
 }
@@ -78,9 +78,27 @@ fn show_order(caller: CustomerOrStaff, id: Int) -> Order {
 
 // ## Offers
 
+spec fn has_every_covered(offers: [Batch], accepted: [Int]) -> Bool {
+  every register.load_for(_, handled, _) returned known {
+    every batch in handled {
+      offers.has(batch) or not known.covers(batch.to_check(), accepted)
+    }
+  }
+}
+
 // The database can't tell which batches are covered, so this reads on until it has filled a page.
 // The cursor is the id of the last batch that was offered.
 fn list_offers(caller: CustomerOrStaff, edit tx: Tx, id: Int, paging: Paging) -> Page<Batch> {
+  claim if succeeds {
+    any Tx.find<Order> returned some(found) {
+      any customers.accepted_bodies(_, _, customer_id) returned accepted {
+        customer_id == found.customer_id
+          and every batch in result.items { is_found_covered(batch, accepted) }
+          and (result.next is not none or has_every_covered(result.items, accepted))
+      }
+    }
+  }
+
   order = error.found(tx.find<Order>(access.orders(caller), id))
   accepted = customers.accepted_bodies(caller, edit tx, order.customer_id)
   candidates = access.available_batches().where("meat = {order.meat}")
@@ -89,13 +107,23 @@ fn list_offers(caller: CustomerOrStaff, edit tx: Tx, id: Int, paging: Paging) ->
   var offers = List<Batch>()
 
   loop {
+    invariant every batch in offers { is_found_covered(batch, accepted) }
+    invariant has_every_covered(offers, accepted)
+
     ids = tx.all<Int>(
       "select id from {candidates} where id > {after} order by id limit {register.chunk_size}"
     )
     after = ids.last() else return Page { items: offers, next: none }
     chunk = batches.load(edit tx, candidates, ids)
     known = register.load_for(edit tx, chunk)
-    for batch in chunk {
+    spec earlier = offers
+    for at, batch in chunk {
+      invariant every offer in offers { is_found_covered(offer, accepted) }
+      invariant every offer in earlier { offers.has(offer) }
+      invariant every seen in chunk[..at] {
+        offers.has(seen) or not known.covers(seen.to_check(), accepted)
+      }
+
       if not known.covers(batch.to_check(), accepted) { continue }
       if offers.size == wanted.limit {
         return Page { next: "{offers[offers.size - 1].id}", items: offers }
@@ -117,6 +145,29 @@ fn find_unclosed(caller: CustomerOrStaff, edit tx: Tx, id: Int) -> Order {
   order
 }
 
+// Every change to an order goes through here, so that main.stet can have a rule about them all.
+fn save(caller: CustomerOrStaff, edit tx: Tx, stored: Order, changed: Order) {
+  tx.save(access.orders_to_change(caller), stored, changed)
+}
+
+// Whether the order's batch, its customer's bodies and the register have all been read, and show
+// that the batch is covered.
+pub spec fn is_shown_covered(order: Order) -> Bool {
+  any customers.accepted_bodies(_, _, customer_id) returned accepted {
+    customer_id == order.customer_id
+      and order.accepted_body_ids == some(accepted)
+      and any batches.find returned some(batch) {
+        order.batch_id == some(batch.id.value) and is_found_covered(batch, accepted)
+      }
+  }
+}
+
+spec fn is_found_covered(batch: Batch, accepted: [Int]) -> Bool {
+  any register.load_for(_, handled, before_suspension) returned known {
+    handled.has(batch) and before_suspension is none and known.covers(batch.to_check(), accepted)
+  }
+}
+
 // This is the only way that an order gets a batch. The check and the write are in one serializable
 // transaction, so a suspension either comes first and is seen here, or comes after and sees the
 // order.
@@ -131,7 +182,7 @@ fn fill(staff: Staff<Text>, edit tx: Tx, order: Order, batch: Batch, status: Sta
   }
 
   filled = Order { ..copy order, status, batch_id: batch.id.value, accepted_body_ids: accepted }
-  tx.save(access.orders(caller), order, filled)
+  save(caller, edit tx, order, filled)
   filled
 }
 
@@ -169,6 +220,6 @@ fn deliver(staff: Staff<Text>, edit tx: Tx, id: Int) -> Order {
 fn cancel(caller: CustomerOrStaff, edit tx: Tx, id: Int) -> Order {
   order = find_unclosed(caller, edit tx, id)
   canceled = Order { ..copy order, status: :canceled, batch_id: none, accepted_body_ids: none }
-  tx.save(access.orders(caller), order, canceled)
+  save(caller, edit tx, order, canceled)
   canceled
 }

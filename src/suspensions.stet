@@ -72,12 +72,7 @@ fn suspend(staff: Staff<Text>, edit tx: Tx, id: Int, new: NewSuspension) -> Crea
     returning *
     """))
 
-  notices.draw_up(
-    staff,
-    edit tx,
-    suspension,
-    access.orders(access.for_any_customer(staff)).read_only(),
-  )
+  notices.draw_up(staff, edit tx, suspension, access.orders(access.for_any_customer(staff)))
   Created(suspension)
 }
 
