@@ -156,6 +156,7 @@ pub fn certificates_to_add(_: SupplierOrStaff) -> sql.Writable<Certificates, sql
   Certificates.rows().restrict_to("verified_by is null")
 }
 
+// main.stet limits who may call this.
 pub fn certificates_for_staff(_: Staff<Text>) -> sql.Writable<Certificates, sql.Everyone> {
   Certificates.rows()
 }
@@ -174,7 +175,12 @@ pub Suspensions is row_ids.Table {
   fn column() -> row_ids.Column { Suspensions.whole().ids_in("id") }
 }
 
-pub fn suspensions_for_staff(_: Staff<Text>) -> sql.Writable<Suspensions, sql.Everyone> {
+pub fn suspensions_for_staff(_: Staff<Text>) -> sql.Rows<Suspensions> {
+  Suspensions.rows().read_only()
+}
+
+// main.stet limits who may call this.
+pub fn suspensions_to_change(_: Staff<Text>) -> sql.Writable<Suspensions, sql.Everyone> {
   Suspensions.rows()
 }
 
@@ -186,7 +192,10 @@ pub fn standing_suspensions() -> sql.Rows<Suspensions> {
 pub type Notices {}
 Notices is tables.Shared { name = "notice" }
 
-pub fn notices(_: Staff<Text>) -> sql.Writable<Notices, sql.Everyone> { Notices.rows() }
+pub fn notices(_: Staff<Text>) -> sql.Rows<Notices> { Notices.rows().read_only() }
+
+// main.stet limits who may call this.
+pub fn notices_to_add(_: Staff<Text>) -> sql.Writable<Notices, sql.Everyone> { Notices.rows() }
 
 // ## Batches
 

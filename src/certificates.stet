@@ -105,6 +105,8 @@ fn add_certificate(
 
 // Verifying it again changes nothing, so the record keeps whoever did it first.
 fn verify(staff: Staff<Text>, edit tx: Tx, id: Int) -> Certificate {
+  claim if succeeds { notices.hand_on returned _ }
+
   certificates = access.certificates_for_staff(staff)
   tx.execute("""
     update {certificates} set verified_by = {access.staff_id(staff)}, verified_at = now()

@@ -53,6 +53,16 @@ spec fn is_covered(
   }
 }
 
+pub spec fn Register.loses_coverage(
+  self,
+  suspension: Suspension,
+  batch: Batch,
+  accepted: [Int],
+) -> Bool {
+  is_covered(@certificates, @suspensions, batch, accepted)
+    and not is_covered(@certificates, @suspensions + [suspension], batch, accepted)
+}
+
 // Move a certificate's expiry to any day from the step's last onward. A step that was covered still
 // is.
 pub proof fn later_expiry_never_disqualifies(

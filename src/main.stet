@@ -27,6 +27,15 @@ claim before orders.save(_, _, _, order) inside db.change {
 
 claim never uses access.orders_to_change except [access.orders, orders.place_order, orders.save]
 
+// What any route adds to a notice is exact, by what the same transaction has just read.
+claim before notices.add_lines(_, _, lines) inside db.change { notices.are_shown_exact(lines) }
+claim never uses access.notices_to_add except [notices.add_lines]
+
+// Only these change what's covered. Each claims to bring the notices up to date, apart from
+// `reject`, whose certificates never counted.
+claim never uses access.suspensions_to_change except [suspensions.suspend, suspensions.amend]
+claim never uses access.certificates_for_staff except [certificates.verify, certificates.reject]
+
 fn add_routes(edit router: http.Router<Text>) {
   accounts.add_routes(edit router)
   directory.add_routes(edit router)

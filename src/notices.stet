@@ -8,8 +8,8 @@ import server/db { Page, Tx }
 import server/http { Staff }
 import server/verbs { Verbs }
 import ./access { Notices, Orders, Steps }
-import ./batches
-import ./coverage
+import ./batches { Batch }
+import ./coverage { Register }
 import ./fields { Paging }
 import ./register
 import ./suspensions { Suspension }
@@ -40,28 +40,112 @@ fn Reach.steps(self, staff: Staff<Text>) -> sql.Rows<Steps> {
 
 // Adds those of `orders` that were covered until this suspension came, and weren't after it.
 pub fn draw_up(staff: Staff<Text>, edit tx: Tx, suspension: Suspension, orders: sql.Rows<Orders>) {
-  all_batches = access.batches_for_staff(staff)
-  exposed = tx.all<Int>("""
+  // No order that was found is passed over.
+  claim if succeeds {
+    any find_exposed(_, _, asked, _) returned found {
+      asked == suspension and every id in found { has_been_judged(suspension, id) }
+    }
+  }
+
+  exposed = find_exposed(staff, edit tx, suspension, orders)
+  for ids in exposed.chunks(register.chunk_size) {
+    invariant every id in exposed {
+      has_been_judged(suspension, id) or any chunk in _rest.remaining() { chunk.has(id) }
+    }
+
+    judge(staff, edit tx, suspension, ids)
+  }
+}
+
+spec fn has_been_judged(suspension: Suspension, order_id: Int) -> Bool {
+  any judge(_, _, against, ids) returned _ { against == suspension and ids.has(order_id) }
+}
+
+fn find_exposed(
+  staff: Staff<Text>,
+  edit tx: Tx,
+  suspension: Suspension,
+  orders: sql.Rows<Orders>,
+) -> List<Int> {
+  tx.all<Int>("""
     select id from {orders} where batch_id in (select batch_id from {suspension.reach().steps(staff)})
     order by batch_id
     """)
+}
 
-  // Naming `orders` again would have the database work out its condition for each chunk.
-  all_orders = access.orders(access.for_any_customer(staff))
-  for ids in exposed.chunks(register.chunk_size) {
-    judged = tx.all<Judged>("""
-      select {suspension.id}::bigint as suspension_id, id as order_id, batch_id, accepted_body_ids
-      from {all_orders}
-      where id = any({ids}) and batch_id is not null and accepted_body_ids is not null
-      """)
-    handled = batches.load(edit tx, all_batches, judged.map(order => order.batch_id))
-    earlier = register.load_for(edit tx, handled, before_suspension: suspension.id.value)
-    lost = earlier.orders_losing_coverage(suspension.to_check(), to_check(judged, handled))
-    _ = tx.insert_all(
-      access.notices(staff),
-      judged.filter(order => lost.has(order.order_id)),
-      on_conflict: "do nothing",
-    )
+fn judge(staff: Staff<Text>, edit tx: Tx, suspension: Suspension, order_ids: [Int]) {
+  claim if succeeds { add_lines returned _ }
+  claim before load_judged(_, _, against, ids) { against == suspension and ids == order_ids }
+
+  judged = load_judged(staff, edit tx, suspension, order_ids)
+  handled =
+    batches.load(edit tx, access.batches_for_staff(staff), judged.map(order => order.batch_id))
+  earlier = register.load_for(edit tx, handled, before_suspension: suspension.id.value)
+  add_lines(staff, edit tx, losing_coverage(earlier, suspension.to_check(), judged, handled))
+}
+
+// This goes by ids alone, so that the database doesn't work out a long condition for each chunk.
+fn load_judged(
+  staff: Staff<Text>,
+  edit tx: Tx,
+  suspension: Suspension,
+  ids: [Int],
+) -> List<Judged> {
+  tx.all<Judged>("""
+    select {suspension.id}::bigint as suspension_id, id as order_id, batch_id, accepted_body_ids
+    from {access.orders(access.for_any_customer(staff))}
+    where id = any({ids}) and batch_id is not null and accepted_body_ids is not null
+    """)
+}
+
+fn losing_coverage(
+  earlier: Register,
+  suspension: coverage.Suspension,
+  judged: [Judged],
+  handled: [Batch],
+) -> List<Judged> {
+  claim are_exactly_the_losses(result, earlier, suspension, judged, handled)
+
+  lost = earlier.orders_losing_coverage(suspension, to_check(judged, handled))
+  judged.filter(order => lost.has(order.order_id))
+}
+
+// Every line of a notice is saved here, so that main.stet can have a rule about them all.
+fn add_lines(staff: Staff<Text>, edit tx: Tx, lines: [Judged]) {
+  _ = tx.insert_all(access.notices_to_add(staff), lines, on_conflict: "do nothing")
+}
+
+// Whether these are just the orders, of those last read, that their suspension takes coverage from.
+pub spec fn are_shown_exact(lines: [Judged]) -> Bool {
+  last load_judged(_, _, suspension, _) returned judged
+    and last batches.load returned handled
+    and last register.load_for(_, wanted, before_suspension) returned earlier
+    and wanted == handled
+    and before_suspension == some(suspension.id.value)
+    and are_exactly_the_losses(lines, earlier, suspension.to_check(), judged, handled)
+}
+
+// The tables' primary keys see to it that no two rows have one id.
+spec fn are_exactly_the_losses(
+  lines: [Judged],
+  earlier: Register,
+  suspension: coverage.Suspension,
+  judged: [Judged],
+  handled: [Batch],
+) -> Bool {
+  has_distinct_ids = (every a in judged {
+    every b in judged { a == b or a.order_id != b.order_id }
+  })
+    and every a in handled {
+      every b in handled { a == b or a.id.value != b.id.value }
+    }
+
+  not has_distinct_ids or every line: Judged {
+    lines.has(line)
+      == (judged.has(line) and any batch in handled {
+        batch.id.value == line.batch_id
+          and earlier.loses_coverage(suspension, batch.to_check(), line.accepted_body_ids)
+      })
   }
 }
 
@@ -70,7 +154,7 @@ pub fn draw_up(staff: Staff<Text>, edit tx: Tx, suspension: Suspension, orders: 
 // its coverage, and now has to list it. The order is on that earlier one's notice, which needn't be
 // the one that was amended, though it's no older.
 pub fn hand_on(staff: Staff<Text>, edit tx: Tx, restored: Reach, since_suspension: Int = 0) {
-  lines = access.notices(staff).read_only().where("""
+  lines = access.notices(staff).where("""
     suspension_id >= {since_suspension} and batch_id in (select batch_id from {restored.steps(staff)})
     """)
   later = tx.all<Suspension>("""
@@ -85,7 +169,7 @@ pub fn hand_on(staff: Staff<Text>, edit tx: Tx, restored: Reach, since_suspensio
   }
 }
 
-fn to_check(orders: [Judged], handled: [batches.Batch]) -> List<coverage.Order> {
+fn to_check(orders: [Judged], handled: [Batch]) -> List<coverage.Order> {
   by_id = Map.of(handled, batch => (batch.id.value, batch.to_check()))
   orders.map(order => coverage.Order {
     id: order.order_id,
@@ -97,7 +181,7 @@ fn to_check(orders: [Judged], handled: [batches.Batch]) -> List<coverage.Order> 
 // Fails with 404 if there's no such suspension, so that a wrong id doesn't read as an empty notice.
 fn notice_of(staff: Staff<Text>, edit tx: Tx, id: Int) -> sql.Rows<Notices> {
   _ = error.found(tx.find<Suspension>(access.suspensions_for_staff(staff), id))
-  access.notices(staff).where("suspension_id = {id}").read_only()
+  access.notices(staff).where("suspension_id = {id}")
 }
 
 data EntryRow is Row { judged: Judged, customer_id: Int, batch_reference: Text }

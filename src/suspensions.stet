@@ -54,6 +54,8 @@ pub fn Suspension.reach(self) -> Reach {
 data NewSuspension is Json { first_day: Day, last_day: Day? = none, reason: Remark = "" }
 
 fn suspend(staff: Staff<Text>, edit tx: Tx, id: Int, new: NewSuspension) -> Created<Suspension> {
+  claim if succeeds { notices.draw_up(suspension: result.value) returned _ }
+
   certificate = error.found(tx.find<Certificate>(access.certificates(), id))
   ends_on = new.last_day else end_of_calendar
   fields.check_days("last_day", new.first_day, ends_on)
@@ -64,7 +66,7 @@ fn suspend(staff: Staff<Text>, edit tx: Tx, id: Int, new: NewSuspension) -> Crea
   }
 
   // Notices rely on ids being in the order of the commits, which a sequence doesn't promise.
-  rows = access.suspensions_for_staff(staff)
+  rows = access.suspensions_to_change(staff)
   next_id = row.required(tx.one<Int>("select coalesce(max(id), 0) + 1 from {rows}"))
   suspension = row.required(tx.execute_one<Suspension>("""
     insert into {rows} (id, certificate_id, first_day, last_day, reason, recorded_by)
@@ -126,10 +128,12 @@ fn amend(
   suspension: Suspension,
   change: sql.Assign<Suspensions, sql.Everyone>,
 ) -> Suspension {
+  claim if succeeds { notices.hand_on(restored: suspension.reach()) returned _ }
+
   id = suspension.id.value
   amended = row.required(
     tx.execute_one<Suspension>(
-      "update {access.suspensions_for_staff(staff)} set {change} where id = {id} returning *"
+      "update {access.suspensions_to_change(staff)} set {change} where id = {id} returning *"
     )
   )
 
