@@ -153,3 +153,67 @@ pub proof fn only_a_new_suspension_takes_coverage(
 
   claim if before.covers(batch, accepted) { after.covers(batch, accepted) }
 }
+
+// The server loads only part of the register. It gets the same answer as from the whole, as long as
+// it has the certificates for each step's premises and days, and all of their suspensions.
+pub proof fn other_certificates_make_no_difference(
+  whole: Register,
+  loaded: Register,
+  batch: Batch,
+  accepted: [Int],
+) {
+  require every certificate in loaded.certificates { whole.certificates.has(certificate) }
+  require every suspension in loaded.suspensions { whole.suspensions.has(suspension) }
+  require every certificate in whole.certificates {
+    loaded.certificates.has(certificate) or every step in batch.steps {
+      certificate.premises_id != step.premises_id
+        or certificate.period.last < step.period.first
+        or step.period.last < certificate.period.first
+    }
+  }
+
+  require every suspension in whole.suspensions {
+    loaded.suspensions.has(suspension)
+      or every certificate in loaded.certificates { certificate.id != suspension.certificate_id }
+  }
+
+  claim loaded.covers(batch, accepted) == whole.covers(batch, accepted)
+}
+
+// Whether the suspension at this position takes the order's coverage, given those before it. For
+// this, the suspensions have to be in the order that they were recorded.
+spec fn Register.is_to_blame(self, at: Int, order: Order) -> Bool {
+  0 <= at < @suspensions.size
+    and is_covered(@certificates, @suspensions[..at], order.batch, order.accepted)
+    and not is_covered(@certificates, @suspensions[..at + 1], order.batch, order.accepted)
+}
+
+// The harm of an order that falls between notices, however the suspensions overlap. If they have
+// left it uncovered, exactly one of them is to blame. If it's covered, none is.
+pub proof fn one_suspension_is_to_blame_for_a_loss(register: Register, order: Order) {
+  require is_covered(register.certificates, [], order.batch, order.accepted)
+
+  claim register.covers(order.batch, order.accepted)
+    == every at in 0..register.suspensions.size { not register.is_to_blame(at, order) }
+  claim every one in 0..register.suspensions.size {
+    every other in 0..one {
+      not register.is_to_blame(one, order) or not register.is_to_blame(other, order)
+    }
+  }
+
+  blame_is_found(register, order, register.suspensions.size)
+}
+
+proof fn blame_is_found(register: Register, order: Order, count: Size) {
+  require count <= register.suspensions.size
+  require is_covered(register.certificates, [], order.batch, order.accepted)
+
+  claim is_covered(
+    register.certificates,
+    register.suspensions[..count],
+    order.batch,
+    order.accepted,
+  ) or any at in 0..count { register.is_to_blame(at, order) }
+
+  if count > 0 { blame_is_found(register, order, count - 1) }
+}

@@ -1,5 +1,5 @@
 // Reads what the coverage check needs from the database. The SQL only leaves out certificates for
-// other premises or other times, and that check decides the rest.
+// other premises or other times, which is safe by `coverage.other_certificates_make_no_difference`.
 import server/db { Tx }
 import ./access
 import ./batches { Batch }
