@@ -8,6 +8,7 @@ import server/db { Schema }
 import server/request_search
 import server/scenarios { Reply, TestClient, anonymous, as_user }
 import server/test_db
+import server/two_worlds
 
 with scenarios
 
@@ -1196,6 +1197,60 @@ test "orders are handed on as in the model" (
   })
 }
 
+// ## Secrets
+// Ids are given out in turn, so a gap shows that someone has added a row. Both worlds add one, and
+// what's in it is the secret.
+
+// Ann's order and Bo's are in both worlds. The secret is what Ann's second order is for, or which
+// batch her first one gets.
+test "no other business can tell what a caterer has ordered, or been given" {
+  set_time_limit(5m)
+  is_allocation = each(true, false)
+  two_worlds.run(with_server, worlds => {
+    (shop, bo) = (open_shop(), add_party("bo", :customer))
+    (common, other) = (shop.add_batch(1, 2), shop.add_batch(3, 4))
+    _ = accept(bo, [shop.hmc])
+    (order, _) = (place_order(shop.ann), filled_order(bo, common))
+    path = "/customers/{shop.ann.id}/orders"
+    _ = worlds.secretly_either(
+      owner: shop.ann.client,
+      outsiders: [bo.client, shop.sam.client],
+      () => if is_allocation {
+        allocate(order, common)
+      } else {
+        shop.ann.client.post(path, `{"meat":"lamb","details":"wedding"}`)
+      },
+      () => if is_allocation {
+        allocate(order, other)
+      } else {
+        shop.ann.client.post(path, `{"meat":"goat","details":"funeral"}`)
+      },
+    )
+
+    _ = suspend(shop.certificate, 4)
+    worlds.also_get(["/orders?limit=1", "/orders?batch_id={common}", "/orders?status=allocated"])
+  })
+}
+
+test "no other supplier can tell what a supplier has entered" {
+  set_time_limit(5m)
+  two_worlds.run(with_server, worlds => {
+    (shop, tariq, yard) = (open_shop(), add_party("tariq", :supplier), add_premises("Yard"))
+    steps = [handled("slaughter", shop.plant, 2, 2)]
+    _ = enter_batch(tariq, "T1", steps)
+    _ = worlds.secretly_either(
+      owner: shop.sam.client,
+      outsiders: [tariq.client],
+      () => enter_batch(shop.sam, "L1", steps),
+      () => enter_batch(shop.sam, "G7", [handled("slaughter", yard, 3, 4)], "goat"),
+    )
+
+    // A refusal would show that the reference is taken.
+    _ = enter_batch(tariq, "L1", steps)
+    worlds.also_get(["/batches?limit=1"])
+  })
+}
+
 // ## Every route
 
 fn with_common_body(scene: fn()) {
@@ -1214,14 +1269,15 @@ fn set_up_business(name: Str) -> Customer {
   _ = supplier.client.post("/certificates", certificate_json(body_id, plant, 1, 9))
   _ = accept(caterer, [body_id])
   for day in [2, 3] {
-    batch =
-      enter_batch(supplier, "{name} {day}", [handled("slaughter", plant, day, day)]).int_at("id")
+    steps = ["slaughter", "cutting", "storage"].map(activity => handled(activity, plant, day, day))
+    batch = enter_batch(supplier, "{name} {day}", steps).int_at("id")
     order = filled_order(caterer, batch)
     _ = caterer.client.get("/orders/{order}/coverage")
     if day == 2 { _ = deliver(order) }
   }
 
-  _ = lift(suspend(certificate, 2).int_at("id"), 2)
+  suspension = json.object().put("first_day", january(2)).put("reason", "Failed audit").finish()
+  _ = lift(staff().post("/certificates/{certificate}/suspensions", suspension).int_at("id"), 2)
   Customer {
     people: [caterer.client, supplier.client],
     staff: [staff()],
