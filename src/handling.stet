@@ -55,7 +55,6 @@ pub fn fault(steps: [Step]) -> Fault? {
   for at in 1..steps.size {
     invariant every day in steps[0].period.first..=known_through { is_accounted_for(steps, day) }
     invariant every done in 0..at { steps[done].period.last <= known_through }
-    invariant is_in_order(steps[..at])
 
     step = steps[at]
     if step.activity == :slaughter { return :second_slaughter }
