@@ -100,7 +100,12 @@ def long_lists(shop):
     assert listed(f"/suspensions/{suspension}/notice", "order_id") == orders[5:-5]
     assert listed(f"/suspensions/{suspension}/customers") == [shop.customer]
     assert listed(f"/orders/{orders[0]}/offers") == batches[:5] + batches[-5:]
+
+    correction = shop.suspend(day(9), day(ORDERS - 6))
+    assert listed(f"/suspensions/{correction}/notice", "order_id") == []
     call("POST", f"/suspensions/{suspension}/rescind")
+    assert listed(f"/suspensions/{correction}/notice", "order_id") == orders[9:-5]
+    call("POST", f"/suspensions/{correction}/rescind")
 
 
 def largest_batch(shop):
