@@ -6,6 +6,8 @@
 - **Whose list of bodies decides a notice, if the customer has changed theirs?** The list as it stood when the order got its batch, or when it was delivered. Otherwise a customer who dropped a body would never hear of meat that they had already bought under it.
 - **May a batch have days that no step accounts for?** It may not, since nobody could say who held it then. There is no step for transport, so days on the road belong to the step before or after. Nothing is known about a batch after its last step, including its time in the shop.
 - **Does a suspension reach a renewal?** No. It applies to one certificate, so staff record it on each certificate that the body has suspended.
+- **Which notice lists an order that several suspensions touch?** The one that it owes its loss to (see Other rules). If that changes, the order is added to the later notice and stays on the earlier one, so staff may contact a customer twice. That seemed safer than a notice that misses them.
+- **May a business learn how many orders or batches the others have?** It can, from the gaps in its own ids. Rule 6 is taken to be about what's in them.
 
 ## Rules that must always hold
 
