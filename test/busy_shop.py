@@ -1,12 +1,16 @@
 #!/usr/bin/env python3
 """Runs two copies of the built server on one database, with lists longer than the server's chunks,
-the largest batch that it takes, and allocations that race a suspension."""
+the largest batch that it takes, and allocations that race a suspension. It needs psql, to add more
+rows than there's time to send."""
 import http.client
 import json
 import os
 import subprocess
+import threading
 import time
+import uuid
 from concurrent.futures import ThreadPoolExecutor
+from contextlib import contextmanager
 from datetime import date, timedelta
 
 ADMIN = "the-admin-token-for-this-script"
@@ -17,7 +21,8 @@ ORDERS = 450  # The server checks 200 at a time.
 def send(method, path, body=None, token=ADMIN, copy=0):
     connection = http.client.HTTPConnection("127.0.0.1", PORTS[copy], timeout=60)
     try:
-        headers = {"authorization": f"Bearer {token}", "content-type": "application/json"}
+        headers = {"authorization": f"Bearer {token}", "content-type": "application/json",
+                   "idempotency-key": str(uuid.uuid4())}
         connection.request(method, path, None if body is None else json.dumps(body), headers)
         reply = connection.getresponse()
         return reply.status, reply.read()
@@ -40,6 +45,15 @@ def listed(path, field="id"):
     return found
 
 
+def sql(statements):
+    command = ["psql", os.environ["DATABASE_URL"], "-XqAt", "-c", statements]
+    return subprocess.run(command, check=True, stdout=subprocess.PIPE, text=True).stdout.strip()
+
+
+def notice_size(suspension):
+    return int(sql(f"select count(*) from notice where suspension_id = {suspension}"))
+
+
 def wait_until_up(copy):
     for _ in range(600):
         try:
@@ -56,17 +70,17 @@ def day(number):
 
 
 class Shop:
-    """One supplier, one caterer, and a plant whose certificate is for all time."""
+    """One supplier, one caterer, one body, and a plant whose certificate is for all time."""
 
-    def __init__(self):
-        supplier = call("POST", "/accounts", {"name": "Sam", "role": "supplier"})["id"]
-        self.supplier_token = call("POST", f"/accounts/{supplier}/token")["token"]
+    def __init__(self, name):
+        self.supplier = call("POST", "/accounts", {"name": "Sam", "role": "supplier"})["id"]
+        self.supplier_token = call("POST", f"/accounts/{self.supplier}/token")["token"]
         self.customer = call("POST", "/accounts", {"name": "Ann", "role": "customer"})["id"]
-        body = call("POST", "/bodies", {"name": "HMC"})["id"]
-        call("PUT", f"/customers/{self.customer}/bodies", {"body_ids": [body]})
-        self.plant = call("POST", "/premises", {"name": "Plant", "address": "Bradford"})["id"]
+        self.body = call("POST", "/bodies", {"name": name})["id"]
+        call("PUT", f"/customers/{self.customer}/bodies", {"body_ids": [self.body]})
+        self.plant = call("POST", "/premises", {"name": name, "address": "Bradford"})["id"]
         self.certificate = call("POST", "/certificates", {
-            "body_id": body, "premises_id": self.plant, "number": "C-1",
+            "body_id": self.body, "premises_id": self.plant, "number": "C-1",
             "activities": ["slaughter", "storage"], "meats": ["lamb", "beef", "goat"],
             "first_day": "0001-01-01", "last_day": "9999-12-31",
         })["id"]
@@ -83,6 +97,22 @@ class Shop:
 
     def order(self, meat):
         return call("POST", f"/customers/{self.customer}/orders", {"meat": meat})["id"]
+
+    def add_history(self, orders):
+        """Delivers this many orders of lamb, four to a batch, over the first 700 days."""
+        sql(f"""
+            with added as (
+              insert into batch (supplier_id, reference, meat, status)
+              select {self.supplier}, n, 'lamb', 'sold_out' from generate_series(1, {orders // 4}) n
+              returning id, date '{day(0)}' + reference::int % 700 as day)
+            insert into step select id, at, (array['slaughter', 'storage'])[at + 1], {self.plant}, day, day
+            from added, generate_series(0, 1) at;
+            alter table customer_order disable trigger order_is_added_filled;
+            insert into customer_order (customer_id, meat, details, status, batch_id, accepted_body_ids)
+            select {self.customer}, meat, '', 'delivered', id, array[{self.body}]
+            from batch, generate_series(1, 4) where supplier_id = {self.supplier};
+            alter table customer_order enable trigger order_is_added_filled;
+            analyze""")
 
     def suspend(self, first, last):
         period = {"first_day": first, "last_day": last}
@@ -136,6 +166,39 @@ def race(shop, when):
     assert listed(f"/suspensions/{suspension}/notice", "order_id") == allocated
 
 
+@contextmanager
+def trading(shop):
+    """Has two of the staff take, allocate and deliver orders without a pause, on the other copy."""
+    is_closing = threading.Event()
+
+    def trade(when):
+        batch = shop.add_batch("goat", [(when, when)])
+        while not is_closing.is_set():
+            order = shop.order("goat")
+            call("PUT", f"/orders/{order}/batch", {"batch_id": batch}, copy=1)
+            call("POST", f"/orders/{order}/deliver", copy=1)
+
+    with ThreadPoolExecutor(2) as pool:
+        traders = [pool.submit(trade, day(number)) for number in (2000, 2001)]
+        try:
+            yield
+        finally:
+            is_closing.set()
+    for trader in traders:
+        trader.result()
+
+
+def long_notice_while_trading(shop):
+    """A notice that takes seconds to draw up or hand on is saved, and no other write is refused."""
+    orders = 100_000
+    shop.add_history(orders)
+    with trading(shop):
+        mistaken = shop.suspend(day(0), day(999))
+        correction = shop.suspend(day(0), day(699))
+        call("POST", f"/suspensions/{mistaken}/rescind")
+    assert notice_size(mistaken) == notice_size(correction) == orders
+
+
 def main():
     servers = []
     try:
@@ -145,11 +208,12 @@ def main():
         for copy in range(len(PORTS)):
             wait_until_up(copy)
 
-        shop = Shop()
+        shop = Shop("Dales")
         long_lists(shop)
         largest_batch(shop)
         for number in range(10):
             race(shop, day(1000 + number))
+        long_notice_while_trading(Shop("Pennine"))
     finally:
         for server in servers:
             server.terminate()
