@@ -28,3 +28,18 @@ pub fn load_for(edit tx: Tx, handled: [Batch], before_suspension: Int? = none) -
     suspensions: tx.all<Suspension>("select * from {suspended}").map(row => row.to_check()),
   }
 }
+
+// ## Taking turns
+// Of two transactions that conflict, the first to commit wins, so a long notice would lose to every
+// allocation. These locks make allocations wait for it instead, until its transaction ends. They
+// only decide who goes first: it's serializable transactions that keep the answers right.
+
+// Call this before checking a batch for an order that's to be saved.
+pub fn lock_to_rely_on(edit tx: Tx) {
+  tx.execute("select pg_advisory_xact_lock_shared(hashtext(current_schema() || ' register'))")
+}
+
+// Call this first, in a transaction that may change what's covered.
+pub fn lock_to_change(edit tx: Tx) {
+  tx.execute("select pg_advisory_xact_lock(hashtext(current_schema() || ' register'))")
+}
