@@ -12,6 +12,7 @@ import ./coverage { Activity, Meat }
 import ./directory
 import ./fields { Day, Name, Paging }
 import ./notices { Reach }
+import ./register
 
 pub fn add_routes(edit router: http.Router<Text>) {
   router.read("GET /certificates", list_certificates)
@@ -107,6 +108,7 @@ fn add_certificate(
 fn verify(staff: Staff<Text>, edit tx: Tx, id: Int) -> Certificate {
   claim if succeeds { notices.hand_on returned _ }
 
+  register.lock_to_change(edit tx)
   certificates = access.certificates_for_staff(staff)
   tx.execute("""
     update {certificates} set verified_by = {access.staff_id(staff)}, verified_at = now()

@@ -75,6 +75,10 @@ fn main() {
   // Transactions behave as if they ran one at a time, across all copies of the server. So what a
   // handler has checked is still true when it commits.
   var opened = db.open_from_settings(db.all_serializable())
+
+  // An allocation that has waited for a long notice no longer gets to run alone if it keeps
+  // conflicting, so it needs more tries than the usual ten.
+  opened.max_attempts = 30
   opened.migrate<database.Migrations>()
 
   // Up to four cores serve requests. They share what's created above, and the database's

@@ -174,6 +174,7 @@ spec fn is_found_covered(batch: Batch, accepted: [Int]) -> Bool {
 fn fill(staff: Staff<Text>, edit tx: Tx, order: Order, batch: Batch, status: Status) -> Order {
   claim before register.load_for { register.lock_to_rely_on returned _ }
 
+  register.lock_to_rely_on(edit tx)
   caller = access.for_any_customer(staff)
   accepted = customers.accepted_bodies(caller, edit tx, order.customer_id)
   if not register.load_for(edit tx, [batch]).covers(batch.to_check(), accepted) {

@@ -13,6 +13,7 @@ import ./certificates { Certificate }
 import ./coverage
 import ./fields { Day, Paging, Remark }
 import ./notices { Reach }
+import ./register
 
 pub fn add_routes(edit router: http.Router<Text>) {
   router.change("POST /certificates/:id/suspensions", suspend)
@@ -56,6 +57,7 @@ data NewSuspension is Json { first_day: Day, last_day: Day? = none, reason: Rema
 fn suspend(staff: Staff<Text>, edit tx: Tx, id: Int, new: NewSuspension) -> Created<Suspension> {
   claim if succeeds { notices.draw_up(suspension: result.value) returned _ }
 
+  register.lock_to_change(edit tx)
   certificate = error.found(tx.find<Certificate>(access.certificates(), id))
   ends_on = new.last_day else end_of_calendar
   fields.check_days("last_day", new.first_day, ends_on)
@@ -107,6 +109,7 @@ data Lifting is Json { last_day: Day }
 
 // The suspension still counts through `last_day`.
 fn lift(staff: Staff<Text>, edit tx: Tx, id: Int, lifting: Lifting) -> Suspension {
+  register.lock_to_change(edit tx)
   suspension = find_standing(staff, edit tx, id)
   fields.check_days("last_day", suspension.first_day, lifting.last_day)
   if lifting.last_day > suspension.ends_on() {
@@ -118,6 +121,7 @@ fn lift(staff: Staff<Text>, edit tx: Tx, id: Int, lifting: Lifting) -> Suspensio
 
 // For a suspension that was recorded by mistake, or that the body has overturned.
 fn rescind(staff: Staff<Text>, edit tx: Tx, id: Int) -> Suspension {
+  register.lock_to_change(edit tx)
   suspension = find_standing(staff, edit tx, id)
   amend(staff, edit tx, suspension, "rescinded_at = now()")
 }

@@ -112,7 +112,7 @@ class Shop:
             select {self.customer}, meat, '', 'delivered', id, array[{self.body}]
             from batch, generate_series(1, 4) where supplier_id = {self.supplier};
             alter table customer_order enable trigger order_is_added_filled;
-            analyze""")
+            analyze batch, step, customer_order""")
 
     def suspend(self, first, last):
         period = {"first_day": first, "last_day": last}
