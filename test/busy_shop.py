@@ -199,6 +199,28 @@ def long_notice_while_trading(shop):
     assert notice_size(mistaken) == notice_size(correction) == orders
 
 
+def many_later_suspensions(shop):
+    """Coverage can be given back, however many suspensions have come since a long notice."""
+    orders = 40_000
+    shop.add_history(orders)
+    first = shop.suspend(day(0), None)
+
+    # Each begins a day earlier than the last, and all of their notices are empty for now.
+    sql(f"""
+        insert into suspension (id, certificate_id, first_day, reason, recorded_by)
+        select {first} + n, {shop.certificate}, date '{day(200)}' - n, '', 1
+        from generate_series(1, 200) n""")
+    call("POST", f"/certificates/{shop.certificate}/verify")
+    assert notice_size(first + 1) == 0
+
+    call("POST", f"/suspensions/{first}/rescind")
+    blamed = sql(f"""
+        select count(*), count(*) filter (
+          where suspension_id = {first} + greatest(1, date '{day(200)}' - first_day))
+        from notice join step using (batch_id) where suspension_id > {first} and position = 0""")
+    assert blamed == f"{orders}|{orders}", blamed
+
+
 def main():
     servers = []
     try:
@@ -214,6 +236,7 @@ def main():
         for number in range(10):
             race(shop, day(1000 + number))
         long_notice_while_trading(Shop("Pennine"))
+        many_later_suspensions(Shop("Aire"))
     finally:
         for server in servers:
             server.terminate()
