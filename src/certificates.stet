@@ -107,6 +107,7 @@ fn add_certificate(
 // Verifying it again changes nothing, so the record keeps whoever did it first.
 fn verify(staff: Staff<Text>, edit tx: Tx, id: Int) -> Certificate {
   claim if succeeds { notices.hand_on returned _ }
+  claim notices.find_exposed.calls.size <= 1
 
   register.lock_to_change(edit tx)
   certificates = access.certificates_for_staff(staff)

@@ -32,8 +32,8 @@ claim never uses access.orders_to_change except [access.orders, orders.place_ord
 claim before notices.add_lines(_, _, lines) inside db.change { notices.are_shown_exact(lines) }
 claim never uses access.notices_to_add except [notices.add_lines]
 
-// Only these change what's covered. Each claims to bring the notices up to date, apart from
-// `reject`, whose certificates never counted.
+// Only these change what's covered. Each claims to bring the notices up to date, in one pass over
+// the orders, apart from `reject`, whose certificates never counted.
 claim never uses access.suspensions_to_change except [suspensions.suspend, suspensions.amend]
 claim never uses access.certificates_for_staff except [certificates.verify, certificates.reject]
 

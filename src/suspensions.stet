@@ -56,6 +56,7 @@ data NewSuspension is Json { first_day: Day, last_day: Day? = none, reason: Rema
 
 fn suspend(staff: Staff<Text>, edit tx: Tx, id: Int, new: NewSuspension) -> Created<Suspension> {
   claim if succeeds { notices.draw_up(suspension: result.value) returned _ }
+  claim notices.find_exposed.calls.size <= 1
 
   register.lock_to_change(edit tx)
   certificate = error.found(tx.find<Certificate>(access.certificates(), id))
@@ -133,6 +134,7 @@ fn amend(
   change: sql.Assign<Suspensions, sql.Everyone>,
 ) -> Suspension {
   claim if succeeds { notices.hand_on(restored: suspension.reach()) returned _ }
+  claim notices.find_exposed.calls.size <= 1
 
   id = suspension.id.value
   amended = row.required(
