@@ -28,10 +28,10 @@ pub data Certificate {
   is_verified: Bool,
 }
 
-pub data Suspension { certificate_id: Int, period: Period }
+pub data Suspension { id: Int, certificate_id: Int, period: Period }
 
-// The certificates of some premises, and their suspensions, in any order.
-pub data Register { certificates: List<Certificate>, suspensions: List<Suspension> }
+// The certificates of some premises, and their suspensions in the order that they were recorded.
+pub data Register { certificates: Frozen<List<Certificate>>, suspensions: List<Suspension> }
 
 fn Period.has(self, day: Int) -> Bool { @first <= day <= @last }
 
@@ -143,24 +143,31 @@ pub fn Register.covers(self, batch: Batch, accepted: [Int]) -> Bool {
     )
 }
 
-// An order that has been given a batch, with the bodies that its customer accepted at the time.
-pub data Order { id: Int, batch: Batch, accepted: List<Int> }
+// The register without its later suspensions.
+fn Register.with_first(self, count: Size) -> Register {
+  require count <= @suspensions.size
 
-// Returns the ids of the orders that are covered now, and won't be once `suspension` is added.
-pub fn Register.orders_losing_coverage(self, suspension: Suspension, orders: [Order]) -> List<Int> {
-  claim every id: Int {
-    result.has(id) == any order in orders {
-      order.id == id
-        and is_covered(@certificates, @suspensions, order.batch, order.accepted)
-        and not is_covered(@certificates, @suspensions + [suspension], order.batch, order.accepted)
-    }
+  Register { certificates: @certificates, suspensions: @suspensions[..count] }
+}
+
+// Returns the position of the suspension that the batch owes its loss of coverage to, which is the
+// first that leaves it uncovered. That's none if it's covered, or wouldn't be even with none.
+pub fn Register.find_blame(self, batch: Batch, accepted: [Int]) -> Size? {
+  claim if result is some(at) { @is_to_blame(at, batch, accepted) }
+  claim every at in 0..@suspensions.size { result == at or not @is_to_blame(at, batch, accepted) }
+
+  if @covers(batch, accepted) or not @with_first(0).covers(batch, accepted) { return none }
+
+  // A suspension never gives coverage back, so this can halve the range each time.
+  var harmless: Size = 0, too_many: Size = @suspensions.size
+  while harmless + 1 < too_many {
+    invariant harmless < too_many <= @suspensions.size
+    invariant is_covered(@certificates, @suspensions[..harmless], batch, accepted)
+    invariant not is_covered(@certificates, @suspensions[..too_many], batch, accepted)
+
+    count = (harmless + too_many) / 2
+    if @with_first(count).covers(batch, accepted) { harmless = count } else { too_many = count }
   }
 
-  after = Register { certificates: @certificates, suspensions: @suspensions + [suspension] }
-  orders
-    .filter(
-      order => @covers(order.batch, order.accepted)
-        and not after.covers(order.batch, order.accepted)
-    )
-    .map(order => order.id)
+  harmless
 }

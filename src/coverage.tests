@@ -20,7 +20,7 @@ fn register(
   take certificates: List<Certificate>,
   take suspensions: List<Suspension> = [],
 ) -> Register {
-  Register { certificates, suspensions }
+  Register { certificates: Frozen.of(certificates), suspensions }
 }
 
 fn stored(periods: [Period]) -> Batch {
@@ -43,7 +43,7 @@ test is_covered_by {
 }
 
 fn survives_suspension(first: DayNumber, last: DayNumber) -> Bool {
-  suspension = Suspension { certificate_id: 1, period: days(first, last) }
+  suspension = Suspension { id: 1, certificate_id: 1, period: days(first, last) }
   register([certificate(1, hmc, days(0, 99))], [suspension]).covers(stored([days(10, 20)]), [hmc])
 }
 
@@ -93,23 +93,25 @@ test "a step may last from the first day of the calendar to the last" {
   expect register([certificate(1, hmc, always)]).covers(stored([always]), [hmc])
 }
 
-test "an order loses coverage only if it had some, and nothing else covers it" {
+// HMC is suspended on day 30, and then from day 20 to day 40. HFA never is.
+fn blamed(first: DayNumber, last: DayNumber, accepted: [Int]) -> Size? {
   known = register(
     [certificate(1, hmc, days(0, 99)), certificate(2, hfa, days(0, 99))],
-    [Suspension { certificate_id: 1, period: days(30, 30) }],
+    [
+      Suspension { id: 1, certificate_id: 1, period: days(30, 30) },
+      Suspension { id: 2, certificate_id: 1, period: days(20, 40) },
+    ],
   )
 
-  orders = [
-    Order { id: 1, batch: stored([days(10, 19)]), accepted: [hmc] },  // It ended the day before.
-    Order { id: 2, batch: stored([days(10, 20)]), accepted: [hmc] },
-    Order { id: 3, batch: stored([days(10, 20)]), accepted: [hmc, hfa] },  // HFA still covers it.
-    Order { id: 4, batch: stored([days(20, 30)]), accepted: [hmc] },       // It was lost already.
-    Order { id: 5, batch: stored([days(40, 45)]), accepted: [hmc] },
-    Order { id: 6, batch: stored([days(41, 45)]), accepted: [hmc] },  // It began the day after.
-  ]
+  known.find_blame(stored([days(first, last)]), accepted)
+}
 
-  expect known.orders_losing_coverage(
-    Suspension { certificate_id: 1, period: days(20, 40) },
-    orders,
-  ) == [2, 5]
+test "an order loses coverage only if it had some, and nothing else covers it" {
+  expect blamed(10, 19, [hmc]) is none  // It ended the day before.
+  expect blamed(10, 20, [hmc]) == 1
+  expect blamed(10, 20, [hmc, hfa]) is none  // HFA still covers it.
+  expect blamed(20, 30, [hmc]) == 0          // It can't be lost again.
+  expect blamed(40, 45, [hmc]) == 1
+  expect blamed(41, 45, [hmc]) is none   // It began the day after.
+  expect blamed(30, 100, [hmc]) is none  // It was never covered.
 }

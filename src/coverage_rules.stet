@@ -53,14 +53,11 @@ spec fn is_covered(
   }
 }
 
-pub spec fn Register.loses_coverage(
-  self,
-  suspension: Suspension,
-  batch: Batch,
-  accepted: [Int],
-) -> Bool {
-  is_covered(@certificates, @suspensions, batch, accepted)
-    and not is_covered(@certificates, @suspensions + [suspension], batch, accepted)
+// Whether the suspension at this position takes the batch's coverage, given those before it.
+pub spec fn Register.is_to_blame(self, at: Int, batch: Batch, accepted: [Int]) -> Bool {
+  0 <= at < @suspensions.size
+    and is_covered(@certificates, @suspensions[..at], batch, accepted)
+    and not is_covered(@certificates, @suspensions[..at + 1], batch, accepted)
 }
 
 // Move a certificate's expiry to any day from the step's last onward. A step that was covered still
@@ -116,19 +113,21 @@ pub proof fn one_bad_day_spoils_a_batch(
 // certificate's premises on a suspended day. So a notice needs to look at only those orders.
 pub proof fn suspension_spares_other_days_and_premises(
   register: Register,
-  suspension: Suspension,
-  order: Order,
+  at: Size,
+  batch: Batch,
+  accepted: [Int],
 ) {
+  require at < register.suspensions.size
   require every certificate in register.certificates {
-    every step in order.batch.steps {
-      certificate.id != suspension.certificate_id
+    every step in batch.steps {
+      certificate.id != register.suspensions[at].certificate_id
         or certificate.premises_id != step.premises_id
-        or step.period.last < suspension.period.first
-        or suspension.period.last < step.period.first
+        or step.period.last < register.suspensions[at].period.first
+        or register.suspensions[at].period.last < step.period.first
     }
   }
 
-  claim not register.orders_losing_coverage(suspension, [order]).has(order.id)
+  claim register.find_blame(batch, accepted) != at
 }
 
 // The harm of a loss with no notice. Only a new suspension has a notice, so verifying a
@@ -180,40 +179,33 @@ pub proof fn other_certificates_make_no_difference(
   claim loaded.covers(batch, accepted) == whole.covers(batch, accepted)
 }
 
-// Whether the suspension at this position takes the order's coverage, given those before it. For
-// this, the suspensions have to be in the order that they were recorded.
-spec fn Register.is_to_blame(self, at: Int, order: Order) -> Bool {
-  0 <= at < @suspensions.size
-    and is_covered(@certificates, @suspensions[..at], order.batch, order.accepted)
-    and not is_covered(@certificates, @suspensions[..at + 1], order.batch, order.accepted)
-}
-
 // The harm of an order that falls between notices, however the suspensions overlap. If they have
 // left it uncovered, exactly one of them is to blame. If it's covered, none is.
-pub proof fn one_suspension_is_to_blame_for_a_loss(register: Register, order: Order) {
-  require is_covered(register.certificates, [], order.batch, order.accepted)
+pub proof fn one_suspension_is_to_blame_for_a_loss(
+  register: Register,
+  batch: Batch,
+  accepted: [Int],
+) {
+  require is_covered(register.certificates, [], batch, accepted)
 
-  claim register.covers(order.batch, order.accepted)
-    == every at in 0..register.suspensions.size { not register.is_to_blame(at, order) }
+  claim register.covers(batch, accepted)
+    == every at in 0..register.suspensions.size { not register.is_to_blame(at, batch, accepted) }
   claim every one in 0..register.suspensions.size {
     every other in 0..one {
-      not register.is_to_blame(one, order) or not register.is_to_blame(other, order)
+      not register.is_to_blame(one, batch, accepted)
+        or not register.is_to_blame(other, batch, accepted)
     }
   }
 
-  blame_is_found(register, order, register.suspensions.size)
+  blame_is_found(register, batch, accepted, register.suspensions.size)
 }
 
-proof fn blame_is_found(register: Register, order: Order, count: Size) {
+proof fn blame_is_found(register: Register, batch: Batch, accepted: [Int], count: Size) {
   require count <= register.suspensions.size
-  require is_covered(register.certificates, [], order.batch, order.accepted)
+  require is_covered(register.certificates, [], batch, accepted)
 
-  claim is_covered(
-    register.certificates,
-    register.suspensions[..count],
-    order.batch,
-    order.accepted,
-  ) or any at in 0..count { register.is_to_blame(at, order) }
+  claim is_covered(register.certificates, register.suspensions[..count], batch, accepted)
+    or any at in 0..count { register.is_to_blame(at, batch, accepted) }
 
-  if count > 0 { blame_is_found(register, order, count - 1) }
+  if count > 0 { blame_is_found(register, batch, accepted, count - 1) }
 }

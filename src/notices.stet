@@ -19,13 +19,10 @@ pub fn add_routes(edit router: http.Router<Text>) {
   router.query("GET /suspensions/:id/customers", list_customers)
 }
 
-// An order with the batch and the bodies that it was judged by, as a notice keeps it.
-data Judged is Row {
-  suspension_id: Int,
-  order_id: Int,
-  batch_id: Int,
-  accepted_body_ids: List<Int>,
-}
+// An order, with the batch and the bodies that it's judged by.
+data Judged is Row { order_id: Int, batch_id: Int, accepted_body_ids: List<Int> }
+
+data Line is Row { suspension_id: Int, judged: Judged }
 
 // Some days of one certificate, on which coverage has been taken away or given.
 pub data Reach { certificate_id: Int, first_day: Date, last_day: Date }
@@ -38,113 +35,109 @@ fn Reach.steps(self, staff: Staff<Text>) -> sql.Rows<Steps> {
     """)
 }
 
-// Adds those of `orders` that were covered until this suspension came, and weren't after it.
-pub fn draw_up(staff: Staff<Text>, edit tx: Tx, suspension: Suspension, orders: sql.Rows<Orders>) {
+// Takes those of `orders` that were handled within the reach, and puts each that has lost its
+// coverage on the notice of the suspension that's now to blame, unless it's there already.
+pub fn draw_up(staff: Staff<Text>, edit tx: Tx, reach: Reach, orders: sql.Rows<Orders>) {
   // No order that was found is passed over.
   claim if succeeds {
     any find_exposed(_, _, asked, _) returned found {
-      asked == suspension and every id in found { has_been_judged(suspension, id) }
+      asked == reach and every id in found { has_been_judged(id) }
     }
   }
 
-  exposed = find_exposed(staff, edit tx, suspension, orders)
+  exposed = find_exposed(staff, edit tx, reach, orders)
   for ids in exposed.chunks(register.chunk_size) {
     invariant every id in exposed {
-      has_been_judged(suspension, id) or any chunk in _rest.remaining() { chunk.has(id) }
+      has_been_judged(id) or any chunk in _rest.remaining() { chunk.has(id) }
     }
 
-    judge(staff, edit tx, suspension, ids)
+    judge(staff, edit tx, ids)
   }
 }
 
-spec fn has_been_judged(suspension: Suspension, order_id: Int) -> Bool {
-  any judge(_, _, against, ids) returned _ { against == suspension and ids.has(order_id) }
+spec fn has_been_judged(order_id: Int) -> Bool {
+  any judge(_, _, ids) returned _ { ids.has(order_id) }
 }
 
 fn find_exposed(
   staff: Staff<Text>,
   edit tx: Tx,
-  suspension: Suspension,
+  reach: Reach,
   orders: sql.Rows<Orders>,
 ) -> List<Int> {
   tx.all<Int>("""
-    select id from {orders} where batch_id in (select batch_id from {suspension.reach().steps(staff)})
+    select id from {orders} where batch_id in (select batch_id from {reach.steps(staff)})
     order by batch_id
     """)
 }
 
-fn judge(staff: Staff<Text>, edit tx: Tx, suspension: Suspension, order_ids: [Int]) {
+fn judge(staff: Staff<Text>, edit tx: Tx, order_ids: [Int]) {
   claim if succeeds { add_lines returned _ }
-  claim before load_judged(_, _, against, ids) { against == suspension and ids == order_ids }
+  claim before load_judged(_, _, ids) { ids == order_ids }
 
-  judged = load_judged(staff, edit tx, suspension, order_ids)
+  judged = load_judged(staff, edit tx, order_ids)
   handled =
     batches.load(edit tx, access.batches_for_staff(staff), judged.map(order => order.batch_id))
-  earlier = register.load_for(edit tx, handled, before_suspension: suspension.id.value)
-  add_lines(staff, edit tx, losing_coverage(earlier, suspension.to_check(), judged, handled))
+  add_lines(staff, edit tx, losses(register.load_for(edit tx, handled), judged, handled))
 }
 
 // This goes by ids alone, so that the database doesn't work out a long condition for each chunk.
-fn load_judged(
-  staff: Staff<Text>,
-  edit tx: Tx,
-  suspension: Suspension,
-  ids: [Int],
-) -> List<Judged> {
+fn load_judged(staff: Staff<Text>, edit tx: Tx, ids: [Int]) -> List<Judged> {
   tx.all<Judged>("""
-    select {suspension.id}::bigint as suspension_id, id as order_id, batch_id, accepted_body_ids
+    select id as order_id, batch_id, accepted_body_ids
     from {access.orders(access.for_any_customer(staff))}
     where id = any({ids}) and batch_id is not null and accepted_body_ids is not null
     """)
 }
 
-fn losing_coverage(
-  earlier: Register,
-  suspension: coverage.Suspension,
-  judged: [Judged],
-  handled: [Batch],
-) -> List<Judged> {
-  claim are_exactly_the_losses(result, earlier, suspension, judged, handled)
+fn losses(known: Register, judged: [Judged], handled: [Batch]) -> List<Line> {
+  claim are_exactly_the_losses(result, known, judged, handled)
 
-  lost = earlier.orders_losing_coverage(suspension, to_check(judged, handled))
-  judged.filter(order => lost.has(order.order_id))
+  judged.filter_map(order => {
+    at = try known.find_blame(batch_of(order, handled), order.accepted_body_ids)
+    Line { suspension_id: known.suspensions[at].id, judged: order }
+  })
+}
+
+fn batch_of(order: Judged, handled: [Batch]) -> coverage.Batch {
+  batch = handled.first_where(batch => batch.id.value == order.batch_id)
+    else panic("a foreign key keeps an order's batch")
+  batch.to_check()
 }
 
 // Every line of a notice is saved here, so that main.stet can have a rule about them all.
-fn add_lines(staff: Staff<Text>, edit tx: Tx, lines: [Judged]) {
+fn add_lines(staff: Staff<Text>, edit tx: Tx, lines: [Line]) {
   _ = tx.insert_all(access.notices_to_add(staff), lines, on_conflict: "do nothing")
 }
 
-// Whether these are just the orders, of those last read, that their suspension takes coverage from.
-pub spec fn are_shown_exact(lines: [Judged]) -> Bool {
-  last load_judged(_, _, suspension, _) returned judged
+// Whether these are just the orders, of those last read, that a suspension takes coverage from,
+// each under that suspension.
+pub spec fn are_shown_exact(lines: [Line]) -> Bool {
+  last load_judged returned judged
     and last batches.load returned handled
-    and last register.load_for(_, wanted, before_suspension) returned earlier
+    and last register.load_for(_, wanted) returned known
     and wanted == handled
-    and before_suspension == some(suspension.id.value)
-    and are_exactly_the_losses(lines, earlier, suspension.to_check(), judged, handled)
+    and are_exactly_the_losses(lines, known, judged, handled)
 }
 
-// The tables' primary keys see to it that no two rows have one id.
+// The table's primary key sees to it that no two batches have one id.
 spec fn are_exactly_the_losses(
-  lines: [Judged],
-  earlier: Register,
-  suspension: coverage.Suspension,
+  lines: [Line],
+  known: Register,
   judged: [Judged],
   handled: [Batch],
 ) -> Bool {
-  has_distinct_ids = (every a in judged {
-    every b in judged { a == b or a.order_id != b.order_id }
-  })
-    and every a in handled {
-      every b in handled { a == b or a.id.value != b.id.value }
-    }
+  has_distinct_ids = every a in handled {
+    every b in handled { a == b or a.id.value != b.id.value }
+  }
 
-  not has_distinct_ids or every line: Judged {
+  not has_distinct_ids or every line: Line {
     lines.has(line)
-      == (judged.has(line) and any batch in handled {
-        batch.id.value == line.batch_id
-          and earlier.loses_coverage(suspension, batch.to_check(), line.accepted_body_ids)
+      == (judged.has(line.judged) and any batch in handled {
+        batch.id.value == line.judged.batch_id and any at in 0..known.suspensions.size {
+          known.suspensions[at].id == line.suspension_id
+            and known.is_to_blame(at, batch.to_check(), line.judged.accepted_body_ids)
+        }
       })
   }
 }
@@ -154,28 +147,15 @@ spec fn are_exactly_the_losses(
 // its coverage, and now has to list it. The order is on that earlier one's notice, which needn't be
 // the one that was amended, though it's no older.
 pub fn hand_on(staff: Staff<Text>, edit tx: Tx, restored: Reach, since_suspension: Int = 0) {
+  claim if succeeds { draw_up(reach: restored) returned _ }
+
   lines = access.notices(staff).where("""
-    suspension_id >= {since_suspension} and batch_id in (select batch_id from {restored.steps(staff)})
+    suspension_id >= {since_suspension}
+      and suspension_id < (select max(id) from {access.standing_suspensions()})
     """)
-  later = tx.all<Suspension>("""
-    select * from {access.standing_suspensions()}
-    where id > (select min(suspension_id) from {lines}) order by id
-    """)
-
-  for suspension in later {
-    listed = access.orders(access.for_any_customer(staff))
-      .where("id in (select order_id from {lines} where suspension_id < {suspension.id})")
-    draw_up(staff, edit tx, suspension, listed)
-  }
-}
-
-fn to_check(orders: [Judged], handled: [Batch]) -> List<coverage.Order> {
-  by_id = Map.of(handled, batch => (batch.id.value, batch.to_check()))
-  orders.map(order => coverage.Order {
-    id: order.order_id,
-    batch: by_id.get(order.batch_id) else panic("a foreign key keeps an order's batch"),
-    accepted: order.accepted_body_ids,
-  })
+  listed =
+    access.orders(access.for_any_customer(staff)).where("id in (select order_id from {lines})")
+  draw_up(staff, edit tx, restored, listed)
 }
 
 // Fails with 404 if there's no such suspension, so that a wrong id doesn't read as an empty notice.
@@ -207,17 +187,13 @@ fn list_entries(staff: Staff<Text>, edit tx: Tx, id: Int, paging: Paging) -> Pag
 
   handled = batches.load(edit tx, all_batches, page.items.map(row => row.judged.batch_id))
   current = register.load_for(edit tx, handled)
-  orders = to_check(page.items.map(row => row.judged), handled)
-  var entries = List<Entry>()
-  for at, row in page.items {
-    entries.push(Entry {
-      order_id: row.judged.order_id,
-      customer_id: row.customer_id,
-      batch_id: row.judged.batch_id,
-      batch_reference: row.batch_reference,
-      is_covered_again: current.covers(orders[at].batch, orders[at].accepted),
-    })
-  }
+  entries = page.items.map(row => Entry {
+    order_id: row.judged.order_id,
+    customer_id: row.customer_id,
+    batch_id: row.judged.batch_id,
+    batch_reference: row.batch_reference,
+    is_covered_again: current.covers(batch_of(row.judged, handled), row.judged.accepted_body_ids),
+  })
 
   Page { items: entries, next: page.next }
 }

@@ -79,7 +79,7 @@ fn show_order(caller: CustomerOrStaff, id: Int) -> Order {
 // ## Offers
 
 spec fn has_every_covered(offers: [Batch], accepted: [Int]) -> Bool {
-  every register.load_for(_, handled, _) returned known {
+  every register.load_for(_, handled) returned known {
     every batch in handled {
       offers.has(batch) or not known.covers(batch.to_check(), accepted)
     }
@@ -163,8 +163,8 @@ pub spec fn is_shown_covered(order: Order) -> Bool {
 }
 
 spec fn is_found_covered(batch: Batch, accepted: [Int]) -> Bool {
-  any register.load_for(_, handled, before_suspension) returned known {
-    handled.has(batch) and before_suspension is none and known.covers(batch.to_check(), accepted)
+  any register.load_for(_, handled) returned known {
+    handled.has(batch) and known.covers(batch.to_check(), accepted)
   }
 }
 

@@ -12,20 +12,19 @@ import ./suspensions { Suspension }
 pub const chunk_size = 200
 
 // Returns the certificates that may bear on these batches, and their suspensions.
-// `before_suspension` leaves out that one and all that were recorded after it.
-pub fn load_for(edit tx: Tx, handled: [Batch], before_suspension: Int? = none) -> Register {
+pub fn load_for(edit tx: Tx, handled: [Batch]) -> Register {
   steps = handled.flat_map(batch => copy batch.steps)
   premises_ids = Set.of(steps.map(step => step.premises_id)).keys()
   earliest = steps.min_by(step => step.first_day)?.first_day
   latest = steps.max_by(step => step.last_day)?.last_day
   rows = access.certificates()
     .where("premises_id = any({premises_ids}) and first_day <= {latest} and last_day >= {earliest}")
-  var suspended = access.standing_suspensions().where("certificate_id in (select id from {rows})")
-  if before_suspension is some(id) { suspended = suspended.where("id < {id}") }
+  suspended = access.standing_suspensions().where("certificate_id in (select id from {rows})")
 
   Register {
-    certificates: tx.all<Certificate>("select * from {rows}").map(row => row.to_check()),
-    suspensions: tx.all<Suspension>("select * from {suspended}").map(row => row.to_check()),
+    certificates: Frozen.of(tx.all<Certificate>("select * from {rows}").map(row => row.to_check())),
+    suspensions: tx.all<Suspension>("select * from {suspended} order by id")
+      .map(row => row.to_check()),
   }
 }
 

@@ -43,6 +43,7 @@ pub fn Suspension.ends_on(self) -> Date { @last_day else end_of_calendar }
 
 pub fn Suspension.to_check(self) -> coverage.Suspension {
   coverage.Suspension {
+    id: @id.value,
     certificate_id: @certificate_id,
     period: fields.period(@first_day, @ends_on()),
   }
@@ -55,7 +56,7 @@ pub fn Suspension.reach(self) -> Reach {
 data NewSuspension is Json { first_day: Day, last_day: Day? = none, reason: Remark = "" }
 
 fn suspend(staff: Staff<Text>, edit tx: Tx, id: Int, new: NewSuspension) -> Created<Suspension> {
-  claim if succeeds { notices.draw_up(suspension: result.value) returned _ }
+  claim if succeeds { notices.draw_up(reach: result.value.reach()) returned _ }
   claim notices.find_exposed.calls.size <= 1
 
   register.lock_to_change(edit tx)
@@ -77,7 +78,7 @@ fn suspend(staff: Staff<Text>, edit tx: Tx, id: Int, new: NewSuspension) -> Crea
     returning *
     """))
 
-  notices.draw_up(staff, edit tx, suspension, access.orders(access.for_any_customer(staff)))
+  notices.draw_up(staff, edit tx, suspension.reach(), access.orders(access.for_any_customer(staff)))
   Created(suspension)
 }
 
