@@ -81,7 +81,7 @@ class Shop:
         self.plant = call("POST", "/premises", {"name": name, "address": "Bradford"})["id"]
         self.certificate = call("POST", "/certificates", {
             "body_id": self.body, "premises_id": self.plant, "number": "C-1",
-            "activities": ["slaughter", "storage"], "meats": ["lamb", "beef", "goat"],
+            "activities": ["slaughter", "storage"], "meats": ["lamb", "beef", "goat", "veal"],
             "first_day": "0001-01-01", "last_day": "9999-12-31",
         })["id"]
         call("POST", f"/certificates/{self.certificate}/verify")
@@ -221,6 +221,20 @@ def many_later_suspensions(shop):
     assert blamed == f"{orders}|{orders}", blamed
 
 
+def piles_of_rows(shop):
+    """What another supplier adds, with no check by staff, doesn't stop the shop's work."""
+    shop.add_history(2000)
+    batch, order = shop.add_batch("veal", [(day(0), day(0))]), shop.order("veal")
+    sql(f"""
+        insert into certificate (body_id, premises_id, number, activities, meats, first_day, last_day)
+        select body_id, premises_id, n || repeat('x', 190), activities, meats, first_day, last_day
+        from certificate, generate_series(1, 300000) n where id = {shop.certificate}""")
+
+    assert listed(f"/orders/{order}/offers") == [batch]
+    call("PUT", f"/orders/{order}/batch", {"batch_id": batch})
+    assert notice_size(shop.suspend(day(0), None)) == 2001
+
+
 def main():
     servers = []
     try:
@@ -237,6 +251,7 @@ def main():
             race(shop, day(1000 + number))
         long_notice_while_trading(Shop("Pennine"))
         many_later_suspensions(Shop("Aire"))
+        piles_of_rows(Shop("Wharfe"))
     finally:
         for server in servers:
             server.terminate()
