@@ -222,17 +222,34 @@ def many_later_suspensions(shop):
 
 
 def piles_of_rows(shop):
-    """What another supplier adds, with no check by staff, doesn't stop the shop's work."""
+    """No kind of row that another business may add, with no check by staff, stops the shop's work."""
     shop.add_history(2000)
-    batch, order = shop.add_batch("veal", [(day(0), day(0))]), shop.order("veal")
+    batch, order = shop.add_batch("veal", [(day(n), day(n)) for n in range(100)]), shop.order("veal")
+    rival = call("POST", "/accounts", {"name": "Tariq", "role": "supplier"})["id"]
+    caterer = call("POST", "/accounts", {"name": "Bo", "role": "customer"})["id"]
     sql(f"""
         insert into certificate (body_id, premises_id, number, activities, meats, first_day, last_day)
         select body_id, premises_id, n || repeat('x', 190), activities, meats, first_day, last_day
-        from certificate, generate_series(1, 300000) n where id = {shop.certificate}""")
+        from certificate, generate_series(1, 300000) n where id = {shop.certificate};
+        insert into premises (name, address) select n, 'Leeds' from generate_series(1, 50000) n;
+        insert into customer_order (customer_id, meat, details)
+        select {caterer}, 'veal', '' from generate_series(1, 50000);
+        with added as (
+          insert into batch (supplier_id, reference, meat)
+          select {rival}, n, 'veal' from generate_series(1, 20000) n returning id)
+        insert into step
+        select id, at, (array['slaughter', 'cutting'])[at + 1], {shop.plant}, '{day(0)}', '{day(0)}'
+        from added, generate_series(0, 1) at;
+        analyze certificate, premises, customer_order, batch, step""")
 
     assert listed(f"/orders/{order}/offers") == [batch]
     call("PUT", f"/orders/{order}/batch", {"batch_id": batch})
-    assert notice_size(shop.suspend(day(0), None)) == 2001
+    call("POST", f"/orders/{order}/deliver")
+    assert call("GET", f"/orders/{order}/coverage")["is_covered"]
+    suspension = shop.suspend(day(0), None)
+    assert len(listed(f"/suspensions/{suspension}/notice", "order_id")) == 2001
+    call("POST", f"/suspensions/{suspension}/rescind")
+    assert listed(f"/orders/{order}/offers") == [batch]
 
 
 def main():
