@@ -154,7 +154,7 @@ pub proof fn only_a_new_suspension_takes_coverage(
 }
 
 // The server loads only part of the register. It gets the same answer as from the whole, as long as
-// it has the certificates for each step's premises and days, and all of their suspensions.
+// it has the verified certificates for each step's premises and days, and all of their suspensions.
 pub proof fn other_certificates_make_no_difference(
   whole: Register,
   loaded: Register,
@@ -164,11 +164,13 @@ pub proof fn other_certificates_make_no_difference(
   require every certificate in loaded.certificates { whole.certificates.has(certificate) }
   require every suspension in loaded.suspensions { whole.suspensions.has(suspension) }
   require every certificate in whole.certificates {
-    loaded.certificates.has(certificate) or every step in batch.steps {
-      certificate.premises_id != step.premises_id
-        or certificate.period.last < step.period.first
-        or step.period.last < certificate.period.first
-    }
+    loaded.certificates.has(certificate)
+      or not certificate.is_verified
+      or every step in batch.steps {
+        certificate.premises_id != step.premises_id
+          or certificate.period.last < step.period.first
+          or step.period.last < certificate.period.first
+      }
   }
 
   require every suspension in whole.suspensions {

@@ -243,5 +243,12 @@ pub Migrations is db.Schema {
           execute function check_filled_order()
         """,
     ),
+    db.step(
+      "index_verified_certificates",
+      """
+        create index concurrently if not exists verified_by_premises on certificate (premises_id)
+          where verified_by is not null
+        """,
+    ),
   ]
 }

@@ -1,5 +1,6 @@
-// Reads what the coverage check needs from the database. The SQL only leaves out certificates for
-// other premises or other times, which is safe by `coverage.other_certificates_make_no_difference`.
+// Reads what the coverage check needs from the database. The SQL only leaves out certificates that
+// are unverified, or for other premises or other times, which is safe by
+// `coverage.other_certificates_make_no_difference`.
 import server/db { Tx }
 import ./access
 import ./batches { Batch }
@@ -17,7 +18,10 @@ pub fn load_for(edit tx: Tx, handled: [Batch]) -> Register {
   premises_ids = Set.of(steps.map(step => step.premises_id)).keys()
   earliest = steps.min_by(step => step.first_day)?.first_day
   latest = steps.max_by(step => step.last_day)?.last_day
+
+  // A supplier may enter any number of certificates, so only those that staff verified are read.
   rows = access.certificates()
+    .where("verified_by is not null")
     .where("premises_id = any({premises_ids}) and first_day <= {latest} and last_day >= {earliest}")
   suspended = access.standing_suspensions().where("certificate_id in (select id from {rows})")
 
