@@ -194,9 +194,12 @@ fn handled(activity: Str, premises_id: Int, first: Int, last: Int) -> Handled {
   Handled { activity, premises_id, first_day: january(first), last_day: january(last) }
 }
 
+fn batch_json(reference: Str, steps: [Handled], meat: Str) -> Text {
+  json.object().put("reference", reference).put("meat", meat).put("steps", steps).finish()
+}
+
 fn enter_batch(supplier: Party, reference: Str, steps: [Handled], meat: Str = "lamb") -> Reply {
-  body = json.object().put("reference", reference).put("meat", meat).put("steps", steps)
-  supplier.client.post("/batches", body.finish())
+  supplier.client.post("/batches", batch_json(reference, steps, meat))
 }
 
 test "a supplier enters a batch, which only they and staff can reach" {
@@ -240,6 +243,43 @@ test "withdrawing a batch is final, and frees its reference for a correction" {
     expect sam.client.post("/batches/{id}/withdraw", "").text_at("status") == "withdrawn"
     expect sam.client.post("/batches/{id}/sell-out", "").status() == 409
     expect enter_batch(sam, "L1", steps).status() == 201
+  })
+}
+
+// Text that's pasted from a PDF or a web page often differs like this.
+test "nothing is entered twice under two spellings that look the same" {
+  with_server(() => {
+    (sam, body_id, plant) = (add_party("sam", :supplier), add_body("HMC"), add_premises("Plant"))
+    enter_each = [
+      ("/bodies", `{"name":"NAME"}`),
+      ("/premises", `{"name":"NAME","address":"Leeds"}`),
+      ("/premises", `{"name":"Yard","address":"NAME"}`),
+      ("/certificates", certificate_json(body_id, plant, 1, 9).replace("C-1", "NAME")),
+      ("/batches", batch_json("NAME", [handled("slaughter", plant, 2, 2)], "lamb")),
+    ]
+
+    for (path, body) in enter_each {
+      client = if path == "/bodies" { staff() } else { sam.client }
+      expect client.post(path, body.replace("NAME", "Caf\u{e9} 17")).status() == 201
+      for pasted in [
+        "Caf\u{e9} 17\u{a0}",
+        "Caf\u{e9}\u{a0}17",
+        "Caf\u{e9}  17",
+        "\u{feff}Caf\u{e9} \u{200b} 17\u{200e}",
+        "Cafe\u{301} 17",
+      ] {
+        expect client.post(path, body.replace("NAME", pasted)).status() == 409
+      }
+
+      for (other, status) in [
+        ("Cafe 17", 201),
+        ("x".repeat(200), 201),
+        ("x".repeat(201), 400),
+        ("\u{200e}", 400),
+      ] {
+        expect client.post(path, body.replace("NAME", other)).status() == status
+      }
+    }
   })
 }
 
