@@ -111,7 +111,7 @@ fn add_batch(supplier: Supplier, edit tx: Tx, new: NewBatch) -> Created<Batch> {
   batches = access.own_batches(supplier)
   batch_id = tx.execute_one<Int>("""
     insert into {batches} (supplier_id, reference, meat)
-    values ({supplier.id}, {new.reference.trim()}, {new.meat}) on conflict do nothing returning id
+    values ({supplier.id}, {new.reference}, {new.meat}) on conflict do nothing returning id
     """)
     else fail error.conflict("another of your batches has that reference", code: "duplicate")
 

@@ -95,7 +95,7 @@ fn add_certificate(
   certificate = tx.execute_one<Certificate>("""
     insert into {access.certificates_to_add(caller)}
       (body_id, premises_id, number, activities, meats, first_day, last_day)
-    values ({new.body_id}, {new.premises_id}, {new.number.trim()}, {activities}::text[],
+    values ({new.body_id}, {new.premises_id}, {new.number}, {activities}::text[],
       {meats}::text[], {new.first_day}, {new.last_day})
     on conflict do nothing returning *
     """)

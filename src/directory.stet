@@ -26,7 +26,7 @@ data NewBody is Json { name: Name }
 
 fn add_body(staff: Staff<Text>, edit tx: Tx, new: NewBody) -> Created<Body> {
   body = tx.execute_one<Body>("""
-    insert into {access.bodies_for_staff(staff)} (name) values ({new.name.trim()})
+    insert into {access.bodies_for_staff(staff)} (name) values ({new.name})
     on conflict do nothing returning *
     """)
     else fail error.conflict("a body has that name already", code: "duplicate")
@@ -45,7 +45,7 @@ data NewPremises is Json { name: Name, address: Name }
 fn add_premises(caller: SupplierOrStaff, edit tx: Tx, new: NewPremises) -> Created<Premises> {
   premises = tx.execute_one<Premises>("""
     insert into {access.premises_to_add(caller)} (name, address)
-    values ({new.name.trim()}, {new.address.trim()}) on conflict do nothing returning *
+    values ({new.name}, {new.address}) on conflict do nothing returning *
     """)
     else fail error.conflict("those premises are listed already", code: "duplicate")
 

@@ -1,11 +1,28 @@
 // The kinds of input that several routes share.
 import error
 import time { Date }
+import unicode
 import server/owned
 import ./coverage { Period }
 
-pub type Name = Text
-  where not it.is_blank() and it.char_count() <= 200, "must have 1 to 200 characters"
+// Unique indexes compare names, so one is put in its plain spelling as it's read.
+pub type Name = distinct Text where 1 <= it.char_count() <= 200
+
+pub Name is Shown {
+  fn text(self) -> Text { Text(self) }
+}
+
+pub Name is FromText {
+  misfit = "must have 1 to 200 characters"
+  fn read(text: Str) -> Name? { Name.of(plain_spelling(text)) }
+}
+
+// Invisible characters are kept inside a word, where Urdu and other scripts need them.
+fn plain_spelling(text: Str) -> Text {
+  words =
+    unicode.words(text).map(word => unicode.trim_where(word, c => unicode.is_default_ignorable(c)))
+  unicode.nfc(words.filter(word => not word.is_empty()).join(" "))
+}
 
 pub type Remark = Text where it.char_count() <= 2000, "must have at most 2000 characters"
 
