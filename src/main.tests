@@ -50,6 +50,14 @@ test "only staff hand out tokens, and a new token ends the last one" {
   })
 }
 
+test "the admin gets no second token, which changing ADMIN_TOKEN wouldn't end" {
+  with_server(() => {
+    refusal = each(staff(), add_party("zara", :staff).client).post("/accounts/1/token", "")
+    expect refusal.status() == 409 and refusal.text_at("code") == "admin"
+    expect staff().get("/me").int_at("id") == 1
+  })
+}
+
 // ## Bodies and premises
 
 fn add_body(name: Str) -> Int {
