@@ -250,5 +250,12 @@ pub Migrations is db.Schema {
           where verified_by is not null
         """,
     ),
+    // The admin signs in by ADMIN_TOKEN alone, so that changing it locks everyone else out.
+    db.step("end_admin_stored_token", "update account set token_hash = null where id = 1"),
+    db_rules.on_update(
+      "admin_has_no_stored_token",
+      "account",
+      "new.id <> 1 or new.token_hash is null",
+    ),
   ]
 }

@@ -58,6 +58,21 @@ test "the admin gets no second token, which changing ADMIN_TOKEN wouldn't end" {
   })
 }
 
+test "the database ends a token that was stored for the admin, and takes no other" {
+  before_the_rule = database.Migrations.steps[..29]
+  inserts: [Sql] = [
+    "insert into account (name, role, contact) values ('zara', 'staff', '')",
+    "update account set token_hash = sha256(name::bytea)",
+  ]
+
+  test_db.run(main, before_the_rule, inserts: inserts, () => {
+    expect with_token("old admin", "admin").get("/me").status() == 401
+    expect with_token("zara", "zara").get("/me").status() == 200
+    expect rule_against("update account set token_hash = 'x' where id = 1")
+      == "admin_has_no_stored_token"
+  })
+}
+
 // ## Bodies and premises
 
 fn add_body(name: Str) -> Int {
