@@ -41,6 +41,10 @@ fn add_account(staff: Staff<Text>, edit tx: Tx, new: NewAccount) -> Created<Acco
 
 // The account's last token stops working.
 fn replace_token(staff: Staff<Text>, edit tx: Tx, id: Int) -> http.Response {
+  if id == access.admin_id {
+    fail error.conflict("to change the admin's token, change ADMIN_TOKEN", code: "admin")
+  }
+
   token = auth.new_token()
   tx.must_change(
     "update {access.accounts_for_staff(staff)} set token_hash = {token.hash} where id = {id}"
