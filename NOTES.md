@@ -29,7 +29,7 @@
 - A supplier can't use one reference for two batches, unless the first is withdrawn.
 - An order is for one meat, and has one batch, which staff may swap until it's delivered.
 - Offers, allocations and deliveries go by the bodies that the customer accepts at that moment. A new customer accepts none.
-- A certificate can't be entered twice with the same details. To correct a verified one, staff verify the right one first, and then suspend the wrong one from its first day.
+- A certificate can't be entered twice with the same details. To correct a verified one, staff enter the right one, record on it each standing suspension of the wrong one, and verify it. Then they suspend the wrong one from its first day.
 - A certificate that has ever been suspended can't be rejected, even if it's unverified.
 - When it's recorded, a suspension has to include at least one of its certificate's days.
 - A notice covers allocated and delivered orders. It leaves out one that had already lost its coverage, or that another certificate still covers.

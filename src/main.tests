@@ -807,6 +807,26 @@ test "an order is handed on when a new certificate makes up for an earlier suspe
   })
 }
 
+// These are the steps that NOTES.md gives.
+test "a certificate can be corrected without shedding its suspension, or alarming anyone" {
+  with_server(() => {
+    shop = open_shop()
+    (clean, spoiled) = (shop.add_batch(1, 2), shop.add_batch(10, 11))
+    (_, order) = (filled_order(shop.ann, clean), filled_order(shop.ann, spoiled))
+    real = suspend(shop.certificate, 10, 12).int_at("id")
+
+    right =
+      staff().post("/certificates", certificate_json(shop.hmc, shop.plant, 1, 30)).int_at("id")
+    repeated = suspend(right, 10, 12).int_at("id")
+    expect staff().post("/certificates/{right}/verify", "").status() == 200
+    retiring = suspend(shop.certificate, 1).int_at("id")
+
+    expect offers(order) == [clean] and deliver(order).text_at("code") == "not_covered"
+    expect covered_again(real) == [false]
+    expect [real, repeated, retiring].map(id => notice(id)) == [[order], [order], []]
+  })
+}
+
 test "a suspension that races the return of coverage still lists the order" {
   with_server(() => {
     TwiceCovered { shop, order, slaughter, storage } = deliver_twice_covered()
