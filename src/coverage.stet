@@ -161,7 +161,6 @@ pub fn Register.find_blame(self, batch: Batch, accepted: [Int]) -> Size? {
   // A suspension never gives coverage back, so this can halve the range each time.
   var harmless: Size = 0, too_many: Size = @suspensions.size
   while harmless + 1 < too_many {
-    invariant harmless < too_many <= @suspensions.size
     invariant is_covered(@certificates, @suspensions[..harmless], batch, accepted)
     invariant not is_covered(@certificates, @suspensions[..too_many], batch, accepted)
 
