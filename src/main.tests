@@ -807,6 +807,16 @@ test "an order is handed on when a new certificate makes up for an earlier suspe
   })
 }
 
+// The database would rather return these by certificate, or with the lifted one last.
+test "the first suspension keeps the blame, however the rows are stored" {
+  with_server(() => {
+    TwiceCovered { order, slaughter, storage, .. } = deliver_twice_covered()
+    ids = [storage, slaughter[0], slaughter[1]].map(id => suspend(id, 1).int_at("id"))
+    expect lift(ids[0], 20).status() == 200
+    expect ids.map(id => notice(id)) == [[order], [], []]
+  })
+}
+
 // These are the steps that NOTES.md gives.
 test "a certificate can be corrected without shedding its suspension, or alarming anyone" {
   with_server(() => {
