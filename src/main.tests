@@ -101,7 +101,7 @@ test "staff list bodies, suppliers may list premises too, and neither is listed 
 
 // ## Certificates
 
-// Every date in these tests is a day of January 2027.
+// Most dates in these tests are days of January 2027.
 fn january(day: Int) -> Text { "2027-01-{day.zero_pad(2)}" }
 
 data Scope {
@@ -873,6 +873,139 @@ test "a report shows which bodies cover each step" {
     expect shop.ann.client.get(path).json_at("is_covered") == "false"
     expect shop.ann.client.get(path).json_at("steps.1.covering_body_ids") == "[]"
     expect shop.ann.client.get("/orders/{unfilled}/coverage").text_at("code") == "no_batch"
+  })
+}
+
+// ## Noor's orders
+// Unless a test says otherwise, Noor accepts only HMC, a certificate is HMC's A-17 for the plant's
+// lamb throughout 2026, a batch is slaughtered on 2 November, and a suspension begins on the 1st.
+
+data Story { sam: Party, noor: Party, hmc: Int, hfa: Int, plant: Int }
+
+fn begin_story() -> Story {
+  (hmc, hfa, plant) = (add_body("HMC"), add_body("HFA"), add_premises("Plant"))
+  (sam, noor) = (add_party("sam", :supplier), add_party("noor", :customer))
+  _ = accept(noor, [hmc])
+  Story { sam, noor, hmc, hfa, plant }
+}
+
+fn Story.certify(
+  self,
+  number: Str = "A-17",
+  meats: [Str] = ["lamb"],
+  year: Int = 2026,
+  body: Int? = none,
+  premises: Int? = none,
+) -> Int {
+  details = json.object()
+    .put("body_id", body else @hmc)
+    .put("premises_id", premises else @plant)
+    .put("number", number)
+    .put("activities", Scope {}.activities)
+    .put("meats", meats)
+    .put("first_day", "{year}-01-01")
+    .put("last_day", "{year}-12-31")
+  id = staff().post("/certificates", details.finish()).int_at("id")
+  expect staff().post("/certificates/{id}/verify", "").status() == 200
+  id
+}
+
+fn Story.slaughter(
+  self,
+  meat: Str = "lamb",
+  day: Str = "2026-11-02",
+  premises: Int? = none,
+) -> Int {
+  premises_id = premises else @plant
+  step = Handled { activity: "slaughter", premises_id, first_day: day, last_day: day }
+  enter_batch(@sam, "{meat} {premises_id}", [step], meat).int_at("id")
+}
+
+fn Story.deliver(self, batch: Int, meat: Str = "lamb") -> Int {
+  order = place_order(@noor, meat)
+  expect allocate(order, batch).status() == 200 and deliver(order).status() == 200
+  order
+}
+
+fn suspend_from(certificate: Int, day: Str = "2026-11-01", entry_only: Bool? = none) -> Reply {
+  body = json.object().put("first_day", day)
+  staff().post(
+    "/certificates/{certificate}/suspensions",
+    if entry_only is some(is_so) { body.put("entry_only", is_so).finish() } else { body.finish() },
+  )
+}
+
+fn suspensions_of(certificate: Int) -> List<Int> {
+  listed(staff().get("/suspensions?certificate_id={certificate}"))
+}
+
+test "a suspension reaches every entry of its certificate, even a later one" {
+  with_server(() => {
+    story = begin_story()
+    (first, second) = (story.certify(), story.certify("a-17", ["lamb", "beef"]))
+    batch = story.slaughter()
+    order = story.deliver(batch)
+    suspension = suspend_from(first)
+    id = suspension.int_at("id")
+    expect notice(id) == [order] and offers(order) == []
+    expect suspension.status() == 201 and suspension.json_at("entry_only") == "false"
+    expect suspensions_of(second) == [id]
+
+    _ = story.certify(meats: ["lamb", "goat"])
+    expect offers(order) == [] and covered_again(id) == [false]
+    expect rescind(id).status() == 200
+    expect offers(order) == [batch]
+  })
+}
+
+test "a suspension reaches a renewal that keeps its number" {
+  with_server(() => {
+    story = begin_story()
+    (expired, _) = (story.certify(), story.certify(year: 2027))
+    order = story.deliver(story.slaughter(day: "2027-01-03"))
+    for refusal in [
+      suspend_from(expired, "2028-01-01"),
+      suspend_from(expired, "2027-01-02", entry_only: true),
+    ] {
+      expect refusal.status() == 409 and refusal.text_at("code") == "wrong_days"
+    }
+
+    suspension = suspend_from(expired, "2027-01-02")
+    expect suspension.status() == 201
+    id = suspension.int_at("id")
+    expect notice(id) == [order] and covered_again(id) == [false]
+    expect lift(id, 2).status() == 200
+    expect covered_again(id) == [true]
+  })
+}
+
+test "a suspension reaches no other number, body or premises" {
+  with_server(() => {
+    (story, yard) = (begin_story(), add_premises("Yard"))
+    (a17, a18) = (story.certify(), story.certify("A-18"))
+    others = [a18, story.certify(body: story.hfa), story.certify(premises: yard)]
+    batch = story.slaughter()
+    (order, _) = (story.deliver(batch), story.deliver(story.slaughter(premises: yard)))
+
+    expect notice(suspend_from(a17).int_at("id")) == []
+    expect staff().get("/batches/{batch}/coverage").json_at("steps.0.covering_body_ids")
+      == "[{story.hmc},{story.hfa}]"
+    expect others.all(other => suspensions_of(other) == [])
+    expect notice(suspend_from(a18).int_at("id")) == [order]
+  })
+}
+
+test "a mistyped entry can be struck out alone" {
+  with_server(() => {
+    story = begin_story()
+    wrong = story.certify(meats: ["lamb", "beef"])
+    lamb = story.slaughter()
+    (lamb_order, beef_order) = (story.deliver(lamb), story.deliver(story.slaughter("beef"), "beef"))
+    right = story.certify()
+    id = suspend_from(wrong, "2026-01-01", entry_only: true).int_at("id")
+    expect notice(id) == [beef_order] and offers(lamb_order) == [lamb]
+    expect suspensions_of(right) == [] and suspensions_of(wrong) == [id]
+    expect staff().get("/suspensions/{id}").json_at("entry_only") == "true"
   })
 }
 
