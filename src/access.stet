@@ -167,7 +167,7 @@ pub type Suspensions {}
 
 Suspensions is tables.Shared {
   name = "suspension"
-  fixed = ["certificate_id", "first_day"]
+  fixed = ["certificate_id", "entry_only", "first_day"]
 }
 
 pub Suspensions is row_ids.Table {

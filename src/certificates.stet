@@ -38,18 +38,6 @@ pub data Certificate {
 pub Certificate is Json { writes_null = true }
 pub Certificate is Row
 
-pub fn Certificate.to_check(self) -> coverage.Certificate {
-  coverage.Certificate {
-    id: @id.value,
-    body_id: @body_id,
-    premises_id: @premises_id,
-    activities: @activities,
-    meats: @meats,
-    period: fields.period(@first_day, @last_day),
-    is_verified: @verified_by is not none,
-  }
-}
-
 data Filter is http.Query { premises_id: Int? = none, is_verified: Bool? = none }
 
 fn list_certificates(_: SignedIn<Text>, filter: Filter, paging: Paging) -> Page<Certificate> {

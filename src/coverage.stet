@@ -18,17 +18,29 @@ pub data Period { first: DayNumber, last: DayNumber } where first <= last
 pub data Step { activity: Activity, premises_id: Int, period: Period }
 pub data Batch { meat: Meat, steps: List<Step> }
 
+// One entry of a certificate. Entries with the same body, premises and number are one certificate.
 pub data Certificate {
   id: Int,
   body_id: Int,
   premises_id: Int,
+  number: Text,
   activities: List<Activity>,
   meats: List<Meat>,
   period: Period,
   is_verified: Bool,
 }
 
-pub data Suspension { id: Int, certificate_id: Int, period: Period }
+// The body, premises and number are those of the entry that it was recorded on, which the register
+// needn't have.
+pub data Suspension {
+  id: Int,
+  certificate_id: Int,
+  body_id: Int,
+  premises_id: Int,
+  number: Text,
+  entry_only: Bool,
+  period: Period,
+}
 
 // The certificates of some premises, and their suspensions in the order that they were recorded.
 pub data Register { certificates: Frozen<List<Certificate>>, suspensions: List<Suspension> }

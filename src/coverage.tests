@@ -9,10 +9,24 @@ fn certificate(id: Int, body_id: Int, period: Period) -> Certificate {
     id,
     body_id,
     premises_id: abattoir,
+    number: "a-17",
     activities: [:slaughter, :storage],
     meats: [:lamb],
     period,
     is_verified: true,
+  }
+}
+
+// It's recorded on the first entry, which is HMC's.
+fn suspension(id: Int, period: Period) -> Suspension {
+  Suspension {
+    id,
+    certificate_id: 1,
+    body_id: hmc,
+    premises_id: abattoir,
+    number: "a-17",
+    entry_only: false,
+    period,
   }
 }
 
@@ -43,8 +57,8 @@ test is_covered_by {
 }
 
 fn survives_suspension(first: DayNumber, last: DayNumber) -> Bool {
-  suspension = Suspension { id: 1, certificate_id: 1, period: days(first, last) }
-  register([certificate(1, hmc, days(0, 99))], [suspension]).covers(stored([days(10, 20)]), [hmc])
+  register([certificate(1, hmc, days(0, 99))], [suspension(1, days(first, last))])
+    .covers(stored([days(10, 20)]), [hmc])
 }
 
 test survives_suspension {
@@ -97,10 +111,7 @@ test "a step may last from the first day of the calendar to the last" {
 fn blamed(first: DayNumber, last: DayNumber, accepted: [Int]) -> Size? {
   known = register(
     [certificate(1, hmc, days(0, 99)), certificate(2, hfa, days(0, 99))],
-    [
-      Suspension { id: 1, certificate_id: 1, period: days(30, 30) },
-      Suspension { id: 2, certificate_id: 1, period: days(20, 40) },
-    ],
+    [suspension(1, days(30, 30)), suspension(2, days(20, 40))],
   )
 
   known.find_blame(stored([days(first, last)]), accepted)

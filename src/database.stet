@@ -257,5 +257,16 @@ pub Migrations is db.Schema {
       "account",
       "new.id <> 1 or new.token_hash is null",
     ),
+    // A build without this column means one entry by each suspension, hence the default. It would
+    // offer meat that the others have suspended, so it mustn't start again.
+    db.step(
+      "add_suspension_entry_only",
+      "alter table suspension add column entry_only boolean not null default true",
+    ).block_rollback(),
+    db_rules.on_update(
+      "suspension_keeps_its_reach",
+      "suspension",
+      "new.entry_only = old.entry_only",
+    ),
   ]
 }

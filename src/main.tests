@@ -1009,6 +1009,29 @@ test "a mistyped entry can be struck out alone" {
   })
 }
 
+test "a suspension that was stored before entry_only reaches its own entry alone" {
+  before_the_column = database.Migrations.steps[..31]
+  inserts: [Sql] = [
+    "insert into body (name) values ('HMC')",
+    "insert into premises (name, address) values ('Plant', 'Bradford')",
+    """
+      insert into certificate (body_id, premises_id, number, activities, meats, first_day, last_day)
+      select 1, 1, 'A-17', array['slaughter'], array[meat], '2026-01-01', '2026-12-31'
+      from unnest(array['beef', 'lamb']) meat
+      """,
+    """
+      insert into suspension (id, certificate_id, first_day, reason, recorded_by)
+      values (1, 1, '2026-01-01', '', 1)
+      """,
+  ]
+
+  test_db.run(main, before_the_column, inserts: inserts, () => {
+    expect staff().get("/suspensions/1").json_at("entry_only") == "true"
+    expect suspensions_of(1) == [1] and suspensions_of(2) == []
+    expect rule_against("update suspension set entry_only = false") == "suspension_keeps_its_reach"
+  })
+}
+
 // ## A model
 // It's written from the spec's words, and keeps the days of each certificate and suspension as a
 // list. Bodies, premises, customers and the rest are known by their positions.

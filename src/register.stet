@@ -1,16 +1,53 @@
 // Reads what the coverage check needs from the database. The SQL only leaves out certificates that
 // are unverified, or for other premises or other times, which is safe by
 // `coverage.other_certificates_make_no_difference`.
+import sql { Row }
 import server/db { Tx }
 import ./access
 import ./batches { Batch }
 import ./certificates { Certificate }
 import ./coverage { Register }
+import ./fields
 import ./suspensions { Suspension }
 
 // Long lists are checked this many batches at a time, which bounds a request's memory, and how long
 // it keeps its core from others.
 pub const chunk_size = 200
+
+// The database puts each number in lower case, as it does to find a duplicate.
+data CertificateRow is Row { entry: Certificate, lower_number: Text }
+
+data SuspensionRow is Row {
+  suspension: Suspension,
+  body_id: Int,
+  premises_id: Int,
+  lower_number: Text,
+}
+
+fn CertificateRow.to_check(self) -> coverage.Certificate {
+  coverage.Certificate {
+    id: @entry.id.value,
+    body_id: @entry.body_id,
+    premises_id: @entry.premises_id,
+    number: @lower_number,
+    activities: @entry.activities,
+    meats: @entry.meats,
+    period: fields.period(@entry.first_day, @entry.last_day),
+    is_verified: @entry.verified_by is not none,
+  }
+}
+
+fn SuspensionRow.to_check(self) -> coverage.Suspension {
+  coverage.Suspension {
+    id: @suspension.id.value,
+    certificate_id: @suspension.certificate_id,
+    body_id: @body_id,
+    premises_id: @premises_id,
+    number: @lower_number,
+    entry_only: @suspension.entry_only,
+    period: fields.period(@suspension.first_day, @suspension.ends_on()),
+  }
+}
 
 // Returns the certificates that may bear on these batches, and their suspensions.
 pub fn load_for(edit tx: Tx, handled: [Batch]) -> Register {
@@ -23,12 +60,18 @@ pub fn load_for(edit tx: Tx, handled: [Batch]) -> Register {
   rows = access.certificates()
     .where("verified_by is not null")
     .where("premises_id = any({premises_ids}) and first_day <= {latest} and last_day >= {earliest}")
-  suspended = access.standing_suspensions().where("certificate_id in (select id from {rows})")
+  entries = tx.all<CertificateRow>("select *, lower(number) as lower_number from {rows}")
+  suspended = tx.all<SuspensionRow>("""
+    select suspension.*, body_id, premises_id, lower(number) as lower_number
+    from {access.standing_suspensions()}
+      join {access.certificates()} on certificate.id = suspension.certificate_id
+    where certificate_id in (select id from {rows})
+    order by suspension.id
+    """)
 
   Register {
-    certificates: Frozen.of(tx.all<Certificate>("select * from {rows}").map(row => row.to_check())),
-    suspensions: tx.all<Suspension>("select * from {suspended} order by id")
-      .map(row => row.to_check()),
+    certificates: Frozen.of(entries.map(row => row.to_check())),
+    suspensions: suspended.map(row => row.to_check()),
   }
 }
 

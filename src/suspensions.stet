@@ -10,7 +10,6 @@ import server/row_ids { Id }
 import server/verbs { Verbs }
 import ./access { Suspensions }
 import ./certificates { Certificate }
-import ./coverage
 import ./fields { Day, Paging, Remark }
 import ./notices { Reach }
 import ./register
@@ -26,6 +25,7 @@ pub fn add_routes(edit router: http.Router<Text>) {
 pub data Suspension {
   id: Id<Suspensions>,
   certificate_id: Int,
+  entry_only: Bool,  // If so, it spares the certificate's other entries.
   first_day: Date,
   last_day: Date?,  // It's none until further notice.
   reason: Text,
@@ -41,19 +41,16 @@ const end_of_calendar = Date { year: 9999, month: 12, day: 31 }
 
 pub fn Suspension.ends_on(self) -> Date { @last_day else end_of_calendar }
 
-pub fn Suspension.to_check(self) -> coverage.Suspension {
-  coverage.Suspension {
-    id: @id.value,
-    certificate_id: @certificate_id,
-    period: fields.period(@first_day, @ends_on()),
-  }
-}
-
 pub fn Suspension.reach(self) -> Reach {
   Reach { certificate_id: @certificate_id, first_day: @first_day, last_day: @ends_on() }
 }
 
-data NewSuspension is Json { first_day: Day, last_day: Day? = none, reason: Remark = "" }
+data NewSuspension is Json {
+  first_day: Day,
+  last_day: Day? = none,
+  reason: Remark = "",
+  entry_only: Bool = false,
+}
 
 fn suspend(staff: Staff<Text>, edit tx: Tx, id: Int, new: NewSuspension) -> Created<Suspension> {
   claim if succeeds { notices.draw_up(reach: result.value.reach()) returned _ }
@@ -73,8 +70,9 @@ fn suspend(staff: Staff<Text>, edit tx: Tx, id: Int, new: NewSuspension) -> Crea
   rows = access.suspensions_to_change(staff)
   next_id = row.required(tx.one<Int>("select coalesce(max(id), 0) + 1 from {rows}"))
   suspension = row.required(tx.execute_one<Suspension>("""
-    insert into {rows} (id, certificate_id, first_day, last_day, reason, recorded_by)
-    values ({next_id}, {id}, {new.first_day}, {new.last_day}, {new.reason}, {access.staff_id(staff)})
+    insert into {rows} (id, certificate_id, entry_only, first_day, last_day, reason, recorded_by)
+    values ({next_id}, {id}, {new.entry_only}, {new.first_day}, {new.last_day}, {new.reason},
+      {access.staff_id(staff)})
     returning *
     """))
 
