@@ -109,6 +109,30 @@ pub proof fn one_bad_day_spoils_a_batch(
   claim not register.covers(batch, accepted)
 }
 
+// The harm of a suspension that's escaped. However often a certificate has been entered, a step on
+// a suspended day needs a different certificate, unless staff meant only one entry.
+pub proof fn no_entry_outlives_a_suspension(
+  register: Register,
+  suspension: Suspension,
+  meat: Meat,
+  step: Step,
+  day: Int,
+) {
+  require register.suspensions.has(suspension) and not suspension.entry_only
+  require suspension.period.first <= day <= suspension.period.last
+  require step.premises_id == suspension.premises_id
+    and step.period.first <= day <= step.period.last
+
+  claim if register.body_covers(suspension.body_id, meat, step) {
+    any other in register.certificates {
+      other.number != suspension.number
+        and other.body_id == suspension.body_id
+        and other.premises_id == suspension.premises_id
+        and other.period.first <= day <= other.period.last
+    }
+  }
+}
+
 // The harm of a false alarm. A suspension costs an order nothing unless the batch was at that
 // certificate's premises on a suspended day. So a notice needs to look at only those orders.
 pub proof fn suspension_spares_other_days_and_premises(

@@ -115,11 +115,12 @@ fn certificate_json(
   first: Int,
   last: Int,
   scope: Scope = Scope {},
+  number: Str = "C-1",
 ) -> Text {
   json.object()
     .put("body_id", body_id)
     .put("premises_id", premises_id)
-    .put("number", "C-1")
+    .put("number", number)
     .put("activities", scope.activities)
     .put("meats", scope.meats)
     .put("first_day", january(first))
@@ -554,9 +555,17 @@ test "the database never lets a batch go back to an earlier status" {
 
 // ## Suspensions
 
-fn suspend(certificate: Int, first: Int, last: Int? = none, by: TestClient = staff()) -> Reply {
-  body =
-    json.object().put("first_day", january(first)).put("last_day", last.map(day => january(day)))
+fn suspend(
+  certificate: Int,
+  first: Int,
+  last: Int? = none,
+  entry_only: Bool = false,
+  by: TestClient = staff(),
+) -> Reply {
+  body = json.object()
+    .put("first_day", january(first))
+    .put("last_day", last.map(day => january(day)))
+    .put("entry_only", entry_only)
   by.post("/certificates/{certificate}/suspensions", body.finish())
 }
 
@@ -1049,8 +1058,22 @@ table Extent     | scope: Scope {
   no_slaughter   | Scope { activities: ["cutting", "storage"], meats: ["lamb", "beef"] }
 }
 
+table Number    | typed: Text | serial: Int {
+  usual         | "C-1"       | 1
+  in_lower_case | "c-1"       | 1
+  other         | "C-2"       | 2
+}
+
 type Action =
-  | certify(body: Few, premises: Few, from: Early, to: Early, extent: Extent, is_verified: Bool)
+  | certify(
+    body: Few,
+    premises: Few,
+    number: Number,
+    from: Early,
+    to: Early,
+    extent: Extent,
+    is_verified: Bool,
+  )
   | verify(certificate: Pick)
   | reject(certificate: Pick)
   | sell_out(batch: Pick)
@@ -1059,7 +1082,7 @@ type Action =
   | allocate(order: Pick, batch: Pick)
   | deliver(order: Pick)
   | cancel(order: Pick)
-  | suspend(certificate: Pick, from: Early, to: Early?)
+  | suspend(certificate: Pick, from: Early, to: Early?, entry_only: Bool)
   | lift(suspension: Pick, last: Early)
   | rescind(suspension: Pick)
 
@@ -1069,17 +1092,29 @@ data ModelCertificate {
   id: Int,
   body: Int,
   premises: Int,
+  serial: Int,
   days: List<Int>,
   extent: Extent,
   is_verified: Bool = false,
 }
 
+fn ModelCertificate.identity(self) -> (Int, Int, Int) { (@body, @premises, @serial) }
+
 // One that has been rescinded has no days. Its notice has each order as it was when it was listed.
 data ModelSuspension {
   id: Int,
-  certificate_id: Int,
+  recorded_on: ModelCertificate,
+  entry_only: Bool,
   days: List<Int>,
   notice: List<ModelOrder> = [],
+}
+
+fn ModelSuspension.reaches(self, entry: ModelCertificate) -> Bool {
+  if @entry_only {
+    entry.id == @recorded_on.id
+  } else {
+    entry.identity() == @recorded_on.identity()
+  }
 }
 
 data ModelStep { activity: Text, premises: Int, days: List<Int> }
@@ -1125,7 +1160,7 @@ fn Model.held_certificate(self, meat: Str, step: ModelStep, body: Int, day: Int)
       and held.extent.scope.activities.has(step.activity)
       and held.extent.scope.meats.has(meat)
       and held.days.has(day)
-      and not @suspensions.any(s => s.certificate_id == held.id and s.days.has(day))
+      and not @suspensions.any(s => s.reaches(held) and s.days.has(day))
   })
 }
 
@@ -1176,10 +1211,12 @@ fn is_done(reply: Reply, is_allowed: Bool, status: Int = 200) -> Bool {
 // Does the action on both the server and the model.
 fn Model.act(edit self, action: Action) {
   match action {
-    :certify(body, premises, from, to, extent, is_verified) => {
+    :certify(body, premises, number, from, to, extent, is_verified) => {
       days = days_between(from, to)
       is_new = not @certificates.any(
-        c => (c.body, c.premises, c.extent) == (body, premises, extent) and c.days == days
+        c => c.identity() == (body, premises, number.serial)
+          and c.extent == extent
+          and c.days == days
       )
       details = certificate_json(
         @bodies[body],
@@ -1187,17 +1224,26 @@ fn Model.act(edit self, action: Action) {
         min(from, to),
         max(from, to),
         extent.scope,
+        number.typed,
       )
       reply = @supplier.client.post("/certificates", details)
       if not is_done(reply, is_new, 201) { return }
-      @certificates.push(ModelCertificate { id: reply.int_at("id"), body, premises, days, extent })
+      @certificates.push(ModelCertificate {
+        id: reply.int_at("id"),
+        body,
+        premises,
+        serial: number.serial,
+        days,
+        extent,
+      })
+
       if is_verified { @verify(@certificates.size - 1) }
     }
     :verify(pick) => @verify(pick % @certificates.size)
     :reject(pick) => {
       at = pick % @certificates.size
       id = @certificates[at].id
-      may = not @certificates[at].is_verified and not @suspensions.any(s => s.certificate_id == id)
+      may = not @certificates[at].is_verified and not @suspensions.any(s => s.recorded_on.id == id)
       if is_done(staff().delete("/certificates/{id}"), may, 204) { @certificates.remove(at) }
     }
     :sell_out(pick) => {
@@ -1240,15 +1286,17 @@ fn Model.act(edit self, action: Action) {
         order = ModelOrder { ..order, batch: none, bodies: [], is_closed: true }
       }
     }
-    :suspend(pick, from, to) => {
+    :suspend(pick, from, to, entry_only) => {
       // No date in these tests is after the 31st, so that stands for until further notice.
       (certificate, days) =
         (@certificates[pick % @certificates.size], days_between(from, to else 31))
-      reply = suspend(certificate.id, days[0], to.map(day => max(from, day)))
-      if not is_done(reply, days.any(day => certificate.days.has(day)), 201) { return }
+      reply = suspend(certificate.id, days[0], to.map(day => max(from, day)), entry_only)
+      new = ModelSuspension { id: 0, recorded_on: certificate, entry_only, days }
+      may = @certificates.any(entry => new.reaches(entry) and days.any(day => entry.days.has(day)))
+      if not is_done(reply, may, 201) { return }
 
       (id, lost_before) = (reply.int_at("id"), @uncovered_orders())
-      @suspensions.push(ModelSuspension { id, certificate_id: certificate.id, days })
+      @suspensions.push(ModelSuspension { ..new, id })
       expect notice(id) == @uncovered_orders().filter(order => not lost_before.has(order))
     }
     :lift(pick, last) => if not @suspensions.is_empty() {
@@ -1304,12 +1352,12 @@ fn busy_model() -> Model {
   model.add_batch("lamb", [("slaughter", 0, 5, 5), ("storage", 1, 6, 6)])
   model.add_batch("lamb", [("slaughter", 0, 3, 3), ("cutting", 1, 3, 4)])
 
-  model.act(:certify(0, 0, 1, 6, :everything, true))
-  model.act(:certify(1, 0, 1, 4, :only_slaughter, true))
-  model.act(:certify(0, 1, 1, 3, :everything, true))
-  model.act(:certify(1, 0, 1, 6, :only_lamb, false))
-  model.act(:certify(0, 1, 4, 6, :no_slaughter, true))
-  model.act(:certify(1, 1, 1, 6, :no_cutting, false))
+  model.act(:certify(0, 0, :usual, 1, 6, :everything, true))
+  model.act(:certify(1, 0, :usual, 1, 4, :only_slaughter, true))
+  model.act(:certify(0, 1, :usual, 1, 3, :everything, true))
+  model.act(:certify(1, 0, :other, 1, 6, :only_lamb, false))
+  model.act(:certify(0, 1, :in_lower_case, 4, 6, :no_slaughter, true))
+  model.act(:certify(1, 1, :usual, 1, 6, :no_cutting, false))
   model.act(:accept(0, true, false))
   model.act(:accept(1, true, true))
 
@@ -1362,6 +1410,12 @@ fn Model.check_notices(self) {
   expect @uncovered_orders().all(order => notified.has(order))
 }
 
+fn Model.check_suspensions(self) {
+  for entry in @certificates {
+    expect suspensions_of(entry.id) == @suspensions.filter(s => s.reaches(entry)).map(s => s.id)
+  }
+}
+
 // Compares what each order was left with, and what its report says of that.
 fn Model.check_orders(self) {
   for order in @orders {
@@ -1408,12 +1462,13 @@ test "offers and notices agree with the model" (actions: Actions) {
       model.check_notices()
     }
 
+    model.check_suspensions()
     model.check_orders()
     model.check_database()
   })
 }
 
-data Suspended { certificate: Pick, from: Early, to: Early? }
+data Suspended { certificate: Pick, from: Early, to: Early?, entry_only: Bool }
 data Amended { suspension: Pick, lifted_on: Early? }
 
 // An order is only handed on after several suspensions, which the test above seldom draws. So this
@@ -1427,7 +1482,9 @@ test "orders are handed on as in the model" (
   with_server(() => {
     var model = busy_model()
     pending = [0, 1, 2, 3, 4, 5].filter(at => not model.certificates[at].is_verified)
-    for new in suspended { model.act(:suspend(new.certificate, new.from, new.to)) }
+    for new in suspended {
+      model.act(:suspend(new.certificate, new.from, new.to, new.entry_only))
+    }
 
     for turn, change in amended {
       for at, certificate in pending {
@@ -1443,6 +1500,32 @@ test "orders are handed on as in the model" (
 
       model.check_notices()
     }
+  })
+}
+
+data Reentered { number: Number, from: Early, to: Early, is_verified: Bool }
+
+// Each entry is for HMC at the abattoir, whose first certificate every batch relies on.
+test "a certificate's entries are suspended together, as in the model" (
+  entries: [Reentered; 3],
+  suspended: [Suspended; 2],
+) {
+  set_time_limit(5m)
+  with_server(() => {
+    var model = busy_model()
+    for turn, entry in entries {
+      model.act(:certify(0, 0, entry.number, entry.from, entry.to, :no_cutting, entry.is_verified))
+      if suspended.get(turn) is some(new) {
+        at = [0, model.certificates.size - 1][new.certificate % 2]
+        model.act(:suspend(at, new.from, new.to, new.entry_only))
+      }
+
+      model.check_offers()
+      model.check_notices()
+    }
+
+    model.check_suspensions()
+    model.check_database()
   })
 }
 
