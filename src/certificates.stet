@@ -76,7 +76,7 @@ fn add_certificate(
   directory.check_bodies(edit tx, "body_id", [new.body_id])
   directory.check_premises(edit tx, "premises_id", [new.premises_id])
 
-  // A second copy would stay in force when the first was suspended. The scope is put in a fixed
+  // An exact copy would bring back an entry that had been struck out. The scope is put in a fixed
   // order so that the unique index recognizes one.
   activities = Activity.all.filter(activity => new.activities.has(activity))
   meats = Meat.all.filter(meat => new.meats.has(meat))

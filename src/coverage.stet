@@ -54,6 +54,14 @@ fn Certificate.applies_to(self, meat: Meat, step: Step) -> Bool {
     and @meats.has(meat)
 }
 
+fn Suspension.reaches(self, entry: Certificate) -> Bool {
+  if @certificate_id == entry.id { return true }
+  not @entry_only
+    and @body_id == entry.body_id
+    and @premises_id == entry.premises_id
+    and @number == entry.number
+}
+
 // Returns the last day of the unbroken run of days, starting at `day`, on which the certificate is
 // in force. That's none if it isn't in force on `day`.
 fn Register.in_force_through(self, certificate: Certificate, day: Int) -> DayNumber? {
@@ -66,7 +74,7 @@ fn Register.in_force_through(self, certificate: Certificate, day: Int) -> DayNum
 
   var last = certificate.period.last
   for suspension in @suspensions {
-    if suspension.certificate_id != certificate.id { continue }
+    if not suspension.reaches(certificate) { continue }
     if suspension.period.has(day) { return none }
     if day < suspension.period.first <= last { last = suspension.period.first - 1 }
   }

@@ -2,9 +2,17 @@
 // definitions call none of the code that they judge.
 part of coverage
 
+spec fn is_reached(entry: Certificate, suspension: Suspension) -> Bool {
+  entry.id == suspension.certificate_id
+    or (not suspension.entry_only
+      and entry.body_id == suspension.body_id
+      and entry.premises_id == suspension.premises_id
+      and entry.number == suspension.number)
+}
+
 spec fn is_in_force(suspensions: [Suspension], certificate: Certificate, day: Int) -> Bool {
   certificate.period.first <= day <= certificate.period.last and every suspension in suspensions {
-    suspension.certificate_id != certificate.id
+    not is_reached(certificate, suspension)
       or day < suspension.period.first
       or suspension.period.last < day
   }
@@ -100,7 +108,7 @@ pub proof fn one_bad_day_spoils_a_batch(
         or day < certificate.period.first
         or certificate.period.last < day
         or any suspension in register.suspensions {
-          suspension.certificate_id == certificate.id
+          is_reached(certificate, suspension)
             and suspension.period.first <= day <= suspension.period.last
         }
     }
@@ -144,7 +152,7 @@ pub proof fn suspension_spares_other_days_and_premises(
   require at < register.suspensions.size
   require every certificate in register.certificates {
     every step in batch.steps {
-      certificate.id != register.suspensions[at].certificate_id
+      not is_reached(certificate, register.suspensions[at])
         or certificate.premises_id != step.premises_id
         or step.period.last < register.suspensions[at].period.first
         or register.suspensions[at].period.last < step.period.first
@@ -168,7 +176,7 @@ pub proof fn only_a_new_suspension_takes_coverage(
 
   require every remaining in after.suspensions {
     any earlier in before.suspensions {
-      earlier.certificate_id == remaining.certificate_id
+      Suspension { ..earlier, id: remaining.id, period: remaining.period } == remaining
         and earlier.period.first <= remaining.period.first
         and remaining.period.last <= earlier.period.last
     }
@@ -178,7 +186,8 @@ pub proof fn only_a_new_suspension_takes_coverage(
 }
 
 // The server loads only part of the register. It gets the same answer as from the whole, as long as
-// it has the verified certificates for each step's premises and days, and all of their suspensions.
+// it has the verified certificates for each step's premises and days, and each suspension that
+// reaches one.
 pub proof fn other_certificates_make_no_difference(
   whole: Register,
   loaded: Register,
@@ -199,7 +208,7 @@ pub proof fn other_certificates_make_no_difference(
 
   require every suspension in whole.suspensions {
     loaded.suspensions.has(suspension)
-      or every certificate in loaded.certificates { certificate.id != suspension.certificate_id }
+      or every certificate in loaded.certificates { not is_reached(certificate, suspension) }
   }
 
   claim loaded.covers(batch, accepted) == whole.covers(batch, accepted)

@@ -268,5 +268,68 @@ pub Migrations is db.Schema {
       "suspension",
       "new.entry_only = old.entry_only",
     ),
+    // Each suspension has a copy of its entry's body, premises and number. A supplier may make any
+    // number of unverified entries, so a coverage check can't go through those to find it.
+    db.step(
+      "suspension_names_its_certificate",
+      """
+        alter table suspension
+          add column premises_id bigint, add column body_id bigint, add column lower_number text;
+        create function name_certificate() returns trigger language plpgsql as $$
+        begin
+          select premises_id, body_id, lower(number)
+          into new.premises_id, new.body_id, new.lower_number
+          from certificate where id = new.certificate_id;
+          return new;
+        end $$;
+        alter table suspension disable trigger user;
+        create trigger suspension_is_named before insert or update on suspension
+          for each row execute function name_certificate();
+        update suspension set certificate_id = certificate_id;
+        alter table suspension enable trigger user,
+          alter premises_id set not null, alter body_id set not null, alter lower_number set not null;
+        create index suspension_by_number on suspension (premises_id, body_id, lower_number)
+        """,
+    ),
+    // This replaces the function of order_gets_suitable_batch. Only the choice of suspensions
+    // differs.
+    db.step(
+      "suspension_reaches_every_entry",
+      """
+        create or replace function check_filled_order() returns trigger language plpgsql as $$
+        declare broken text;
+        begin
+          if not exists (
+            select 1 from batch where id = new.batch_id and meat = new.meat
+              and (status = 'available' or status = 'sold_out' and id = old.batch_id))
+          then broken = 'order_gets_batch_on_offer';
+          elsif new.accepted_body_ids <> array(
+            select body_id from acceptance where customer_id = new.customer_id order by body_id)
+          then broken = 'order_gets_accepted_bodies';
+          elsif (
+            select bool_and(exists (
+              select 1
+              from certificate, unnest(
+                datemultirange(daterange(certificate.first_day, certificate.last_day, '[]')) - (
+                  select coalesce(range_agg(daterange(first_day, last_day, '[]')), datemultirange())
+                  from suspension
+                  where premises_id = certificate.premises_id and body_id = certificate.body_id
+                    and lower_number = lower(certificate.number) and rescinded_at is null
+                    and (certificate_id = certificate.id or not entry_only))
+              ) as days_in_force
+              where premises_id = step.premises_id and body_id = any(new.accepted_body_ids)
+                and step.activity = any(activities) and new.meat = any(meats)
+                and verified_by is not null
+                and certificate.first_day <= step.last_day and certificate.last_day >= step.first_day
+              group by body_id
+              having range_agg(days_in_force) @> daterange(step.first_day, step.last_day, '[]')))
+            from step where batch_id = new.batch_id) is not true
+          then broken = 'order_gets_covered_batch';
+          else return null;
+          end if;
+          raise '% would be broken', broken using errcode = '23R01', constraint = broken;
+        end $$
+        """,
+    ),
   ]
 }

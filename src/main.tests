@@ -808,7 +808,8 @@ test "an order is handed on when a new certificate makes up for an earlier suspe
   with_server(() => {
     TwiceCovered { shop, order, slaughter, storage } = deliver_twice_covered()
     ids = [slaughter[0], slaughter[1], storage].map(id => suspend(id, 1).int_at("id"))
-    entered = staff().post("/certificates", certificate_json(shop.hfa, shop.plant, 2, 2))
+    entered =
+      staff().post("/certificates", certificate_json(shop.hfa, shop.plant, 2, 2, number: "C-2"))
     expect ids.map(id => notice(id)) == [[], [order], []]
 
     expect staff().post("/certificates/{entered.int_at("id")}/verify", "").status() == 200
@@ -836,13 +837,12 @@ test "a certificate can be corrected without shedding its suspension, or alarmin
 
     right =
       staff().post("/certificates", certificate_json(shop.hmc, shop.plant, 1, 30)).int_at("id")
-    repeated = suspend(right, 10, 12).int_at("id")
     expect staff().post("/certificates/{right}/verify", "").status() == 200
-    retiring = suspend(shop.certificate, 1).int_at("id")
+    retiring = suspend(shop.certificate, 1, entry_only: true).int_at("id")
 
     expect offers(order) == [clean] and deliver(order).text_at("code") == "not_covered"
     expect covered_again(real) == [false]
-    expect [real, repeated, retiring].map(id => notice(id)) == [[order], [order], []]
+    expect [real, retiring].map(id => notice(id)) == [[order], []]
   })
 }
 
@@ -850,7 +850,8 @@ test "a suspension that races the return of coverage still lists the order" {
   with_server(() => {
     TwiceCovered { shop, order, slaughter, storage } = deliver_twice_covered()
     earlier = slaughter.map(id => suspend(id, 1).int_at("id"))
-    entered = staff().post("/certificates", certificate_json(shop.hfa, shop.plant, 2, 2))
+    entered =
+      staff().post("/certificates", certificate_json(shop.hfa, shop.plant, 2, 2, number: "C-2"))
     path = each("/suspensions/{earlier[0]}/rescind", "/certificates/{entered.int_at("id")}/verify")
     replies = simulate(only: [], () => {
       tasks.map_index(2, i => if i == 0 { staff().post(path, "") } else { suspend(storage, 1) })
@@ -877,8 +878,7 @@ test "a report shows which bodies cover each step" {
     expect add_party("bo", :customer).client.get(path).status() == 404
     expect add_party("tariq", :supplier).client.get("/batches/{batch}/coverage").status() == 404
 
-    // Either of HMC's certificates would do, so both have to be suspended.
-    for id in listed(staff().get("/certificates")) { _ = suspend(id, 10) }
+    _ = suspend(shop.certificate, 10)
     expect shop.ann.client.get(path).json_at("is_covered") == "false"
     expect shop.ann.client.get(path).json_at("steps.1.covering_body_ids") == "[]"
     expect shop.ann.client.get("/orders/{unfilled}/coverage").text_at("code") == "no_batch"
@@ -1018,6 +1018,21 @@ test "a mistyped entry can be struck out alone" {
   })
 }
 
+test "an entry that's unverified, or for other days, still passes a suspension on" {
+  with_server(() => {
+    shop = open_shop()
+    (batch, order) = (shop.add_batch(10, 11), place_order(shop.ann))
+    (last, is_verified) = each((31, false), (9, true))
+    entry = certificate_json(shop.hmc, shop.plant, 2, last, number: "c-1")
+    id = staff().post("/certificates", entry).int_at("id")
+    if is_verified { _ = staff().post("/certificates/{id}/verify", "") }
+
+    expect suspend(id, 11).status() == 201
+    expect offers(order) == []
+    expect rule_against_allocating(order, batch, [shop.hmc]) == "order_gets_covered_batch"
+  })
+}
+
 test "a suspension that was stored before entry_only reaches its own entry alone" {
   before_the_column = database.Migrations.steps[..31]
   inserts: [Sql] = [
@@ -1029,15 +1044,17 @@ test "a suspension that was stored before entry_only reaches its own entry alone
       from unnest(array['beef', 'lamb']) meat
       """,
     """
-      insert into suspension (id, certificate_id, first_day, reason, recorded_by)
-      values (1, 1, '2026-01-01', '', 1)
+      insert into suspension (id, certificate_id, first_day, reason, recorded_by, rescinded_at)
+      values (1, 1, '2026-01-01', '', 1, null), (2, 1, '2026-01-01', '', 1, now())
       """,
   ]
 
   test_db.run(main, before_the_column, inserts: inserts, () => {
     expect staff().get("/suspensions/1").json_at("entry_only") == "true"
-    expect suspensions_of(1) == [1] and suspensions_of(2) == []
-    expect rule_against("update suspension set entry_only = false") == "suspension_keeps_its_reach"
+    expect suspensions_of(1) == [1, 2] and suspensions_of(2) == []
+    expect rule_against("update suspension set entry_only = false where id = 1")
+      == "suspension_keeps_its_reach"
+    expect rule_against("update suspension set rescinded_at = null") == "suspension_only_shrinks"
   })
 }
 

@@ -49,7 +49,8 @@ fn SuspensionRow.to_check(self) -> coverage.Suspension {
   }
 }
 
-// Returns the certificates that may bear on these batches, and their suspensions.
+// Returns the certificates that may bear on these batches, and the suspensions of any of their
+// entries.
 pub fn load_for(edit tx: Tx, handled: [Batch]) -> Register {
   steps = handled.flat_map(batch => copy batch.steps)
   premises_ids = Set.of(steps.map(step => step.premises_id)).keys()
@@ -61,17 +62,12 @@ pub fn load_for(edit tx: Tx, handled: [Batch]) -> Register {
     .where("verified_by is not null")
     .where("premises_id = any({premises_ids}) and first_day <= {latest} and last_day >= {earliest}")
   entries = tx.all<CertificateRow>("select *, lower(number) as lower_number from {rows}")
-  suspended = tx.all<SuspensionRow>("""
-    select suspension.*, body_id, premises_id, lower(number) as lower_number
-    from {access.standing_suspensions()}
-      join {access.certificates()} on certificate.id = suspension.certificate_id
-    where certificate_id in (select id from {rows})
-    order by suspension.id
-    """)
+  suspended = suspensions.on_any_entry_of(rows, access.standing_suspensions())
 
   Register {
     certificates: Frozen.of(entries.map(row => row.to_check())),
-    suspensions: suspended.map(row => row.to_check()),
+    suspensions: tx.all<SuspensionRow>("select * from {suspended} order by id")
+      .map(row => row.to_check()),
   }
 }
 

@@ -8,7 +8,7 @@ import server/http { Created, Staff }
 import server/row
 import server/row_ids { Id }
 import server/verbs { Verbs }
-import ./access { Suspensions }
+import ./access { Certificates, Suspensions }
 import ./certificates { Certificate }
 import ./fields { Day, Paging, Remark }
 import ./notices { Reach }
@@ -45,6 +45,18 @@ pub fn Suspension.reach(self) -> Reach {
   Reach { certificate_id: @certificate_id, first_day: @first_day, last_day: @ends_on() }
 }
 
+// Those of `rows` that were recorded on one of these entries, or on another of the same
+// certificate.
+pub fn on_any_entry_of(
+  entries: sql.Rows<Certificates>,
+  rows: sql.Rows<Suspensions>,
+) -> sql.Rows<Suspensions> {
+  rows.where("""
+    (premises_id, body_id, lower_number) in (
+      select premises_id, body_id, lower(number) from {entries})
+    """)
+}
+
 data NewSuspension is Json {
   first_day: Day,
   last_day: Day? = none,
@@ -57,12 +69,17 @@ fn suspend(staff: Staff<Text>, edit tx: Tx, id: Int, new: NewSuspension) -> Crea
   claim notices.find_exposed.calls.size <= 1
 
   register.lock_to_change(edit tx)
-  certificate = error.found(tx.find<Certificate>(access.certificates(), id))
+  entry = error.found(tx.find<Certificate>(access.certificates(), id))
   ends_on = new.last_day else end_of_calendar
   fields.check_days("last_day", new.first_day, ends_on)
 
   // That would suspend nothing. Most likely it was meant for a renewal, or the certificate before.
-  if ends_on < certificate.first_day or certificate.last_day < new.first_day {
+  touched = access.certificates().where("""
+    premises_id = {entry.premises_id} and body_id = {entry.body_id}
+      and lower(number) = lower({entry.number}) and (id = {id} or not {new.entry_only})
+      and first_day <= {ends_on} and last_day >= {new.first_day}
+    """)
+  if tx.one<Int>("select id from {touched} limit 1") is none {
     fail error.conflict("that certificate isn't valid on any of those days", code: "wrong_days")
   }
 
@@ -84,7 +101,11 @@ data Filter is http.Query { certificate_id: Int? = none }
 
 fn list_suspensions(staff: Staff<Text>, filter: Filter, paging: Paging) -> Page<Suspension> {
   var rows = access.suspensions_for_staff(staff)
-  if filter.certificate_id is some(id) { rows = rows.where("certificate_id = {id}") }
+  if filter.certificate_id is some(id) {
+    rows = on_any_entry_of(access.certificates().where("id = {id}"), rows)
+      .where("certificate_id = {id} or not entry_only")
+  }
+
   db.page<Suspension>(rows, "id", paging.page())
 }
 

@@ -231,6 +231,9 @@ def piles_of_rows(shop):
         insert into certificate (body_id, premises_id, number, activities, meats, first_day, last_day)
         select body_id, premises_id, n || repeat('x', 190), activities, meats, first_day, last_day
         from certificate, generate_series(1, 300000) n where id = {shop.certificate};
+        insert into certificate (body_id, premises_id, number, activities, meats, first_day, last_day)
+        select body_id, premises_id, number, activities, meats, first_day + n, last_day
+        from certificate, generate_series(1, 100000) n where id = {shop.certificate};
         insert into premises (name, address) select n, 'Leeds' from generate_series(1, 50000) n;
         insert into customer_order (customer_id, meat, details)
         select {caterer}, 'veal', '' from generate_series(1, 50000);
