@@ -1058,6 +1058,54 @@ test "a suspension that was stored before entry_only reaches its own entry alone
   })
 }
 
+fn report_on(order: Int) -> Reply { staff().get("/orders/{order}/coverage") }
+
+test "an order goes by its customer's present bodies until it's delivered" {
+  with_server(() => {
+    story = begin_story()
+    (by_hmc, by_hfa, batch) = (story.certify(), story.certify(body: story.hfa), story.slaughter())
+    (allocated, delivered) = (filled_order(story.noor, batch), story.deliver(batch))
+    _ = accept(story.noor, [story.hfa])
+
+    hmc_suspension = suspend_from(by_hmc).int_at("id")
+    expect notice(hmc_suspension) == [delivered]
+    expect report_on(allocated).json_at("is_covered") == "true"
+    expect report_on(allocated).json_at("accepted_body_ids") == "[{story.hfa}]"
+    expect staff().get("/orders/{allocated}").json_at("accepted_body_ids") == "[{story.hmc}]"
+
+    expect notice(suspend_from(by_hfa).int_at("id")) == [allocated]
+    expect report_on(allocated).json_at("is_covered") == "false"
+    expect deliver(allocated).status() == 409
+  })
+}
+
+test "a change of bodies puts an order on the notice of the suspension that's then to blame" {
+  with_server(() => {
+    story = begin_story()
+    (_, by_hfa) = (story.certify(), story.certify(body: story.hfa))
+    order = filled_order(story.noor, story.slaughter())
+    id = suspend_from(by_hfa).int_at("id")
+    expect notice(id) == []
+
+    _ = accept(story.noor, [])
+    expect report_on(order).json_at("is_covered") == "false" and notice(id) == []
+
+    by = each(story.noor.client, staff())
+    expect by.put(
+      "/customers/{story.noor.id}/bodies",
+      json.object().put("body_ids", [story.hfa]).finish(),
+    ).status() == 200
+    expect notice(id) == [order]
+    expect listed(staff().get("/suspensions/{id}/customers")) == [story.noor.id]
+
+    // The line keeps the bodies that it was judged by.
+    _ = accept(story.noor, [story.hmc])
+    expect report_on(order).json_at("is_covered") == "true"
+    expect notice(id) == [order] and covered_again(id) == [false]
+    expect deliver(order).status() == 200
+  })
+}
+
 // ## A model
 // It's written from the spec's words, and keeps the days of each certificate and suspension as a
 // list. Bodies, premises, customers and the rest are known by their positions.
