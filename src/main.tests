@@ -1238,9 +1238,13 @@ fn Model.is_covered(self, at: Int, bodies: [Int]) -> Bool {
   batch.steps.all(step => bodies.any(body => @covers_step(batch.meat, step, body)))
 }
 
+fn Model.goes_by(self, order: ModelOrder) -> List<Int> {
+  if order.is_closed { order.bodies } else { @accepted[order.customer] }
+}
+
 fn Model.uncovered_orders(self) -> List<Int> {
   @orders
-    .filter(order => order.batch is some(batch) and not @is_covered(batch, order.bodies))
+    .filter(order => order.batch is some(batch) and not @is_covered(batch, @goes_by(order)))
     .map(order => order.id)
 }
 
@@ -1253,7 +1257,10 @@ fn Model.update_notices(edit self) {
     lost_before = replayed.uncovered_orders()
     replayed.suspensions.push(suspension)
     lost = replayed.uncovered_orders().filter(id => not lost_before.has(id))
-    suspension.notice.extend(replayed.orders.filter(order => lost.has(order.id)))
+    for order in replayed.orders.filter(order => lost.has(order.id)) {
+      suspension.notice.push(ModelOrder { ..order, bodies: replayed.goes_by(order) })
+    }
+
     suspension.notice.sort_by(order => order.id)
     suspension.notice.dedup_by(order => order.id)
   }
@@ -1471,8 +1478,10 @@ fn Model.check_notices(self) {
     if not suspension.days.is_empty() { notified.extend(listed(page, "order_id")) }
   }
 
-  // Whatever happened, nobody has uncovered meat without being on a standing suspension's notice.
-  expect @uncovered_orders().all(order => notified.has(order))
+  // Whatever happened, nobody has meat that suspensions have left uncovered without being on a
+  // standing one's notice.
+  never_covered = Model { ..self, suspensions: [] }.uncovered_orders()
+  expect @uncovered_orders().all(order => notified.has(order) or never_covered.has(order))
 }
 
 fn Model.check_suspensions(self) {
@@ -1491,7 +1500,9 @@ fn Model.check_orders(self) {
       == json.encode(order.bodies.map(body => @bodies[body]))
 
     report = @customers[order.customer].client.get("/orders/{order.id}/coverage")
-    expect report.json_at("is_covered") == "{@is_covered(at, order.bodies)}"
+    expect report.json_at("is_covered") == "{@is_covered(at, @goes_by(order))}"
+    expect report.json_at("accepted_body_ids")
+      == json.encode(@goes_by(order).map(body => @bodies[body]))
     for position, step in @batches[at].steps {
       covering = [0, 1].filter(body => @covers_step(@batches[at].meat, step, body))
       expect report.json_at("steps.{position}.covering_body_ids")
@@ -1591,6 +1602,33 @@ test "a certificate's entries are suspended together, as in the model" (
 
     model.check_suspensions()
     model.check_database()
+  })
+}
+
+data Switched { customer: Few, first_body: Bool, second_body: Bool }
+
+// HFA's main certificates are verified last, so an order may have no coverage to lose until then.
+test "notices follow a customer's changes of bodies, as in the model" (
+  turns: [(Switched, Suspended); 4],
+  delivered: Pick,
+  rescinded: Pick,
+) {
+  set_time_limit(5m)
+  with_server(() => {
+    var model = busy_model()
+    var actions: List<Action> = [:deliver(delivered)]
+    for (switch, new) in turns {
+      actions.push(:suspend(new.certificate, new.from, new.to, new.entry_only))
+      actions.push(:accept(switch.customer, switch.first_body, switch.second_body))
+    }
+
+    actions.extend([:verify(3), :verify(5), :rescind(rescinded)])
+    for action in actions {
+      model.act(action)
+      model.check_notices()
+    }
+
+    model.check_orders()
   })
 }
 
