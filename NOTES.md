@@ -4,7 +4,6 @@
 
 - **Should a customer be told when their batch is withdrawn?** They aren't, and their order keeps the old steps. If the corrected batch names other premises, and those are suspended, the order is on no notice and its report still says that it's covered. Staff have to look up the withdrawn batch's orders. A withdrawal could have a notice of its own.
 - **May two bodies share one step?** The spec says "fully covered by a body", so they may not. One body has to cover each step from end to end, though it may do so with several certificates, and different steps may have different bodies. If premises changed certifier partway, the supplier enters two steps.
-- **Whose list of bodies decides a notice, if the customer has changed theirs?** The list as it stood when the order got its batch, or when it was delivered. Otherwise a customer who dropped a body would never hear of meat that they had already bought under it. But if they switch from HMC to HFA while an order is allocated, a suspension by HFA doesn't list it, and staff only find out when its delivery is refused. Undelivered orders could go by the current list.
 - **Do the days after a delivery count against that order?** They do, since the day of delivery isn't recorded. If a batch is entered as in storage until December, a suspension from June lists an order that was delivered in January.
 - **Who checks a supplier's steps?** Nobody. A supplier may name any premises, and a batch with only a slaughter is offered. Staff could verify batches, as they do certificates.
 - **May a batch have days that no step accounts for?** It may not, since nobody could say who held it then. There is no step for transport, so days on the road belong to the step before or after. Nothing is known about a batch after its last step, including its time in the shop.
@@ -22,6 +21,7 @@
 5. The record that an order was judged on isn't rewritten afterward.
 6. No caterer sees another's orders, and no supplier sees or changes another's batches.
 7. Once a certificate is suspended, no other entry of it covers those days, unless staff said that only one entry was meant.
+8. If suspensions have left an order uncovered, by the bodies that it goes by, it's on the notice of the one to blame.
 
 ## Other rules
 
@@ -35,13 +35,14 @@
 - In a name, an address, a reference or a certificate's number, any run of spaces or line breaks is saved as one space, and invisible characters around words are dropped. Two that differ only in those, or in how an accent was typed, are the same.
 - An order is for one meat, and has one batch, which staff may swap until it's delivered.
 - Offers, allocations and deliveries go by the bodies that the customer accepts at that moment. A new customer accepts none.
+- Until it's delivered, an order's report and notices go by the bodies that its customer accepts now. After that they go by those at delivery. The order's own `accepted_body_ids` are those that it was allocated or delivered under.
 - Entries with the same body, premises and number are one certificate, whatever their days and scope, so a renewal that keeps its number is one too. Case doesn't matter in a number.
 - A suspension that's recorded on any entry, verified or not, reaches them all on its days, including those entered or verified later. So does lifting or rescinding it. One with `entry_only` reaches its own entry alone, as do all that were stored before there was a choice.
 - An entry can't be made twice with the same details. To correct a verified one, staff enter and verify the right one, and then suspend the wrong one from its first day, with `entry_only`. If the body's own suspension is stored with `entry_only`, as an old one is, they first record it again without. If the body, premises or number was wrong, they record each standing suspension on the right entry before verifying it.
 - An entry that a suspension was ever recorded on can't be rejected, even if it's unverified. Another unverified entry of that certificate can.
 - When it's recorded, a suspension has to include at least one day of an entry that it reaches, verified or not.
 - A notice covers allocated and delivered orders. It leaves out one that had already lost its coverage, or that another certificate still covers.
-- Nothing is taken off a notice. Each line says whether its batch is covered again.
-- An uncovered order owes its loss to the first standing suspension that, with those before it, leaves it uncovered. When a lift, a rescind or a newly verified certificate moves that to a later suspension, the order is added to that one's notice.
-- Allocations and deliveries wait while a suspension, a lift, a rescind or a verification is being saved.
+- Nothing is taken off a notice. Each line keeps the batch and the bodies that it was judged by, and says whether those cover that batch again.
+- An uncovered order owes its loss to the first standing suspension that, with those before it, leaves it uncovered. When a lift, a rescind, a newly verified certificate or a change of bodies leaves it owing that to another suspension, the order is added to that one's notice. If it would be uncovered with no suspension at all, it's added to none.
+- Allocations, deliveries and changes of bodies wait while a suspension, a lift, a rescind or a verification is being saved.
 - The service sends no messages. Staff contact the customers on a notice.

@@ -9,4 +9,5 @@ limits src/main.stet
   only src/access may use server/tables
   only src/orders may use src/access.available_batches
   only src/register, src/notices may use src/access.standing_suspensions
+  only src/notices may use src/access.batches_to_judge
   nobody may use db.unchecked

@@ -194,8 +194,15 @@ Notices is tables.Shared { name = "notice" }
 
 pub fn notices(_: Staff<Text>) -> sql.Rows<Notices> { Notices.rows().read_only() }
 
-// main.stet limits who may call this.
-pub fn notices_to_add(_: Staff<Text>) -> sql.Writable<Notices, sql.Everyone> { Notices.rows() }
+// A customer's change of bodies may add their own orders. main.stet limits who may call this.
+pub fn notices_to_add(caller: CustomerOrStaff) -> sql.Writable<Notices, sql.Everyone> {
+  rows = Notices.rows()
+  if caller.is_staff {
+    rows
+  } else {
+    rows.restrict_to("(select true from {orders(caller)} where id = notice.order_id)")
+  }
+}
 
 // ## Batches
 
@@ -227,6 +234,9 @@ pub fn available_batches() -> sql.Rows<Batches> {
   Batches.rows().where("status = 'available'").read_only()
 }
 
+// For drawing up a notice, whoever set that off. package.stet limits who may call this.
+pub fn batches_to_judge() -> sql.Rows<Batches> { Batches.rows().read_only() }
+
 pub type Steps {}
 Steps is tables.Shared { name = "step" }
 
@@ -249,7 +259,12 @@ pub fn customers(caller: CustomerOrStaff) -> sql.Rows<Accounts> {
 pub type Acceptances {}
 Acceptances is tables.Shared { name = "acceptance" }
 
-pub fn acceptances(caller: CustomerOrStaff) -> sql.Writable<Acceptances, sql.Everyone> {
+pub fn acceptances(caller: CustomerOrStaff) -> sql.Rows<Acceptances> {
+  acceptances_to_change(caller).read_only()
+}
+
+// main.stet limits who may call this.
+pub fn acceptances_to_change(caller: CustomerOrStaff) -> sql.Writable<Acceptances, sql.Everyone> {
   rows = Acceptances.rows()
   if caller.is_staff { rows } else { rows.restrict_to("customer_id = {caller.id}") }
 }

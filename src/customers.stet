@@ -7,6 +7,8 @@ import server/http
 import server/verbs { Verbs }
 import ./access { CustomerOrStaff }
 import ./directory
+import ./notices
+import ./register
 
 pub fn add_routes(edit router: http.Router<Text>) {
   router.query("GET /customers/:id/bodies", show_accepted)
@@ -35,12 +37,16 @@ fn show_accepted(caller: CustomerOrStaff, edit tx: Tx, id: Int) -> Accepted {
 data Acceptance is Row { customer_id: Int, body_id: Int }
 
 fn set_accepted(caller: CustomerOrStaff, edit tx: Tx, id: Int, wanted: Accepted) -> Accepted {
+  claim if succeeds { notices.follow_customer(customer_id: id) returned _ }
+
+  register.lock_to_rely_on(edit tx)
   check_customer(caller, edit tx, id)
   body_ids = Set.of(wanted.body_ids).keys().sorted()
   directory.check_bodies(edit tx, "body_ids", body_ids)
 
-  acceptances = access.acceptances(caller)
+  acceptances = access.acceptances_to_change(caller)
   tx.execute("delete from {acceptances} where customer_id = {id}")
   _ = tx.insert_all(acceptances, body_ids.map(body_id => Acceptance { customer_id: id, body_id }))
+  notices.follow_customer(caller, edit tx, id)
   Accepted { body_ids }
 }

@@ -331,5 +331,12 @@ pub Migrations is db.Schema {
         end $$
         """,
     ),
+    db.step(
+      "index_allocated_orders",
+      """
+        create index concurrently if not exists allocated_by_customer on customer_order (customer_id)
+          where status = 'allocated'
+        """,
+    ),
   ]
 }

@@ -37,12 +37,16 @@ claim never uses access.notices_to_add except [notices.add_lines]
 claim never uses access.suspensions_to_change except [suspensions.suspend, suspensions.amend]
 claim never uses access.certificates_for_staff except [certificates.verify, certificates.reject]
 
+// Only this changes the bodies that an allocated order goes by, and it claims to do the same.
+claim never uses access.acceptances_to_change except [access.acceptances, customers.set_accepted]
+
 // Orders are filled and notices are drawn up in turns, so that a busy shop can't hold off a notice.
 claim before orders.save(_, _, _, order) inside db.change {
   order.batch_id is none or register.lock_to_rely_on returned _
 }
 
 claim before notices.find_exposed inside db.change { register.lock_to_change returned _ }
+claim before notices.find_allocated inside db.change { register.lock_to_rely_on returned _ }
 
 fn add_routes(edit router: http.Router<Text>) {
   accounts.add_routes(edit router)

@@ -1106,6 +1106,40 @@ test "a change of bodies puts an order on the notice of the suspension that's th
   })
 }
 
+test "an order that had no coverage to lose joins a notice once a verification would give it some" {
+  with_server(() => {
+    shop = open_shop()
+    order = filled_order(shop.ann, shop.add_batch(1, 2))
+    pending =
+      staff().post("/certificates", certificate_json(shop.hfa, shop.plant, 1, 31)).int_at("id")
+    id = suspend(pending, 1).int_at("id")
+    _ = accept(shop.ann, [shop.hfa])
+    expect notice(id) == []
+    expect staff().post("/certificates/{pending}/verify", "").status() == 200
+    expect notice(id) == [order]
+  })
+}
+
+test "a change of bodies that races a suspension or an allocation leaves no order off the notice" {
+  with_server(() => {
+    story = begin_story()
+    (_, by_hfa, batch) = (story.certify(), story.certify(body: story.hfa), story.slaughter())
+    (order, late) = (filled_order(story.noor, batch), place_order(story.noor))
+    replies = simulate(only: [], () => {
+      tasks.map_index(3, i => match i {
+        0 => suspend_from(by_hfa)
+        1 => accept(story.noor, [story.hfa])
+        else => allocate(late, batch)
+      })
+    })
+
+    expect replies[1].status() == 200
+    expect replies[2].status() == 200 or replies[2].text_at("code") == "not_covered"
+    expect notice(replies[0].int_at("id"))
+      == if replies[2].status() == 200 { [order, late] } else { [order] }
+  })
+}
+
 // ## A model
 // It's written from the spec's words, and keeps the days of each certificate and suspension as a
 // list. Bodies, premises, customers and the rest are known by their positions.

@@ -7,10 +7,11 @@ import time { Date }
 import server/db { Page, Tx }
 import server/http { Staff }
 import server/verbs { Verbs }
-import ./access { Notices, Orders, Steps }
+import ./access { CustomerOrStaff, Notices, Orders, Steps }
 import ./batches { Batch }
 import ./coverage { Register }
 import ./fields { Paging }
+import ./orders { Judged, load_judged }
 import ./register
 import ./suspensions { Suspension }
 
@@ -18,9 +19,6 @@ pub fn add_routes(edit router: http.Router<Text>) {
   router.query("GET /suspensions/:id/notice", list_entries)
   router.query("GET /suspensions/:id/customers", list_customers)
 }
-
-// An order, with the batch and the bodies that it's judged by.
-data Judged is Row { order_id: Int, batch_id: Int, accepted_body_ids: List<Int> }
 
 data Line is Row { suspension_id: Int, judged: Judged }
 
@@ -46,12 +44,32 @@ pub fn draw_up(staff: Staff<Text>, edit tx: Tx, reach: Reach, orders: sql.Rows<O
   }
 
   exposed = find_exposed(staff, edit tx, reach, orders)
-  for ids in exposed.chunks(register.chunk_size) {
-    invariant every id in exposed {
+  judge_all(access.for_any_customer(staff), edit tx, exposed)
+}
+
+// Call this once a customer's bodies have changed, since their allocated orders go by those.
+pub fn follow_customer(caller: CustomerOrStaff, edit tx: Tx, customer_id: Int) {
+  claim if succeeds {
+    any find_allocated(_, _, asked) returned found {
+      asked == customer_id and every id in found { has_been_judged(id) }
+    }
+  }
+
+  allocated = find_allocated(caller, edit tx, customer_id)
+  judge_all(caller, edit tx, allocated)
+}
+
+fn judge_all(caller: CustomerOrStaff, edit tx: Tx, order_ids: [Int]) {
+  claim if succeeds {
+    every id in order_ids { has_been_judged(id) }
+  }
+
+  for ids in order_ids.chunks(register.chunk_size) {
+    invariant every id in order_ids {
       has_been_judged(id) or any chunk in _rest.remaining() { chunk.has(id) }
     }
 
-    judge(staff, edit tx, ids)
+    judge(caller, edit tx, ids)
   }
 }
 
@@ -59,6 +77,8 @@ spec fn has_been_judged(order_id: Int) -> Bool {
   any judge(_, _, ids) returned _ { ids.has(order_id) }
 }
 
+// Allocated orders come first. Reading their customers' bodies may show that this transaction has
+// to start again, and it mustn't find that out only at the end of a long notice.
 fn find_exposed(
   staff: Staff<Text>,
   edit tx: Tx,
@@ -67,27 +87,24 @@ fn find_exposed(
 ) -> List<Int> {
   tx.all<Int>("""
     select id from {orders} where batch_id in (select batch_id from {reach.steps(staff)})
+    order by status = 'delivered', batch_id
+    """)
+}
+
+fn find_allocated(caller: CustomerOrStaff, edit tx: Tx, customer_id: Int) -> List<Int> {
+  tx.all<Int>("""
+    select id from {access.orders(caller)} where customer_id = {customer_id} and status = 'allocated'
     order by batch_id
     """)
 }
 
-fn judge(staff: Staff<Text>, edit tx: Tx, order_ids: [Int]) {
+fn judge(caller: CustomerOrStaff, edit tx: Tx, order_ids: [Int]) {
   claim if succeeds { add_lines returned _ }
   claim before load_judged(_, _, ids) { ids == order_ids }
 
-  judged = load_judged(staff, edit tx, order_ids)
-  handled =
-    batches.load(edit tx, access.batches_for_staff(staff), judged.map(order => order.batch_id))
-  add_lines(staff, edit tx, losses(register.load_for(edit tx, handled), judged, handled))
-}
-
-// This goes by ids alone, so that the database doesn't work out a long condition for each chunk.
-fn load_judged(staff: Staff<Text>, edit tx: Tx, ids: [Int]) -> List<Judged> {
-  tx.all<Judged>("""
-    select id as order_id, batch_id, accepted_body_ids
-    from {access.orders(access.for_any_customer(staff))}
-    where id = any({ids}) and batch_id is not null and accepted_body_ids is not null
-    """)
+  judged = load_judged(caller, edit tx, order_ids)
+  handled = batches.load(edit tx, access.batches_to_judge(), judged.map(order => order.batch_id))
+  add_lines(caller, edit tx, losses(register.load_for(edit tx, handled), judged, handled))
 }
 
 fn losses(known: Register, judged: [Judged], handled: [Batch]) -> List<Line> {
@@ -106,8 +123,8 @@ fn batch_of(order: Judged, handled: [Batch]) -> coverage.Batch {
 }
 
 // Every line of a notice is saved here, so that main.stet can have a rule about them all.
-fn add_lines(staff: Staff<Text>, edit tx: Tx, lines: [Line]) {
-  _ = tx.insert_all(access.notices_to_add(staff), lines, on_conflict: "do nothing")
+fn add_lines(caller: CustomerOrStaff, edit tx: Tx, lines: [Line]) {
+  _ = tx.insert_all(access.notices_to_add(caller), lines, on_conflict: "do nothing")
 }
 
 // Whether these are just the orders, of those last read, that a suspension takes coverage from,
@@ -145,7 +162,8 @@ spec fn are_exactly_the_losses(
 // Call this once coverage has been given, by verifying a certificate or amending a suspension. A
 // suspension may have left an order off its notice only because an earlier one had already taken
 // its coverage, and now has to list it. The order is on that earlier one's notice, which needn't be
-// the one that was amended, though it's no older.
+// the one that was amended, though it's no older. Or its customer has dropped a body since it was
+// allocated, so that it had no coverage to lose until this certificate was verified.
 pub fn hand_on(staff: Staff<Text>, edit tx: Tx, restored: Reach, since_suspension: Int = 0) {
   claim if succeeds { draw_up(reach: restored) returned _ }
 
@@ -153,9 +171,15 @@ pub fn hand_on(staff: Staff<Text>, edit tx: Tx, restored: Reach, since_suspensio
     suspension_id >= {since_suspension}
       and suspension_id < (select max(id) from {access.standing_suspensions()})
     """)
-  listed =
-    access.orders(access.for_any_customer(staff)).where("id in (select order_id from {lines})")
-  draw_up(staff, edit tx, restored, listed)
+  caller = access.for_any_customer(staff)
+  switched = access.orders(caller).where("""
+    status = 'allocated' and not accepted_body_ids <@ array(
+      select body_id from {access.acceptances(caller)}
+      where acceptance.customer_id = customer_order.customer_id)
+    """)
+  candidates = access.orders(caller)
+    .where("id in (select order_id from {lines} union all select id from {switched})")
+  draw_up(staff, edit tx, restored, candidates)
 }
 
 // Fails with 404 if there's no such suspension, so that a wrong id doesn't read as an empty notice.

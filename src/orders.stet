@@ -40,8 +40,7 @@ pub data Order {
   details: Text,
   status: Status,
   batch_id: Int?,
-  // The customer's bodies when the batch was allocated or delivered. A suspension is judged by
-  // these.
+  // The customer's bodies when the batch was allocated or delivered.
   accepted_body_ids: List<Int>?,
 }
 
@@ -74,6 +73,24 @@ fn list_orders(caller: CustomerOrStaff, filter: Filter, paging: Paging) -> Page<
 
 fn show_order(caller: CustomerOrStaff, id: Int) -> Order {
   error.found(db.find<Order>(access.orders(caller), id))
+}
+
+// An order, with the batch and the bodies that it's judged by.
+pub data Judged is Row { order_id: Int, batch_id: Int, accepted_body_ids: List<Int> }
+
+// Returns those of these orders that have a batch. Until one is delivered, it goes by the bodies
+// that its customer accepts now. This takes ids alone, so that the database doesn't work out a long
+// condition for each chunk of a notice.
+pub fn load_judged(caller: CustomerOrStaff, edit tx: Tx, ids: [Int]) -> List<Judged> {
+  tx.all<Judged>("""
+    select id as order_id, batch_id,
+      case when status = 'delivered' then accepted_body_ids else array(
+        select body_id from {access.acceptances(caller)}
+        where acceptance.customer_id = customer_order.customer_id order by body_id)
+      end as accepted_body_ids
+    from {access.orders(caller)}
+    where id = any({ids}) and batch_id is not null and accepted_body_ids is not null
+    """)
 }
 
 // ## Offers

@@ -76,7 +76,8 @@ pub fn load_for(edit tx: Tx, handled: [Batch]) -> Register {
 // allocation. These locks make allocations wait for it instead, until its transaction ends. They
 // only decide who goes first: it's serializable transactions that keep the answers right.
 
-// Call this before checking a batch for an order that's to be saved.
+// Call this before checking a batch for an order that's to be saved, or changing the bodies that
+// orders go by.
 pub fn lock_to_rely_on(edit tx: Tx) {
   tx.execute("select pg_advisory_xact_lock_shared(hashtext(current_schema() || ' register'))")
 }

@@ -34,14 +34,14 @@ fn report_on_batch(caller: SupplierOrStaff, edit tx: Tx, id: Int) -> BatchReport
 data OrderReport is Json { is_covered: Bool, accepted_body_ids: List<Int>, steps: List<StepReport> }
 
 fn report_on_order(caller: CustomerOrStaff, edit tx: Tx, id: Int) -> OrderReport {
-  order = error.found(tx.find<Order>(access.orders(caller), id))
-  batch_id = order.batch_id else fail error.conflict("that order has no batch", code: "no_batch")
-  accepted = order.accepted_body_ids else panic("an order's bodies are saved with its batch")
-  batch = error.found(batches.find(edit tx, access.ordered_batches(caller), batch_id))
+  _ = error.found(tx.find<Order>(access.orders(caller), id))
+  order = orders.load_judged(caller, edit tx, [id]).pop()
+    else fail error.conflict("that order has no batch", code: "no_batch")
+  batch = error.found(batches.find(edit tx, access.ordered_batches(caller), order.batch_id))
   known = register.load_for(edit tx, [batch])
   OrderReport {
-    is_covered: known.covers(batch.to_check(), accepted),
-    accepted_body_ids: accepted,
+    is_covered: known.covers(batch.to_check(), order.accepted_body_ids),
+    accepted_body_ids: order.accepted_body_ids,
     steps: step_reports(known, batch),
   }
 }

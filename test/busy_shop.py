@@ -77,7 +77,7 @@ class Shop:
         self.supplier_token = call("POST", f"/accounts/{self.supplier}/token")["token"]
         self.customer = call("POST", "/accounts", {"name": "Ann", "role": "customer"})["id"]
         self.body = call("POST", "/bodies", {"name": name})["id"]
-        call("PUT", f"/customers/{self.customer}/bodies", {"body_ids": [self.body]})
+        self.accept([self.body])
         self.plant = call("POST", "/premises", {"name": name, "address": "Bradford"})["id"]
         self.certificate = call("POST", "/certificates", {
             "body_id": self.body, "premises_id": self.plant, "number": "C-1",
@@ -98,8 +98,11 @@ class Shop:
     def order(self, meat):
         return call("POST", f"/customers/{self.customer}/orders", {"meat": meat})["id"]
 
-    def add_history(self, orders):
-        """Delivers this many orders of lamb, four to a batch, over the first 700 days."""
+    def accept(self, bodies, **options):
+        call("PUT", f"/customers/{self.customer}/bodies", {"body_ids": bodies}, **options)
+
+    def add_history(self, orders, status="delivered"):
+        """Fills this many orders of lamb, four to a batch, over the first 700 days."""
         sql(f"""
             with added as (
               insert into batch (supplier_id, reference, meat, status)
@@ -109,7 +112,7 @@ class Shop:
             from added, generate_series(0, 1) at;
             alter table customer_order disable trigger order_is_added_filled;
             insert into customer_order (customer_id, meat, details, status, batch_id, accepted_body_ids)
-            select {self.customer}, meat, '', 'delivered', id, array[{self.body}]
+            select {self.customer}, meat, '', '{status}', id, array[{self.body}]
             from batch, generate_series(1, 4) where supplier_id = {self.supplier};
             alter table customer_order enable trigger order_is_added_filled;
             analyze batch, step, customer_order""")
@@ -168,8 +171,14 @@ def race(shop, when):
 
 @contextmanager
 def trading(shop):
-    """Has two of the staff take, allocate and deliver orders without a pause, on the other copy."""
+    """Has two of the staff take, allocate and deliver orders without a pause, on the other copy,
+    while another caterer keeps changing the bodies that their allocated order goes by."""
     is_closing = threading.Event()
+    caterer = call("POST", "/accounts", {"name": "Bo", "role": "customer"})["id"]
+    bodies = [shop.body, call("POST", "/bodies", {"name": "HFA"})["id"]]
+    call("PUT", f"/customers/{caterer}/bodies", {"body_ids": bodies})
+    pending = call("POST", f"/customers/{caterer}/orders", {"meat": "beef"})["id"]
+    call("PUT", f"/orders/{pending}/batch", {"batch_id": shop.add_batch("beef", [(day(0), day(0))])})
 
     def trade(when):
         batch = shop.add_batch("goat", [(when, when)])
@@ -178,8 +187,14 @@ def trading(shop):
             call("PUT", f"/orders/{order}/batch", {"batch_id": batch}, copy=1)
             call("POST", f"/orders/{order}/deliver", copy=1)
 
-    with ThreadPoolExecutor(2) as pool:
+    def change_bodies():
+        while not is_closing.is_set():
+            for count in (1, 2):
+                call("PUT", f"/customers/{caterer}/bodies", {"body_ids": bodies[:count]}, copy=1)
+
+    with ThreadPoolExecutor(3) as pool:
         traders = [pool.submit(trade, day(number)) for number in (2000, 2001)]
+        traders.append(pool.submit(change_bodies))
         try:
             yield
         finally:
@@ -196,7 +211,7 @@ def long_notice_while_trading(shop):
         mistaken = shop.suspend(day(0), day(999))
         correction = shop.suspend(day(0), day(699))
         call("POST", f"/suspensions/{mistaken}/rescind")
-    assert notice_size(mistaken) == notice_size(correction) == orders
+    assert notice_size(mistaken) == notice_size(correction) == orders + 1
 
 
 def many_later_suspensions(shop):
@@ -219,6 +234,18 @@ def many_later_suspensions(shop):
           where suspension_id = {first} + greatest(1, date '{day(200)}' - first_day))
         from notice join step using (batch_id) where suspension_id > {first} and position = 0""")
     assert blamed == f"{orders}|{orders}", blamed
+
+
+def many_allocated(shop):
+    """A customer's own change of bodies puts all of their allocated orders on a notice."""
+    orders = 20_000
+    shop.add_history(orders, "allocated")
+    token = call("POST", f"/accounts/{shop.customer}/token")["token"]
+    shop.accept([], token=token)
+    suspension = shop.suspend(day(0), None)
+    assert notice_size(suspension) == 0
+    shop.accept([shop.body], token=token)
+    assert notice_size(suspension) == orders
 
 
 def piles_of_rows(shop):
@@ -271,6 +298,7 @@ def main():
             race(shop, day(1000 + number))
         long_notice_while_trading(Shop("Pennine"))
         many_later_suspensions(Shop("Aire"))
+        many_allocated(Shop("Calder"))
         piles_of_rows(Shop("Wharfe"))
     finally:
         for server in servers:
