@@ -338,5 +338,46 @@ pub Migrations is db.Schema {
           where status = 'allocated'
         """,
     ),
+    // Allocated orders used to be judged by the bodies that they were allocated under. For each
+    // whose customer has changed those, this finds how far through the suspensions it stays
+    // covered, and lists it under the first that it doesn't survive. An id of 0 stands for having
+    // none at all.
+    // Every suspension so far is entry_only.
+    db.step(
+      "list_orders_by_present_bodies",
+      """
+        insert into notice (suspension_id, order_id, batch_id, accepted_body_ids)
+        select blamed.id, held.id, held.batch_id, present.body_ids
+        from customer_order held,
+          lateral (
+            select array(
+              select body_id from acceptance where customer_id = held.customer_id order by body_id)
+          ) present (body_ids),
+          lateral (
+            select min(latest.id)
+            from (
+              select 0 union select id from suspension
+              where premises_id in (select premises_id from step where batch_id = held.batch_id)
+            ) latest (id)
+            where exists (
+              select 1 from step where batch_id = held.batch_id and not exists (
+                select 1
+                from certificate, unnest(
+                  datemultirange(daterange(certificate.first_day, certificate.last_day, '[]')) - (
+                    select coalesce(range_agg(daterange(first_day, last_day, '[]')), datemultirange())
+                    from suspension
+                    where id <= latest.id and rescinded_at is null and certificate_id = certificate.id)
+                ) as days_in_force
+                where premises_id = step.premises_id and body_id = any(present.body_ids)
+                  and step.activity = any(activities) and held.meat = any(meats)
+                  and verified_by is not null
+                group by body_id
+                having range_agg(days_in_force) @> daterange(step.first_day, step.last_day, '[]')))
+          ) blamed (id)
+        where held.status = 'allocated' and held.accepted_body_ids <> present.body_ids
+          and blamed.id > 0
+        on conflict do nothing
+        """,
+    ),
   ]
 }

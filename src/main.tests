@@ -1140,6 +1140,42 @@ test "a change of bodies that races a suspension or an allocation leaves no orde
   })
 }
 
+// Orders 1 to 4 are allocated under HMC, one to each caterer, and Noor's order 5 is delivered. Then
+// Noor switches to HFA, Ann to no body and Bo to both. HFA's third suspension is the one to blame.
+test "an upgrade lists the orders that a change of bodies had left off a notice" {
+  before_the_rule = database.Migrations.steps[..31]
+  inserts: [Sql] = [
+    """
+      insert into account (name, role, contact)
+      select name, 'customer', '' from unnest(array['noor', 'ann', 'bo', 'cy']) name;
+      insert into account (name, role, contact) values ('sam', 'supplier', '');
+      insert into body (name) values ('HMC'), ('HFA');
+      insert into premises (name, address) values ('Plant', 'Bradford');
+      insert into certificate
+        (body_id, premises_id, number, activities, meats, first_day, last_day, verified_by, verified_at)
+      select id, 1, 'A-17', array['slaughter'], array['lamb'], '2026-01-01', '2026-12-31', 1, now()
+      from body order by id;
+      insert into batch (supplier_id, reference, meat) values (6, 'L1', 'lamb');
+      insert into step values (1, 0, 'slaughter', 1, '2026-11-02', '2026-11-02');
+      insert into acceptance select id, 1 from account where role = 'customer';
+      insert into customer_order (customer_id, meat, details, status, batch_id, accepted_body_ids)
+      select id, 'lamb', '', status, 1, array[1] from (
+        values (2, 'allocated'), (3, 'allocated'), (4, 'allocated'), (5, 'allocated'), (2, 'delivered')
+      ) placed (id, status);
+      delete from acceptance where customer_id in (2, 3);
+      insert into acceptance values (2, 2), (4, 2);
+      insert into suspension (id, certificate_id, first_day, reason, recorded_by, rescinded_at)
+      values (1, 2, '2026-11-01', '', 1, now()), (2, 2, '2026-11-03', '', 1, null),
+        (3, 2, '2026-11-02', '', 1, null), (4, 2, '2026-11-01', '', 1, null)
+      """,
+  ]
+
+  test_db.run(main, before_the_rule, inserts: inserts, () => {
+    expect [1, 2, 3, 4].map(id => notice(id)) == [[], [], [1], []]
+    expect covered_again(3) == [false]
+  })
+}
+
 // ## A model
 // It's written from the spec's words, and keeps the days of each certificate and suspension as a
 // list. Bodies, premises, customers and the rest are known by their positions.
