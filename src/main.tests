@@ -1176,6 +1176,40 @@ test "an upgrade lists the orders that a change of bodies had left off a notice"
   })
 }
 
+fn withdrawals() -> List<Int> { listed(staff().get("/withdrawals"), "order_id") }
+
+test "staff can list the orders whose batch has been withdrawn" {
+  with_server(() => {
+    story = begin_story()
+    (_, batch) = (story.certify(), story.slaughter())
+    (delivered, allocated) = (story.deliver(batch), filled_order(story.noor, batch))
+    _ = staff().post("/orders/{filled_order(story.noor, batch)}/cancel", "")
+    expect withdrawals() == [] and report_on(delivered).json_at("is_withdrawn") == "false"
+
+    expect story.sam.client.post("/batches/{batch}/withdraw", "").status() == 200
+    expect withdrawals() == [delivered, allocated]
+    page = staff().get("/withdrawals?limit=1")
+    expect page.json_at("items.0")
+      == json.object()
+        .put("order_id", delivered)
+        .put("status", "delivered")
+        .put("batch_id", batch)
+        .put("batch_reference", "lamb {story.plant}")
+        .put("customer_id", story.noor.id)
+        .put("name", "noor")
+        .put("contact", "noor@example.com")
+        .finish()
+    expect listed(staff().get("/withdrawals?after={page.text_at("next")}"), "order_id")
+      == [allocated]
+    expect report_on(delivered).json_at("is_withdrawn") == "true"
+    expect report_on(delivered).json_at("is_covered") == "true"
+
+    expect allocate(allocated, story.slaughter()).status() == 200
+    expect withdrawals() == [delivered]
+    expect [story.noor, story.sam].all(party => party.client.get("/withdrawals").status() == 403)
+  })
+}
+
 // ## A model
 // It's written from the spec's words, and keeps the days of each certificate and suspension as a
 // list. Bodies, premises, customers and the rest are known by their positions.
