@@ -1588,6 +1588,17 @@ fn Model.check_notices(self) {
   expect @uncovered_orders().all(order => notified.has(order) or never_covered.has(order))
 }
 
+fn Model.check_withdrawals(self) {
+  affected = @orders.filter(order => order.batch is some(at) and @batches[at].is_withdrawn)
+  page = staff().get("/withdrawals")
+  expect listed(page, "order_id") == affected.map(order => order.id)
+  expect listed(page, "customer_id") == affected.map(order => @customers[order.customer].id)
+  for at, order in affected {
+    expect page.text_at("items.{at}.status")
+      == if order.is_closed { "delivered" } else { "allocated" }
+  }
+}
+
 fn Model.check_suspensions(self) {
   for entry in @certificates {
     expect suspensions_of(entry.id) == @suspensions.filter(s => s.reaches(entry)).map(s => s.id)
@@ -1607,6 +1618,7 @@ fn Model.check_orders(self) {
     expect report.json_at("is_covered") == "{@is_covered(at, @goes_by(order))}"
     expect report.json_at("accepted_body_ids")
       == json.encode(@goes_by(order).map(body => @bodies[body]))
+    expect report.json_at("is_withdrawn") == "{@batches[at].is_withdrawn}"
     for position, step in @batches[at].steps {
       covering = [0, 1].filter(body => @covers_step(@batches[at].meat, step, body))
       expect report.json_at("steps.{position}.covering_body_ids")
@@ -1640,6 +1652,7 @@ test "offers and notices agree with the model" (actions: Actions) {
       model.act(action)
       model.check_offers()
       model.check_notices()
+      model.check_withdrawals()
     }
 
     model.check_suspensions()
