@@ -2,7 +2,6 @@
 
 ## Open questions about the spec
 
-- **Should a customer be told when their batch is withdrawn?** They aren't, and their order keeps the old steps. If the corrected batch names other premises, and those are suspended, the order is on no notice and its report still says that it's covered. Staff have to look up the withdrawn batch's orders. A withdrawal could have a notice of its own.
 - **May two bodies share one step?** The spec says "fully covered by a body", so they may not. One body has to cover each step from end to end, though it may do so with several certificates, and different steps may have different bodies. If premises changed certifier partway, the supplier enters two steps.
 - **Do the days after a delivery count against that order?** They do, since the day of delivery isn't recorded. If a batch is entered as in storage until December, a suspension from June lists an order that was delivered in January.
 - **Who checks a supplier's steps?** Nobody. A supplier may name any premises, and a batch with only a slaughter is offered. Staff could verify batches, as they do certificates.
@@ -30,7 +29,7 @@
 - A batch has one slaughter, which comes first, and at most 100 steps, in the order that they began. Steps may overlap.
 - A batch is offered until it's sold out or withdrawn. Quantities aren't tracked, so any number of orders may have it.
 - A sold-out batch may still be delivered to the orders that have it. A withdrawn one may not.
-- To correct a batch, its supplier withdraws it and enters it again. That makes no notice, so staff look up the old batch's orders.
+- To correct a batch, its supplier withdraws it and enters it again. That makes no notice, and the new batch isn't linked to the old one's orders. Those are listed in `GET /withdrawals` for as long as they have the old batch, and their coverage and notices still go by its steps.
 - A supplier can't use one reference for two batches, unless the first is withdrawn.
 - In a name, an address, a reference or a certificate's number, any run of spaces or line breaks is saved as one space, and invisible characters around words are dropped. Two that differ only in those, or in how an accent was typed, are the same.
 - An order is for one meat, and has one batch, which staff may swap until it's delivered.

@@ -1820,12 +1820,13 @@ fn set_up_business(name: Str) -> Customer {
   certificate = certify(body_id, plant, 1, 31)
   _ = supplier.client.post("/certificates", certificate_json(body_id, plant, 1, 9))
   _ = accept(caterer, [body_id])
-  for day in [2, 3] {
+  for day in [2, 3, 4] {
     steps = ["slaughter", "cutting", "storage"].map(activity => handled(activity, plant, day, day))
     batch = enter_batch(supplier, "{name} {day}", steps).int_at("id")
     order = filled_order(caterer, batch)
     _ = caterer.client.get("/orders/{order}/coverage")
     if day == 2 { _ = deliver(order) }
+    if day == 4 { _ = supplier.client.post("/batches/{batch}/withdraw", "") }
   }
 
   suspension = json.object().put("first_day", january(2)).put("reason", "Failed audit").finish()
@@ -1836,6 +1837,7 @@ fn set_up_business(name: Str) -> Customer {
     staff_only: [
       "/accounts",
       "/suspensions/*",
+      "/withdrawals",
       "POST /bodies",
       "DELETE /certificates/:id",
       "/certificates/:id/verify",

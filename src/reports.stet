@@ -1,18 +1,22 @@
-// Shows which bodies cover each step, to explain why a batch is or isn't offered.
+// Shows which bodies cover each step, to explain why a batch is or isn't offered, and which orders
+// have a batch that's been withdrawn.
 import error
 import json { Json }
-import server/db { Tx }
-import server/http
+import sql { Row }
+import server/db { Page, Tx }
+import server/http { Staff }
 import server/verbs { Verbs }
 import ./access { CustomerOrStaff, SupplierOrStaff }
 import ./batches { Batch, Step }
 import ./coverage { Register }
+import ./fields { Paging }
 import ./orders { Order }
 import ./register
 
 pub fn add_routes(edit router: http.Router<Text>) {
   router.query("GET /batches/:id/coverage", report_on_batch)
   router.query("GET /orders/:id/coverage", report_on_order)
+  router.read("GET /withdrawals", list_withdrawals)
 }
 
 data StepReport is Json { step: Step, covering_body_ids: List<Int> }
@@ -31,7 +35,12 @@ fn report_on_batch(caller: SupplierOrStaff, edit tx: Tx, id: Int) -> BatchReport
   BatchReport { steps: step_reports(register.load_for(edit tx, [batch]), batch) }
 }
 
-data OrderReport is Json { is_covered: Bool, accepted_body_ids: List<Int>, steps: List<StepReport> }
+data OrderReport is Json {
+  is_covered: Bool,
+  is_withdrawn: Bool,
+  accepted_body_ids: List<Int>,
+  steps: List<StepReport>,
+}
 
 fn report_on_order(caller: CustomerOrStaff, edit tx: Tx, id: Int) -> OrderReport {
   _ = error.found(tx.find<Order>(access.orders(caller), id))
@@ -41,7 +50,32 @@ fn report_on_order(caller: CustomerOrStaff, edit tx: Tx, id: Int) -> OrderReport
   known = register.load_for(edit tx, [batch])
   OrderReport {
     is_covered: known.covers(batch.to_check(), order.accepted_body_ids),
+    is_withdrawn: batch.status == :withdrawn,
     accepted_body_ids: order.accepted_body_ids,
     steps: step_reports(known, batch),
   }
+}
+
+data Withdrawal is Json, Row {
+  order_id: Int,
+  status: orders.Status,
+  batch_id: Int,
+  batch_reference: Text,
+  customer_id: Int,
+  name: Text,
+  contact: Text,
+}
+
+// Only an allocated or a delivered order has a batch.
+fn list_withdrawals(staff: Staff<Text>, paging: Paging) -> Page<Withdrawal> {
+  caller = access.for_any_customer(staff)
+  rows: sql.Rows<Withdrawal> = """
+    select customer_order.id as order_id, customer_order.status, batch.id as batch_id,
+      batch.reference as batch_reference, customer_id, name, contact
+    from {access.orders(caller)}
+      join {access.batches_for_staff(staff)} on batch.id = customer_order.batch_id
+      join {access.customers(caller)} on account.id = customer_order.customer_id
+    where batch.status = 'withdrawn'
+    """
+  db.page<Withdrawal>(rows, "order_id", paging.page())
 }
