@@ -1210,6 +1210,31 @@ test "staff can list the orders whose batch has been withdrawn" {
   })
 }
 
+fn set_contact(by: TestClient, customer_id: Int, contact: Str) -> Reply {
+  by.put("/customers/{customer_id}/contact", json.object().put("contact", contact).finish())
+}
+
+test "a customer or staff can mend that customer's contact details" {
+  with_server(() => {
+    (story, bo) = (begin_story(), add_party("bo", :customer))
+    certificate = story.certify()
+    _ = story.deliver(story.slaughter())
+    path = "/suspensions/{suspend_from(certificate).int_at("id")}/customers"
+    (by, id) = (each(story.noor.client, staff()), story.noor.id)
+    expect set_contact(by, id, "x".repeat(2000)).status() == 200
+    mended = set_contact(by, id, "01274 496001")
+    expect mended.status() == 200 and mended.body == `{"contact":"01274 496001"}`
+
+    expect set_contact(bo.client, id, "").status() == 404
+    expect set_contact(staff(), story.sam.id, "").status() == 404
+    expect set_contact(story.sam.client, id, "").status() == 403
+    expect refused_field(set_contact(by, id, "x".repeat(2001))) == "contact"
+    expect refused_field(by.put("/customers/{id}/contact", `{}`)) == "contact"
+    expect staff().get(path).text_at("items.0.contact") == "01274 496001"
+    expect bo.client.get("/me").text_at("contact") == "bo@example.com"
+  })
+}
+
 // ## A model
 // It's written from the spec's words, and keeps the days of each certificate and suspension as a
 // list. Bodies, premises, customers and the rest are known by their positions.
