@@ -1273,6 +1273,7 @@ type Action =
   | sell_out(batch: Pick)
   | withdraw(batch: Pick)
   | accept(customer: Few, first_body: Bool, second_body: Bool)
+  | set_contact(customer: Few, extension: Pick)
   | allocate(order: Pick, batch: Pick)
   | deliver(order: Pick)
   | cancel(order: Pick)
@@ -1335,6 +1336,7 @@ data Model {
   premises: List<Int>,
   supplier: Party,
   customers: List<Party>,
+  contacts: List<Text> = ["ann@example.com", "bo@example.com"],
   accepted: List<List<Int>> = [[], []],
   certificates: List<ModelCertificate> = [],
   suspensions: List<ModelSuspension> = [],
@@ -1461,6 +1463,11 @@ fn Model.act(edit self, action: Action) {
       @accepted[customer] = [0, 1].filter(body => [first_body, second_body][body])
       expect accept(@customers[customer], @accepted[customer].map(body => @bodies[body])).status()
         == 200
+    }
+    :set_contact(customer, extension) => {
+      (party, contact) = (@customers[customer], "01274 496000 x{extension}")
+      expect set_contact(party.client, party.id, contact).status() == 200
+      @contacts[customer] = contact
     }
     :allocate(pick, batch) => {
       (at, wanted) = (pick % @orders.size, batch % @batches.size)
@@ -1602,8 +1609,12 @@ fn Model.check_notices(self) {
 
     to_notify =
       [0, 1].filter(customer => suspension.notice.any(order => order.customer == customer))
-    expect listed(staff().get("/suspensions/{suspension.id}/customers"))
-      == to_notify.map(customer => @customers[customer].id)
+    customers = staff().get("/suspensions/{suspension.id}/customers")
+    expect listed(customers) == to_notify.map(customer => @customers[customer].id)
+    for at, customer in to_notify {
+      expect customers.text_at("items.{at}.contact") == @contacts[customer]
+    }
+
     if not suspension.days.is_empty() { notified.extend(listed(page, "order_id")) }
   }
 
@@ -1619,6 +1630,7 @@ fn Model.check_withdrawals(self) {
   expect listed(page, "order_id") == affected.map(order => order.id)
   expect listed(page, "customer_id") == affected.map(order => @customers[order.customer].id)
   for at, order in affected {
+    expect page.text_at("items.{at}.contact") == @contacts[order.customer]
     expect page.text_at("items.{at}.status")
       == if order.is_closed { "delivered" } else { "allocated" }
   }
@@ -1806,6 +1818,23 @@ test "no other business can tell what a caterer has ordered, or been given" {
 
     _ = suspend(shop.certificate, 4)
     worlds.also_get(["/orders?limit=1", "/orders?batch_id={common}", "/orders?status=allocated"])
+  })
+}
+
+test "no other business can tell what a caterer's contact details are" {
+  set_time_limit(5m)
+  two_worlds.run(with_server, worlds => {
+    (shop, bo) = (open_shop(), add_party("bo", :customer))
+    batch = shop.add_batch(1, 2)
+    _ = (accept(bo, [shop.hmc]), filled_order(shop.ann, batch), filled_order(bo, batch))
+    _ = worlds.secretly_either(
+      owner: shop.ann.client,
+      outsiders: [bo.client, shop.sam.client],
+      () => set_contact(shop.ann.client, shop.ann.id, "01274 496001"),
+      () => set_contact(shop.ann.client, shop.ann.id, "ann@example.org"),
+    )
+
+    _ = (suspend(shop.certificate, 1), staff().post("/batches/{batch}/withdraw", ""))
   })
 }
 
