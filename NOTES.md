@@ -7,7 +7,7 @@
 - **Who checks a supplier's steps?** Nobody. A supplier may name any premises, and a batch with only a slaughter is offered. Staff could verify batches, as they do certificates.
 - **May a batch have days that no step accounts for?** It may not, since nobody could say who held it then. There is no step for transport, so days on the road belong to the step before or after. Nothing is known about a batch after its last step, including its time in the shop.
 - **Which notice lists an order that several suspensions touch?** The one that it owes its loss to (see Other rules). If that changes, the order is added to the later notice and stays on the earlier one, so staff may contact a customer twice. That seemed safer than a notice that misses them.
-- **Whom should staff contact after a rescind?** A suspension's list of customers keeps those whose orders are covered again, since they may need the good news. Only the notice's lines tell them apart. A customer's contact details may be blank, and can't be changed.
+- **Whom should staff contact after a rescind?** A suspension's list of customers keeps those whose orders are covered again, since they may need the good news. Only the notice's lines tell them apart. A customer's contact details may be blank.
 - **How much may one supplier store?** There's no limit. A list of offers has to read past every uncovered batch that's still available, so 30,000 of them with 100 steps each made it take 8 s, and many more would make it fail until staff withdrew them. A limit on each supplier's available batches would stop that.
 - **May a business learn how many orders or batches the others have?** It can, from the gaps in its own ids. Rule 6 is taken to be about what's in them.
 
@@ -18,7 +18,7 @@
 3. A suspension's notice lists exactly the orders that lost their coverage: none is missed, and nobody is alarmed for nothing.
 4. A certificate counts only once staff have verified it, and only for its own premises, activities and meats.
 5. The record that an order was judged on isn't rewritten afterward.
-6. No caterer sees another's orders, and no supplier sees or changes another's batches.
+6. No caterer sees another's orders or contact details, and no supplier sees or changes another's batches.
 7. Once a certificate is suspended, no other entry of it covers those days, unless staff said that only one entry was meant.
 8. If suspensions have left an order uncovered, by the bodies that it goes by, it's on the notice of the one to blame.
 
@@ -44,4 +44,5 @@
 - Nothing is taken off a notice. Each line keeps the batch and the bodies that it was judged by, and says whether those cover that batch again.
 - An uncovered order owes its loss to the first standing suspension that, with those before it, leaves it uncovered. When a lift, a rescind, a newly verified certificate or a change of bodies leaves it owing that to another suspension, the order is added to that one's notice. If it would be uncovered with no suspension at all, it's added to none.
 - Allocations, deliveries and changes of bodies wait while a suspension, a lift, a rescind or a verification is being saved.
+- A customer or staff may change that customer's contact details, to at most 2,000 characters. Every list shows the latest.
 - The service sends no messages. Staff contact the customers on a notice.

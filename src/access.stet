@@ -252,7 +252,12 @@ pub fn steps_to_add(supplier: Supplier) -> sql.Writable<Steps, sql.Everyone> {
 // Staff act for any customer, and a customer only for themselves.
 
 pub fn customers(caller: CustomerOrStaff) -> sql.Rows<Accounts> {
-  rows = Accounts.rows().where("role = 'customer'").read_only()
+  customers_to_change(caller).read_only()
+}
+
+// main.stet limits who may call this.
+pub fn customers_to_change(caller: CustomerOrStaff) -> sql.Writable<Accounts, sql.Everyone> {
+  rows = Accounts.rows().where("role = 'customer'")
   if caller.is_staff { rows } else { rows.where("id = {caller.id}") }
 }
 

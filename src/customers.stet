@@ -1,18 +1,22 @@
-// The certifying bodies that each customer accepts. Staff may set them on a customer's behalf.
+// The certifying bodies that each customer accepts, and how to reach them. Staff may set either on
+// a customer's behalf.
 import error
 import json { Json }
 import sql { Row }
 import server/db { Tx }
 import server/http
+import server/row_ids
 import server/verbs { Verbs }
 import ./access { CustomerOrStaff }
 import ./directory
+import ./fields { Remark }
 import ./notices
 import ./register
 
 pub fn add_routes(edit router: http.Router<Text>) {
   router.query("GET /customers/:id/bodies", show_accepted)
   router.change("PUT /customers/:id/bodies", set_accepted)
+  router.change("PUT /customers/:id/contact", set_contact)
 }
 
 // Fails with 404 unless this is a customer whom the caller may act for.
@@ -49,4 +53,14 @@ fn set_accepted(caller: CustomerOrStaff, edit tx: Tx, id: Int, wanted: Accepted)
   _ = tx.insert_all(acceptances, body_ids.map(body_id => Acceptance { customer_id: id, body_id }))
   notices.follow_customer(caller, edit tx, id)
   Accepted { body_ids }
+}
+
+data Contact is Json { contact: Remark }
+Contact is row_ids.Searchable { skip contact }  // The reply only repeats what was sent.
+
+fn set_contact(caller: CustomerOrStaff, edit tx: Tx, id: Int, new: Contact) -> Contact {
+  tx.must_change(
+    "update {access.customers_to_change(caller)} set contact = {new.contact} where id = {id}"
+  )
+  new
 }

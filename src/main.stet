@@ -40,6 +40,9 @@ claim never uses access.certificates_for_staff except [certificates.verify, cert
 // Only this changes the bodies that an allocated order goes by, and it claims to do the same.
 claim never uses access.acceptances_to_change except [access.acceptances, customers.set_accepted]
 
+// Only one route lets a customer write to their own account.
+claim never uses access.customers_to_change except [access.customers, customers.set_contact]
+
 // Orders are filled and notices are drawn up in turns, so that a busy shop can't hold off a notice.
 claim before orders.save(_, _, _, order) inside db.change {
   order.batch_id is none or register.lock_to_rely_on returned _
