@@ -2,14 +2,7 @@
 
 ## Open questions about the spec
 
-- **May two bodies share one step?** The spec says "fully covered by a body", so they may not. One body has to cover each step from end to end, though it may do so with several certificates, and different steps may have different bodies. If premises changed certifier partway, the supplier enters two steps.
-- **Do the days after a delivery count against that order?** They do, since the day of delivery isn't recorded. If a batch is entered as in storage until December, a suspension from June lists an order that was delivered in January.
-- **Who checks a supplier's steps?** Nobody. A supplier may name any premises, and a batch with only a slaughter is offered. Staff could verify batches, as they do certificates.
-- **May a batch have days that no step accounts for?** It may not, since nobody could say who held it then. There is no step for transport, so days on the road belong to the step before or after. Nothing is known about a batch after its last step, including its time in the shop.
-- **Which notice lists an order that several suspensions touch?** The one that it owes its loss to (see Other rules). If that changes, the order is added to the later notice and stays on the earlier one, so staff may contact a customer twice. That seemed safer than a notice that misses them.
-- **Whom should staff contact after a rescind?** A suspension's list of customers keeps those whose orders are covered again, since they may need the good news. Only the notice's lines tell them apart. A customer's contact details may be blank.
-- **How much may one supplier store?** There's no limit. A list of offers has to read past every uncovered batch that's still available, so 30,000 of them with 100 steps each made it take 8 s, and many more would make it fail until staff withdrew them. A limit on each supplier's available batches would stop that.
-- **May a business learn how many orders or batches the others have?** It can, from the gaps in its own ids. Rule 6 is taken to be about what's in them.
+- **Should a line say that it's covered again when its order isn't?** It can. Say that an order is on HMC's notice while Noor accepts HMC and HFA, a certificate from HFA then covers it, and Noor drops HFA. The order owes its loss to that suspension once more, but its line keeps both bodies, so `is_covered_again` stays true. Its report says that it's uncovered, and its delivery is refused. A line could also show whether its order is covered today.
 
 ## Rules that must always hold
 
@@ -26,12 +19,16 @@
 
 - Periods are whole days, and include both their first and their last. A certificate covers its last day, and a suspension spoils every day that it touches.
 - Today's date plays no part. A step may be in the future, and is judged by the certificates and suspensions known so far.
+- One body has to cover each step from end to end, though it may do so with several certificates, and different steps may have different bodies. If premises changed certifier partway, the supplier enters two steps.
 - A batch has one slaughter, which comes first, and at most 100 steps, in the order that they began. Steps may overlap.
+- A batch's steps have to account for every day from the first to the last. There's no step for transport, so days on the road belong to the step before or after. Nothing is known about a batch after its last step.
+- Nobody checks a supplier's steps. They may name any premises, and a batch with only a slaughter is offered.
+- A supplier may store any number of batches. A list of offers has to read past every uncovered one that's still available, so 30,000 with 100 steps each make it take 8 s, and many more would make it fail until staff withdrew them.
 - A batch is offered until it's sold out or withdrawn. Quantities aren't tracked, so any number of orders may have it.
 - A sold-out batch may still be delivered to the orders that have it. A withdrawn one may not.
 - To correct a batch, its supplier withdraws it and enters it again. That makes no notice, and the new batch isn't linked to the old one's orders. Those are listed in `GET /withdrawals` for as long as they have the old batch, and their coverage and notices still go by its steps.
 - A supplier can't use one reference for two batches, unless the first is withdrawn.
-- In a name, an address, a reference or a certificate's number, any run of spaces or line breaks is saved as one space, and invisible characters around words are dropped. Two that differ only in those, or in how an accent was typed, are the same.
+- In a name, an address, a reference or a certificate's number, any run of spaces or line breaks is saved as one space, and invisible characters around words are dropped. Two that differ only in those, or in how an accent was typed, are the same. One that was stored with such a spelling keeps it, and doesn't match a new one.
 - An order is for one meat, and has one batch, which staff may swap until it's delivered.
 - Offers, allocations and deliveries go by the bodies that the customer accepts at that moment. A new customer accepts none.
 - Until it's delivered, an order's report and notices go by the bodies that its customer accepts now. After that they go by those at delivery. The order's own `accepted_body_ids` are those that it was allocated or delivered under.
@@ -41,8 +38,11 @@
 - An entry that a suspension was ever recorded on can't be rejected, even if it's unverified. Another unverified entry of that certificate can.
 - When it's recorded, a suspension has to include at least one day of an entry that it reaches, verified or not.
 - A notice covers allocated and delivered orders. It leaves out one that had already lost its coverage, or that another certificate still covers.
+- The day of a delivery isn't recorded, so a batch's later days count against the order too.
 - Nothing is taken off a notice. Each line keeps the batch and the bodies that it was judged by, and says whether those cover that batch again.
-- An uncovered order owes its loss to the first standing suspension that, with those before it, leaves it uncovered. When a lift, a rescind, a newly verified certificate or a change of bodies leaves it owing that to another suspension, the order is added to that one's notice. If it would be uncovered with no suspension at all, it's added to none.
+- An uncovered order owes its loss to the first standing suspension that, with those before it, leaves it uncovered. When a lift, a rescind, a newly verified certificate or a change of bodies leaves it owing that to another suspension, the order is added to that one's notice, and stays on the first. If it would be uncovered with no suspension at all, it's added to none.
+- A suspension keeps its list of customers, even once it's rescinded or their orders are covered again. Only the notice's lines tell them apart.
 - Allocations, deliveries and changes of bodies wait while a suspension, a lift, a rescind or a verification is being saved.
-- A customer or staff may change that customer's contact details, to at most 2,000 characters. Every list shows the latest.
+- A customer or staff may change that customer's contact details, which may be blank, and have at most 2,000 characters. Every list shows the latest.
 - The service sends no messages. Staff contact the customers on a notice.
+- Ids are given out in turn, so a business can tell from the gaps how many orders or batches the others have. Rule 6 is about what's in them.

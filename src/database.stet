@@ -341,8 +341,7 @@ pub Migrations is db.Schema {
     // Allocated orders used to be judged by the bodies that they were allocated under. For each
     // whose customer has changed those, this finds how far through the suspensions it stays
     // covered, and lists it under the first that it doesn't survive. An id of 0 stands for having
-    // none at all.
-    // Every suspension so far is entry_only.
+    // none at all. Every suspension so far is entry_only.
     db.step(
       "list_orders_by_present_bodies",
       """
