@@ -248,6 +248,18 @@ def many_allocated(shop):
     assert notice_size(suspension) == orders
 
 
+def many_withdrawals(shop):
+    """The withdrawals are found among all the other orders, with the longest contact details."""
+    contact = "\U0001F411" * 2000
+    shop.add_history(1000)
+    call("PUT", f"/customers/{shop.customer}/contact", {"contact": contact})
+    assert listed("/withdrawals") == []
+    sql(f"update batch set status = 'withdrawn' where supplier_id = {shop.supplier}")
+    orders = sql(f"select id from customer_order where customer_id = {shop.customer} order by id")
+    assert listed("/withdrawals", "order_id") == [int(order) for order in orders.split()]
+    assert set(listed("/withdrawals", "contact")) == {contact}
+
+
 def piles_of_rows(shop):
     """No kind of row that another business may add, with no check by staff, stops the shop's work."""
     shop.add_history(2000)
@@ -299,6 +311,7 @@ def main():
         long_notice_while_trading(Shop("Pennine"))
         many_later_suspensions(Shop("Aire"))
         many_allocated(Shop("Calder"))
+        many_withdrawals(Shop("Nidd"))
         piles_of_rows(Shop("Wharfe"))
     finally:
         for server in servers:
