@@ -2,26 +2,29 @@
 
 ## Open questions about the spec
 
-- **Should a line say that it's covered again when its order isn't?** It can. Say that an order is on HMC's notice while Noor accepts HMC and HFA, a certificate from HFA then covers it, and Noor drops HFA. The order owes its loss to that suspension once more, but its line keeps both bodies, so `is_covered_again` stays true. Its report says that it's uncovered, and its delivery is refused. A line could also show whether its order is covered today.
+- **Should a step be taken if it began before the batch's last one?** It gets 400, since the whole list has to be in the order that the steps began. So once storage from the 10th has been added, cutting on the 8th can't be recorded, and is never checked. The only remedy is to withdraw the batch and enter it again, as it is for a step that was added by mistake.
 
 ## Rules that must always hold
 
-1. I'm never offered or given a batch unless every day of every handling step was certified by a body that I accept.
+1. I'm never offered or allocated a batch unless every day of every handling step was certified by a body that I accept. My order is delivered only if every day from slaughter to delivery is accounted for, and certified by a body that I accept.
 2. A certificate that ran out after a step had ended never counts against that step.
 3. A suspension's notice lists exactly the orders that lost their coverage: none is missed, and nobody is alarmed for nothing.
 4. A certificate counts only once staff have verified it, and only for its own premises, activities and meats.
 5. The record that an order was judged on isn't rewritten afterward.
 6. No caterer sees another's orders or contact details, and no supplier sees or changes another's batches.
 7. Once a certificate is suspended, no other entry of it covers those days, unless staff said that only one entry was meant.
-8. If suspensions have left an order uncovered, by the bodies that it goes by, it's on the notice of the one to blame.
+8. If suspensions have left an order uncovered, by the steps and bodies that it goes by, it's on the notice of the one to blame.
+9. No day after my delivery, and no step added since, ever counts against my order.
+10. A supplier who adds steps learns nothing about the batch's orders.
 
 ## Other rules
 
 - Periods are whole days, and include both their first and their last. A certificate covers its last day, and a suspension spoils every day that it touches.
-- Today's date plays no part. A step may be in the future, and is judged by the certificates and suspensions known so far.
+- Today's date plays no part. A step or a delivery may be in the future, and is judged by the certificates and suspensions known so far.
 - One body has to cover each step from end to end, though it may do so with several certificates, and different steps may have different bodies. If premises changed certifier partway, the supplier enters two steps.
 - A batch has one slaughter, which comes first, and at most 100 steps, in the order that they began. Steps may overlap.
 - A batch's steps have to account for every day from the first to the last. There's no step for transport, so days on the road belong to the step before or after. Nothing is known about a batch after its last step.
+- A batch's supplier or staff may add steps after its others, certified or not, unless it's withdrawn. The whole list has to pass the rules for a new batch, or none is added. A step never changes, so a longer stay is another step. The supplier sees those that staff add.
 - Nobody checks a supplier's steps. They may name any premises, and a batch with only a slaughter is offered.
 - A supplier may store any number of batches. A list of offers has to read past every uncovered one that's still available, so 30,000 with 100 steps each make it take 8 s, and many more would make it fail until staff withdrew them.
 - A batch is offered until it's sold out or withdrawn. Quantities aren't tracked, so any number of orders may have it.
@@ -30,6 +33,9 @@
 - A supplier can't use one reference for two batches, unless the first is withdrawn.
 - In a name, an address, a reference or a certificate's number, any run of spaces or line breaks is saved as one space, and invisible characters around words are dropped. Two that differ only in those, or in how an accent was typed, are the same. One that was stored with such a spelling keeps it, and doesn't match a new one.
 - An order is for one meat, and has one batch, which staff may swap until it's delivered.
+- A delivery names its day, which can't be before the batch's first, or after the last that any of its steps includes. It's refused as `closed`, `no_batch`, `withdrawn`, `unaccounted_day` or `not_covered`, in that order. An order's `delivered_on` is null until then, and never changes afterward.
+- Offers, allocations and an allocated order go by all of the batch's steps, as they are now. A delivery, and the order from then on, go by the steps that the batch had at that moment, up to and including its day: a step that begins later is left out, and one that runs past it ends on it. An order's report shows just the steps that it goes by.
+- An order that was delivered before days were recorded has a null `delivered_on`. It goes by the whole of the steps that its batch had then, and so does a notice's line from that time.
 - Offers, allocations and deliveries go by the bodies that the customer accepts at that moment. A new customer accepts none.
 - Until it's delivered, an order's report and notices go by the bodies that its customer accepts now. After that they go by those at delivery. The order's own `accepted_body_ids` are those that it was allocated or delivered under.
 - Entries with the same body, premises and number are one certificate, whatever their days and scope, so a renewal that keeps its number is one too. Case doesn't matter in a number.
@@ -38,11 +44,10 @@
 - An entry that a suspension was ever recorded on can't be rejected, even if it's unverified. Another unverified entry of that certificate can.
 - When it's recorded, a suspension has to include at least one day of an entry that it reaches, verified or not.
 - A notice covers allocated and delivered orders. It leaves out one that had already lost its coverage, or that another certificate still covers.
-- The day of a delivery isn't recorded, so a batch's later days count against the order too.
-- Nothing is taken off a notice. Each line keeps the batch and the bodies that it was judged by, and says whether those cover that batch again.
-- An uncovered order owes its loss to the first standing suspension that, with those before it, leaves it uncovered. When a lift, a rescind, a newly verified certificate or a change of bodies leaves it owing that to another suspension, the order is added to that one's notice, and stays on the first. If it would be uncovered with no suspension at all, it's added to none.
+- Nothing is taken off a notice. Each line keeps the batch, the steps and the bodies that it was first judged by, and `is_covered_again` goes by those. `is_covered_now` is what the order's report says now, with whatever batch it has, or null if it has none.
+- An uncovered order owes its loss to the first standing suspension that, with those before it, leaves it uncovered. When a lift, a rescind, a newly verified certificate, a change of bodies or an added step leaves it owing that to another suspension, the order is added to that one's notice, and stays on the first. If it would be uncovered with no suspension at all, it's added to none, until something else leaves it owing that to one.
 - A suspension keeps its list of customers, even once it's rescinded or their orders are covered again. Only the notice's lines tell them apart.
-- Allocations, deliveries and changes of bodies wait while a suspension, a lift, a rescind or a verification is being saved.
+- Allocations, deliveries and changes of bodies wait while a suspension, a lift, a rescind, a verification or added steps are being saved, and those wait for each other.
 - A customer or staff may change that customer's contact details, which may be blank, and have at most 2,000 characters. Every list shows the latest.
 - The service sends no messages. Staff contact the customers on a notice.
 - Ids are given out in turn, so a business can tell from the gaps how many orders or batches the others have. Rule 6 is about what's in them.
