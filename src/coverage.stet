@@ -47,6 +47,28 @@ pub data Register { certificates: Frozen<List<Certificate>>, suspensions: List<S
 
 fn Period.has(self, day: Int) -> Bool { @first <= day <= @last }
 
+// The part of the handling that an order goes by: the batch's first steps, through the day of
+// delivery if there is one.
+pub fn Batch.up_to(self, step_count: Size, delivered_on: DayNumber?) -> Batch {
+  require step_count <= @steps.size
+  claim result.meat == @meat
+  claim if delivered_on is some(day) {
+    every kept: Step {
+      result.steps.has(kept) == any step in @steps[..step_count] { is_cut_short(kept, step, day) }
+    }
+  } else {
+    result.steps == @steps[..step_count]
+  }
+
+  day = delivered_on else return Batch { meat: @meat, steps: @steps[..step_count] }
+  Batch { meat: @meat, steps: @steps[..step_count].filter_map(step => step.through(day)) }
+}
+
+fn Step.through(self, day: DayNumber) -> Step? {
+  if day < @period.first { return none }
+  Step { ..self, period: Period { first: @period.first, last: min(@period.last, day) } }
+}
+
 fn Certificate.applies_to(self, meat: Meat, step: Step) -> Bool {
   @is_verified
     and @premises_id == step.premises_id

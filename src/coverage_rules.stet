@@ -61,6 +61,14 @@ spec fn is_covered(
   }
 }
 
+// Whether `kept` is just what had happened of the step by the end of the day.
+spec fn is_cut_short(kept: Step, step: Step, day: Int) -> Bool {
+  kept.activity == step.activity
+    and kept.premises_id == step.premises_id
+    and kept.period.first == step.period.first
+    and kept.period.last == if step.period.last <= day { step.period.last } else { day }
+}
+
 // Whether the suspension at this position takes the batch's coverage, given those before it.
 pub spec fn Register.is_to_blame(self, at: Int, batch: Batch, accepted: [Int]) -> Bool {
   0 <= at < @suspensions.size
@@ -160,6 +168,45 @@ pub proof fn suspension_spares_other_days_and_premises(
   }
 
   claim register.find_blame(batch, accepted) != at
+}
+
+// The harm of being alarmed about meat that had already left. Whatever steps the batch has gained,
+// and whatever has become of the certificates on later days, a delivered order is judged the same.
+pub proof fn nothing_after_a_delivery_counts(
+  before: Register,
+  after: Register,
+  batch: Batch,
+  grown: Batch,
+  accepted: [Int],
+  day: DayNumber,
+) {
+  require grown.meat == batch.meat and grown.steps.size >= batch.steps.size
+  require grown.steps[..batch.steps.size] == batch.steps
+  require every body_id in accepted {
+    every step: Step {
+      every earlier in step.period.first..=day {
+        is_certified(before.certificates, before.suspensions, body_id, batch.meat, step, earlier)
+          == is_certified(after.certificates, after.suspensions, body_id, batch.meat, step, earlier)
+      }
+    }
+  }
+
+  claim after.covers(grown.up_to(batch.steps.size, day), accepted)
+    == before.covers(batch.up_to(batch.steps.size, day), accepted)
+}
+
+pub proof fn later_suspension_spares_a_delivery(
+  register: Register,
+  at: Size,
+  batch: Batch,
+  step_count: Size,
+  accepted: [Int],
+  day: DayNumber,
+) {
+  require step_count <= batch.steps.size
+  require at < register.suspensions.size and day < register.suspensions[at].period.first
+
+  claim register.find_blame(batch.up_to(step_count, day), accepted) != at
 }
 
 // The harm of a loss with no notice. Only a new suspension has a notice, so verifying a

@@ -1,5 +1,6 @@
 // A batch's steps have to tell its whole story. A step that was left out could never fail a check.
-import ./coverage { Step }
+import time { DayNumber }
+import ./coverage { Batch, Period, Register, Step }
 
 pub table Fault    | reason: Literal {
   no_slaughter     | "must begin with slaughter"
@@ -68,4 +69,39 @@ pub fn fault(steps: [Step]) -> Fault? {
   }
 
   none
+}
+
+// Whether the steps say where the meat was on that day, so that it can be a day of delivery.
+pub fn accounts_for(steps: [Step], day: DayNumber) -> Bool {
+  claim if fault(steps) is none {
+    result == (steps[0].period.first <= day and any step in steps { day <= step.period.last })
+  }
+
+  steps.any(step => step.period.first <= day <= step.period.last)
+}
+
+// The harm to a caterer: a day between slaughter and delivery when nobody knows where their meat
+// was, or when it was anywhere that none of their bodies certified.
+pub proof fn every_day_to_delivery_is_certified(
+  register: Register,
+  batch: Batch,
+  accepted: [Int],
+  delivered_on: DayNumber,
+  day: DayNumber,
+) {
+  require fault(batch.steps) is none and accounts_for(batch.steps, delivered_on)
+  require register.covers(batch.up_to(batch.steps.size, delivered_on), accepted)
+  require batch.steps[0].period.first <= day <= delivered_on
+
+  claim is_accounted_for(batch.steps, day)
+  claim every step in batch.steps {
+    if step.period.first <= day <= step.period.last {
+      any body_id in accepted {
+        register.body_covers(body_id, batch.meat, Step {
+          ..step,
+          period: Period { first: day, last: day },
+        })
+      }
+    }
+  }
 }
