@@ -2,6 +2,7 @@
 import error
 import json { Json }
 import sql { Row }
+import time { Date }
 import server/db { Page, Tx }
 import server/http { Created }
 import server/row_ids { Id }
@@ -44,8 +45,21 @@ pub fn Step.to_check(self) -> coverage.Step {
   }
 }
 
+pub fn Step.from_checked(step: coverage.Step) -> Step {
+  Step {
+    activity: step.activity,
+    premises_id: step.premises_id,
+    first_day: Date.from_day_number(step.period.first),
+    last_day: Date.from_day_number(step.period.last),
+  }
+}
+
 pub fn Batch.to_check(self) -> coverage.Batch {
   coverage.Batch { meat: @meat, steps: @steps.map(step => step.to_check()) }
+}
+
+pub fn Batch.up_to(self, step_count: Size, delivered_on: Date?) -> coverage.Batch {
+  @to_check().up_to(step_count, delivered_on.map(day => day.day_number()))
 }
 
 data BatchRow is Row {

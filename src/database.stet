@@ -378,5 +378,62 @@ pub Migrations is db.Schema {
         on conflict do nothing
         """,
     ),
+    // It's null for an order that was delivered before now. An older build would alarm customers
+    // about days after their delivery, so it mustn't start again.
+    db.step(
+      "add_order_delivered_on",
+      """
+        alter table customer_order
+          add column delivered_on date check (delivered_on is null or status = 'delivered')
+        """,
+    ).block_rollback(),
+    db.step("add_notice_delivered_on", "alter table notice add column delivered_on date"),
+    // This replaces the function again. A delivery has to have a day that the steps account for,
+    // and only the days through that one need a certificate.
+    db.step(
+      "delivery_goes_by_its_day",
+      """
+        create or replace function check_filled_order() returns trigger language plpgsql as $$
+        declare
+          broken text;
+          so_far daterange := daterange(null, new.delivered_on, '[]');
+        begin
+          if not exists (
+            select 1 from batch where id = new.batch_id and meat = new.meat
+              and (status = 'available' or status = 'sold_out' and id = old.batch_id))
+          then broken = 'order_gets_batch_on_offer';
+          elsif new.accepted_body_ids <> array(
+            select body_id from acceptance where customer_id = new.customer_id order by body_id)
+          then broken = 'order_gets_accepted_bodies';
+          elsif new.status = 'delivered' and (
+            select range_agg(daterange(first_day, last_day, '[]'))
+              @> daterange(min(first_day), new.delivered_on, '[]')
+            from step where batch_id = new.batch_id and first_day <= new.delivered_on) is not true
+          then broken = 'order_gets_accounted_day';
+          elsif (
+            select bool_and(exists (
+              select 1
+              from certificate, unnest(
+                datemultirange(daterange(certificate.first_day, certificate.last_day, '[]')) - (
+                  select coalesce(range_agg(daterange(first_day, last_day, '[]')), datemultirange())
+                  from suspension
+                  where premises_id = certificate.premises_id and body_id = certificate.body_id
+                    and lower_number = lower(certificate.number) and rescinded_at is null
+                    and (certificate_id = certificate.id or not entry_only))
+              ) as days_in_force
+              where premises_id = step.premises_id and body_id = any(new.accepted_body_ids)
+                and step.activity = any(activities) and new.meat = any(meats)
+                and verified_by is not null
+                and certificate.first_day <= step.last_day and certificate.last_day >= step.first_day
+              group by body_id
+              having range_agg(days_in_force) @> (daterange(step.first_day, step.last_day, '[]') * so_far)))
+            from step where batch_id = new.batch_id and first_day <@ so_far) is not true
+          then broken = 'order_gets_covered_batch';
+          else return null;
+          end if;
+          raise '% would be broken', broken using errcode = '23R01', constraint = broken;
+        end $$
+        """,
+    ),
   ]
 }

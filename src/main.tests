@@ -424,7 +424,19 @@ fn allocate(order: Int, batch: Int) -> Reply {
   staff().put("/orders/{order}/batch", json.object().put("batch_id", batch).finish())
 }
 
-fn deliver(order: Int) -> Reply { staff().post("/orders/{order}/deliver", "") }
+fn deliver_on(order: Int, day: Str) -> Reply {
+  staff().post("/orders/{order}/deliver", json.object().put("day", day).finish())
+}
+
+fn steps_of(batch: Int) -> List<Handled> {
+  json.decode<List<Handled>>(staff().get("/batches/{batch}").json_at("steps"))
+}
+
+// Delivers it on its batch's last day, so that every step counts in full.
+fn deliver(order: Int) -> Reply {
+  steps = steps_of(staff().get("/orders/{order}").int_at("batch_id"))
+  deliver_on(order, steps.map(step => step.last_day).max() else panic("a batch has steps"))
+}
 
 test "staff can allocate only a batch that would be offered" {
   with_server(() => {
@@ -437,7 +449,7 @@ test "staff can allocate only a batch that would be offered" {
     expect allocate(place_order(shop.ann, "beef"), good).text_at("code") == "wrong_meat"
     expect refused_field(allocate(order, 99)) == "batch_id"
     expect shop.ann.client.put("/orders/{order}/batch", `{"batch_id":1}`).status() == 403
-    expect deliver(order).text_at("code") == "no_batch"
+    expect deliver_on(order, january(2)).text_at("code") == "no_batch"
 
     expect allocate(order, good).text_at("status") == "allocated"
     expect listed(staff().get("/orders?batch_id={good}&status=allocated")) == [order]
@@ -460,12 +472,37 @@ test "a delivery is checked again, and is then final" {
     _ = accept(shop.ann, [shop.hmc, shop.hfa])
     expect deliver(order).json_at("accepted_body_ids") == "[{shop.hmc},{shop.hfa}]"
 
-    suitable = shop.add_batch(5, 6)
+    suitable = shop.add_batch(4, 6)
     expect allocate(order, suitable).text_at("code") == "closed"
     expect shop.ann.client.post("/orders/{order}/cancel", "").text_at("code") == "closed"
     expect rule_against("update customer_order set batch_id = {suitable}")
       == "closed_order_is_final"
     expect rule_against("delete from customer_order") == "order_is_kept"
+  })
+}
+
+test "a delivery needs a day that its batch accounts for, and is refused for the first reason" {
+  with_server(() => {
+    shop = open_shop()
+    (withdrawn, batch, order) = (shop.add_batch(1, 2), shop.add_batch(5, 9), place_order(shop.ann))
+    expect deliver_on(order, january(10)).text_at("code") == "no_batch"
+    _ = (allocate(order, withdrawn), staff().post("/batches/{withdrawn}/withdraw", ""))
+    expect deliver_on(order, january(10)).text_at("code") == "withdrawn"
+
+    expect allocate(order, batch).json_at("delivered_on") == "null"
+    for body in ["", `{}`, `{"day":null}`, `{"day":"2027-02-30"}`, `{"day":"0000-01-01"}`] {
+      expect staff().post("/orders/{order}/deliver", body).status() == 400
+    }
+
+    _ = suspend(shop.certificate, 6)
+    for day in ["0001-01-01", january(4), january(10), "9999-12-31"] {
+      expect deliver_on(order, day).text_at("code") == "unaccounted_day"
+    }
+
+    expect deliver_on(order, january(6)).text_at("code") == "not_covered"
+    expect deliver_on(order, january(5)).text_at("delivered_on") == january(5)
+    expect deliver_on(order, january(10)).text_at("code") == "closed"
+    expect shop.ann.client.get("/orders").text_at("items.0.delivered_on") == january(5)
   })
 }
 
@@ -511,6 +548,27 @@ fn rule_against_allocating(order: Int, batch: Int, body_ids: [Int]) -> Text? {
     """)
 }
 
+fn rule_against_delivering(order: Int, day: Text?) -> Text? {
+  rule_against(
+    "update customer_order set status = 'delivered', delivered_on = {day}::text::date where id = {order}"
+  )
+}
+
+test "the database delivers only on a day that's accounted for, and keeps that day" {
+  with_server(() => {
+    shop = open_shop()
+    order = filled_order(shop.ann, shop.add_batch(5, 9))
+    _ = suspend(shop.certificate, 8)
+    for day in [none, some(january(4)), some(january(10))] {
+      expect rule_against_delivering(order, day) == "order_gets_accounted_day"
+    }
+
+    expect rule_against_delivering(order, january(8)) == "order_gets_covered_batch"
+    expect rule_against_delivering(order, january(7)) is none
+    expect rule_against_delivering(order, january(6)) == "closed_order_is_final"
+  })
+}
+
 test "the database gives an order only a batch on offer, judged by its customer's bodies" {
   with_server(() => {
     shop = open_shop()
@@ -523,15 +581,13 @@ test "the database gives an order only a batch on offer, judged by its customer'
       expect rule_against_allocating(id, batch, [shop.hmc]) == "order_gets_batch_on_offer"
     }
 
-    expect rule_against("update customer_order set status = 'delivered' where id = {pending}")
-      == "order_gets_batch_on_offer"
+    expect rule_against_delivering(pending, january(4)) == "order_gets_batch_on_offer"
     expect rule_against_allocating(order, good, [shop.hmc, shop.hfa])
       == "order_gets_accepted_bodies"
     expect rule_against_allocating(order, good, [shop.hmc]) is none
 
     _ = suspend(shop.certificate, 6)
-    expect rule_against("update customer_order set status = 'delivered' where id = {order}")
-      == "order_gets_covered_batch"
+    expect rule_against_delivering(order, january(6)) == "order_gets_covered_batch"
     expect rule_against("""
         insert into customer_order (customer_id, meat, details, status, batch_id, accepted_body_ids)
         select customer_id, meat, details, status, batch_id, accepted_body_ids
@@ -1275,7 +1331,7 @@ type Action =
   | accept(customer: Few, first_body: Bool, second_body: Bool)
   | set_contact(customer: Few, extension: Pick)
   | allocate(order: Pick, batch: Pick)
-  | deliver(order: Pick)
+  | deliver(order: Pick, day: Pick?)
   | cancel(order: Pick)
   | suspend(certificate: Pick, from: Early, to: Early?, entry_only: Bool)
   | lift(suspension: Pick, last: Early)
@@ -1328,6 +1384,8 @@ data ModelOrder {
   meat: Text,
   batch: Int? = none,
   bodies: List<Int> = [],
+  steps: List<ModelStep> = [],  // Those that it was delivered by, or that a line was judged by.
+  delivered_on: Int? = none,
   is_closed: Bool = false,
 }
 
@@ -1348,6 +1406,10 @@ fn days_between(a: Int, b: Int) -> List<Int> {
   List.filled_by((a - b).abs() + 1, n => min(a, b) + n)
 }
 
+fn Model.as_entered(self, step: ModelStep) -> Handled {
+  handled(step.activity, @premises[step.premises], step.days[0], step.days[step.days.size - 1])
+}
+
 fn Model.held_certificate(self, meat: Str, step: ModelStep, body: Int, day: Int) -> Bool {
   @certificates.any(held => {
     held.is_verified
@@ -1364,18 +1426,34 @@ fn Model.covers_step(self, meat: Str, step: ModelStep, body: Int) -> Bool {
   step.days.all(day => @held_certificate(meat, step, body, day))
 }
 
-fn Model.is_covered(self, at: Int, bodies: [Int]) -> Bool {
-  batch = @batches[at]
-  batch.steps.all(step => bodies.any(body => @covers_step(batch.meat, step, body)))
+fn Model.is_covered(self, order: ModelOrder) -> Bool {
+  order.steps.all(step => order.bodies.any(body => @covers_step(order.meat, step, body)))
 }
 
-fn Model.goes_by(self, order: ModelOrder) -> List<Int> {
-  if order.is_closed { order.bodies } else { @accepted[order.customer] }
+// The order with the steps and the bodies that it goes by now.
+fn Model.as_judged(self, order: ModelOrder) -> ModelOrder {
+  if order.is_closed { return order }
+  at = order.batch else return order
+  ModelOrder { ..order, steps: @batches[at].steps, bodies: @accepted[order.customer] }
+}
+
+// The order as it would be after a delivery on that day, if the rules allow one.
+fn Model.as_delivered(self, order: ModelOrder, day: Int) -> ModelOrder? {
+  batch = @batches[try order.batch]
+  all_days = batch.steps.flat_map(step => copy step.days)
+  if order.is_closed or batch.is_withdrawn { return none }
+  if all_days.all(other => day < other) or all_days.all(other => day > other) { return none }
+
+  steps = batch.steps
+    .map(step => ModelStep { ..step, days: step.days.filter(other => other <= day) })
+    .filter(step => not step.days.is_empty())
+  delivered = ModelOrder { ..@as_judged(order), steps, delivered_on: day, is_closed: true }
+  if @is_covered(delivered) { delivered } else { none }
 }
 
 fn Model.uncovered_orders(self) -> List<Int> {
   @orders
-    .filter(order => order.batch is some(batch) and not @is_covered(batch, @goes_by(order)))
+    .filter(order => order.batch is not none and not @is_covered(@as_judged(order)))
     .map(order => order.id)
 }
 
@@ -1389,7 +1467,7 @@ fn Model.update_notices(edit self) {
     replayed.suspensions.push(suspension)
     lost = replayed.uncovered_orders().filter(id => not lost_before.has(id))
     for order in replayed.orders.filter(order => lost.has(order.id)) {
-      suspension.notice.push(ModelOrder { ..order, bodies: replayed.goes_by(order) })
+      suspension.notice.push(replayed.as_judged(order))
     }
 
     suspension.notice.sort_by(order => order.id)
@@ -1402,7 +1480,7 @@ fn Model.suits(self, order: ModelOrder, at: Int) -> Bool {
   batch.meat == order.meat
     and not batch.is_sold_out
     and not batch.is_withdrawn
-    and @is_covered(at, @accepted[order.customer])
+    and @is_covered(ModelOrder { ..order, steps: batch.steps, bodies: @accepted[order.customer] })
 }
 
 // Expects the server to have done what was asked if the rules allow it, and else to have refused.
@@ -1477,16 +1555,14 @@ fn Model.act(edit self, action: Action) {
         @orders[at] = ModelOrder { ..order, batch: wanted, bodies: @accepted[order.customer] }
       }
     }
-    :deliver(pick) => {
+    :deliver(pick, chosen) => {
+      // Unless a day is chosen, it's the batch's last. No batch begins before the 1st.
       at = pick % @orders.size
-      (order, bodies) = (@orders[at], @accepted[@orders[at].customer])
-      may = not order.is_closed
-        and order.batch is some(batch)
-        and not @batches[batch].is_withdrawn
-        and @is_covered(batch, bodies)
-      if is_done(deliver(order.id), may) {
-        @orders[at] = ModelOrder { ..order, bodies, is_closed: true }
-      }
+      last = @as_judged(@orders[at]).steps.flat_map(step => copy step.days).max() else 1
+      day = chosen.map(n => n % 7 + 1) else last
+      delivered = @as_delivered(@orders[at], day)
+      _ = is_done(deliver_on(@orders[at].id, january(day)), delivered is not none)
+      if delivered is some(order) { @orders[at] = order }
     }
     :cancel(pick) => {
       edit order = @orders[pick % @orders.size]
@@ -1604,7 +1680,7 @@ fn Model.check_notices(self) {
       batch = order.batch else panic("only a filled order can lose its coverage")
       expect page.int_at("items.{at}.customer_id") == @customers[order.customer].id
       expect page.int_at("items.{at}.batch_id") == @batches[batch].id
-      expect page.json_at("items.{at}.is_covered_again") == "{@is_covered(batch, order.bodies)}"
+      expect page.json_at("items.{at}.is_covered_again") == "{@is_covered(order)}"
     }
 
     to_notify =
@@ -1647,17 +1723,21 @@ fn Model.check_orders(self) {
   for order in @orders {
     saved = staff().get("/orders/{order.id}")
     expect saved.json_at("batch_id") == json.encode(order.batch.map(at => @batches[at].id))
+    expect saved.json_at("delivered_on") == json.encode(order.delivered_on.map(day => january(day)))
     at = order.batch else continue
     expect saved.json_at("accepted_body_ids")
       == json.encode(order.bodies.map(body => @bodies[body]))
 
     report = @customers[order.customer].client.get("/orders/{order.id}/coverage")
-    expect report.json_at("is_covered") == "{@is_covered(at, @goes_by(order))}"
+    judged = @as_judged(order)
+    expect report.json_at("is_covered") == "{@is_covered(judged)}"
     expect report.json_at("accepted_body_ids")
-      == json.encode(@goes_by(order).map(body => @bodies[body]))
+      == json.encode(judged.bodies.map(body => @bodies[body]))
     expect report.json_at("is_withdrawn") == "{@batches[at].is_withdrawn}"
-    for position, step in @batches[at].steps {
-      covering = [0, 1].filter(body => @covers_step(@batches[at].meat, step, body))
+    expect report.int_at("steps.size") == judged.steps.size
+    for position, step in judged.steps {
+      expect report.json_at("steps.{position}.step") == json.encode(@as_entered(step))
+      covering = [0, 1].filter(body => @covers_step(order.meat, step, body))
       expect report.json_at("steps.{position}.covering_body_ids")
         == json.encode(covering.map(body => @bodies[body]))
     }
@@ -1770,7 +1850,7 @@ test "notices follow a customer's changes of bodies, as in the model" (
   set_time_limit(5m)
   with_server(() => {
     var model = busy_model()
-    var actions: List<Action> = [:deliver(delivered)]
+    var actions: List<Action> = [:deliver(delivered, none)]
     for (switch, new) in turns {
       actions.push(:suspend(new.certificate, new.from, new.to, new.entry_only))
       actions.push(:accept(switch.customer, switch.first_body, switch.second_body))
@@ -1783,6 +1863,27 @@ test "notices follow a customer's changes of bodies, as in the model" (
     }
 
     model.check_orders()
+  })
+}
+
+// Half of the orders are delivered between two suspensions, and the rest are tried behind the
+// server's back.
+test "a delivery goes by its day, as in the model" (days: [Early; 10], suspended: [Suspended; 2]) {
+  set_time_limit(5m)
+  with_server(() => {
+    var model = busy_model()
+    [first, second] = suspended
+    model.act(:suspend(first.certificate, first.from, first.to, first.entry_only))
+    for at in [0, 3, 4, 7, 8] { model.act(:deliver(at, days[at] - 1)) }
+    model.act(:suspend(second.certificate, second.from, second.to, second.entry_only))
+    model.check_notices()
+    model.check_orders()
+
+    for at in [1, 2, 5, 6, 9] {
+      order = model.orders[at]
+      expect (rule_against_delivering(order.id, january(days[at])) is none)
+        == (model.as_delivered(order, days[at]) is not none)
+    }
   })
 }
 
@@ -1879,7 +1980,7 @@ fn set_up_business(name: Str) -> Customer {
     batch = enter_batch(supplier, "{name} {day}", steps).int_at("id")
     order = filled_order(caterer, batch)
     _ = caterer.client.get("/orders/{order}/coverage")
-    if day == 2 { _ = deliver(order) }
+    if day == 2 { expect deliver_on(order, january(day)).status() == 200 }
     if day == 4 { _ = supplier.client.post("/batches/{batch}/withdraw", "") }
   }
 

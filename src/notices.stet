@@ -119,7 +119,7 @@ fn losses(known: Register, judged: [Judged], handled: [Batch]) -> List<Line> {
 fn batch_of(order: Judged, handled: [Batch]) -> coverage.Batch {
   batch = handled.first_where(batch => batch.id.value == order.batch_id)
     else panic("a foreign key keeps an order's batch")
-  batch.to_check()
+  order.part_of(batch)
 }
 
 // Every line of a notice is saved here, so that main.stet can have a rule about them all.
@@ -153,7 +153,7 @@ spec fn are_exactly_the_losses(
       == (judged.has(line.judged) and any batch in handled {
         batch.id.value == line.judged.batch_id and any at in 0..known.suspensions.size {
           known.suspensions[at].id == line.suspension_id
-            and known.is_to_blame(at, batch.to_check(), line.judged.accepted_body_ids)
+            and known.is_to_blame(at, line.judged.part_of(batch), line.judged.accepted_body_ids)
         }
       })
   }

@@ -2,6 +2,7 @@
 import error
 import json { Json }
 import sql { Row }
+import time { Date }
 import server/db { Page, Tx }
 import server/http { Created, Staff }
 import server/row
@@ -11,7 +12,8 @@ import ./access { CustomerOrStaff, Orders }
 import ./batches { Batch }
 import ./coverage { Meat }
 import ./customers
-import ./fields { Paging, Remark }
+import ./fields { Day, Paging, Remark }
+import ./handling
 import ./register
 
 pub fn add_routes(edit router: http.Router<Text>) {
@@ -42,6 +44,7 @@ pub data Order {
   batch_id: Int?,
   // The customer's bodies when the batch was allocated or delivered.
   accepted_body_ids: List<Int>?,
+  delivered_on: Date?,  // It's none too if the order was delivered before days were recorded.
 }
 
 pub Order is Json { writes_null = true }
@@ -75,15 +78,25 @@ fn show_order(caller: CustomerOrStaff, id: Int) -> Order {
   error.found(db.find<Order>(access.orders(caller), id))
 }
 
-// An order, with the batch and the bodies that it's judged by.
-pub data Judged is Row { order_id: Int, batch_id: Int, accepted_body_ids: List<Int> }
+// An order, with the batch, the bodies and the days that it's judged by.
+pub data Judged is Row {
+  order_id: Int,
+  batch_id: Int,
+  accepted_body_ids: List<Int>,
+  delivered_on: Date?,
+}
+
+// The part of its batch's handling that the order goes by.
+pub fn Judged.part_of(self, batch: Batch) -> coverage.Batch {
+  batch.up_to(batch.steps.size, @delivered_on)
+}
 
 // Returns those of these orders that have a batch. Until one is delivered, it goes by the bodies
 // that its customer accepts now. This takes ids alone, so that the database doesn't work out a long
 // condition for each chunk of a notice.
 pub fn load_judged(caller: CustomerOrStaff, edit tx: Tx, ids: [Int]) -> List<Judged> {
   tx.all<Judged>("""
-    select id as order_id, batch_id,
+    select id as order_id, batch_id, delivered_on,
       case when status = 'delivered' then accepted_body_ids else array(
         select body_id from {access.acceptances(caller)}
         where acceptance.customer_id = customer_order.customer_id order by body_id)
@@ -168,13 +181,18 @@ fn save(caller: CustomerOrStaff, edit tx: Tx, stored: Order, changed: Order) {
 }
 
 // Whether the order's batch, its customer's bodies and the register have all been read, and show
-// that the batch is covered.
+// that the batch is covered: through the day of delivery if it's delivered, and otherwise in full.
 pub spec fn is_shown_covered(order: Order) -> Bool {
   any customers.accepted_bodies(_, _, customer_id) returned accepted {
     customer_id == order.customer_id
       and order.accepted_body_ids == some(accepted)
       and any batches.find returned some(batch) {
-        order.batch_id == some(batch.id.value) and is_found_covered(batch, accepted)
+        order.batch_id == some(batch.id.value)
+          and if order.status == :delivered {
+            order.delivered_on is some(day) and is_found_deliverable(batch, accepted, day)
+          } else {
+            order.delivered_on is none and is_found_covered(batch, accepted)
+          }
       }
   }
 }
@@ -185,23 +203,39 @@ spec fn is_found_covered(batch: Batch, accepted: [Int]) -> Bool {
   }
 }
 
+spec fn is_found_deliverable(batch: Batch, accepted: [Int], day: Date) -> Bool {
+  handling.accounts_for(batch.to_check().steps, day.day_number())
+    and any register.load_for(_, handled) returned known {
+      handled.has(batch)
+        and known.covers(batch.to_check().up_to(batch.steps.size, day.day_number()), accepted)
+    }
+}
+
 // This is the only way that an order gets a batch. The check and the write are in one serializable
 // transaction, so a suspension either comes first and is seen here, or comes after and sees the
 // order.
-fn fill(staff: Staff<Text>, edit tx: Tx, order: Order, batch: Batch, status: Status) -> Order {
+fn fill(staff: Staff<Text>, edit tx: Tx, order: Order, batch: Batch, delivered_on: Date?) -> Order {
   claim before register.load_for { register.lock_to_rely_on returned _ }
 
   register.lock_to_rely_on(edit tx)
   caller = access.for_any_customer(staff)
   accepted = customers.accepted_bodies(caller, edit tx, order.customer_id)
-  if not register.load_for(edit tx, [batch]).covers(batch.to_check(), accepted) {
+  handled = batch.up_to(batch.steps.size, delivered_on)
+  if not register.load_for(edit tx, [batch]).covers(handled, accepted) {
     fail error.conflict(
       "the customer's bodies don't cover every step of that batch",
       code: "not_covered",
     )
   }
 
-  filled = Order { ..copy order, status, batch_id: batch.id.value, accepted_body_ids: accepted }
+  filled = Order {
+    ..copy order,
+    status: if delivered_on is none { :allocated } else { :delivered },
+    batch_id: batch.id.value,
+    accepted_body_ids: accepted,
+    delivered_on,
+  }
+
   save(caller, edit tx, order, filled)
   filled
 }
@@ -221,11 +255,13 @@ fn allocate(staff: Staff<Text>, edit tx: Tx, id: Int, wanted: Allocation) -> Ord
     fail error.conflict("that batch is {batch.meat}", code: "wrong_meat")
   }
 
-  fill(staff, edit tx, order, batch, :allocated)
+  fill(staff, edit tx, order, batch, delivered_on: none)
 }
 
+data Delivery is Json { day: Day }
+
 // Coverage is checked again, since the register or the customer's bodies may have changed.
-fn deliver(staff: Staff<Text>, edit tx: Tx, id: Int) -> Order {
+fn deliver(staff: Staff<Text>, edit tx: Tx, id: Int, delivery: Delivery) -> Order {
   order = find_unclosed(access.for_any_customer(staff), edit tx, id)
   batch_id = order.batch_id else fail error.conflict("that order has no batch", code: "no_batch")
   batch = batches.find(edit tx, access.batches_for_staff(staff), batch_id)
@@ -234,7 +270,11 @@ fn deliver(staff: Staff<Text>, edit tx: Tx, id: Int) -> Order {
     fail error.conflict("its batch has been withdrawn", code: "withdrawn")
   }
 
-  fill(staff, edit tx, order, batch, :delivered)
+  if not handling.accounts_for(batch.to_check().steps, delivery.day.day_number()) {
+    fail error.conflict("no step of its batch includes that day", code: "unaccounted_day")
+  }
+
+  fill(staff, edit tx, order, batch, delivered_on: delivery.day)
 }
 
 fn cancel(caller: CustomerOrStaff, edit tx: Tx, id: Int) -> Order {

@@ -7,8 +7,8 @@ import server/db { Page, Tx }
 import server/http { Staff }
 import server/verbs { Verbs }
 import ./access { CustomerOrStaff, SupplierOrStaff }
-import ./batches { Batch, Step }
-import ./coverage { Register }
+import ./batches { Step }
+import ./coverage { Batch, Register }
 import ./fields { Paging }
 import ./orders { Order }
 import ./register
@@ -23,8 +23,8 @@ data StepReport is Json { step: Step, covering_body_ids: List<Int> }
 
 fn step_reports(known: Register, batch: Batch) -> List<StepReport> {
   batch.steps.map(step => StepReport {
-    step,
-    covering_body_ids: known.covering_bodies(batch.meat, step.to_check()).sorted(),
+    step: Step.from_checked(step),
+    covering_body_ids: known.covering_bodies(batch.meat, step).sorted(),
   })
 }
 
@@ -32,7 +32,7 @@ data BatchReport is Json { steps: List<StepReport> }
 
 fn report_on_batch(caller: SupplierOrStaff, edit tx: Tx, id: Int) -> BatchReport {
   batch = error.found(batches.find(edit tx, access.batches(caller).read_only(), id))
-  BatchReport { steps: step_reports(register.load_for(edit tx, [batch]), batch) }
+  BatchReport { steps: step_reports(register.load_for(edit tx, [batch]), batch.to_check()) }
 }
 
 data OrderReport is Json {
@@ -47,12 +47,12 @@ fn report_on_order(caller: CustomerOrStaff, edit tx: Tx, id: Int) -> OrderReport
   order = orders.load_judged(caller, edit tx, [id]).pop()
     else fail error.conflict("that order has no batch", code: "no_batch")
   batch = error.found(batches.find(edit tx, access.ordered_batches(caller), order.batch_id))
-  known = register.load_for(edit tx, [batch])
+  (known, handled) = (register.load_for(edit tx, [batch]), order.part_of(batch))
   OrderReport {
-    is_covered: known.covers(batch.to_check(), order.accepted_body_ids),
+    is_covered: known.covers(handled, order.accepted_body_ids),
     is_withdrawn: batch.status == :withdrawn,
     accepted_body_ids: order.accepted_body_ids,
-    steps: step_reports(known, batch),
+    steps: step_reports(known, handled),
   }
 }
 

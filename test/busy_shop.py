@@ -111,8 +111,10 @@ class Shop:
             insert into step select id, at, (array['slaughter', 'storage'])[at + 1], {self.plant}, day, day
             from added, generate_series(0, 1) at;
             alter table customer_order disable trigger order_is_added_filled;
-            insert into customer_order (customer_id, meat, details, status, batch_id, accepted_body_ids)
-            select {self.customer}, meat, '', '{status}', id, array[{self.body}]
+            insert into customer_order
+              (customer_id, meat, details, status, batch_id, accepted_body_ids, delivered_on)
+            select {self.customer}, meat, '', '{status}', id, array[{self.body}],
+              case when '{status}' = 'delivered' then date '{day(0)}' + reference::int % 700 end
             from batch, generate_series(1, 4) where supplier_id = {self.supplier};
             alter table customer_order enable trigger order_is_added_filled;
             analyze batch, step, customer_order""")
@@ -185,7 +187,7 @@ def trading(shop):
         while not is_closing.is_set():
             order = shop.order("goat")
             call("PUT", f"/orders/{order}/batch", {"batch_id": batch}, copy=1)
-            call("POST", f"/orders/{order}/deliver", copy=1)
+            call("POST", f"/orders/{order}/deliver", {"day": when}, copy=1)
 
     def change_bodies():
         while not is_closing.is_set():
@@ -286,7 +288,7 @@ def piles_of_rows(shop):
 
     assert listed(f"/orders/{order}/offers") == [batch]
     call("PUT", f"/orders/{order}/batch", {"batch_id": batch})
-    call("POST", f"/orders/{order}/deliver")
+    call("POST", f"/orders/{order}/deliver", {"day": day(99)})
     assert call("GET", f"/orders/{order}/coverage")["is_covered"]
     suspension = shop.suspend(day(0), None)
     assert len(listed(f"/suspensions/{suspension}/notice", "order_id")) == 2001
