@@ -435,5 +435,51 @@ pub Migrations is db.Schema {
         end $$
         """,
     ),
+    // Steps are only ever added at the end, so a count says which ones a batch had. No batch has
+    // gained any so far.
+    db.step(
+      "add_order_step_count",
+      """
+        alter table customer_order add column step_count int, disable trigger user;
+        update customer_order set step_count = counted.steps
+        from (select batch_id, count(*) as steps from step group by batch_id) counted
+        where counted.batch_id = customer_order.batch_id;
+        alter table customer_order enable trigger user,
+          add check ((batch_id is null) = (step_count is null))
+        """,
+    ),
+    db.step(
+      "add_notice_step_count",
+      """
+        alter table notice add column step_count int, disable trigger user;
+        update notice set step_count = counted.steps
+        from (select batch_id, count(*) as steps from step group by batch_id) counted
+        where counted.batch_id = notice.batch_id;
+        alter table notice enable trigger user, alter step_count set not null
+        """,
+    ),
+    // check_filled_order goes through all of the batch's steps, so that's what the order has to
+    // say.
+    db.step(
+      "order_gets_every_step",
+      """
+        create function check_step_count() returns trigger language plpgsql as $$
+        begin
+          if new.step_count <> (select count(*) from step where batch_id = new.batch_id) then
+            raise 'that batch has other steps' using errcode = '23R01', constraint = 'order_gets_every_step';
+          end if;
+          return null;
+        end $$;
+        create trigger steps_are_counted
+          after insert or update of status, batch_id, accepted_body_ids, step_count on customer_order
+          for each row when (new.batch_id is not null) execute function check_step_count();
+        drop trigger order_is_filled on customer_order;
+        create trigger order_is_filled after update on customer_order for each row
+          when (new.batch_id is not null
+            and (new.status, new.batch_id, new.accepted_body_ids, new.step_count)
+            is distinct from (old.status, old.batch_id, old.accepted_body_ids, old.step_count))
+          execute function check_filled_order()
+        """,
+    ),
   ]
 }

@@ -543,7 +543,8 @@ test "the database keeps the record that an order was judged on" {
 fn rule_against_allocating(order: Int, batch: Int, body_ids: [Int]) -> Text? {
   rule_against("""
     update customer_order
-    set status = 'allocated', batch_id = {batch}, accepted_body_ids = {body_ids}::int8[]
+    set status = 'allocated', batch_id = {batch}, accepted_body_ids = {body_ids}::int8[],
+      step_count = (select count(*) from step where batch_id = {batch})
     where id = {order}
     """)
 }
@@ -585,12 +586,15 @@ test "the database gives an order only a batch on offer, judged by its customer'
     expect rule_against_allocating(order, good, [shop.hmc, shop.hfa])
       == "order_gets_accepted_bodies"
     expect rule_against_allocating(order, good, [shop.hmc]) is none
+    expect rule_against("update customer_order set step_count = 1 where id = {order}")
+      == "order_gets_every_step"
 
     _ = suspend(shop.certificate, 6)
     expect rule_against_delivering(order, january(6)) == "order_gets_covered_batch"
     expect rule_against("""
-        insert into customer_order (customer_id, meat, details, status, batch_id, accepted_body_ids)
-        select customer_id, meat, details, status, batch_id, accepted_body_ids
+        insert into customer_order
+          (customer_id, meat, details, status, batch_id, accepted_body_ids, step_count)
+        select customer_id, meat, details, status, batch_id, accepted_body_ids, step_count
         from customer_order where id = {order}
         """)
       == "order_gets_covered_batch"
@@ -1288,6 +1292,54 @@ test "a customer or staff can mend that customer's contact details" {
     expect refused_field(by.put("/customers/{id}/contact", `{}`)) == "contact"
     expect staff().get(path).text_at("items.0.contact") == "01274 496001"
     expect bo.client.get("/me").text_at("contact") == "bo@example.com"
+  })
+}
+
+// ## From slaughter to delivery
+// Days are in November 2026. Each of the premises has one certificate from HMC for all of that
+// year, and the batch is slaughtered at the abattoir on the 2nd, and kept at the store through the
+// 5th.
+
+fn november(day: Int) -> Text { "2026-11-{day.zero_pad(2)}" }
+
+// Order 1 is delivered, order 2 is allocated, and order 3 is open. A suspension that has been
+// rescinded lists the first two.
+fn with_old_orders(scene: fn()) {
+  before_the_day = database.Migrations.steps[..37]
+  inserts: [Sql] = [
+    """
+      insert into account (name, role, contact) values ('noor', 'customer', ''), ('sam', 'supplier', '');
+      insert into body (name) values ('HMC');
+      insert into acceptance values (2, 1);
+      insert into premises (name, address) values ('Abattoir', 'Skipton'), ('Store', 'Bradford');
+      insert into certificate
+        (body_id, premises_id, number, activities, meats, first_day, last_day, verified_by, verified_at)
+      select 1, id, 'A-17', array['slaughter', 'storage'], array['lamb'], '2026-01-01', '2026-12-31', 1, now()
+      from premises order by id;
+      insert into batch (supplier_id, reference, meat) values (3, 'L1', 'lamb');
+      insert into step values
+        (1, 0, 'slaughter', 1, '2026-11-02', '2026-11-02'), (1, 1, 'storage', 2, '2026-11-02', '2026-11-05');
+      insert into customer_order (customer_id, meat, details, status, batch_id, accepted_body_ids)
+      values (2, 'lamb', '', 'delivered', 1, array[1]), (2, 'lamb', '', 'allocated', 1, array[1]),
+        (2, 'lamb', '', 'open', null, null);
+      insert into suspension (id, certificate_id, first_day, reason, recorded_by, rescinded_at)
+      values (1, 2, '2026-11-05', '', 1, now());
+      insert into notice values (1, 1, 1, array[1]), (1, 2, 1, array[1])
+      """,
+  ]
+
+  test_db.run(main, before_the_day, inserts: inserts, scene)
+}
+
+test "an upgrade counts the steps that each order and each line had, and leaves both final" {
+  with_old_orders(() => {
+    expect test_db.rows("select coalesce(step_count, 0) from customer_order order by id")
+      == [["2"], ["2"], ["0"]]
+    expect test_db.rows("select step_count from notice") == [["2"], ["2"]]
+    expect rule_against("update customer_order set details = 'x' where id = 1")
+      == "closed_order_is_final"
+    expect rule_against("update notice set step_count = 1") == "notice_is_final"
+    expect deliver_on(2, november(5)).status() == 200
   })
 }
 

@@ -111,15 +111,19 @@ fn losses(known: Register, judged: [Judged], handled: [Batch]) -> List<Line> {
   claim are_exactly_the_losses(result, known, judged, handled)
 
   judged.filter_map(order => {
-    at = try known.find_blame(batch_of(order, handled), order.accepted_body_ids)
-    Line { suspension_id: known.suspensions[at].id, judged: order }
+    batch = batch_of(order, handled)
+    at = try known.find_blame(order.part_of(batch), order.accepted_body_ids)
+    Line { suspension_id: known.suspensions[at].id, judged: order.frozen(batch) }
   })
 }
 
-fn batch_of(order: Judged, handled: [Batch]) -> coverage.Batch {
-  batch = handled.first_where(batch => batch.id.value == order.batch_id)
+fn batch_of(order: Judged, handled: [Batch]) -> read Batch {
+  handled.first_where(batch => batch.id.value == order.batch_id)
     else panic("a foreign key keeps an order's batch")
-  order.part_of(batch)
+}
+
+fn is_covered(known: Register, order: Judged, handled: [Batch]) -> Bool {
+  known.covers(order.part_of(batch_of(order, handled)), order.accepted_body_ids)
 }
 
 // Every line of a notice is saved here, so that main.stet can have a rule about them all.
@@ -128,7 +132,7 @@ fn add_lines(caller: CustomerOrStaff, edit tx: Tx, lines: [Line]) {
 }
 
 // Whether these are just the orders, of those last read, that a suspension takes coverage from,
-// each under that suspension.
+// each under that suspension and with the steps that it was judged by.
 pub spec fn are_shown_exact(lines: [Line]) -> Bool {
   last load_judged returned judged
     and last batches.load returned handled
@@ -149,13 +153,16 @@ spec fn are_exactly_the_losses(
   }
 
   not has_distinct_ids or every line: Line {
-    lines.has(line)
-      == (judged.has(line.judged) and any batch in handled {
-        batch.id.value == line.judged.batch_id and any at in 0..known.suspensions.size {
-          known.suspensions[at].id == line.suspension_id
-            and known.is_to_blame(at, line.judged.part_of(batch), line.judged.accepted_body_ids)
-        }
-      })
+    lines.has(line) == any order in judged {
+      any batch in handled {
+        batch.id.value == order.batch_id
+          and line.judged == order.frozen(batch)
+          and any at in 0..known.suspensions.size {
+            known.suspensions[at].id == line.suspension_id
+              and known.is_to_blame(at, order.part_of(batch), order.accepted_body_ids)
+          }
+      }
+    }
   }
 }
 
@@ -216,7 +223,7 @@ fn list_entries(staff: Staff<Text>, edit tx: Tx, id: Int, paging: Paging) -> Pag
     customer_id: row.customer_id,
     batch_id: row.judged.batch_id,
     batch_reference: row.batch_reference,
-    is_covered_again: current.covers(batch_of(row.judged, handled), row.judged.accepted_body_ids),
+    is_covered_again: is_covered(current, row.judged, handled),
   })
 
   Page { items: entries, next: page.next }

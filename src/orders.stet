@@ -42,13 +42,18 @@ pub data Order {
   details: Text,
   status: Status,
   batch_id: Int?,
-  // The customer's bodies when the batch was allocated or delivered.
+  // The customer's bodies, and how many steps the batch had, when it was allocated or delivered.
   accepted_body_ids: List<Int>?,
+  step_count: Size? = none,
   delivered_on: Date?,  // It's none too if the order was delivered before days were recorded.
 }
 
-pub Order is Json { writes_null = true }
-pub Order is Row
+pub Order is Json {
+  writes_null = true
+  skip step_count
+}
+
+pub Order is Row, row_ids.Searchable
 
 data NewOrder is Json { meat: Meat, details: Remark = "" }
 
@@ -78,17 +83,23 @@ fn show_order(caller: CustomerOrStaff, id: Int) -> Order {
   error.found(db.find<Order>(access.orders(caller), id))
 }
 
-// An order, with the batch, the bodies and the days that it's judged by.
+// An order, with the batch, the bodies and the steps that it's judged by.
 pub data Judged is Row {
   order_id: Int,
   batch_id: Int,
   accepted_body_ids: List<Int>,
+  step_count: Size?,  // It's none while the order goes by all that its batch has.
   delivered_on: Date?,
 }
 
 // The part of its batch's handling that the order goes by.
 pub fn Judged.part_of(self, batch: Batch) -> coverage.Batch {
-  batch.up_to(batch.steps.size, @delivered_on)
+  batch.up_to(@step_count else batch.steps.size, @delivered_on)
+}
+
+// The same judgment, which no step that's added later can alter.
+pub fn Judged.frozen(self, batch: Batch) -> Judged {
+  Judged { ..copy self, step_count: @step_count else batch.steps.size }
 }
 
 // Returns those of these orders that have a batch. Until one is delivered, it goes by the bodies
@@ -97,6 +108,7 @@ pub fn Judged.part_of(self, batch: Batch) -> coverage.Batch {
 pub fn load_judged(caller: CustomerOrStaff, edit tx: Tx, ids: [Int]) -> List<Judged> {
   tx.all<Judged>("""
     select id as order_id, batch_id, delivered_on,
+      case when status = 'delivered' then step_count end as step_count,
       case when status = 'delivered' then accepted_body_ids else array(
         select body_id from {access.acceptances(caller)}
         where acceptance.customer_id = customer_order.customer_id order by body_id)
@@ -188,6 +200,7 @@ pub spec fn is_shown_covered(order: Order) -> Bool {
       and order.accepted_body_ids == some(accepted)
       and any batches.find returned some(batch) {
         order.batch_id == some(batch.id.value)
+          and order.step_count == some(batch.steps.size)
           and if order.status == :delivered {
             order.delivered_on is some(day) and is_found_deliverable(batch, accepted, day)
           } else {
@@ -233,6 +246,7 @@ fn fill(staff: Staff<Text>, edit tx: Tx, order: Order, batch: Batch, delivered_o
     status: if delivered_on is none { :allocated } else { :delivered },
     batch_id: batch.id.value,
     accepted_body_ids: accepted,
+    step_count: batch.steps.size,
     delivered_on,
   }
 
@@ -279,7 +293,14 @@ fn deliver(staff: Staff<Text>, edit tx: Tx, id: Int, delivery: Delivery) -> Orde
 
 fn cancel(caller: CustomerOrStaff, edit tx: Tx, id: Int) -> Order {
   order = find_unclosed(caller, edit tx, id)
-  canceled = Order { ..copy order, status: :canceled, batch_id: none, accepted_body_ids: none }
+  canceled = Order {
+    ..copy order,
+    status: :canceled,
+    batch_id: none,
+    accepted_body_ids: none,
+    step_count: none,
+  }
+
   save(caller, edit tx, order, canceled)
   canceled
 }

@@ -112,8 +112,8 @@ class Shop:
             from added, generate_series(0, 1) at;
             alter table customer_order disable trigger order_is_added_filled;
             insert into customer_order
-              (customer_id, meat, details, status, batch_id, accepted_body_ids, delivered_on)
-            select {self.customer}, meat, '', '{status}', id, array[{self.body}],
+              (customer_id, meat, details, status, batch_id, accepted_body_ids, step_count, delivered_on)
+            select {self.customer}, meat, '', '{status}', id, array[{self.body}], 2,
               case when '{status}' = 'delivered' then date '{day(0)}' + reference::int % 700 end
             from batch, generate_series(1, 4) where supplier_id = {self.supplier};
             alter table customer_order enable trigger order_is_added_filled;
