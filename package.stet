@@ -9,5 +9,5 @@ limits src/main.stet
   only src/access may use server/tables
   only src/orders may use src/access.available_batches
   only src/register, src/notices may use src/access.standing_suspensions
-  only src/notices may use src/access.batches_to_judge
+  only src/notices may use src/access.batches_to_judge, src/access.for_judging_orders
   nobody may use db.unchecked

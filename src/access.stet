@@ -83,6 +83,12 @@ pub fn for_any_customer(staff: Staff<Text>) -> CustomerOrStaff {
   CustomerOrStaff { id: staff_id(staff), is_staff: true }
 }
 
+// Added steps may put any customer's order on a notice. A supplier mustn't see what that reads, so
+// package.stet limits who may call this.
+pub fn for_judging_orders(caller: SupplierOrStaff) -> CustomerOrStaff {
+  CustomerOrStaff { id: caller.id, is_staff: true }
+}
+
 // ## Accounts
 
 pub type Accounts {}
@@ -244,8 +250,11 @@ pub fn steps_of(rows: sql.Rows<Batches>) -> sql.Rows<Steps> {
   Steps.rows().where("batch_id in (select id from {rows})").read_only()
 }
 
-pub fn steps_to_add(supplier: Supplier) -> sql.Writable<Steps, sql.Everyone> {
-  Steps.rows().restrict_to("batch_id in (select id from {own_batches(supplier)})")
+// main.stet limits who may call this.
+pub fn steps_to_add(
+  rows: sql.Writable<Batches, sql.Everyone>,
+) -> sql.Writable<Steps, sql.Everyone> {
+  Steps.rows().restrict_to("batch_id in (select id from {rows})")
 }
 
 // ## Customers

@@ -1,4 +1,5 @@
-// Suppliers enter batches, each with the steps of its handling. Those never change afterward.
+// Suppliers enter batches, each with the steps of its handling. More may be added later, but none
+// ever changes.
 import error
 import json { Json }
 import sql { Row }
@@ -12,11 +13,14 @@ import ./coverage { Activity, Meat }
 import ./directory
 import ./fields { Day, Name, Paging }
 import ./handling
+import ./notices
+import ./register
 
 pub fn add_routes(edit router: http.Router<Text>) {
   router.query("GET /batches", list_batches)
   router.query("GET /batches/:id", show_batch)
   router.change("POST /batches", add_batch)
+  router.change("POST /batches/:id/steps", add_steps)
   router.change("POST /batches/:id/sell-out", sell_out)
   router.change("POST /batches/:id/withdraw", withdraw)
 }
@@ -111,16 +115,39 @@ fn show_batch(caller: SupplierOrStaff, edit tx: Tx, id: Int) -> Batch {
 type Steps = List<Step> where it.size <= 100, "must have at most 100 steps"
 data NewBatch is Json { reference: Name, meat: Meat, steps: Steps }
 
-fn add_batch(supplier: Supplier, edit tx: Tx, new: NewBatch) -> Created<Batch> {
-  for at, step in new.steps {
+// Refuses the request unless a batch could be entered with the earlier steps and then the added
+// ones.
+fn check_steps(edit tx: Tx, earlier: [Step], added: [Step]) {
+  for at, step in added {
     fields.check_days("steps[{at}].last_day", step.first_day, step.last_day)
   }
 
-  if handling.fault(new.steps.map(step => step.to_check())) is some(fault) {
+  whole = Steps.of(earlier + added) else fail fields.invalid("steps", "must have at most 100 steps")
+  if handling.fault(whole.map(step => step.to_check())) is some(fault) {
     fail fields.invalid("steps", "{fault.reason}")
   }
 
-  directory.check_premises(edit tx, "steps", new.steps.map(step => step.premises_id))
+  directory.check_premises(edit tx, "steps", added.map(step => step.premises_id))
+}
+
+fn save_steps(
+  edit tx: Tx,
+  batches: sql.Writable<Batches, sql.Everyone>,
+  batch_id: Int,
+  earlier: [Step],
+  added: [Step],
+) {
+  rows = List.filled_by(added.size, at => StepRow {
+    batch_id,
+    position: earlier.size + at,
+    step: added[at],
+  })
+
+  _ = tx.insert_all(access.steps_to_add(batches), rows)
+}
+
+fn add_batch(supplier: Supplier, edit tx: Tx, new: NewBatch) -> Created<Batch> {
+  check_steps(edit tx, [], new.steps)
 
   batches = access.own_batches(supplier)
   batch_id = tx.execute_one<Int>("""
@@ -129,10 +156,29 @@ fn add_batch(supplier: Supplier, edit tx: Tx, new: NewBatch) -> Created<Batch> {
     """)
     else fail error.conflict("another of your batches has that reference", code: "duplicate")
 
-  steps =
-    List.filled_by(new.steps.size, at => StepRow { batch_id, position: at, step: new.steps[at] })
-  _ = tx.insert_all(access.steps_to_add(supplier), steps)
+  save_steps(edit tx, batches, batch_id, [], new.steps)
   Created(error.found(find(edit tx, batches.read_only(), batch_id)))
+}
+
+type AddedSteps = List<Step> where not it.is_empty(), "can't be empty"
+data Addition is Json { steps: AddedSteps }
+
+// A step is recorded whether or not it's certified, and whatever it does to the batch's orders.
+fn add_steps(caller: SupplierOrStaff, edit tx: Tx, id: Int, new: Addition) -> Batch {
+  claim if succeeds { notices.follow_batch(batch_id: id) returned _ }
+  claim before notices.follow_batch { save_steps(batch_id: id) returned _ }
+
+  register.lock_to_change(edit tx)
+  batches = access.batches(caller)
+  batch = error.found(find(edit tx, batches.read_only(), id))
+  if batch.status == :withdrawn {
+    fail error.conflict("that batch has been withdrawn", code: "withdrawn")
+  }
+
+  check_steps(edit tx, batch.steps, new.steps)
+  save_steps(edit tx, batches, id, batch.steps, new.steps)
+  notices.follow_batch(caller, edit tx, id)
+  Batch { ..batch, steps: batch.steps + new.steps }
 }
 
 fn sell_out(caller: SupplierOrStaff, edit tx: Tx, id: Int) -> Batch {

@@ -481,5 +481,26 @@ pub Migrations is db.Schema {
           execute function check_filled_order()
         """,
     ),
+    // This replaces the function of batch_gains_no_step. With no gap in their positions, new steps
+    // can only come after the others.
+    db.step(
+      "steps_are_added_at_the_end",
+      """
+        create or replace function check_added_steps() returns trigger language plpgsql as $$
+        declare broken text;
+        begin
+          if exists (select 1 from added join batch on id = batch_id where status = 'withdrawn')
+          then broken = 'withdrawn_batch_gains_no_step';
+          elsif exists (
+            select 1 from added group by batch_id
+            having min(position) < 0
+              or max(position) + 1 <> (select count(*) from step where step.batch_id = added.batch_id))
+          then broken = 'steps_are_added_at_the_end';
+          else return null;
+          end if;
+          raise '% would be broken', broken using errcode = '23R01', constraint = broken;
+        end $$
+        """,
+    ),
   ]
 }

@@ -40,6 +40,9 @@ claim never uses access.certificates_for_staff except [certificates.verify, cert
 // Only this changes the bodies that an allocated order goes by, and it claims to do the same.
 claim never uses access.acceptances_to_change except [access.acceptances, customers.set_accepted]
 
+// Only these give a batch steps. A new one has no orders, and `add_steps` claims to do the same.
+claim never uses access.steps_to_add except [batches.add_batch, batches.add_steps]
+
 // Only one route lets a customer write to their own account.
 claim never uses access.customers_to_change except [access.customers, customers.set_contact]
 
@@ -49,6 +52,7 @@ claim before orders.save(_, _, _, order) inside db.change {
 }
 
 claim before notices.find_exposed inside db.change { register.lock_to_change returned _ }
+claim before notices.find_holding inside db.change { register.lock_to_change returned _ }
 claim before notices.find_allocated inside db.change { register.lock_to_rely_on returned _ }
 
 fn add_routes(edit router: http.Router<Text>) {

@@ -531,11 +531,23 @@ test "the database keeps the record that an order was judged on" {
       == "order_keeps_customer_and_meat"
     expect rule_against("update customer_order set customer_id = 1")
       == "order_keeps_customer_and_meat"
-    expect rule_against("""
-        insert into step (batch_id, position, activity, premises_id, first_day, last_day)
-        select batch_id, 2, 'cutting', premises_id, first_day, last_day from step where position = 1
-        """)
-      == "batch_gains_no_step"
+  })
+}
+
+fn rule_against_step_at(position: Int) -> Text? {
+  rule_against("""
+    insert into step (batch_id, position, activity, premises_id, first_day, last_day)
+    select batch_id, {position}::int, 'cutting', premises_id, first_day, last_day from step where position = 1
+    """)
+}
+
+test "the database adds a step only after the others, and not to a withdrawn batch" {
+  with_server(() => {
+    batch = open_shop().add_batch(1, 2)
+    expect [-1, 3].all(position => rule_against_step_at(position) == "steps_are_added_at_the_end")
+    expect rule_against_step_at(2) is none
+    _ = staff().post("/batches/{batch}/withdraw", "")
+    expect rule_against_step_at(3) == "withdrawn_batch_gains_no_step"
   })
 }
 
@@ -965,6 +977,7 @@ fn Story.certify(
   year: Int = 2026,
   body: Int? = none,
   premises: Int? = none,
+  is_verified: Bool = true,
 ) -> Int {
   details = json.object()
     .put("body_id", body else @hmc)
@@ -975,7 +988,10 @@ fn Story.certify(
     .put("first_day", "{year}-01-01")
     .put("last_day", "{year}-12-31")
   id = staff().post("/certificates", details.finish()).int_at("id")
-  expect staff().post("/certificates/{id}/verify", "").status() == 200
+  if is_verified {
+    expect staff().post("/certificates/{id}/verify", "").status() == 200
+  }
+
   id
 }
 
@@ -1302,6 +1318,142 @@ test "a customer or staff can mend that customer's contact details" {
 
 fn november(day: Int) -> Text { "2026-11-{day.zero_pad(2)}" }
 
+fn during(activity: Str, premises_id: Int, first: Int, last: Int) -> Handled {
+  Handled { activity, premises_id, first_day: november(first), last_day: november(last) }
+}
+
+fn add_steps(by: TestClient, batch: Int, steps: [Handled]) -> Reply {
+  by.post("/batches/{batch}/steps", json.object().put("steps", steps).finish())
+}
+
+data Site { id: Int, certificate: Int }
+data Trail { sam: Party, noor: Party, store: Site, shop: Site, batch: Int }
+
+fn begin_trail(is_shop_verified: Bool = true) -> Trail {
+  (story, store, shop) = (begin_story(), add_premises("Store"), add_premises("Shop"))
+  _ = story.certify()
+  steps = [during("slaughter", story.plant, 2, 2), during("storage", store, 2, 5)]
+  Trail {
+    sam: story.sam,
+    noor: story.noor,
+    store: Site { id: store, certificate: story.certify(premises: store) },
+    shop: Site {
+      id: shop,
+      certificate: story.certify(premises: shop, is_verified: is_shop_verified),
+    },
+    batch: enter_batch(story.sam, "L1", steps).int_at("id"),
+  }
+}
+
+fn Site.storage(self, first: Int, last: Int) -> Handled { during("storage", @id, first, last) }
+
+fn Site.suspend_from(self, day: Int) -> Int {
+  suspend_from(@certificate, november(day)).int_at("id")
+}
+
+fn Trail.allocated(self) -> Int { filled_order(@noor, @batch) }
+
+fn Trail.delivered(self, day: Int) -> Int {
+  order = @allocated()
+  expect deliver_on(order, november(day)).status() == 200
+  order
+}
+
+fn conflict(reply: Reply) -> Text {
+  expect reply.status() == 409
+  reply.text_at("code")
+}
+
+test "a delivery waits for the steps that lead up to its day" {
+  with_server(() => {
+    trail = begin_trail()
+    order = trail.allocated()
+    expect staff().get("/orders/{order}").json_at("delivered_on") == "null"
+    expect refused_field(staff().post("/orders/{order}/deliver", `{}`)) == "day"
+    expect [12, 1].all(day => conflict(deliver_on(order, november(day))) == "unaccounted_day")
+
+    added = add_steps(trail.sam.client, trail.batch, [trail.store.storage(6, 12)])
+    expect added.status() == 200 and added.int_at("steps.size") == 3
+    expect added.body == staff().get("/batches/{trail.batch}").body
+    delivery = deliver_on(order, november(12))
+    expect delivery.status() == 200 and delivery.text_at("delivered_on") == "2026-11-12"
+    expect notice(trail.store.suspend_from(10)) == [order]
+  })
+}
+
+test "a sold-out batch gains steps, and each delivery keeps those that it had by its day" {
+  with_server(() => {
+    trail = begin_trail()
+    (first, second, third) = (trail.delivered(5), trail.allocated(), trail.allocated())
+    expect staff().post("/batches/{trail.batch}/sell-out", "").status() == 200
+    steps = [trail.shop.storage(5, 7), during("cutting", trail.shop.id, 7, 7)]
+    expect add_steps(staff(), trail.batch, steps).status() == 200
+    expect deliver_on(second, november(6)).status() == 200
+    expect deliver_on(third, november(7)).status() == 200
+    expect [first, second, third].map(order => report_on(order).int_at("steps.size")) == [2, 3, 4]
+    expect notice(trail.shop.suspend_from(1)) == [second, third]
+  })
+}
+
+test "steps are added only if the whole list would pass for a new batch" {
+  with_server(() => {
+    trail = begin_trail()
+    (sam, store, batch) = (trail.sam.client, trail.store, trail.batch)
+    sixth = store.storage(6, 6)
+    refused: List<List<Handled>> = [
+      [],
+      [store.storage(7, 7)],
+      [store.storage(1, 6)],
+      [during("slaughter", store.id, 5, 5)],
+      [during("storage", 99, 6, 6)],
+      [sixth, store.storage(8, 8)],
+      List.filled(99, sixth),
+    ]
+
+    for steps in refused {
+      expect refused_field(add_steps(sam, batch, steps)) == "steps"
+    }
+
+    expect refused_field(add_steps(sam, batch, [store.storage(6, 5)])) == "steps[0].last_day"
+    expect add_steps(add_party("tariq", :supplier).client, batch, [sixth]).status() == 404
+    expect add_steps(trail.noor.client, batch, [sixth]).status() == 403
+    expect steps_of(batch).size == 2
+
+    withdrawn = enter_batch(trail.sam, "L2", steps_of(batch)).int_at("id")
+    _ = sam.post("/batches/{withdrawn}/withdraw", "")
+    expect conflict(add_steps(sam, withdrawn, [sixth])) == "withdrawn"
+
+    expect add_steps(sam, batch, List.filled(98, sixth)).int_at("steps.size") == 100
+    expect refused_field(add_steps(sam, batch, [sixth])) == "steps"
+  })
+}
+
+test "an order that an added step left uncovered joins a notice once it's owed to a suspension" {
+  with_server(() => {
+    trail = begin_trail(is_shop_verified: false)
+    (id, order) = (trail.shop.suspend_from(1), trail.allocated())
+    expect add_steps(staff(), trail.batch, [trail.shop.storage(6, 6)]).status() == 200
+    expect report_on(order).json_at("is_covered") == "false" and notice(id) == []
+    expect staff().post("/certificates/{trail.shop.certificate}/verify", "").status() == 200
+    expect notice(id) == [order]
+  })
+}
+
+test "an added step puts an allocated order on a standing notice, and spares a delivered one" {
+  with_server(() => {
+    trail = begin_trail()
+    (_, allocated) = (trail.delivered(5), trail.allocated())
+    id = trail.shop.suspend_from(1)
+    expect notice(id) == []
+
+    expect add_steps(trail.sam.client, trail.batch, [trail.shop.storage(6, 6)]).status() == 200
+    expect notice(id) == [allocated] and offers(allocated) == [] and covered_again(id) == [false]
+    expect listed(staff().get("/suspensions/{id}/customers")) == [trail.noor.id]
+    expect rescind(id).status() == 200
+    expect covered_again(id) == [true] and offers(allocated) == [trail.batch]
+  })
+}
+
 // Order 1 is delivered, order 2 is allocated, and order 3 is open. A suspension that has been
 // rescinded lists the first two.
 fn with_old_orders(scene: fn()) {
@@ -1329,6 +1481,18 @@ fn with_old_orders(scene: fn()) {
   ]
 
   test_db.run(main, before_the_day, inserts: inserts, scene)
+}
+
+test "an order or a line from before the upgrade goes by the whole of the steps that it had" {
+  with_old_orders(() => {
+    store = Site { id: 2, certificate: 2 }
+    expect staff().get("/orders/1").json_at("delivered_on") == "null"
+    expect staff().post("/orders/2/cancel", "").status() == 200
+    expect add_steps(staff(), 1, [store.storage(6, 12)]).status() == 200
+    expect report_on(1).int_at("steps.size") == 2
+    expect notice(store.suspend_from(10)) == [] and covered_again(1) == [true, true]
+    expect notice(store.suspend_from(5)) == [1] and covered_again(1) == [false, false]
+  })
 }
 
 test "an upgrade counts the steps that each order and each line had, and leaves both final" {
@@ -2028,11 +2192,12 @@ fn set_up_business(name: Str) -> Customer {
   _ = supplier.client.post("/certificates", certificate_json(body_id, plant, 1, 9))
   _ = accept(caterer, [body_id])
   for day in [2, 3, 4] {
-    steps = ["slaughter", "cutting", "storage"].map(activity => handled(activity, plant, day, day))
+    steps = ["slaughter", "cutting", "storage"].map(activity => handled(activity, plant, day, 4))
     batch = enter_batch(supplier, "{name} {day}", steps).int_at("id")
     order = filled_order(caterer, batch)
+    expect add_steps(supplier.client, batch, [handled("storage", plant, 4, 5)]).status() == 200
     _ = caterer.client.get("/orders/{order}/coverage")
-    if day == 2 { expect deliver_on(order, january(day)).status() == 200 }
+    if day == 2 { expect deliver_on(order, january(4)).status() == 200 }
     if day == 4 { _ = supplier.client.post("/batches/{batch}/withdraw", "") }
   }
 
@@ -2068,6 +2233,7 @@ test "each route keeps businesses apart" {
   access_test.run(with_common_body, set_up_business, [
     // The register is common to all, since one abattoir serves many suppliers.
     :shared_input("POST /batches", "premises_id"),
+    :shared_input("POST /batches/:id/steps", "premises_id"),
     :shared("/bodies"),
     :shared("/premises"),
     :shared("/certificates"),

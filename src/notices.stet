@@ -7,7 +7,7 @@ import time { Date }
 import server/db { Page, Tx }
 import server/http { Staff }
 import server/verbs { Verbs }
-import ./access { CustomerOrStaff, Notices, Orders, Steps }
+import ./access { CustomerOrStaff, Notices, Orders, Steps, SupplierOrStaff }
 import ./batches { Batch }
 import ./coverage { Register }
 import ./fields { Paging }
@@ -59,6 +59,20 @@ pub fn follow_customer(caller: CustomerOrStaff, edit tx: Tx, customer_id: Int) {
   judge_all(caller, edit tx, allocated)
 }
 
+// Call this once a batch has gained steps, since its allocated orders go by those. It returns
+// nothing, so that a supplier learns nothing of them.
+pub fn follow_batch(caller: SupplierOrStaff, edit tx: Tx, batch_id: Int) {
+  claim if succeeds {
+    any find_holding(_, _, asked) returned found {
+      asked == batch_id and every id in found { has_been_judged(id) }
+    }
+  }
+
+  judging = access.for_judging_orders(caller)
+  holding = find_holding(judging, edit tx, batch_id)
+  judge_all(judging, edit tx, holding)
+}
+
 fn judge_all(caller: CustomerOrStaff, edit tx: Tx, order_ids: [Int]) {
   claim if succeeds {
     every id in order_ids { has_been_judged(id) }
@@ -96,6 +110,12 @@ fn find_allocated(caller: CustomerOrStaff, edit tx: Tx, customer_id: Int) -> Lis
     select id from {access.orders(caller)} where customer_id = {customer_id} and status = 'allocated'
     order by batch_id
     """)
+}
+
+fn find_holding(caller: CustomerOrStaff, edit tx: Tx, batch_id: Int) -> List<Int> {
+  tx.all<Int>(
+    "select id from {access.orders(caller)} where batch_id = {batch_id} and status = 'allocated'"
+  )
 }
 
 fn judge(caller: CustomerOrStaff, edit tx: Tx, order_ids: [Int]) {
@@ -170,7 +190,8 @@ spec fn are_exactly_the_losses(
 // suspension may have left an order off its notice only because an earlier one had already taken
 // its coverage, and now has to list it. The order is on that earlier one's notice, which needn't be
 // the one that was amended, though it's no older. Or its customer has dropped a body since it was
-// allocated, so that it had no coverage to lose until this certificate was verified.
+// allocated, or its batch has gained a step, so that it had no coverage to lose until this
+// certificate was verified.
 pub fn hand_on(staff: Staff<Text>, edit tx: Tx, restored: Reach, since_suspension: Int = 0) {
   claim if succeeds { draw_up(reach: restored) returned _ }
 
@@ -184,8 +205,15 @@ pub fn hand_on(staff: Staff<Text>, edit tx: Tx, restored: Reach, since_suspensio
       select body_id from {access.acceptances(caller)}
       where acceptance.customer_id = customer_order.customer_id)
     """)
-  candidates = access.orders(caller)
-    .where("id in (select order_id from {lines} union all select id from {switched})")
+  extended = access.orders(caller).where("""
+    status = 'allocated' and (batch_id, step_count) in (
+      select batch_id, position from {access.steps_of(access.batches_for_staff(staff))})
+    """)
+  candidates = access.orders(caller).where("""
+    id in (
+      select order_id from {lines}
+      union all select id from {switched} union all select id from {extended})
+    """)
   draw_up(staff, edit tx, restored, candidates)
 }
 
