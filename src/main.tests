@@ -1364,6 +1364,11 @@ fn conflict(reply: Reply) -> Text {
   reply.text_at("code")
 }
 
+fn covered_now(suspension: Int) -> List<Text> {
+  page = staff().get("/suspensions/{suspension}/notice")
+  List.filled_by(page.int_at("items.size"), at => page.json_at("items.{at}.is_covered_now"))
+}
+
 test "a delivery waits for the steps that lead up to its day" {
   with_server(() => {
     trail = begin_trail()
@@ -1378,6 +1383,24 @@ test "a delivery waits for the steps that lead up to its day" {
     delivery = deliver_on(order, november(12))
     expect delivery.status() == 200 and delivery.text_at("delivered_on") == "2026-11-12"
     expect notice(trail.store.suspend_from(10)) == [order]
+  })
+}
+
+test "no day after its delivery counts against an order" {
+  with_server(() => {
+    trail = begin_trail()
+    expect add_steps(trail.sam.client, trail.batch, [trail.store.storage(6, 20)]).status() == 200
+    (first, second, third) = (trail.delivered(8), trail.delivered(10), trail.allocated())
+    id = trail.store.suspend_from(10)
+    expect notice(id) == [second, third] and offers(third) == []
+    expect report_on(first).json_at("is_covered") == "true"
+    expect report_on(first).json_at("steps.2.step") == json.encode(trail.store.storage(6, 8))
+
+    expect conflict(deliver_on(third, november(10))) == "not_covered"
+    expect conflict(deliver_on(third, november(21))) == "unaccounted_day"
+    expect deliver_on(third, november(9)).status() == 200
+    expect notice(id) == [second, third]
+    expect covered_again(id) == [false, false] and covered_now(id) == ["false", "true"]
   })
 }
 
@@ -1450,7 +1473,29 @@ test "an added step puts an allocated order on a standing notice, and spares a d
     expect notice(id) == [allocated] and offers(allocated) == [] and covered_again(id) == [false]
     expect listed(staff().get("/suspensions/{id}/customers")) == [trail.noor.id]
     expect rescind(id).status() == 200
-    expect covered_again(id) == [true] and offers(allocated) == [trail.batch]
+    expect covered_again(id) == [true] and covered_now(id) == ["true"]
+    expect offers(allocated) == [trail.batch]
+  })
+}
+
+test "a line keeps its steps, and also says whether its order is covered now" {
+  with_server(() => {
+    trail = begin_trail()
+    (order, steps) = (trail.allocated(), steps_of(trail.batch))
+    id = trail.store.suspend_from(4)
+    expect notice(id) == [order]
+    expect add_steps(staff(), trail.batch, [during("storage", add_premises("Yard"), 6, 6)]).status()
+      == 200
+    expect rescind(id).status() == 200
+    expect covered_again(id) == [true] and covered_now(id) == ["false"]
+
+    if each(false, true) {
+      expect allocate(order, enter_batch(trail.sam, "L2", steps).int_at("id")).status() == 200
+      expect covered_now(id) == ["true"]
+    }
+
+    expect staff().post("/orders/{order}/cancel", "").status() == 200
+    expect covered_again(id) == [true] and covered_now(id) == ["null"]
   })
 }
 
@@ -1897,6 +1942,9 @@ fn Model.check_notices(self) {
       expect page.int_at("items.{at}.customer_id") == @customers[order.customer].id
       expect page.int_at("items.{at}.batch_id") == @batches[batch].id
       expect page.json_at("items.{at}.is_covered_again") == "{@is_covered(order)}"
+      present = @orders.first_where(other => other.id == order.id) else panic("no order is deleted")
+      expect page.json_at("items.{at}.is_covered_now")
+        == json.encode(present.batch.map(_ => @is_covered(@as_judged(present))))
     }
 
     to_notify =

@@ -225,26 +225,31 @@ fn notice_of(staff: Staff<Text>, edit tx: Tx, id: Int) -> sql.Rows<Notices> {
 
 data EntryRow is Row { judged: Judged, customer_id: Int, batch_reference: Text }
 
-data Entry is Json {
+data Entry {
   order_id: Int,
   customer_id: Int,
   batch_id: Int,
   batch_reference: Text,
   is_covered_again: Bool,  // A lifted suspension or a new certificate can make this true.
+  is_covered_now: Bool?,   // What the order's report says, if it still has a batch.
 }
+
+Entry is Json { writes_null = true }
 
 fn list_entries(staff: Staff<Text>, edit tx: Tx, id: Int, paging: Paging) -> Page<Entry> {
   notice = notice_of(staff, edit tx, id)
-  all_batches = access.batches_for_staff(staff)
+  (caller, all_batches) = (access.for_any_customer(staff), access.batches_for_staff(staff))
   rows: sql.Rows<EntryRow> = """
     select notice.*, customer_order.customer_id, batch.reference as batch_reference
     from {notice}
-      join {access.orders(access.for_any_customer(staff))} on customer_order.id = notice.order_id
+      join {access.orders(caller)} on customer_order.id = notice.order_id
       join {all_batches} on batch.id = notice.batch_id
     """
   page = tx.page<EntryRow>(rows, "order_id", paging.page())
 
-  handled = batches.load(edit tx, all_batches, page.items.map(row => row.judged.batch_id))
+  present = load_judged(caller, edit tx, page.items.map(row => row.judged.order_id))
+  batch_ids = page.items.map(row => row.judged.batch_id) + present.map(order => order.batch_id)
+  handled = batches.load(edit tx, all_batches, batch_ids)
   current = register.load_for(edit tx, handled)
   entries = page.items.map(row => Entry {
     order_id: row.judged.order_id,
@@ -252,6 +257,9 @@ fn list_entries(staff: Staff<Text>, edit tx: Tx, id: Int, paging: Paging) -> Pag
     batch_id: row.judged.batch_id,
     batch_reference: row.batch_reference,
     is_covered_again: is_covered(current, row.judged, handled),
+    is_covered_now: present
+      .first_where(order => order.order_id == row.judged.order_id)
+      .map(order => is_covered(current, order, handled)),
   })
 
   Page { items: entries, next: page.next }
