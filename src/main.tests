@@ -1499,6 +1499,49 @@ test "a line keeps its steps, and also says whether its order is covered now" {
   })
 }
 
+test "a step that races a suspension, an allocation and a delivery leaves no order off the notice" {
+  set_time_limit(5m)
+  with_server(() => {
+    trail = begin_trail()
+    (held, leaving, late) = (trail.allocated(), trail.allocated(), place_order(trail.noor))
+    replies = simulate(only: [], () => {
+      tasks.map_index(4, i => match i {
+        0 => add_steps(trail.sam.client, trail.batch, [trail.shop.storage(5, 6)])
+        1 => suspend_from(trail.shop.certificate)
+        2 => allocate(late, trail.batch)
+        else => deliver_on(leaving, november(5))
+      })
+    })
+
+    expect replies[0].status() == 200
+    expect replies[2..].all(reply => reply.status() == 200 or conflict(reply) == "not_covered")
+
+    // Only a delivery that came before the step is spared.
+    affected = [held, leaving, late].filter(order => {
+      report_on(order).status() == 200 and report_on(order).int_at("steps.size") == 3
+    })
+
+    expect affected.has(held) and affected.has(late) == (replies[2].status() == 200)
+    expect notice(replies[1].int_at("id")) == affected
+  })
+}
+
+test "two requests at once both add their steps, unless they'd pass the limit between them" {
+  with_server(() => {
+    (trail, count) = (begin_trail(), each(49, 50))
+    (by, sites) = ([trail.sam.client, staff()], [trail.store, trail.shop])
+    statuses = simulate(only: [], () => {
+      tasks.map_index(
+        2,
+        i => add_steps(by[i], trail.batch, List.filled(count, sites[i].storage(6, 6))).status(),
+      )
+    })
+
+    expect statuses.sorted() == if count == 49 { [200, 200] } else { [200, 400] }
+    expect steps_of(trail.batch).size == if count == 49 { 100 } else { 52 }
+  })
+}
+
 // Order 1 is delivered, order 2 is allocated, and order 3 is open. A suspension that has been
 // rescinded lists the first two.
 fn with_old_orders(scene: fn()) {
@@ -1557,6 +1600,7 @@ test "an upgrade counts the steps that each order and each line had, and leaves 
 // list. Bodies, premises, customers and the rest are known by their positions.
 
 type Few = Int where 0 <= it <= 1
+type Place = Int where 0 <= it <= 2
 type Pick = Int where 0 <= it <= 11
 type Early = Int where 1 <= it <= 6
 
@@ -1575,10 +1619,13 @@ table Number    | typed: Text | serial: Int {
   other         | "C-2"       | 2
 }
 
+// It begins this many days after the batch's last step did, which may leave a gap.
+data Added { is_cutting: Bool, premises: Place, delay: Place, more_days: Place }
+
 type Action =
   | certify(
     body: Few,
-    premises: Few,
+    premises: Place,
     number: Number,
     from: Early,
     to: Early,
@@ -1587,6 +1634,7 @@ type Action =
   )
   | verify(certificate: Pick)
   | reject(certificate: Pick)
+  | add_step(batch: Pick, step: Added)
   | sell_out(batch: Pick)
   | withdraw(batch: Pick)
   | accept(customer: Few, first_body: Bool, second_body: Bool)
@@ -1788,6 +1836,26 @@ fn Model.act(edit self, action: Action) {
       may = not @certificates[at].is_verified and not @suspensions.any(s => s.recorded_on.id == id)
       if is_done(staff().delete("/certificates/{id}"), may, 204) { @certificates.remove(at) }
     }
+    :add_step(pick, added) => {
+      at = pick % @batches.size
+      batch = @batches[at]
+      first = batch.steps[batch.steps.size - 1].days[0] + added.delay
+      step = ModelStep {
+        activity: if added.is_cutting { "cutting" } else { "storage" },
+        premises: added.premises,
+        days: days_between(first, first + added.more_days),
+      }
+
+      // No date in these tests is after the 31st.
+      if step.days.has(32) { return }
+      reply = add_steps(@supplier.client, batch.id, [@as_entered(step)])
+      follows_on = batch.steps.any(other => other.days.has(first) or other.days.has(first - 1))
+      if not batch.is_withdrawn and not follows_on {
+        expect refused_field(reply) == "steps"
+      } else if is_done(reply, not batch.is_withdrawn) {
+        @batches[at].steps.push(step)
+      }
+    }
     :sell_out(pick) => {
       edit batch = @batches[pick % @batches.size]
       reply = @supplier.client.post("/batches/{batch.id}/sell-out", "")
@@ -1886,7 +1954,7 @@ fn Model.add_batch(edit self, meat: Str, steps: [(Str, Int, Int, Int)]) {
 fn busy_model() -> Model {
   var model = Model {
     bodies: [add_body("HMC"), add_body("HFA")],
-    premises: [add_premises("Abattoir"), add_premises("Cold store")],
+    premises: [add_premises("Abattoir"), add_premises("Cold store"), add_premises("Shop")],
     supplier: add_party("sam", :supplier),
     customers: [add_party("ann", :customer), add_party("bo", :customer)],
   }
@@ -2151,6 +2219,37 @@ test "a delivery goes by its day, as in the model" (days: [Early; 10], suspended
   })
 }
 
+// The shop's certificate is verified late, so a step there leaves no coverage to lose until then.
+// Each turn is for one of the first three batches, and one of its two orders.
+test "notices follow added steps, as in the model" (
+  shop_suspended_from: Early,
+  turns: [(Place, Added, Few, Pick, Suspended); 3],
+  rescinded: Pick,
+) {
+  set_time_limit(5m)
+  with_server(() => {
+    var model = busy_model()
+    var actions: List<Action> = [
+      :certify(0, 2, :usual, 1, 6, :everything, false),
+      :suspend(6, shop_suspended_from, none, false),
+    ]
+    for (batch, step, customer, day, new) in turns {
+      actions.push(:add_step(batch, step))
+      actions.push(:deliver(batch * 2 + customer, day))
+      actions.push(:suspend(new.certificate, new.from, new.to, new.entry_only))
+    }
+
+    actions.extend([:verify(6), :add_step(4, turns[0].1), :rescind(rescinded)])
+    for action in actions {
+      model.act(action)
+      model.check_notices()
+    }
+
+    model.check_offers()
+    model.check_orders()
+  })
+}
+
 // ## Secrets
 // Ids are given out in turn, so a gap shows that someone has added a row. Both worlds add one, and
 // what's in it is the secret.
@@ -2182,7 +2281,27 @@ test "no other business can tell what a caterer has ordered, or been given" {
     )
 
     _ = suspend(shop.certificate, 4)
+
+    // If Ann's order has this batch, that puts it on the notice along with Bo's.
+    expect add_steps(shop.sam.client, common, [handled("storage", shop.plant, 3, 4)]).status()
+      == 200
     worlds.also_get(["/orders?limit=1", "/orders?batch_id={common}", "/orders?status=allocated"])
+  })
+}
+
+// In one world the batch has no orders at all.
+test "a supplier who adds steps can't tell whether that put an order on a notice" {
+  set_time_limit(5m)
+  two_worlds.run(with_server, worlds => {
+    trail = begin_trail()
+    (order, _) = (place_order(trail.noor), trail.shop.suspend_from(1))
+    _ = worlds.secretly(
+      owner: trail.noor.client,
+      outsiders: [trail.sam.client],
+      () => allocate(order, trail.batch),
+    )
+
+    expect add_steps(trail.sam.client, trail.batch, [trail.shop.storage(6, 6)]).status() == 200
   })
 }
 
@@ -2199,7 +2318,9 @@ test "no other business can tell what a caterer's contact details are" {
       () => set_contact(shop.ann.client, shop.ann.id, "ann@example.org"),
     )
 
-    _ = (suspend(shop.certificate, 1), staff().post("/batches/{batch}/withdraw", ""))
+    _ = suspend(shop.certificate, 1)
+    _ = add_steps(shop.sam.client, batch, [handled("storage", shop.plant, 3, 4)])
+    _ = staff().post("/batches/{batch}/withdraw", "")
   })
 }
 
