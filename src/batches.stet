@@ -123,13 +123,16 @@ fn check_steps(edit tx: Tx, earlier: [Step], added: [Step]) {
   }
 
   whole = Steps.of(earlier + added) else fail fields.invalid("steps", "must have at most 100 steps")
-  if handling.fault(whole.map(step => step.to_check())) is some(fault) {
-    fail fields.invalid("steps", "{fault.reason}")
-  }
+  if fault_in(whole) is some(fault) { fail fields.invalid("steps", "{fault.reason}") }
 
   directory.check_premises(edit tx, "steps", added.map(step => step.premises_id))
 }
 
+fn fault_in(steps: [Step]) -> handling.Fault? { handling.fault(steps.map(step => step.to_check())) }
+
+pub spec fn is_whole_story(steps: [Step]) -> Bool { steps.size <= 100 and fault_in(steps) is none }
+
+// Every step is saved here, so that main.stet can have a rule about them all.
 fn save_steps(
   edit tx: Tx,
   batches: sql.Writable<Batches, sql.Everyone>,
@@ -167,6 +170,9 @@ data Addition is Json { steps: AddedSteps }
 fn add_steps(caller: SupplierOrStaff, edit tx: Tx, id: Int, new: Addition) -> Batch {
   claim if succeeds { notices.follow_batch(batch_id: id) returned _ }
   claim before notices.follow_batch { save_steps(batch_id: id) returned _ }
+  claim before save_steps(_, _, _, earlier, _) {
+    any find(_, _, asked) returned some(found) { asked == id and earlier == found.steps }
+  }
 
   register.lock_to_change(edit tx)
   batches = access.batches(caller)

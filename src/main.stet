@@ -43,6 +43,13 @@ claim never uses access.acceptances_to_change except [access.acceptances, custom
 // Only these give a batch steps. A new one has no orders, and `add_steps` claims to do the same.
 claim never uses access.steps_to_add except [batches.add_batch, batches.add_steps]
 
+// No route saves steps unless the batch's whole list then passes the check on a new batch.
+claim before batches.save_steps(_, _, _, earlier, added) inside db.change {
+  batches.is_whole_story(earlier + added)
+}
+
+claim never uses access.steps_to_add except [batches.save_steps]
+
 // Only one route lets a customer write to their own account.
 claim never uses access.customers_to_change except [access.customers, customers.set_contact]
 
