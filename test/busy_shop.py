@@ -95,6 +95,14 @@ class Shop:
         batch = {"reference": f"{meat} {periods[0][0]}", "meat": meat, "steps": steps}
         return call("POST", "/batches", batch, token=self.supplier_token)["id"]
 
+    def add_storage(self, batch, periods, **options):
+        steps = [
+            {"activity": "storage", "premises_id": self.plant, "first_day": first, "last_day": last}
+            for first, last in periods
+        ]
+        return call("POST", f"/batches/{batch}/steps", {"steps": steps},
+                    token=self.supplier_token, **options)
+
     def order(self, meat):
         return call("POST", f"/customers/{self.customer}/orders", {"meat": meat})["id"]
 
@@ -174,10 +182,11 @@ def race(shop, when):
 @contextmanager
 def trading(shop):
     """Has two of the staff take, allocate and deliver orders without a pause, on the other copy,
-    while another caterer keeps changing the bodies that their allocated order goes by."""
+    while another caterer keeps changing the bodies that their allocated order goes by, and the
+    supplier keeps adding steps to the batches that a notice would come to last."""
     is_closing = threading.Event()
     caterer = call("POST", "/accounts", {"name": "Bo", "role": "customer"})["id"]
-    bodies = [shop.body, call("POST", "/bodies", {"name": "HFA"})["id"]]
+    bodies = [shop.body, call("POST", "/bodies", {"name": f"HFA {shop.body}"})["id"]]
     call("PUT", f"/customers/{caterer}/bodies", {"body_ids": bodies})
     pending = call("POST", f"/customers/{caterer}/orders", {"meat": "beef"})["id"]
     call("PUT", f"/orders/{pending}/batch", {"batch_id": shop.add_batch("beef", [(day(0), day(0))])})
@@ -194,9 +203,18 @@ def trading(shop):
             for count in (1, 2):
                 call("PUT", f"/customers/{caterer}/bodies", {"body_ids": bodies[:count]}, copy=1)
 
-    with ThreadPoolExecutor(3) as pool:
+    def add_steps():
+        latest = sql(f"""
+            select id, last_day from batch join step on batch_id = id and position = 1
+            where supplier_id = {shop.supplier} and status = 'sold_out' order by id desc limit 500""")
+        for batch, when in [row.split("|") for row in latest.split()] * 98:
+            if is_closing.is_set():
+                return
+            shop.add_storage(batch, [(when, when)], copy=1)
+
+    with ThreadPoolExecutor(4) as pool:
         traders = [pool.submit(trade, day(number)) for number in (2000, 2001)]
-        traders.append(pool.submit(change_bodies))
+        traders += [pool.submit(change_bodies), pool.submit(add_steps)]
         try:
             yield
         finally:
@@ -248,6 +266,31 @@ def many_allocated(shop):
     assert notice_size(suspension) == 0
     shop.accept([shop.body], token=token)
     assert notice_size(suspension) == orders
+
+
+def many_on_one_batch(shop):
+    """The most steps that a batch can gain put all of its allocated orders on a notice, while the
+    shop goes on trading."""
+    orders = 10_000
+    batch = shop.add_batch("lamb", [(day(100), day(100))])
+    sql(f"""
+        alter table customer_order disable trigger order_is_added_filled;
+        insert into customer_order
+          (customer_id, meat, details, status, batch_id, accepted_body_ids, step_count)
+        select {shop.customer}, 'lamb', '', 'allocated', {batch}, array[{shop.body}], 1
+        from generate_series(1, {orders});
+        alter table customer_order enable trigger order_is_added_filled;
+        analyze customer_order""")
+    suspension = shop.suspend(day(199), day(199))
+    with trading(shop):
+        grown = shop.add_storage(batch, [(day(n), day(n)) for n in range(101, 200)])
+    assert len(grown["steps"]) == 100 and notice_size(suspension) == orders
+
+    path = f"/suspensions/{suspension}/notice"
+    first = call("GET", path)["items"][0]["order_id"]
+    call("POST", f"/orders/{first}/deliver", {"day": day(198)})
+    assert len(call("GET", f"/orders/{first}/coverage")["steps"]) == 99
+    assert [line["is_covered_now"] for line in call("GET", path)["items"]] == [True] + [False] * 99
 
 
 def many_withdrawals(shop):
@@ -313,6 +356,7 @@ def main():
         long_notice_while_trading(Shop("Pennine"))
         many_later_suspensions(Shop("Aire"))
         many_allocated(Shop("Calder"))
+        many_on_one_batch(Shop("Swale"))
         many_withdrawals(Shop("Nidd"))
         piles_of_rows(Shop("Wharfe"))
     finally:
