@@ -146,7 +146,8 @@ fn save_steps(
     step: added[at],
   })
 
-  _ = tx.insert_all(access.steps_to_add(batches), rows)
+  // Without the id, the database would read every batch that the caller can reach.
+  _ = tx.insert_all(access.steps_to_add(batches.where("id = {batch_id}")), rows)
 }
 
 fn add_batch(supplier: Supplier, edit tx: Tx, new: NewBatch) -> Created<Batch> {
