@@ -94,11 +94,20 @@ pub data Judged is Row {
 
 // The part of its batch's handling that the order goes by.
 pub fn Judged.part_of(self, batch: Batch) -> coverage.Batch {
+  // The claims about notices call this too, so they'd miss a slip in it.
+  claim if @step_count is none and @delivered_on is none { result == batch.to_check() }
+  claim if @step_count is some(count) {
+    result == batch.to_check().up_to(count, @delivered_on.map(day => day.day_number()))
+  }
+
   batch.up_to(@step_count else batch.steps.size, @delivered_on)
 }
 
 // The same judgment, which no step that's added later can alter.
 pub fn Judged.frozen(self, batch: Batch) -> Judged {
+  claim if @step_count is none { result.step_count == batch.steps.size } else { result == self }
+  claim Judged { ..result, step_count: @step_count } == self
+
   Judged { ..copy self, step_count: @step_count else batch.steps.size }
 }
 
