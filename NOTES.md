@@ -50,4 +50,4 @@
 - Allocations, deliveries and changes of bodies wait while a suspension, a lift, a rescind, a verification or added steps are being saved, and those wait for each other.
 - A customer or staff may change that customer's contact details, which may be blank, and have at most 2,000 characters. Every list shows the latest.
 - The service sends no messages. Staff contact the customers on a notice.
-- Ids are given out in turn, so a business can tell from the gaps how many orders or batches the others have. Rule 6 is about what's in them.
+- Ids are given out in turn, so a business can tell from the gaps how many orders or batches the others have. Adding steps takes longer if the batch has many allocated orders. Rules 6 and 10 are about what's in the rows and the replies.
