@@ -2,7 +2,7 @@
 
 ## Open questions about the spec
 
-- **Should a step be taken if it began before the batch's last one?** It gets 400, since the whole list has to be in the order that the steps began. So once storage from the 10th has been added, cutting on the 8th can't be recorded, and is never checked. The only remedy is to withdraw the batch and enter it again, as it is for a step that was added by mistake.
+- **Should an order that was delivered on a mistaken step be corrected too?** It isn't, by rules 5 and 9: it keeps the step that was taken back, and doesn't gain the one that replaces it. So if the slip named other certified premises, a suspension there lists the order, and one where the meat really was doesn't.
 
 ## Rules that must always hold
 
@@ -16,6 +16,9 @@
 8. If suspensions have left an order uncovered, by the steps and bodies that it goes by, it's on the notice of the one to blame.
 9. No day after my delivery, and no step added since, ever counts against my order.
 10. A supplier who adds steps learns nothing about the batch's orders.
+11. A step that has been taken back never keeps a batch from being offered.
+12. A batch always begins with its slaughter, and accounts for every day from its first to its last.
+13. Only staff can take a step back, and a request takes only the step that it names.
 
 ## Other rules
 
@@ -25,11 +28,13 @@
 - A batch has one slaughter, which comes first, and at most 100 steps, in the order that they began. Steps may overlap.
 - A batch's steps have to account for every day from the first to the last. There's no step for transport, so days on the road belong to the step before or after. Nothing is known about a batch after its last step.
 - A batch's supplier or staff may add steps after its others, certified or not, unless it's withdrawn. The whole list has to pass the rules for a new batch, or none is added. A step never changes, so a longer stay is another step. The supplier sees those that staff add.
+- Staff may take back a batch's last step, whoever entered it, and whatever orders have the batch. It's refused with 404, or as `withdrawn`, `not_last` or `only_step`, in that order. A sold-out batch stays sold out. The next step to be added takes the number that was freed, and only those that are left count toward the 100.
+- A step that's been taken back still counts for the delivered orders and the notices' lines that went by it, and for nothing else. So a later suspension at its premises may list such an order.
 - Nobody checks a supplier's steps. They may name any premises, and a batch with only a slaughter is offered.
 - A supplier may store any number of batches. A list of offers has to read past every uncovered one that's still available, so 30,000 with 100 steps each make it take 8 s, and many more would make it fail until staff withdrew them.
 - A batch is offered until it's sold out or withdrawn. Quantities aren't tracked, so any number of orders may have it.
 - A sold-out batch may still be delivered to the orders that have it. A withdrawn one may not.
-- To correct a batch, its supplier withdraws it and enters it again. That makes no notice, and the new batch isn't linked to the old one's orders. Those are listed in `GET /withdrawals` for as long as they have the old batch, and their coverage and notices still go by its steps.
+- To correct a batch's reference, meat or slaughter, its supplier withdraws it and enters it again. That makes no notice, and the new batch isn't linked to the old one's orders. Those are listed in `GET /withdrawals` for as long as they have the old batch, and their coverage and notices still go by its steps.
 - A supplier can't use one reference for two batches, unless the first is withdrawn.
 - In a name, an address, a reference or a certificate's number, any run of spaces or line breaks is saved as one space, and invisible characters around words are dropped. Two that differ only in those, or in how an accent was typed, are the same. One that was stored with such a spelling keeps it, and doesn't match a new one.
 - An order is for one meat, and has one batch, which staff may swap until it's delivered.
@@ -45,9 +50,9 @@
 - When it's recorded, a suspension has to include at least one day of an entry that it reaches, verified or not.
 - A notice covers allocated and delivered orders. It leaves out one that had already lost its coverage, or that another certificate still covers.
 - Nothing is taken off a notice. Each line keeps the batch, the steps and the bodies that it was first judged by, and `is_covered_again` goes by those. `is_covered_now` is what the order's report says now, with whatever batch it has, or null if it has none.
-- An uncovered order owes its loss to the first standing suspension that, with those before it, leaves it uncovered. When a lift, a rescind, a newly verified certificate, a change of bodies or an added step leaves it owing that to another suspension, the order is added to that one's notice, and stays on the first. If it would be uncovered with no suspension at all, it's added to none, until something else leaves it owing that to one.
+- An uncovered order owes its loss to the first standing suspension that, with those before it, leaves it uncovered. When a lift, a rescind, a newly verified certificate, a change of bodies, or a step that's added or taken back leaves it owing that to another suspension, the order is added to that one's notice, and stays on the first. If it would be uncovered with no suspension at all, it's added to none, until something else leaves it owing that to one.
 - A suspension keeps its list of customers, even once it's rescinded or their orders are covered again. Only the notice's lines tell them apart.
-- Allocations, deliveries and changes of bodies wait while a suspension, a lift, a rescind, a verification or added steps are being saved, and those wait for each other.
+- Allocations, deliveries and changes of bodies wait while a suspension, a lift, a rescind, a verification or a change to a batch's steps is being saved, and those wait for each other.
 - A customer or staff may change that customer's contact details, which may be blank, and have at most 2,000 characters. Every list shows the latest.
 - The service sends no messages. Staff contact the customers on a notice.
 - Ids are given out in turn, so a business can tell from the gaps how many orders or batches the others have. Adding steps takes longer if the batch has many allocated orders. Rules 6 and 10 are about what's in the rows and the replies.
