@@ -502,5 +502,52 @@ pub Migrations is db.Schema {
         end $$
         """,
     ),
+    // A delivered order or a line may go by a step that's deleted, so the database moves it here.
+    // Its turn is how many its batch had lost before it. An older build would judge those orders by
+    // other steps, so it mustn't start again.
+    db.step(
+      "create_taken_back_step",
+      """
+        create table taken_back_step (
+          batch_id bigint not null references batch,
+          turn int not null,
+          position int not null,
+          activity text not null,
+          premises_id bigint not null references premises,
+          first_day date not null,
+          last_day date not null,
+          primary key (batch_id, turn));
+        create index taken_back_by_premises on taken_back_step (premises_id, last_day);
+        create function keep_taken_back_step() returns trigger language plpgsql as $$
+        declare broken text;
+        begin
+          if old.position = 0
+          then broken = 'batch_keeps_its_slaughter';
+          elsif exists (select 1 from batch where id = old.batch_id and status = 'withdrawn')
+          then broken = 'withdrawn_batch_loses_no_step';
+          elsif exists (select 1 from step where batch_id = old.batch_id and position > old.position)
+          then broken = 'steps_are_taken_from_the_end';
+          else
+            insert into taken_back_step
+            select old.batch_id, count(*), old.position, old.activity, old.premises_id,
+              old.first_day, old.last_day
+            from taken_back_step where batch_id = old.batch_id;
+            return old;
+          end if;
+          raise '% would be broken', broken using errcode = '23R01', constraint = broken;
+        end $$;
+        create trigger step_is_taken_back before delete on step
+          for each row execute function keep_taken_back_step();
+        create function refuse_made_up_step() returns trigger language plpgsql as $$
+        begin
+          raise 'only deleting a step adds one' using errcode = '23R01', constraint = 'taken_back_step_was_a_step';
+        end $$;
+        create trigger step_is_made_up before insert on taken_back_step
+          for each row when (pg_trigger_depth() = 0) execute function refuse_made_up_step()
+        """,
+    ).block_rollback(),
+    db_rules.on_update("taken_back_step_is_final", "taken_back_step", "false"),
+    db_rules.on_delete("taken_back_step_is_kept", "taken_back_step", "false"),
+    db_rules.drop("step_is_kept"),
   ]
 }

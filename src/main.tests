@@ -238,7 +238,7 @@ test "a supplier enters a batch, which only they and staff can reach" {
     expect tariq.client.post("/batches/{id}/withdraw", "").status() == 404
     expect enter_batch(add_party("ann", :customer), "L1", steps).status() == 403
     expect rule_against("update step set last_day = first_day") == "step_is_final"
-    expect rule_against("delete from step") == "step_is_kept"
+    expect rule_against("delete from step") == "batch_keeps_its_slaughter"
   })
 }
 
@@ -548,6 +548,34 @@ test "the database adds a step only after the others, and not to a withdrawn bat
     expect rule_against_step_at(2) is none
     _ = staff().post("/batches/{batch}/withdraw", "")
     expect rule_against_step_at(3) == "withdrawn_batch_gains_no_step"
+  })
+}
+
+fn rule_against_deleting_step(position: Int) -> Text? {
+  rule_against("delete from step where position = {position}")
+}
+
+test "the database lets only the last step go, and keeps it for the orders that went by it" {
+  with_server(() => {
+    batch = open_shop().add_batch(1, 2)
+    expect rule_against_step_at(2) is none
+    expect rule_against_deleting_step(1) == "steps_are_taken_from_the_end"
+    expect [2, 1].all(position => rule_against_deleting_step(position) is none)
+    expect rule_against_deleting_step(0) == "batch_keeps_its_slaughter"
+    expect test_db.rows("select turn, position, activity from taken_back_step order by turn")
+      == [["0", "2", "cutting"], ["1", "1", "storage"]]
+
+    expect rule_against("update taken_back_step set position = 1") == "taken_back_step_is_final"
+    expect rule_against("delete from taken_back_step") == "taken_back_step_is_kept"
+    expect rule_against("""
+        insert into taken_back_step
+        select batch_id, 2, 1, 'cutting', premises_id, first_day, last_day from step
+        """)
+      == "taken_back_step_was_a_step"
+
+    expect add_steps(staff(), batch, [handled("storage", 1, 2, 2)]).status() == 200
+    _ = staff().post("/batches/{batch}/withdraw", "")
+    expect rule_against_deleting_step(1) == "withdrawn_batch_loses_no_step"
   })
 }
 
