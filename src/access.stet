@@ -257,6 +257,14 @@ pub fn steps_to_add(
   Steps.rows().restrict_to("batch_id in (select id from {rows})")
 }
 
+// Only the database adds to these, as a step is deleted.
+pub type TakenBackSteps {}
+TakenBackSteps is tables.Shared { name = "taken_back_step" }
+
+pub fn taken_back_from(rows: sql.Rows<Batches>) -> sql.Rows<TakenBackSteps> {
+  TakenBackSteps.rows().where("batch_id in (select id from {rows})").read_only()
+}
+
 // ## Customers
 // Staff act for any customer, and a customer only for themselves.
 

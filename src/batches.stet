@@ -32,14 +32,21 @@ pub Status is Json, Row
 
 pub data Step is Json, Row { activity: Activity, premises_id: Int, first_day: Day, last_day: Day }
 
-pub data Batch is Json {
+// Its position is how many steps came before it.
+pub data TakenBack is Row { position: Size, step: Step }
+
+pub data Batch {
   id: Id<Batches>,
   supplier_id: Int,
   reference: Text,
   meat: Meat,
   status: Status,
   steps: List<Step>,
+  taken_back: List<TakenBack> = [],  // In turn. A delivered order or a line may still go by these.
 }
+
+pub Batch is Json { skip taken_back }
+pub Batch is row_ids.Searchable
 
 pub fn Step.to_check(self) -> coverage.Step {
   coverage.Step {
@@ -66,6 +73,18 @@ pub fn Batch.up_to(self, step_count: Size, delivered_on: Date?) -> coverage.Batc
   @to_check().up_to(step_count, delivered_on.map(day => day.day_number()))
 }
 
+// The batch as it last was while only that many steps had been taken back. Until then it had only
+// gained steps, so an order or a line from that time goes by the first of these.
+pub fn Batch.rewound(self, taken_back_count: Size) -> Batch {
+  var steps = copy @steps
+  for gone in reverse @taken_back[taken_back_count..] {
+    steps.truncate(gone.position)
+    steps.push(gone.step)
+  }
+
+  Batch { ..self, steps, taken_back: @taken_back[..taken_back_count] }
+}
+
 data BatchRow is Row {
   id: Id<Batches>,
   supplier_id: Int,
@@ -75,6 +94,7 @@ data BatchRow is Row {
 }
 
 data StepRow is Row { batch_id: Int, position: Int, step: Step }
+data TakenBackRow is Row { batch_id: Int, gone: TakenBack }
 
 // Returns those of `rows` that have one of the ids, oldest first.
 pub fn load(edit tx: Tx, rows: sql.Rows<Batches>, ids: [Int]) -> List<Batch> {
@@ -86,6 +106,14 @@ pub fn load(edit tx: Tx, rows: sql.Rows<Batches>, ids: [Int]) -> List<Batch> {
     steps_by_batch.get_or_insert(row.batch_id, []).push(row.step)
   }
 
+  taken_back = tx.all<TakenBackRow>(
+    "select * from {access.taken_back_from(rows)} where batch_id = any({ids}) order by turn"
+  )
+  var taken_back_by_batch = Map<Int, List<TakenBack>>()
+  for row in taken_back {
+    taken_back_by_batch.get_or_insert(row.batch_id, []).push(row.gone)
+  }
+
   tx.all<BatchRow>("select * from {rows} where id = any({ids}) order by id").map(row => Batch {
     id: row.id,
     supplier_id: row.supplier_id,
@@ -93,6 +121,7 @@ pub fn load(edit tx: Tx, rows: sql.Rows<Batches>, ids: [Int]) -> List<Batch> {
     meat: row.meat,
     status: row.status,
     steps: steps_by_batch.get(row.id.value) else panic("a batch is saved with its steps"),
+    taken_back: taken_back_by_batch.get(row.id.value) else [],
   })
 }
 

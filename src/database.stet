@@ -549,5 +549,33 @@ pub Migrations is db.Schema {
     db_rules.on_update("taken_back_step_is_final", "taken_back_step", "false"),
     db_rules.on_delete("taken_back_step_is_kept", "taken_back_step", "false"),
     db_rules.drop("step_is_kept"),
+    // A count of steps no longer says which ones a batch had, without a count of those that it had
+    // lost by then. No batch has lost any so far.
+    db.step(
+      "add_taken_back_counts",
+      """
+        alter table customer_order add column taken_back_count int not null default 0;
+        alter table notice add column taken_back_count int not null default 0;
+        create or replace function check_step_count() returns trigger language plpgsql as $$
+        begin
+          if new.step_count <> (select count(*) from step where batch_id = new.batch_id)
+            or new.taken_back_count <> (select count(*) from taken_back_step where batch_id = new.batch_id)
+          then
+            raise 'that batch has other steps' using errcode = '23R01', constraint = 'order_gets_every_step';
+          end if;
+          return null;
+        end $$;
+        create or replace trigger steps_are_counted
+          after insert or update of status, batch_id, accepted_body_ids, step_count, taken_back_count
+          on customer_order for each row when (new.batch_id is not null)
+          execute function check_step_count();
+        create or replace trigger order_is_filled after update on customer_order for each row
+          when (new.batch_id is not null
+            and (new.status, new.batch_id, new.accepted_body_ids, new.step_count, new.taken_back_count)
+            is distinct from
+              (old.status, old.batch_id, old.accepted_body_ids, old.step_count, old.taken_back_count))
+          execute function check_filled_order()
+        """,
+    ),
   ]
 }

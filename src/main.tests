@@ -584,7 +584,8 @@ fn rule_against_allocating(order: Int, batch: Int, body_ids: [Int]) -> Text? {
   rule_against("""
     update customer_order
     set status = 'allocated', batch_id = {batch}, accepted_body_ids = {body_ids}::int8[],
-      step_count = (select count(*) from step where batch_id = {batch})
+      step_count = (select count(*) from step where batch_id = {batch}),
+      taken_back_count = (select count(*) from taken_back_step where batch_id = {batch})
     where id = {order}
     """)
 }
@@ -1620,6 +1621,78 @@ test "an upgrade counts the steps that each order and each line had, and leaves 
       == "closed_order_is_final"
     expect rule_against("update notice set step_count = 1") == "notice_is_final"
     expect deliver_on(2, november(5)).status() == 200
+  })
+}
+
+// ## Taking a step back
+// These go on from the same trail.
+
+fn Trail.add(self, step: Handled) { expect add_steps(staff(), @batch, [step]).status() == 200 }
+
+fn Trail.take_back(self, number: Int) { expect rule_against_deleting_step(number - 1) is none }
+
+fn reported_steps(report: Reply) -> List<Handled> {
+  List.filled_by(
+    report.int_at("steps.size"),
+    at => json.decode<Handled>(report.json_at("steps.{at}.step")),
+  )
+}
+
+test "each delivery keeps the steps that it went by, whatever takes their place" {
+  with_server(() => {
+    trail = begin_trail()
+    (start, store, shop) = (steps_of(trail.batch), trail.store, trail.shop)
+    trail.add(shop.storage(6, 9))
+    at_shop = trail.delivered(8)
+    trail.take_back(3)
+    early = trail.delivered(5)
+    trail.add(store.storage(6, 8))
+    at_store = trail.delivered(8)
+    for number in [3, 2] { trail.take_back(number) }
+
+    expect [at_shop, early, at_store].map(order => reported_steps(report_on(order)))
+      == [start + [shop.storage(6, 8)], start, start + [store.storage(6, 8)]]
+    expect [at_shop, early, at_store].all(order => report_on(order).json_at("is_covered") == "true")
+
+    // The batch is now neither at those premises nor anywhere on those days.
+    expect notice(shop.suspend_from(7)) == [at_shop] and notice(store.suspend_from(7)) == [at_store]
+    expect notice(store.suspend_from(5)) == [early]
+    expect offers(early) == [trail.batch]
+  })
+}
+
+test "a line keeps a step that's taken back, and says that its order is covered now" {
+  with_server(() => {
+    trail = begin_trail()
+    (order, id) = (trail.allocated(), trail.shop.suspend_from(1))
+    trail.add(trail.shop.storage(6, 6))
+    trail.take_back(3)
+    if each(false, true) { trail.add(trail.store.storage(6, 6)) }
+    expect notice(id) == [order] and covered_again(id) == [false] and covered_now(id) == ["true"]
+    expect rescind(id).status() == 200
+    expect covered_again(id) == [true]
+  })
+}
+
+test "the database checks an order again if its batch has as many steps, but other ones" {
+  with_server(() => {
+    trail = begin_trail()
+    order = trail.allocated()
+    trail.take_back(2)
+    trail.add(trail.shop.storage(2, 5))
+    expect rule_against_delivering(order, november(5)) == "order_gets_every_step"
+    _ = trail.shop.suspend_from(1)
+    expect rule_against("update customer_order set taken_back_count = 1")
+      == "order_gets_covered_batch"
+  })
+}
+
+test "an order or a line from before the upgrade keeps a step that's taken back" {
+  with_old_orders(() => {
+    expect rule_against_deleting_step(1) is none
+    expect [1, 2].map(order => report_on(order).int_at("steps.size")) == [2, 1]
+    expect notice(Site { id: 2, certificate: 2 }.suspend_from(5)) == [1]
+    expect covered_again(1) == [false, false] and covered_now(1) == ["false", "true"]
   })
 }
 

@@ -7,7 +7,7 @@ import time { Date }
 import server/db { Page, Tx }
 import server/http { Staff }
 import server/verbs { Verbs }
-import ./access { CustomerOrStaff, Notices, Orders, Steps, SupplierOrStaff }
+import ./access { CustomerOrStaff, Notices, Orders, SupplierOrStaff }
 import ./batches { Batch }
 import ./coverage { Register }
 import ./fields { Paging }
@@ -25,9 +25,18 @@ data Line is Row { suspension_id: Int, judged: Judged }
 // Some days of one certificate, on which coverage has been taken away or given.
 pub data Reach { certificate_id: Int, first_day: Date, last_day: Date }
 
-// No other batch can be affected, by `coverage.suspension_spares_other_days_and_premises`.
-fn Reach.steps(self, staff: Staff<Text>) -> sql.Rows<Steps> {
-  access.steps_of(access.batches_for_staff(staff)).where("""
+data Stay is Row { batch_id: Int, premises_id: Int, first_day: Date, last_day: Date }
+
+// No other batch can be affected, by `coverage.suspension_spares_other_days_and_premises`. A
+// delivered order may go by a step that has since been taken back, so those count too.
+fn Reach.stays(self, staff: Staff<Text>) -> sql.Rows<Stay> {
+  all_batches = access.batches_for_staff(staff)
+  stays: sql.Rows<Stay> = """
+    select batch_id, premises_id, first_day, last_day from {access.steps_of(all_batches)}
+    union all
+    select batch_id, premises_id, first_day, last_day from {access.taken_back_from(all_batches)}
+    """
+  stays.where("""
     first_day <= {@last_day} and last_day >= {@first_day} and premises_id = (
       select premises_id from {access.certificates()} where id = {@certificate_id})
     """)
@@ -100,7 +109,7 @@ fn find_exposed(
   orders: sql.Rows<Orders>,
 ) -> List<Int> {
   tx.all<Int>("""
-    select id from {orders} where batch_id in (select batch_id from {reach.steps(staff)})
+    select id from {orders} where batch_id in (select batch_id from {reach.stays(staff)})
     order by status = 'delivered', batch_id
     """)
 }

@@ -42,15 +42,18 @@ pub data Order {
   details: Text,
   status: Status,
   batch_id: Int?,
-  // The customer's bodies, and how many steps the batch had, when it was allocated or delivered.
+  // The customer's bodies, and how many steps the batch had and had lost, when it was allocated or
+  // delivered.
   accepted_body_ids: List<Int>?,
   step_count: Size? = none,
+  taken_back_count: Size = 0,
   delivered_on: Date?,  // It's none too if the order was delivered before days were recorded.
 }
 
 pub Order is Json {
   writes_null = true
   skip step_count
+  skip taken_back_count
 }
 
 pub Order is Row, row_ids.Searchable
@@ -88,7 +91,8 @@ pub data Judged is Row {
   order_id: Int,
   batch_id: Int,
   accepted_body_ids: List<Int>,
-  step_count: Size?,  // It's none while the order goes by all that its batch has.
+  step_count: Size?,       // It's none while the order goes by all that its batch has.
+  taken_back_count: Size,  // How many the batch had lost when its steps were counted.
   delivered_on: Date?,
 }
 
@@ -97,18 +101,27 @@ pub fn Judged.part_of(self, batch: Batch) -> coverage.Batch {
   // The claims about notices call this too, so they'd miss a slip in it.
   claim if @step_count is none and @delivered_on is none { result == batch.to_check() }
   claim if @step_count is some(count) {
-    result == batch.to_check().up_to(count, @delivered_on.map(day => day.day_number()))
+    result == batch.rewound(@taken_back_count)
+      .to_check()
+      .up_to(count, @delivered_on.map(day => day.day_number()))
   }
 
-  batch.up_to(@step_count else batch.steps.size, @delivered_on)
+  step_count = @step_count else return batch.up_to(batch.steps.size, @delivered_on)
+  batch.rewound(@taken_back_count).up_to(step_count, @delivered_on)
 }
 
-// The same judgment, which no step that's added later can alter.
+// The same judgment, which no step that's added or taken back later can alter.
 pub fn Judged.frozen(self, batch: Batch) -> Judged {
-  claim if @step_count is none { result.step_count == batch.steps.size } else { result == self }
-  claim Judged { ..result, step_count: @step_count } == self
+  claim if @step_count is none {
+    result.step_count == batch.steps.size and result.taken_back_count == batch.taken_back.size
+  } else {
+    result == self
+  }
 
-  Judged { ..copy self, step_count: @step_count else batch.steps.size }
+  claim Judged { ..result, step_count: @step_count, taken_back_count: @taken_back_count } == self
+
+  if @step_count is not none { return self }
+  Judged { ..copy self, step_count: batch.steps.size, taken_back_count: batch.taken_back.size }
 }
 
 // Returns those of these orders that have a batch. Until one is delivered, it goes by the bodies
@@ -116,7 +129,7 @@ pub fn Judged.frozen(self, batch: Batch) -> Judged {
 // condition for each chunk of a notice.
 pub fn load_judged(caller: CustomerOrStaff, edit tx: Tx, ids: [Int]) -> List<Judged> {
   tx.all<Judged>("""
-    select id as order_id, batch_id, delivered_on,
+    select id as order_id, batch_id, taken_back_count, delivered_on,
       case when status = 'delivered' then step_count end as step_count,
       case when status = 'delivered' then accepted_body_ids else array(
         select body_id from {access.acceptances(caller)}
@@ -210,6 +223,7 @@ pub spec fn is_shown_covered(order: Order) -> Bool {
       and any batches.find returned some(batch) {
         order.batch_id == some(batch.id.value)
           and order.step_count == some(batch.steps.size)
+          and order.taken_back_count == batch.taken_back.size
           and if order.status == :delivered {
             order.delivered_on is some(day) and is_found_deliverable(batch, accepted, day)
           } else {
@@ -256,6 +270,7 @@ fn fill(staff: Staff<Text>, edit tx: Tx, order: Order, batch: Batch, delivered_o
     batch_id: batch.id.value,
     accepted_body_ids: accepted,
     step_count: batch.steps.size,
+    taken_back_count: batch.taken_back.size,
     delivered_on,
   }
 
@@ -308,6 +323,7 @@ fn cancel(caller: CustomerOrStaff, edit tx: Tx, id: Int) -> Order {
     batch_id: none,
     accepted_body_ids: none,
     step_count: none,
+    taken_back_count: 0,
   }
 
   save(caller, edit tx, order, canceled)

@@ -49,10 +49,10 @@ fn SuspensionRow.to_check(self) -> coverage.Suspension {
   }
 }
 
-// Returns the certificates that may bear on these batches, and the suspensions of any of their
-// entries.
+// Returns the certificates that may bear on these batches, as they are or were, and the suspensions
+// of any of their entries.
 pub fn load_for(edit tx: Tx, handled: [Batch]) -> Register {
-  steps = handled.flat_map(batch => copy batch.steps)
+  steps = handled.flat_map(batch => batch.steps + batch.taken_back.map(gone => gone.step))
   premises_ids = Set.of(steps.map(step => step.premises_id)).keys()
   earliest = steps.min_by(step => step.first_day)?.first_day
   latest = steps.max_by(step => step.last_day)?.last_day
