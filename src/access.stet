@@ -83,6 +83,10 @@ pub fn for_any_customer(staff: Staff<Text>) -> CustomerOrStaff {
   CustomerOrStaff { id: staff_id(staff), is_staff: true }
 }
 
+pub fn for_any_supplier(staff: Staff<Text>) -> SupplierOrStaff {
+  SupplierOrStaff { id: staff_id(staff), is_staff: true }
+}
+
 // Added steps may put any customer's order on a notice. A supplier mustn't see what that reads, so
 // package.stet limits who may call this.
 pub fn for_judging_orders(caller: SupplierOrStaff) -> CustomerOrStaff {
@@ -256,6 +260,9 @@ pub fn steps_to_add(
 ) -> sql.Writable<Steps, sql.Everyone> {
   Steps.rows().restrict_to("batch_id in (select id from {rows})")
 }
+
+// main.stet limits who may call this.
+pub fn steps_to_take_back(_: Staff<Text>) -> sql.Writable<Steps, sql.Everyone> { Steps.rows() }
 
 // Only the database adds to these, as a step is deleted.
 pub type TakenBackSteps {}

@@ -1,11 +1,11 @@
-// Suppliers enter batches, each with the steps of its handling. More may be added later, but none
-// ever changes.
+// Suppliers enter batches, each with the steps of its handling. More may be added later, and staff
+// may take back the last, but none ever changes.
 import error
 import json { Json }
 import sql { Row }
 import time { Date }
 import server/db { Page, Tx }
-import server/http { Created }
+import server/http { Created, Staff }
 import server/row_ids { Id }
 import server/verbs { Verbs }
 import ./access { Batches, Supplier, SupplierOrStaff }
@@ -21,6 +21,7 @@ pub fn add_routes(edit router: http.Router<Text>) {
   router.query("GET /batches/:id", show_batch)
   router.change("POST /batches", add_batch)
   router.change("POST /batches/:id/steps", add_steps)
+  router.change("DELETE /batches/:id/steps/:number", take_back_step)
   router.change("POST /batches/:id/sell-out", sell_out)
   router.change("POST /batches/:id/withdraw", withdraw)
 }
@@ -215,6 +216,41 @@ fn add_steps(caller: SupplierOrStaff, edit tx: Tx, id: Int, new: Addition) -> Ba
   save_steps(edit tx, batches, id, batch.steps, new.steps)
   notices.follow_batch(caller, edit tx, id)
   Batch { ..batch, steps: batch.steps + new.steps }
+}
+
+fn Batch.without_last_step(self) -> Batch {
+  position = @steps.size - 1
+  gone = TakenBack { position, step: @steps[position] }
+  Batch { ..self, steps: @steps[..position], taken_back: @taken_back + [gone] }
+}
+
+// The database moves the step to those that have been taken back.
+fn delete_step(staff: Staff<Text>, edit tx: Tx, batch_id: Int, position: Int) {
+  tx.must_change(
+    "delete from {access.steps_to_take_back(staff)} where batch_id = {batch_id} and position = {position}"
+  )
+}
+
+// Steps are numbered from 1. The number keeps a request that's sent twice from taking two.
+fn take_back_step(staff: Staff<Text>, edit tx: Tx, id: Int, number: Int) -> Batch {
+  register.lock_to_change(edit tx)
+  batch = error.found(find(edit tx, access.batches_for_staff(staff), id))
+  if number < 1 or number > batch.steps.size { fail error.not_found() }
+  if batch.status == :withdrawn {
+    fail error.conflict("that batch has been withdrawn", code: "withdrawn")
+  }
+
+  if number != batch.steps.size {
+    fail error.conflict("only a batch's last step can be taken back", code: "not_last")
+  }
+
+  if number == 1 {
+    fail error.conflict("a batch keeps its slaughter", code: "only_step")
+  }
+
+  delete_step(staff, edit tx, id, number - 1)
+  notices.follow_batch(access.for_any_supplier(staff), edit tx, id)
+  batch.without_last_step()
 }
 
 fn sell_out(caller: SupplierOrStaff, edit tx: Tx, id: Int) -> Batch {

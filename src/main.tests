@@ -1629,13 +1629,172 @@ test "an upgrade counts the steps that each order and each line had, and leaves 
 
 fn Trail.add(self, step: Handled) { expect add_steps(staff(), @batch, [step]).status() == 200 }
 
-fn Trail.take_back(self, number: Int) { expect rule_against_deleting_step(number - 1) is none }
+fn take_back(batch: Int, number: Int, by: TestClient = staff()) -> Reply {
+  by.delete("/batches/{batch}/steps/{number}")
+}
+
+fn Trail.take_back(self, number: Int) { expect take_back(@batch, number).status() == 200 }
 
 fn reported_steps(report: Reply) -> List<Handled> {
   List.filled_by(
     report.int_at("steps.size"),
     at => json.decode<Handled>(report.json_at("steps.{at}.step")),
   )
+}
+
+test "a step that's taken back doesn't keep its batch from being offered, and is taken only once" {
+  with_server(() => {
+    trail = begin_trail()
+    (batch, start, order) = (trail.batch, steps_of(trail.batch), place_order(trail.noor))
+    slip = during("storage", add_premises("Depot"), 6, 8)
+    expect add_steps(trail.sam.client, batch, [slip]).status() == 200 and offers(order) == []
+
+    reply = take_back(batch, 3)
+    expect reply.status() == 200 and reply.json_at("steps") == json.encode(start)
+    expect reply.body == trail.sam.client.get("/batches/{batch}").body
+    expect staff().get("/orders/{order}/offers").json_at("items") == "[{reply.body}]"
+    expect not reply.contains("taken_back")
+    expect reported_steps(staff().get("/batches/{batch}/coverage")) == start
+    expect take_back(batch, 3).status() == 404 and steps_of(batch) == start
+    expect allocate(order, batch).status() == 200
+  })
+}
+
+test "a waiting order goes by the steps that are left, and then by those added" {
+  with_server(() => {
+    trail = begin_trail()
+    (start, order) = (steps_of(trail.batch), trail.allocated())
+    trail.add(during("storage", add_premises("Depot"), 6, 8))
+    expect conflict(deliver_on(order, november(8))) == "not_covered"
+
+    trail.take_back(3)
+    expect report_on(order).json_at("is_covered") == "true"
+    expect reported_steps(report_on(order)) == start
+    expect conflict(deliver_on(order, november(8))) == "unaccounted_day"
+
+    trail.add(trail.shop.storage(6, 8))
+    expect deliver_on(order, november(8)).status() == 200
+    expect reported_steps(report_on(order)) == start + [trail.shop.storage(6, 8)]
+  })
+}
+
+test "a forgotten step goes in once those that began after it have been taken back" {
+  with_server(() => {
+    trail = begin_trail()
+    (cutting, later) = (during("cutting", trail.shop.id, 8, 8), trail.shop.storage(10, 12))
+    for step in [trail.shop.storage(5, 9), later] { trail.add(step) }
+    expect refused_field(add_steps(staff(), trail.batch, [cutting])) == "steps"
+
+    trail.take_back(4)
+    reply = add_steps(staff(), trail.batch, [cutting, later])
+    expect reply.status() == 200 and reply.int_at("steps.size") == 5
+    expect steps_of(trail.batch)[3..] == [cutting, later]
+  })
+}
+
+test "only staff take a step back, and only the last, unless it's the slaughter" {
+  with_server(() => {
+    trail = begin_trail()
+    (batch, start) = (trail.batch, steps_of(trail.batch))
+    expect conflict(take_back(batch, 1)) == "not_last"
+    for number in [0, 3, -1, Int.min_value(), Int.max_value()] {
+      expect take_back(batch, number).status() == 404
+    }
+
+    expect take_back(99, 2).status() == 404
+    expect staff().delete("/batches/{batch}/steps/last").status() == 404
+    expect [trail.sam, trail.noor].all(by => take_back(batch, 2, by.client).status() == 403)
+    expect steps_of(batch) == start
+
+    reply = take_back(batch, 2, add_party("zara", :staff).client)
+    expect reply.status() == 200 and reply.json_at("steps") == json.encode(start[..1])
+    expect conflict(take_back(batch, 1)) == "only_step" and steps_of(batch) == start[..1]
+  })
+}
+
+test "a sold-out batch may lose a step, and a withdrawn one may not" {
+  with_server(() => {
+    trail = begin_trail()
+    start = steps_of(trail.batch)
+    [withdrawn, bare] = [2, 1].map(
+      count => enter_batch(trail.sam, "W{count}", start[..count]).int_at("id")
+    ) else panic("each count makes a batch")
+
+    _ = staff().post("/batches/{trail.batch}/sell-out", "")
+    reply = take_back(trail.batch, 2)
+    expect reply.status() == 200 and reply.text_at("status") == "sold_out"
+    expect reply.body == staff().get("/batches/{trail.batch}").body
+
+    for batch in [withdrawn, bare] { _ = staff().post("/batches/{batch}/withdraw", "") }
+    expect [1, 2].all(number => conflict(take_back(withdrawn, number)) == "withdrawn")
+    expect take_back(withdrawn, 3).status() == 404 and steps_of(withdrawn) == start
+    expect conflict(take_back(bare, 1)) == "withdrawn"
+  })
+}
+
+test "only the steps that are left count toward the limit" {
+  with_server(() => {
+    trail = begin_trail()
+    (batch, sixth) = (trail.batch, trail.store.storage(6, 6))
+    expect add_steps(staff(), batch, List.filled(98, sixth)).status() == 200
+    expect refused_field(add_steps(staff(), batch, [sixth])) == "steps"
+    expect take_back(batch, 100).int_at("steps.size") == 99
+    expect add_steps(staff(), batch, [sixth]).int_at("steps.size") == 100
+  })
+}
+
+test "a suspension spares a waiting order whose step there was taken back" {
+  with_server(() => {
+    trail = begin_trail()
+    order = trail.allocated()
+    trail.add(trail.shop.storage(6, 6))
+    late = trail.allocated()
+    trail.take_back(3)
+    expect notice(trail.shop.suspend_from(1)) == [] and offers(order) == [trail.batch]
+    expect report_on(late).json_at("is_covered") == "true"
+  })
+}
+
+// A step at the depot leaves it no coverage to lose, and one at the shop loses it that first.
+test "taking a step back puts an order on the notice of the suspension that's then to blame" {
+  with_server(() => {
+    trail = begin_trail()
+    (order, earlier) = (trail.allocated(), trail.shop.suspend_from(1))
+    trail.add(during("storage", each(add_premises("Depot"), trail.shop.id), 6, 6))
+    (id, listed_before) = (trail.store.suspend_from(4), notice(earlier))
+    expect notice(id) == []
+
+    trail.take_back(3)
+    expect notice(id) == [order] and notice(earlier) == listed_before
+    expect listed(staff().get("/suspensions/{id}/customers")) == [trail.noor.id]
+    expect rescind(id).status() == 200
+    expect covered_again(id) == [true]
+  })
+}
+
+test "an order whose step was replaced joins a notice once a verification leaves it owed to one" {
+  with_server(() => {
+    trail = begin_trail(is_shop_verified: false)
+    (id, order) = (trail.shop.suspend_from(1), trail.allocated())
+    trail.take_back(2)
+    trail.add(trail.shop.storage(2, 5))
+    expect notice(id) == []
+    expect staff().post("/certificates/{trail.shop.certificate}/verify", "").status() == 200
+    expect notice(id) == [order]
+  })
+}
+
+test "a delivered order is handed on by a step that has been taken back" {
+  with_server(() => {
+    trail = begin_trail()
+    trail.add(trail.shop.storage(6, 8))
+    order = trail.delivered(8)
+    trail.take_back(3)
+    ids = [1, 7].map(day => trail.shop.suspend_from(day))
+    expect ids.map(id => notice(id)) == [[order], []]
+    expect rescind(ids[0]).status() == 200
+    expect notice(ids[1]) == [order]
+  })
 }
 
 test "each delivery keeps the steps that it went by, whatever takes their place" {
@@ -1689,7 +1848,7 @@ test "the database checks an order again if its batch has as many steps, but oth
 
 test "an order or a line from before the upgrade keeps a step that's taken back" {
   with_old_orders(() => {
-    expect rule_against_deleting_step(1) is none
+    expect take_back(1, 2).status() == 200
     expect [1, 2].map(order => report_on(order).int_at("steps.size")) == [2, 1]
     expect notice(Site { id: 2, certificate: 2 }.suspend_from(5)) == [1]
     expect covered_again(1) == [false, false] and covered_now(1) == ["false", "true"]
@@ -2467,7 +2626,10 @@ fn set_up_business(name: Str) -> Customer {
     order = filled_order(caterer, batch)
     expect add_steps(supplier.client, batch, [handled("storage", plant, 4, 5)]).status() == 200
     _ = caterer.client.get("/orders/{order}/coverage")
-    if day == 2 { expect deliver_on(order, january(4)).status() == 200 }
+    if day == 2 {
+      expect deliver_on(order, january(4)).status() == 200 and take_back(batch, 4).status() == 200
+    }
+
     if day == 4 { _ = supplier.client.post("/batches/{batch}/withdraw", "") }
   }
 
@@ -2484,6 +2646,7 @@ fn set_up_business(name: Str) -> Customer {
       "DELETE /certificates/:id",
       "/certificates/:id/verify",
       "/certificates/:id/suspensions",
+      "DELETE /batches/:id/steps/:number",
       "/orders/:id/batch",
       "/orders/:id/deliver",
     ],

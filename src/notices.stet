@@ -68,7 +68,7 @@ pub fn follow_customer(caller: CustomerOrStaff, edit tx: Tx, customer_id: Int) {
   judge_all(caller, edit tx, allocated)
 }
 
-// Call this once a batch has gained steps, since its allocated orders go by those. It returns
+// Call this once a batch's steps have changed, since its allocated orders go by those. It returns
 // nothing, so that a supplier learns nothing of them.
 pub fn follow_batch(caller: SupplierOrStaff, edit tx: Tx, batch_id: Int) {
   claim if succeeds {
@@ -199,8 +199,8 @@ spec fn are_exactly_the_losses(
 // suspension may have left an order off its notice only because an earlier one had already taken
 // its coverage, and now has to list it. The order is on that earlier one's notice, which needn't be
 // the one that was amended, though it's no older. Or its customer has dropped a body since it was
-// allocated, or its batch has gained a step, so that it had no coverage to lose until this
-// certificate was verified.
+// allocated, or its batch has gained a step, perhaps in place of another, so that it had no
+// coverage to lose until this certificate was verified.
 pub fn hand_on(staff: Staff<Text>, edit tx: Tx, restored: Reach, since_suspension: Int = 0) {
   claim if succeeds { draw_up(reach: restored) returned _ }
 
@@ -218,10 +218,14 @@ pub fn hand_on(staff: Staff<Text>, edit tx: Tx, restored: Reach, since_suspensio
     status = 'allocated' and (batch_id, step_count) in (
       select batch_id, position from {access.steps_of(access.batches_for_staff(staff))})
     """)
+  shortened = access.orders(caller).where("""
+    status = 'allocated' and (batch_id, taken_back_count) in (
+      select batch_id, turn from {access.taken_back_from(access.batches_for_staff(staff))})
+    """)
   candidates = access.orders(caller).where("""
     id in (
-      select order_id from {lines}
-      union all select id from {switched} union all select id from {extended})
+      select order_id from {lines} union all select id from {switched}
+      union all select id from {extended} union all select id from {shortened})
     """)
   draw_up(staff, edit tx, restored, candidates)
 }
