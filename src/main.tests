@@ -1833,6 +1833,73 @@ test "a line keeps a step that's taken back, and says that its order is covered 
   })
 }
 
+test "of two requests at once for one step, only one takes it" {
+  with_server(() => {
+    trail = begin_trail()
+    start = steps_of(trail.batch)
+    trail.add(trail.shop.storage(6, 6))
+    statuses = simulate(only: [], () => tasks.map_index(2, _ => take_back(trail.batch, 3).status()))
+    expect statuses.sorted() == [200, 404] and steps_of(trail.batch) == start
+  })
+}
+
+test "a step that's added while another is taken back is never taken instead, or left after a gap" {
+  with_server(() => {
+    trail = begin_trail()
+    (start, slip, next) =
+      (steps_of(trail.batch), trail.shop.storage(6, 6), trail.store.storage(7, 7))
+    trail.add(slip)
+    replies = simulate(only: [], () => {
+      tasks.map_index(2, i => if i == 0 {
+        take_back(trail.batch, 3)
+      } else {
+        add_steps(trail.sam.client, trail.batch, [next])
+      })
+    })
+
+    if replies[0].status() == 200 {
+      expect refused_field(replies[1]) == "steps" and steps_of(trail.batch) == start
+    } else {
+      expect conflict(replies[0]) == "not_last" and steps_of(trail.batch) == start + [slip, next]
+    }
+  })
+}
+
+test "a delivery that races a step's taking back and a suspension is refused, or keeps the step" {
+  set_time_limit(5m)
+  with_server(() => {
+    trail = begin_trail()
+    trail.add(trail.shop.storage(6, 8))
+    (steps, leaving, late) = (steps_of(trail.batch), trail.allocated(), place_order(trail.noor))
+    replies = simulate(only: [], () => {
+      tasks.map_index(4, i => match i {
+        0 => take_back(trail.batch, 3)
+        1 => suspend_from(trail.store.certificate)
+        2 => allocate(late, trail.batch)
+        else => deliver_on(leaving, november(8))
+      })
+    })
+
+    (is_allocated, is_delivered) = (replies[2].status() == 200, replies[3].status() == 200)
+    expect replies[0].status() == 200
+    expect is_allocated or conflict(replies[2]) == "not_covered"
+    expect is_delivered or conflict(replies[3]) is "not_covered" | "unaccounted_day"
+    expect reported_steps(report_on(leaving)) == if is_delivered { steps } else { steps[..2] }
+    expect notice(replies[1].int_at("id")) == if is_allocated { [leaving, late] } else { [leaving] }
+  })
+}
+
+test "a request that's repeated with its key spares the step that has since taken its number" {
+  with_server(() => {
+    trail = begin_trail()
+    retrying = staff().with_header("idempotency-key", "k")
+    first = take_back(trail.batch, 2, retrying)
+    trail.add(trail.shop.storage(2, 5))
+    expect first.status() == 200 and take_back(trail.batch, 2, retrying).body == first.body
+    expect steps_of(trail.batch).size == 2
+  })
+}
+
 test "the database checks an order again if its batch has as many steps, but other ones" {
   with_server(() => {
     trail = begin_trail()
@@ -1895,6 +1962,7 @@ type Action =
   | verify(certificate: Pick)
   | reject(certificate: Pick)
   | add_step(batch: Pick, step: Added)
+  | take_back(batch: Pick, number: Pick?)
   | sell_out(batch: Pick)
   | withdraw(batch: Pick)
   | accept(customer: Few, first_body: Bool, second_body: Bool)
@@ -2114,6 +2182,24 @@ fn Model.act(edit self, action: Action) {
         expect refused_field(reply) == "steps"
       } else if is_done(reply, not batch.is_withdrawn) {
         @batches[at].steps.push(step)
+      }
+    }
+    :take_back(pick, chosen) => {
+      // Unless a number is chosen, it's the last step's.
+      edit batch = @batches[pick % @batches.size]
+      number = chosen.map(n => n % 5) else batch.steps.size
+      reply = take_back(batch.id, number)
+      if number == 0 or number > batch.steps.size {
+        expect reply.status() == 404
+      } else if batch.is_withdrawn {
+        expect conflict(reply) == "withdrawn"
+      } else if number < batch.steps.size {
+        expect conflict(reply) == "not_last"
+      } else if batch.steps.size == 1 {
+        expect conflict(reply) == "only_step"
+      } else {
+        _ = batch.steps.pop()
+        expect reply.status() == 200 and reply.int_at("steps.size") == batch.steps.size
       }
     }
     :sell_out(pick) => {
@@ -2507,6 +2593,41 @@ test "notices follow added steps, as in the model" (
 
     model.check_offers()
     model.check_orders()
+  })
+}
+
+data Mended { is_delivered_first: Bool, taken_back: Place, added: [Added; 2], day: Pick? }
+
+// Every turn is on the first batch, so that one position holds several steps in turn, and has an
+// order of its own. The shop's certificate is verified late.
+test "orders and lines keep their steps as others are taken back, as in the model" (
+  turns: [(Mended, Suspended); 3],
+  rescinded: Pick,
+) {
+  set_time_limit(5m)
+  with_server(() => {
+    var model = busy_model()
+    model.act(:certify(0, 2, :usual, 1, 6, :everything, false))
+    var actions = List<Action>()
+    for turn, (mended, new) in turns {
+      order = [4, 7, 8][turn]
+      actions.push(:allocate(order, 0))
+      if mended.is_delivered_first { actions.push(:deliver(order, mended.day)) }
+      actions.extend(List.filled(mended.taken_back, Action.take_back(0, none)))
+      actions.extend(mended.added.map(step => Action.add_step(0, step)))
+      actions.push(:suspend(new.certificate, new.from, new.to, new.entry_only))
+      actions.extend([:take_back(0, none), :deliver(order, mended.day)])
+    }
+
+    actions.extend([:verify(6), :rescind(rescinded)])
+    for action in actions {
+      model.act(action)
+      model.check_notices()
+    }
+
+    model.check_offers()
+    model.check_orders()
+    model.check_database()
   })
 }
 
