@@ -293,6 +293,46 @@ def many_on_one_batch(shop):
     assert [line["is_covered_now"] for line in call("GET", path)["items"]] == [True] + [False] * 99
 
 
+def many_taken_back(shop):
+    """The longest batch loses a step while it has many orders and the shop goes on trading. Those
+    that were delivered keep all of its steps, even once it has lost a thousand."""
+    orders = 5_000
+    periods = [(day(n), day(n)) for n in range(100, 200)]
+    batch = shop.add_batch("lamb", periods)
+    sql(f"""
+        alter table customer_order disable trigger order_is_added_filled;
+        insert into customer_order
+          (customer_id, meat, details, status, batch_id, accepted_body_ids, step_count, delivered_on)
+        select {shop.customer}, 'lamb', '', status, {batch}, array[{shop.body}], 100, day::date
+        from generate_series(1, {orders}),
+          (values ('allocated', null), ('delivered', '{day(199)}')) kinds (status, day);
+        alter table customer_order enable trigger order_is_added_filled;
+        analyze customer_order""")
+    last, second = shop.suspend(day(199), day(199)), shop.suspend(day(101), day(101))
+    with trading(shop):
+        assert len(call("DELETE", f"/batches/{batch}/steps/100")["steps"]) == 99
+    assert (notice_size(last), notice_size(second)) == (2 * orders, orders)
+
+    sql(f"""
+        do $$ begin
+          for at in reverse 98..1 loop
+            delete from step where batch_id = {batch} and position = at;
+          end loop;
+          for slip in 1..901 loop
+            insert into step values ({batch}, 1, 'cutting', {shop.plant}, '{day(101)}', '{day(101)}');
+            delete from step where batch_id = {batch} and position = 1;
+          end loop;
+        end $$""")
+    assert batch in listed(f"/orders/{shop.order('lamb')}/offers")
+    for mistaken in (second, last):
+        call("POST", f"/suspensions/{mistaken}/rescind")
+    middle = shop.suspend(day(150), day(150))
+    assert notice_size(middle) == orders
+    first = call("GET", f"/suspensions/{middle}/notice")["items"][0]["order_id"]
+    steps = [report["step"] for report in call("GET", f"/orders/{first}/coverage")["steps"]]
+    assert [(step["first_day"], step["last_day"]) for step in steps] == periods
+
+
 def many_withdrawals(shop):
     """The withdrawals are found among all the other orders, with the longest contact details."""
     contact = "\U0001F411" * 2000
@@ -357,6 +397,7 @@ def main():
         many_later_suspensions(Shop("Aire"))
         many_allocated(Shop("Calder"))
         many_on_one_batch(Shop("Swale"))
+        many_taken_back(Shop("Ure"))
         many_withdrawals(Shop("Nidd"))
         piles_of_rows(Shop("Wharfe"))
     finally:
