@@ -77,13 +77,50 @@ pub fn Batch.up_to(self, step_count: Size, delivered_on: Date?) -> coverage.Batc
 // The batch as it last was while only that many steps had been taken back. Until then it had only
 // gained steps, so an order or a line from that time goes by the first of these.
 pub fn Batch.rewound(self, taken_back_count: Size) -> Batch {
+  claim result.meat == @meat and result.steps == put_back(@steps, @taken_back[taken_back_count..])
+
+  since = @taken_back[taken_back_count..]
   var steps = copy @steps
-  for gone in reverse @taken_back[taken_back_count..] {
+  for at, gone in reverse since {
+    invariant put_back(steps, since[..at]) == put_back(@steps, since)
+
     steps.truncate(gone.position)
     steps.push(gone.step)
   }
 
   Batch { ..self, steps, taken_back: @taken_back[..taken_back_count] }
+}
+
+spec fn put_back(steps: [Step], taken_back: [TakenBack]) -> [Step] {
+  gone = taken_back.last() else return steps
+  put_back(steps[..min(gone.position, steps.size)] + [gone.step], taken_back[..taken_back.size - 1])
+}
+
+// Whether the batch can say that it began with these steps when that many had been taken back. A
+// new one remembers having none.
+spec fn Batch.remembers(self, steps: [Step], taken_back_count: Size) -> Bool {
+  taken_back_count <= @taken_back.size
+    and (@taken_back.is_empty() or @taken_back[@taken_back.size - 1].position <= @steps.size)
+    and steps.size <= put_back(@steps, @taken_back[taken_back_count..]).size
+    and put_back(@steps, @taken_back[taken_back_count..])[..steps.size] == steps
+}
+
+// The harm of a record that's rewritten. Whichever steps are added or taken back, in whatever
+// order, a delivery or a line is judged by those that the batch had at the time.
+pub proof fn no_change_of_steps_rewrites_the_past(
+  batch: Batch,
+  had: [Step],
+  taken_back_count: Size,
+  grown: Batch,
+  added: [Step],
+) {
+  require batch.remembers(had, taken_back_count) and batch.steps.size > 0
+  require grown.steps == batch.steps + added and grown.taken_back == batch.taken_back
+
+  claim batch.remembers(batch.steps, batch.taken_back.size)
+  claim grown.remembers(had, taken_back_count)
+  claim if batch.without_last_step() returns shorter { shorter.remembers(had, taken_back_count) }
+  claim if batch.rewound(taken_back_count) returns earlier { earlier.steps[..had.size] == had }
 }
 
 data BatchRow is Row {
@@ -224,6 +261,14 @@ fn Batch.without_last_step(self) -> Batch {
   Batch { ..self, steps: @steps[..position], taken_back: @taken_back + [gone] }
 }
 
+// Whether the batch has been read, isn't withdrawn, and has its last step at that position, after
+// at least one other.
+pub spec fn is_shown_removable(batch_id: Int, position: Int) -> Bool {
+  any find(_, _, asked) returned some(found) {
+    asked == batch_id and found.status != :withdrawn and 0 < position == found.steps.size - 1
+  }
+}
+
 // The database moves the step to those that have been taken back.
 fn delete_step(staff: Staff<Text>, edit tx: Tx, batch_id: Int, position: Int) {
   tx.must_change(
@@ -233,6 +278,11 @@ fn delete_step(staff: Staff<Text>, edit tx: Tx, batch_id: Int, position: Int) {
 
 // Steps are numbered from 1. The number keeps a request that's sent twice from taking two.
 fn take_back_step(staff: Staff<Text>, edit tx: Tx, id: Int, number: Int) -> Batch {
+  claim delete_step.calls.size <= 1
+  claim before delete_step(_, _, batch_id, position) { batch_id == id and position == number - 1 }
+  claim if succeeds { notices.follow_batch(batch_id: id) returned _ }
+  claim before notices.follow_batch { delete_step(batch_id: id) returned _ }
+
   register.lock_to_change(edit tx)
   batch = error.found(find(edit tx, access.batches_for_staff(staff), id))
   if number < 1 or number > batch.steps.size { fail error.not_found() }

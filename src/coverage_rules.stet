@@ -232,6 +232,18 @@ pub proof fn only_a_new_suspension_takes_coverage(
   claim if before.covers(batch, accepted) { after.covers(batch, accepted) }
 }
 
+// The harm of a remedy that spoils a batch. Taking steps back never takes coverage away.
+pub proof fn fewer_steps_stay_covered(
+  register: Register,
+  batch: Batch,
+  count: Size,
+  accepted: [Int],
+) {
+  require 1 <= count <= batch.steps.size
+
+  claim if register.covers(batch, accepted) { register.covers(batch.up_to(count, none), accepted) }
+}
+
 // The server loads only part of the register. It gets the same answer as from the whole, as long as
 // it has the verified certificates for each step's premises and days, and each suspension that
 // reaches one.

@@ -71,6 +71,14 @@ pub fn fault(steps: [Step]) -> Fault? {
   none
 }
 
+// The harm of a hole in the story. Steps are in the order that they began, so the last never fills
+// a gap between the others.
+pub proof fn first_steps_tell_a_whole_story(steps: [Step], count: Size) {
+  require fault(steps) is none and 1 <= count <= steps.size
+
+  claim fault(steps[..count]) is none
+}
+
 // Whether the steps say where the meat was on that day, so that it can be a day of delivery.
 pub fn accounts_for(steps: [Step], day: DayNumber) -> Bool {
   claim if fault(steps) is none {

@@ -50,6 +50,17 @@ claim before batches.save_steps(_, _, _, earlier, added) inside db.change {
 
 claim never uses access.steps_to_add except [batches.save_steps]
 
+// Only this route takes a step back. It's for staff, and claims to bring the notices up to date.
+claim never uses access.steps_to_take_back except [batches.take_back_step]
+
+// No route deletes a step unless it's the last, and not the slaughter. What's left then passes the
+// check on a new batch, by `handling.first_steps_tell_a_whole_story`.
+claim before batches.delete_step(_, _, batch_id, position) inside db.change {
+  batches.is_shown_removable(batch_id, position)
+}
+
+claim never uses access.steps_to_take_back except [batches.delete_step]
+
 // Only one route lets a customer write to their own account.
 claim never uses access.customers_to_change except [access.customers, customers.set_contact]
 
