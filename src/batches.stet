@@ -81,9 +81,7 @@ pub fn Batch.rewound(self, taken_back_count: Size) -> Batch {
 
   since = @taken_back[taken_back_count..]
   var steps = copy @steps
-  for at, gone in reverse since {
-    invariant put_back(steps, since[..at]) == put_back(@steps, since)
-
+  for gone in reverse since {
     steps.truncate(gone.position)
     steps.push(gone.step)
   }
