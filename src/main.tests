@@ -58,6 +58,31 @@ test "the admin gets no second token, which changing ADMIN_TOKEN wouldn't end" {
   })
 }
 
+test "only the admin gives anyone a staff member's access" {
+  with_server(() => {
+    (zara, yusuf) = (add_party("zara", :staff), add_party("yusuf", :staff))
+    expect zara.client.post("/accounts", `{"name":"spare","role":"staff"}`).status() == 403
+    for colleague in [yusuf, zara] {
+      expect zara.client.post("/accounts/{colleague.id}/token", "").status() == 403
+      expect colleague.client.get("/me").int_at("id") == colleague.id
+    }
+
+    expect listed(zara.client.get("/accounts")) == [1, zara.id, yusuf.id]
+    for role in [Role.supplier, :customer] {
+      added =
+        zara.client.post("/accounts", json.object().put("name", "sam").put("role", role).finish())
+      issued = zara.client.post("/accounts/{added.int_at("id")}/token", "")
+      expect added.status() == 201 and issued.status() == 201
+      expect with_token("sam", issued.text_at("token")).get("/me").body == added.body
+    }
+
+    expect conflict(zara.client.post("/accounts/1/token", "")) == "admin"
+    expect zara.client.post("/accounts/99/token", "").status() == 404
+    expect staff().post("/accounts/{zara.id}/token", "").status() == 201
+    expect zara.client.get("/me").status() == 401
+  })
+}
+
 test "the database ends a token that was stored for the admin, and takes no other" {
   before_the_rule = database.Migrations.steps[..29]
   inserts: [Sql] = [
