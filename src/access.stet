@@ -107,8 +107,16 @@ pub Accounts is row_ids.Table {
   fn column() -> row_ids.Column { Accounts.whole().ids_in("id") }
 }
 
-pub fn accounts_for_staff(_: Staff<Text>) -> sql.Writable<Accounts, sql.Everyone> {
-  Accounts.rows()
+pub fn accounts_for_staff(_: Staff<Text>) -> sql.Rows<Accounts> { Accounts.rows().read_only() }
+
+// Whoever adds an account or issues its token can act as it.
+pub fn accounts_to_give_out(
+  staff: Staff<Text>,
+  role: Role,
+) -> sql.Writable<Accounts, sql.Everyone> {
+  proved require role != :staff or staff_id(staff) == admin_id
+
+  Accounts.rows().restrict_to("role = {role}")
 }
 
 pub fn own_account(user: SignedIn<Text>) -> sql.Rows<Accounts> {

@@ -34,7 +34,7 @@ data NewAccount is Json { name: Name, role: Role, contact: Remark = "" }
 
 fn add_account(staff: Staff<Text>, edit tx: Tx, new: NewAccount) -> Created<Account> {
   Created(row.required(tx.execute_one<Account>("""
-    insert into {access.accounts_for_staff(staff)} (name, role, contact)
+    insert into {access.accounts_to_give_out(staff, new.role)} (name, role, contact)
     values ({new.name}, {new.role}, {new.contact}) returning *
     """)))
 }
@@ -45,9 +45,9 @@ fn replace_token(staff: Staff<Text>, edit tx: Tx, id: Int) -> http.Response {
     fail error.conflict("to change the admin's token, change ADMIN_TOKEN", code: "admin")
   }
 
+  account = error.found(tx.find<Account>(access.accounts_for_staff(staff), id))
+  accounts = access.accounts_to_give_out(staff, account.role)
   token = auth.new_token()
-  tx.must_change(
-    "update {access.accounts_for_staff(staff)} set token_hash = {token.hash} where id = {id}"
-  )
+  tx.must_change("update {accounts} set token_hash = {token.hash} where id = {id}")
   http.json_with_token(201, "token", token)
 }
