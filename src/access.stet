@@ -109,6 +109,10 @@ pub Accounts is row_ids.Table {
 
 pub fn accounts_for_staff(_: Staff<Text>) -> sql.Rows<Accounts> { Accounts.rows().read_only() }
 
+pub fn check_may_give_out(staff: Staff<Text>, role: Role) {
+  if role == :staff and staff_id(staff) != admin_id { fail error.forbidden() }
+}
+
 // Whoever adds an account or issues its token can act as it.
 pub fn accounts_to_give_out(
   staff: Staff<Text>,

@@ -1,4 +1,5 @@
-// Staff add an account for each colleague, supplier and customer, and hand out their tokens.
+// Staff add an account for each supplier and customer, and hand out their tokens. The admin does so
+// for staff too.
 import error
 import json { Json }
 import sql { Row }
@@ -33,6 +34,7 @@ fn list_accounts(staff: Staff<Text>, paging: Paging) -> Page<Account> {
 data NewAccount is Json { name: Name, role: Role, contact: Remark = "" }
 
 fn add_account(staff: Staff<Text>, edit tx: Tx, new: NewAccount) -> Created<Account> {
+  access.check_may_give_out(staff, new.role)
   Created(row.required(tx.execute_one<Account>("""
     insert into {access.accounts_to_give_out(staff, new.role)} (name, role, contact)
     values ({new.name}, {new.role}, {new.contact}) returning *
@@ -46,6 +48,7 @@ fn replace_token(staff: Staff<Text>, edit tx: Tx, id: Int) -> http.Response {
   }
 
   account = error.found(tx.find<Account>(access.accounts_for_staff(staff), id))
+  access.check_may_give_out(staff, account.role)
   accounts = access.accounts_to_give_out(staff, account.role)
   token = auth.new_token()
   tx.must_change("update {accounts} set token_hash = {token.hash} where id = {id}")
