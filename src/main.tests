@@ -1947,6 +1947,95 @@ test "an order or a line from before the upgrade keeps a step that's taken back"
   })
 }
 
+// ## Spellings
+
+// The batch is slaughtered at the plant on the 2nd, and kept at a store through the 5th.
+fn Story.slaughter_and_store(self) -> Int {
+  store = add_premises("Store")
+  _ = @certify("S-1", premises: store)
+  steps = [during("slaughter", @plant, 2, 2), during("storage", store, 2, 5)]
+  enter_batch(@sam, "L1", steps).int_at("id")
+}
+
+test "a number that's spaced or punctuated differently doesn't escape a suspension" {
+  with_server(() => {
+    story = begin_story()
+    (first, _) = (story.certify("A-17"), story.certify("A17"))
+    batch = story.slaughter_and_store()
+    order = story.deliver(batch)
+    id = suspend_from(first).int_at("id")
+    expect notice(id) == [order] and offers(order) == []
+
+    for number in ["a 17.", "A\u{2013}17", "A-\u{200b}17"] {
+      entry = story.certify(number)
+      expect staff().get("/certificates/{entry}").text_at("number") == number
+      expect suspensions_of(entry) == [id] and offers(order) == []
+    }
+
+    expect rule_against_allocating(place_order(story.noor), batch, [story.hmc])
+      == "order_gets_covered_batch"
+    _ = story.certify("A-170")
+    expect offers(order) == [batch] and covered_again(id) == [true]
+
+    yard = add_premises("Yard")
+    entries = ["حلال-١", "حلال ١", "حلال-٢"].map(number => story.certify(number, premises: yard))
+    in_arabic = suspend_from(entries[0]).int_at("id")
+    expect entries.map(entry => suspensions_of(entry)) == [[in_arabic], [in_arabic], []]
+  })
+}
+
+test "a suspension may fall on the days of an entry that's punctuated differently" {
+  with_server(() => {
+    story = begin_story()
+    (expired, _) = (story.certify("A-17"), story.certify("A/17", year: 2027))
+    order = story.deliver(story.slaughter(day: "2027-01-03"))
+    expect conflict(suspend_from(expired, "2027-01-02", entry_only: true)) == "wrong_days"
+    expect notice(suspend_from(expired, "2027-01-02").int_at("id")) == [order]
+  })
+}
+
+// The abattoir holds both A-17 and A17, so the suspension of the first left order 1 off its notice.
+// It's also listed a second time, as premises 3.
+fn with_old_spellings(entry_only: Bool, scene: fn()) {
+  before_the_keys = database.Migrations.steps[..49]
+  rows: Sql = """
+    insert into account (name, role, contact) values ('noor', 'customer', ''), ('sam', 'supplier', '');
+    insert into body (name) values ('HMC');
+    insert into acceptance values (2, 1);
+    insert into premises (name, address)
+    values ('Dales Abattoir', 'Skipton'), ('Store', 'Bradford'), ('Dales Abattoir', 'Skipton.');
+    insert into certificate
+      (body_id, premises_id, number, activities, meats, first_day, last_day, verified_by, verified_at)
+    select 1, id, number, array['slaughter', 'storage'], array['lamb'], '2026-01-01', '2026-12-31', 1, now()
+    from (values (1, 'A-17'), (1, 'A17'), (2, 'S-1')) held (id, number);
+    insert into batch (supplier_id, reference, meat) values (3, 'L1', 'lamb');
+    insert into step values
+      (1, 0, 'slaughter', 1, '2026-11-02', '2026-11-02'), (1, 1, 'storage', 2, '2026-11-02', '2026-11-05');
+    insert into customer_order
+      (customer_id, meat, details, status, batch_id, accepted_body_ids, step_count, delivered_on)
+    values (2, 'lamb', '', 'delivered', 1, array[1], 2, '2026-11-05')
+    """
+  suspension: Sql = if entry_only {
+    "insert into suspension values (1, 1, '2026-11-01', null, '', 1, now(), null, true)"
+  } else {
+    "insert into suspension values (1, 1, '2026-11-01', null, '', 1, now(), null, false)"
+  }
+
+  test_db.run(main, before_the_keys, inserts: [rows, suspension], scene)
+}
+
+test "an upgrade has a stored suspension reach every spelling, unless it's entry_only" {
+  entry_only = each(false, true)
+  with_old_spellings(entry_only, () => {
+    expect notice(1) == if entry_only { [] } else { [1] }
+    expect report_on(1).json_at("is_covered") == "{entry_only}"
+    expect offers(1) == if entry_only { [1] } else { [] }
+    expect suspensions_of(2) == if entry_only { [] } else { [1] }
+    expect rule_against("update certificate set number = 'A-18'") == "verified_certificate_is_final"
+    expect rule_against("delete from suspension") == "suspension_is_kept"
+  })
+}
+
 // ## A model
 // It's written from the spec's words, and keeps the days of each certificate and suspension as a
 // list. Bodies, premises, customers and the rest are known by their positions.
