@@ -3,6 +3,7 @@ import json
 import keys { FakeKeys }
 import sql
 import tasks
+import unicode
 import server/access_test { Customer }
 import server/db { Schema }
 import server/request_search
@@ -1994,6 +1995,52 @@ test "a suspension may fall on the days of an entry that's punctuated differentl
   })
 }
 
+// Whether it's a space, punctuation, a dash or invisible. Every sign in ASCII is typed as
+// punctuation. Unicode files the last four elsewhere, but three look like dashes, and one is blank.
+fn is_filler(c: Char) -> Bool {
+  c.is_space()
+    or unicode.category(c).label.starts_with("P")
+    or unicode.category(c) is :control | :format
+    or unicode.is_default_ignorable(c)
+    or dashes.chunks(2).any(range => range[0] <= Int(c) <= range[1])
+    or (c <= '~' and unicode.is_punctuation_or_symbol(c))
+    or c is '\u{2d7}' | '\u{640}' | '\u{2796}' | '\u{2800}'
+}
+
+const dashes: List<Int> = unicode.property_ranges("Dash") else panic("Unicode has that property")
+
+// The database can't store U+0000.
+type Storable = Char where it != '\u{0}'
+
+const fillers: List<Char> =
+  List.filled_by(0x10ffff, n => u32(n + 1)).filter_map(n => Char.of(n)).filter(c => is_filler(c))
+
+fn all_fillers_in_runs() -> List<Text> {
+  fillers.chunks(190).map(run => run.map(c => "{c}").join(""))
+}
+
+test "no space, punctuation or invisible character makes another certificate" {
+  with_server(() => {
+    story = begin_story()
+    id = suspend_from(story.certify("\u{c9}17")).int_at("id")
+    for run in all_fillers_in_runs() {
+      expect suspensions_of(story.certify("e{run}\u{301}17", is_verified: false)) == [id]
+    }
+  })
+}
+
+test "any other character makes another certificate" (added: [Storable; 8]) {
+  with_server(() => {
+    story = begin_story()
+    id = suspend_from(story.certify("A17")).int_at("id")
+    for at, c in added {
+      entry = story.certify("A1{c}7", year: 2030 + at, is_verified: false)
+      is_same = unicode.nfc("{c}").char_list().all(part => is_filler(part))
+      expect suspensions_of(entry) == if is_same { [id] } else { [] }
+    }
+  })
+}
+
 // The abattoir holds both A-17 and A17, so the suspension of the first left order 1 off its notice.
 // It's also listed a second time, as premises 3.
 fn with_old_spellings(entry_only: Bool, scene: fn()) {
@@ -2054,10 +2101,12 @@ table Extent     | scope: Scope {
   no_slaughter   | Scope { activities: ["cutting", "storage"], meats: ["lamb", "beef"] }
 }
 
-table Number    | typed: Text | serial: Int {
-  usual         | "C-1"       | 1
-  in_lower_case | "c-1"       | 1
-  other         | "C-2"       | 2
+// Those with one serial are one certificate. Only those with one spelling can be duplicates.
+table Number    | typed: Text     | serial: Int | spelling: Int {
+  usual         | "C-1"           | 1           | 1
+  in_lower_case | "c-1"           | 1           | 1
+  repunctuated  | "c \u{2013} 1." | 1           | 2
+  other         | "C-2"           | 2           | 3
 }
 
 // It begins this many days after the batch's last step did, which may leave a gap.
@@ -2094,13 +2143,13 @@ data ModelCertificate {
   id: Int,
   body: Int,
   premises: Int,
-  serial: Int,
+  number: Number,
   days: List<Int>,
   extent: Extent,
   is_verified: Bool = false,
 }
 
-fn ModelCertificate.identity(self) -> (Int, Int, Int) { (@body, @premises, @serial) }
+fn ModelCertificate.identity(self) -> (Int, Int, Int) { (@body, @premises, @number.serial) }
 
 // One that has been rescinded has no days. Its notice has each order as it was when it was listed.
 data ModelSuspension {
@@ -2247,6 +2296,7 @@ fn Model.act(edit self, action: Action) {
       days = days_between(from, to)
       is_new = not @certificates.any(
         c => c.identity() == (body, premises, number.serial)
+          and c.number.spelling == number.spelling
           and c.extent == extent
           and c.days == days
       )
@@ -2264,7 +2314,7 @@ fn Model.act(edit self, action: Action) {
         id: reply.int_at("id"),
         body,
         premises,
-        serial: number.serial,
+        number,
         days,
         extent,
       })
