@@ -2,6 +2,7 @@
 
 ## Open questions about the spec
 
+- **Which signs are punctuation?** All that Unicode calls so, every dash and minus sign, the Arabic tatweel, and every sign in ASCII, such as `+` and `|`. So `A+17` is `A-17`, since a suspension that's escaped is the worse mistake. Other symbols, such as `€` or `№`, count as letters do.
 - **Should an order that was delivered on a mistaken step be corrected too?** It isn't, by rules 5 and 9: it keeps the step that was taken back, and doesn't gain the one that replaces it. So if the slip named other certified premises, a suspension there lists the order, and one where the meat really was doesn't.
 
 ## Rules that must always hold
@@ -12,7 +13,7 @@
 4. A certificate counts only once staff have verified it, and only for its own premises, activities and meats.
 5. The record that an order was judged on isn't rewritten afterward.
 6. No caterer sees another's orders or contact details, and no supplier sees or changes another's batches.
-7. Once a certificate is suspended, no other entry of it covers those days, unless staff said that only one entry was meant.
+7. Once a certificate is suspended, no other entry of it covers those days, however its number is spaced or punctuated, unless staff said that only one entry was meant.
 8. If suspensions have left an order uncovered, by the steps and bodies that it goes by, it's on the notice of the one to blame.
 9. No day after my delivery, and no step added since, ever counts against my order.
 10. A supplier who adds steps learns nothing about the batch's orders.
@@ -37,16 +38,16 @@
 - A sold-out batch may still be delivered to the orders that have it. A withdrawn one may not.
 - To correct a batch's reference, meat or slaughter, its supplier withdraws it and enters it again. That makes no notice, and the new batch isn't linked to the old one's orders. Those are listed in `GET /withdrawals` for as long as they have the old batch, and their coverage and notices still go by its steps.
 - A supplier can't use one reference for two batches, unless the first is withdrawn.
-- In a name, an address, a reference or a certificate's number, any run of spaces or line breaks is saved as one space, and invisible characters around words are dropped. Two that differ only in those, or in how an accent was typed, are the same. One that was stored with such a spelling keeps it, and doesn't match a new one.
+- In a name, an address, a reference or a certificate's number, any run of spaces or line breaks is saved as one space, and invisible characters around words are dropped. Two that differ only in those, or in how an accent was typed, are the same. One that was stored with such a spelling keeps it, and a new one isn't refused as its duplicate.
 - An order is for one meat, and has one batch, which staff may swap until it's delivered.
 - A delivery names its day, which can't be before the batch's first, or after the last that any of its steps includes. It's refused as `closed`, `no_batch`, `withdrawn`, `unaccounted_day` or `not_covered`, in that order. An order's `delivered_on` is null until then, and never changes afterward.
 - Offers, allocations and an allocated order go by all of the batch's steps, as they are now. A delivery, and the order from then on, go by the steps that the batch had at that moment, up to and including its day: a step that begins later is left out, and one that runs past it ends on it. An order's report shows just the steps that it goes by.
 - An order that was delivered before days were recorded has a null `delivered_on`. It goes by the whole of the steps that its batch had then, and so does a notice's line from that time.
 - Offers, allocations and deliveries go by the bodies that the customer accepts at that moment. A new customer accepts none.
 - Until it's delivered, an order's report and notices go by the bodies that its customer accepts now. After that they go by those at delivery. The order's own `accepted_body_ids` are those that it was allocated or delivered under.
-- Entries with the same body, premises and number are one certificate, whatever their days and scope, so a renewal that keeps its number is one too. Case doesn't matter in a number.
+- Entries with the same body, premises and number are one certificate, whatever their days and scope, so a renewal that keeps its number is one too. Two numbers are the same if they differ only in case, spaces, punctuation, dashes or invisible characters. An entry keeps its spelling.
 - A suspension that's recorded on any entry, verified or not, reaches them all on its days, including those entered or verified later. So does lifting or rescinding it. One with `entry_only` reaches its own entry alone, as do all that were stored before there was a choice.
-- An entry can't be made twice with the same details. To correct a verified one, staff enter and verify the right one, and then suspend the wrong one from its first day, with `entry_only`. If the body's own suspension is stored with `entry_only`, as an old one is, they first record it again without. If the body, premises or number was wrong, they record each standing suspension on the right entry before verifying it.
+- An entry can't be made twice with the same details. For that, a number's case doesn't matter, but its punctuation does, so `A17` may be entered beside `A-17`. To correct a verified one, staff enter and verify the right one, and then suspend the wrong one from its first day, with `entry_only`. If the body's own suspension is stored with `entry_only`, as an old one is, they first record it again without. If the body, the premises, or a letter or digit of the number was wrong, they record each standing suspension on the right entry before verifying it.
 - An entry that a suspension was ever recorded on can't be rejected, even if it's unverified. Another unverified entry of that certificate can.
 - When it's recorded, a suspension has to include at least one day of an entry that it reaches, verified or not.
 - A notice covers allocated and delivered orders. It leaves out one that had already lost its coverage, or that another certificate still covers.

@@ -19,6 +19,7 @@ pub data Step { activity: Activity, premises_id: Int, period: Period }
 pub data Batch { meat: Meat, steps: List<Step> }
 
 // One entry of a certificate. Entries with the same body, premises and number are one certificate.
+// The number is the database's key for it, which leaves out how it was typed.
 pub data Certificate {
   id: Int,
   body_id: Int,

@@ -577,5 +577,209 @@ pub Migrations is db.Schema {
           execute function check_filled_order()
         """,
     ),
+    // What's left of a text without its case, spaces, punctuation, dashes and invisible characters.
+    // They're listed, from Unicode 17, since the database's own classes depend on its locale.
+    // `is_filler` in main.tests says which they are. Dropping one may let an accent join its
+    // letter.
+    db.step(
+      "create_spelling_key",
+      """
+        create function spelling_key(typed text) returns text language sql immutable strict
+        return normalize(regexp_replace(lower(typed), '[
+          \\u0001-\\u002f\\u003a-\\u0040\\u005b-\\u0060\\u007b-\\u00a1\\u00a7\\u00ab\\u00ad
+          \\u00b6-\\u00b7\\u00bb\\u00bf\\u02d7\\u034f\\u037e\\u0387\\u055a-\\u055f\\u0589-\\u058a
+          \\u05be\\u05c0\\u05c3\\u05c6\\u05f3-\\u05f4\\u0600-\\u0605\\u0609-\\u060a\\u060c-\\u060d
+          \\u061b-\\u061f\\u0640\\u066a-\\u066d\\u06d4\\u06dd\\u0700-\\u070d\\u070f\\u07f7-\\u07f9
+          \\u0830-\\u083e\\u085e\\u0890-\\u0891\\u08e2\\u0964-\\u0965\\u0970\\u09fd\\u0a76\\u0af0
+          \\u0c77\\u0c84\\u0df4\\u0e4f\\u0e5a-\\u0e5b\\u0f04-\\u0f12\\u0f14\\u0f3a-\\u0f3d\\u0f85
+          \\u0fd0-\\u0fd4\\u0fd9-\\u0fda\\u104a-\\u104f\\u10fb\\u115f-\\u1160\\u1360-\\u1368\\u1400
+          \\u166e\\u1680\\u169b-\\u169c\\u16eb-\\u16ed\\u1735-\\u1736\\u17b4-\\u17b5\\u17d4-\\u17d6
+          \\u17d8-\\u17da\\u1800-\\u180f\\u1944-\\u1945\\u1a1e-\\u1a1f\\u1aa0-\\u1aa6\\u1aa8-\\u1aad
+          \\u1b4e-\\u1b4f\\u1b5a-\\u1b60\\u1b7d-\\u1b7f\\u1bfc-\\u1bff\\u1c3b-\\u1c3f\\u1c7e-\\u1c7f
+          \\u1cc0-\\u1cc7\\u1cd3\\u2000-\\u2043\\u2045-\\u2051\\u2053-\\u206f\\u207b\\u207d-\\u207e
+          \\u208b\\u208d-\\u208e\\u2212\\u2308-\\u230b\\u2329-\\u232a\\u2768-\\u2775\\u2796
+          \\u27c5-\\u27c6\\u27e6-\\u27ef\\u2800\\u2983-\\u2998\\u29d8-\\u29db\\u29fc-\\u29fd
+          \\u2cf9-\\u2cfc\\u2cfe-\\u2cff\\u2d70\\u2e00-\\u2e2e\\u2e30-\\u2e4f\\u2e52-\\u2e5d
+          \\u3000-\\u3003\\u3008-\\u3011\\u3014-\\u301f\\u3030\\u303d\\u30a0\\u30fb\\u3164
+          \\ua4fe-\\ua4ff\\ua60d-\\ua60f\\ua673\\ua67e\\ua6f2-\\ua6f7\\ua874-\\ua877\\ua8ce-\\ua8cf
+          \\ua8f8-\\ua8fa\\ua8fc\\ua92e-\\ua92f\\ua95f\\ua9c1-\\ua9cd\\ua9de-\\ua9df\\uaa5c-\\uaa5f
+          \\uaade-\\uaadf\\uaaf0-\\uaaf1\\uabeb\\ufd3e-\\ufd3f\\ufe00-\\ufe19\\ufe30-\\ufe52
+          \\ufe54-\\ufe61\\ufe63\\ufe68\\ufe6a-\\ufe6b\\ufeff\\uff01-\\uff03\\uff05-\\uff0a
+          \\uff0c-\\uff0f\\uff1a-\\uff1b\\uff1f-\\uff20\\uff3b-\\uff3d\\uff3f\\uff5b\\uff5d
+          \\uff5f-\\uff65\\uffa0\\ufff0-\\ufffb\\U00010100-\\U00010102\\U0001039f\\U000103d0
+          \\U0001056f\\U00010857\\U0001091f\\U0001093f\\U00010a50-\\U00010a58\\U00010a7f
+          \\U00010af0-\\U00010af6\\U00010b39-\\U00010b3f\\U00010b99-\\U00010b9c\\U00010d6e\\U00010ead
+          \\U00010ed0\\U00010f55-\\U00010f59\\U00010f86-\\U00010f89\\U00011047-\\U0001104d
+          \\U000110bb-\\U000110c1\\U000110cd\\U00011140-\\U00011143\\U00011174-\\U00011175
+          \\U000111c5-\\U000111c8\\U000111cd\\U000111db\\U000111dd-\\U000111df\\U00011238-\\U0001123d
+          \\U000112a9\\U000113d4-\\U000113d5\\U000113d7-\\U000113d8\\U0001144b-\\U0001144f
+          \\U0001145a-\\U0001145b\\U0001145d\\U000114c6\\U000115c1-\\U000115d7\\U00011641-\\U00011643
+          \\U00011660-\\U0001166c\\U000116b9\\U0001173c-\\U0001173e\\U0001183b\\U00011944-\\U00011946
+          \\U000119e2\\U00011a3f-\\U00011a46\\U00011a9a-\\U00011a9c\\U00011a9e-\\U00011aa2
+          \\U00011b00-\\U00011b09\\U00011be1\\U00011c41-\\U00011c45\\U00011c70-\\U00011c71
+          \\U00011ef7-\\U00011ef8\\U00011f43-\\U00011f4f\\U00011fff\\U00012470-\\U00012474
+          \\U00012ff1-\\U00012ff2\\U00013430-\\U0001343f\\U00016a6e-\\U00016a6f\\U00016af5
+          \\U00016b37-\\U00016b3b\\U00016b44\\U00016d6d-\\U00016d6f\\U00016e97-\\U00016e9a\\U00016fe2
+          \\U0001bc9f-\\U0001bca3\\U0001d173-\\U0001d17a\\U0001da87-\\U0001da8b\\U0001e5ff
+          \\U0001e95e-\\U0001e95f\\U000e0000-\\U000e0fff
+          ]', '', 'g'))
+        """,
+    ),
+    // Entries with one key are one certificate. An older build would offer meat that another
+    // spelling has had suspended, so it mustn't start again.
+    db.step(
+      "add_number_key",
+      """
+        alter table certificate add column number_key text, disable trigger user;
+        create function key_number() returns trigger language plpgsql as $$
+        begin
+          new.number_key = spelling_key(new.number);
+          return new;
+        end $$;
+        create trigger number_is_keyed before insert or update on certificate
+          for each row execute function key_number();
+        update certificate set number = number;
+        alter table certificate enable trigger user, alter number_key set not null;
+        create index certificate_by_number on certificate (premises_id, body_id, number_key);
+        alter table suspension rename column lower_number to number_key;
+        create or replace function name_certificate() returns trigger language plpgsql as $$
+        begin
+          select premises_id, body_id, number_key into new.premises_id, new.body_id, new.number_key
+          from certificate where id = new.certificate_id;
+          return new;
+        end $$;
+        alter table suspension disable trigger user, enable trigger suspension_is_named;
+        update suspension set certificate_id = certificate_id;
+        alter table suspension enable trigger user
+        """,
+    ).block_rollback(),
+    // This replaces the function again. Only the comparison of numbers differs.
+    db.step(
+      "suspension_reaches_every_spelling",
+      """
+        create or replace function check_filled_order() returns trigger language plpgsql as $$
+        declare
+          broken text;
+          so_far daterange := daterange(null, new.delivered_on, '[]');
+        begin
+          if not exists (
+            select 1 from batch where id = new.batch_id and meat = new.meat
+              and (status = 'available' or status = 'sold_out' and id = old.batch_id))
+          then broken = 'order_gets_batch_on_offer';
+          elsif new.accepted_body_ids <> array(
+            select body_id from acceptance where customer_id = new.customer_id order by body_id)
+          then broken = 'order_gets_accepted_bodies';
+          elsif new.status = 'delivered' and (
+            select range_agg(daterange(first_day, last_day, '[]'))
+              @> daterange(min(first_day), new.delivered_on, '[]')
+            from step where batch_id = new.batch_id and first_day <= new.delivered_on) is not true
+          then broken = 'order_gets_accounted_day';
+          elsif (
+            select bool_and(exists (
+              select 1
+              from certificate, unnest(
+                datemultirange(daterange(certificate.first_day, certificate.last_day, '[]')) - (
+                  select coalesce(range_agg(daterange(first_day, last_day, '[]')), datemultirange())
+                  from suspension
+                  where premises_id = certificate.premises_id and body_id = certificate.body_id
+                    and number_key = certificate.number_key and rescinded_at is null
+                    and (certificate_id = certificate.id or not entry_only))
+              ) as days_in_force
+              where premises_id = step.premises_id and body_id = any(new.accepted_body_ids)
+                and step.activity = any(activities) and new.meat = any(meats)
+                and verified_by is not null
+                and certificate.first_day <= step.last_day and certificate.last_day >= step.first_day
+              group by body_id
+              having range_agg(days_in_force) @> (daterange(step.first_day, step.last_day, '[]') * so_far)))
+            from step where batch_id = new.batch_id and first_day <@ so_far) is not true
+          then broken = 'order_gets_covered_batch';
+          else return null;
+          end if;
+          raise '% would be broken', broken using errcode = '23R01', constraint = broken;
+        end $$
+        """,
+    ),
+    // Stored suspensions now reach more entries, so this judges the orders again at the premises
+    // where one does. A row of certified_days has what a body had certified before that suspension
+    // was recorded, or with the largest id, after them all. So a step lasts until the latest that
+    // has its days, and an order is lost along with the first of its steps.
+    db.step(
+      "list_orders_by_number_key",
+      """
+        create view every_step as
+        select batch_id, turn, position, activity, premises_id, first_day, last_day from taken_back_step
+        union all select batch_id, null, position, activity, premises_id, first_day, last_day from step;
+
+        create table exposed_batch as
+        select distinct batch_id from every_step where premises_id in (
+          select premises_id from suspension join certificate other using (premises_id, body_id, number_key)
+          where not entry_only and rescinded_at is null and other.verified_by is not null
+            and lower(other.number) <> (select lower(number) from certificate where id = certificate_id));
+        analyze exposed_batch;
+
+        create table certified_days as
+        select premises_id, body_id, activity, meat, until_id, range_agg(days_in_force) as days
+        from certificate,
+          lateral (
+            select id from suspension
+            where premises_id = certificate.premises_id and body_id = certificate.body_id
+              and rescinded_at is null
+            union all select 9223372036854775807
+          ) recorded (until_id),
+          unnest(
+            datemultirange(daterange(certificate.first_day, certificate.last_day, '[]')) - (
+              select coalesce(range_agg(daterange(first_day, last_day, '[]')), datemultirange())
+              from suspension
+              where premises_id = certificate.premises_id and body_id = certificate.body_id
+                and number_key = certificate.number_key and rescinded_at is null
+                and (certificate_id = certificate.id or not entry_only) and id < until_id)
+          ) as days_in_force,
+          unnest(activities) as activity, unnest(meats) as meat
+        where verified_by is not null
+          and premises_id in (select premises_id from every_step join exposed_batch using (batch_id))
+        group by premises_id, body_id, activity, meat, until_id;
+        create index on certified_days (premises_id, activity, meat);
+        analyze certified_days;
+
+        insert into notice
+          (suspension_id, order_id, batch_id, accepted_body_ids, step_count, taken_back_count, delivered_on)
+        select blamed.id, unnest(order_ids), batch_id, body_ids, step_count, taken_back_count, delivered_on
+        from (
+            select array_agg(id) as order_ids, batch_id, meat, delivered_on,
+              case when status = 'delivered' then accepted_body_ids else array(
+                select body_id from acceptance where customer_id = held.customer_id order by body_id)
+              end as body_ids,
+              case when status = 'delivered' then step_count
+                else (select count(*) from step where batch_id = held.batch_id) end as step_count,
+              case when status = 'delivered' then taken_back_count
+                else (select count(*) from taken_back_step where batch_id = held.batch_id)
+              end as taken_back_count
+            from customer_order held where batch_id in (select batch_id from exposed_batch)
+            group by 2, 3, 4, 5, 6, 7
+          ) judged,
+          lateral (
+            select min(lasting.until_id)
+            from (
+                select distinct on (position) * from every_step
+                where batch_id = judged.batch_id and position < step_count
+                  and (turn is null or turn >= taken_back_count)
+                order by position, turn nulls last
+              ) had,
+              lateral (
+                select coalesce(max(until_id), 0) from certified_days
+                where premises_id = had.premises_id and activity = had.activity and meat = judged.meat
+                  and body_id = any(body_ids)
+                  and days @> (
+                    daterange(had.first_day, had.last_day, '[]') * daterange(null, delivered_on, '[]'))
+              ) lasting (until_id)
+            where delivered_on is null or had.first_day <= delivered_on
+          ) blamed (id)
+        where blamed.id not in (0, 9223372036854775807)
+        on conflict do nothing;
+
+        drop table certified_days, exposed_batch;
+        drop view every_step
+        """,
+    ),
   ]
 }

@@ -2041,6 +2041,16 @@ test "any other character makes another certificate" (added: [Storable; 8]) {
   })
 }
 
+test "the database drops the fillers from a spelling, and no other character" {
+  with_server(() => {
+    dropped = test_db.rows("""
+      select code from generate_series(1, 1114111) code
+      where case when code not between 55296 and 57343 then spelling_key(chr(code)) = '' end
+      """)
+    expect dropped.flat_map(row => copy row) == fillers.map(c => some("{Int(c)}"))
+  })
+}
+
 // The abattoir holds both A-17 and A17, so the suspension of the first left order 1 off its notice.
 // It's also listed a second time, as premises 3.
 fn with_old_spellings(entry_only: Bool, scene: fn()) {
@@ -2078,8 +2088,10 @@ test "an upgrade has a stored suspension reach every spelling, unless it's entry
     expect report_on(1).json_at("is_covered") == "{entry_only}"
     expect offers(1) == if entry_only { [1] } else { [] }
     expect suspensions_of(2) == if entry_only { [] } else { [1] }
-    expect rule_against("update certificate set number = 'A-18'") == "verified_certificate_is_final"
-    expect rule_against("delete from suspension") == "suspension_is_kept"
+    expect rule_against("update certificate set number = 'A-18' where id = 1")
+      == "verified_certificate_is_final"
+    expect rule_against("update suspension set first_day = '2026-11-03'")
+      == "suspension_only_shrinks"
   })
 }
 
@@ -2792,6 +2804,66 @@ test "orders and lines keep their steps as others are taken back, as in the mode
     model.check_offers()
     model.check_orders()
     model.check_database()
+  })
+}
+
+// Records it as an older build might have left it, with nobody on its notice.
+fn Model.store_suspension(edit self, at: Int, days: [Int], entry_only: Bool) {
+  (id, entry) = (@suspensions.size + 1, @certificates[at])
+  expect rule_against("""
+    insert into suspension (id, certificate_id, entry_only, first_day, last_day, reason, recorded_by)
+    values ({id}, {entry.id}, {entry_only}, {january(days[0])}::text::date,
+      {january(days[days.size - 1])}::text::date, '', 1)
+    """)
+    is none
+  @suspensions.push(ModelSuspension { id, recorded_on: entry, entry_only, days })
+}
+
+// Each of the premises has a number in two spellings, and a suspension of it on a day that no batch
+// was there, so the upgrade has to judge every order. It's run again, on a database that has had
+// it.
+test "an upgrade lists the orders that stored suspensions are owed, as in the model" (
+  turns: [Mended; 3],
+  switch: Switched,
+  suspended: [Suspended; 4],
+  rescinded: Pick,
+) {
+  set_time_limit(5m)
+  with_server(() => {
+    var model = busy_model()
+    model.act(:certify(0, 2, :usual, 1, 6, :everything, true))
+    for premises in 0..3 {
+      model.act(:certify(0, premises, :repunctuated, 2, 5, :no_cutting, true))
+    }
+
+    for turn, mended in turns {
+      order = [4, 7, 8][turn]
+      model.act(:allocate(order, 0))
+      if mended.is_delivered_first { model.act(:deliver(order, mended.day)) }
+      for _ in 0..mended.taken_back { model.act(:take_back(0, none)) }
+      for step in mended.added { model.act(:add_step(0, step)) }
+    }
+
+    model.act(:deliver(3, turns[0].day))
+    model.act(:accept(switch.customer, switch.first_body, switch.second_body))
+    model.act(:suspend(rescinded, 1, none, false))
+    model.act(:rescind(0))
+    for at in [0, 2, 6] { model.store_suspension(at, [31], entry_only: false) }
+    for new in suspended {
+      days = days_between(new.from, new.to else 31)
+      model.store_suspension(new.certificate % model.certificates.size, days, new.entry_only)
+    }
+
+    for statement in database.Migrations.steps[52].statement().statements() {
+      expect rule_against(db.unchecked(statement)) is none
+    }
+
+    model.update_notices()
+    model.check_notices()
+
+    // Each line has to have kept its own steps.
+    for at in 0..model.suspensions.size { model.act(:rescind(at)) }
+    model.check_notices()
   })
 }
 

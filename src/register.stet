@@ -14,14 +14,13 @@ import ./suspensions { Suspension }
 // it keeps its core from others.
 pub const chunk_size = 200
 
-// The database puts each number in lower case, as it does to find a duplicate.
-data CertificateRow is Row { entry: Certificate, lower_number: Text }
+data CertificateRow is Row { entry: Certificate, number_key: Text }
 
 data SuspensionRow is Row {
   suspension: Suspension,
   body_id: Int,
   premises_id: Int,
-  lower_number: Text,
+  number_key: Text,
 }
 
 fn CertificateRow.to_check(self) -> coverage.Certificate {
@@ -29,7 +28,7 @@ fn CertificateRow.to_check(self) -> coverage.Certificate {
     id: @entry.id.value,
     body_id: @entry.body_id,
     premises_id: @entry.premises_id,
-    number: @lower_number,
+    number: @number_key,
     activities: @entry.activities,
     meats: @entry.meats,
     period: fields.period(@entry.first_day, @entry.last_day),
@@ -43,7 +42,7 @@ fn SuspensionRow.to_check(self) -> coverage.Suspension {
     certificate_id: @suspension.certificate_id,
     body_id: @body_id,
     premises_id: @premises_id,
-    number: @lower_number,
+    number: @number_key,
     entry_only: @suspension.entry_only,
     period: fields.period(@suspension.first_day, @suspension.ends_on()),
   }
@@ -61,7 +60,7 @@ pub fn load_for(edit tx: Tx, handled: [Batch]) -> Register {
   rows = access.certificates()
     .where("verified_by is not null")
     .where("premises_id = any({premises_ids}) and first_day <= {latest} and last_day >= {earliest}")
-  entries = tx.all<CertificateRow>("select *, lower(number) as lower_number from {rows}")
+  entries = tx.all<CertificateRow>("select * from {rows}")
   suspended = suspensions.on_any_entry_of(rows, access.standing_suspensions())
 
   Register {

@@ -52,8 +52,7 @@ pub fn on_any_entry_of(
   rows: sql.Rows<Suspensions>,
 ) -> sql.Rows<Suspensions> {
   rows.where("""
-    (premises_id, body_id, lower_number) in (
-      select premises_id, body_id, lower(number) from {entries})
+    (premises_id, body_id, number_key) in (select premises_id, body_id, number_key from {entries})
     """)
 }
 
@@ -76,7 +75,7 @@ fn suspend(staff: Staff<Text>, edit tx: Tx, id: Int, new: NewSuspension) -> Crea
   // That would suspend nothing. Most likely it was meant for a renewal, or the certificate before.
   touched = access.certificates().where("""
     premises_id = {entry.premises_id} and body_id = {entry.body_id}
-      and lower(number) = lower({entry.number}) and (id = {id} or not {new.entry_only})
+      and number_key = spelling_key({entry.number}) and (id = {id} or not {new.entry_only})
       and first_day <= {ends_on} and last_day >= {new.first_day}
     """)
   if tx.one<Int>("select id from {touched} limit 1") is none {
