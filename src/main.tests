@@ -2095,6 +2095,42 @@ test "an upgrade has a stored suspension reach every spelling, unless it's entry
   })
 }
 
+fn list_premises(name: Str, address: Str, by: TestClient = staff()) -> Reply {
+  by.post("/premises", json.object().put("name", name).put("address", address).finish())
+}
+
+test "premises can't be listed again with other spaces or punctuation" {
+  with_server(() => {
+    by = each(add_party("sam", :supplier).client, staff())
+    expect list_premises("Dales Abattoir", "Mill Lane, Skipton", by).status() == 201
+    expect conflict(list_premises("Dales Abattoir", "Mill Lane, Skipton.", by)) == "duplicate"
+    expect conflict(list_premises("dales-abattoir", "Mill Lane Skipton", by)) == "duplicate"
+    expect list_premises("Dales Abattoir", "2 Mill Lane, Skipton", by).status() == 201
+    expect list_premises("Dales Abattoir Ltd", "Mill Lane, Skipton", by).status() == 201
+    expect list_premises("Dales", "Abattoir, Mill Lane, Skipton", by).status() == 201
+  })
+}
+
+test "premises that were listed twice before the upgrade stay separate, and go on working" {
+  with_old_spellings(entry_only: false, () => {
+    expect listed(staff().get("/premises")) == [1, 2, 3]
+    expect staff().get("/premises").text_at("items.2.address") == "Skipton."
+    expect conflict(list_premises("Dales Abattoir", "Skipton!")) == "duplicate"
+    expect rule_against("update premises set name = 'Yard' where id = 3") == "premises_are_final"
+
+    story = Story {
+      sam: add_party("tariq", :supplier),
+      noor: add_party("ann", :customer),
+      hmc: 1,
+      hfa: add_body("HFA"),
+      plant: 3,
+    }
+
+    (entry, batch) = (story.certify(), story.slaughter())
+    expect suspensions_of(entry) == [] and offers(1) == [batch]
+  })
+}
+
 // ## A model
 // It's written from the spec's words, and keeps the days of each certificate and suspension as a
 // list. Bodies, premises, customers and the rest are known by their positions.
