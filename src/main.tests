@@ -2007,6 +2007,10 @@ fn is_filler(c: Char) -> Bool {
     or c is '\u{2d7}' | '\u{640}' | '\u{2796}' | '\u{2800}'
 }
 
+fn is_saved_as_filler(c: Char) -> Bool {
+  unicode.nfc("{c}").char_list().all(part => is_filler(part))
+}
+
 const dashes: List<Int> = unicode.property_ranges("Dash") else panic("Unicode has that property")
 
 // The database can't store U+0000.
@@ -2035,8 +2039,7 @@ test "any other character makes another certificate" (added: [Storable; 8]) {
     id = suspend_from(story.certify("A17")).int_at("id")
     for at, c in added {
       entry = story.certify("A1{c}7", year: 2030 + at, is_verified: false)
-      is_same = unicode.nfc("{c}").char_list().all(part => is_filler(part))
-      expect suspensions_of(entry) == if is_same { [id] } else { [] }
+      expect suspensions_of(entry) == if is_saved_as_filler(c) { [id] } else { [] }
     }
   })
 }
@@ -2108,6 +2111,31 @@ test "premises can't be listed again with other spaces or punctuation" {
     expect list_premises("Dales Abattoir", "2 Mill Lane, Skipton", by).status() == 201
     expect list_premises("Dales Abattoir Ltd", "Mill Lane, Skipton", by).status() == 201
     expect list_premises("Dales", "Abattoir, Mill Lane, Skipton", by).status() == 201
+  })
+}
+
+test "no filler in a name or an address makes other premises" {
+  with_server(() => {
+    expect list_premises("Dales", "Ilkley").status() == 201
+    for run in all_fillers_in_runs() {
+      expect conflict(list_premises("da{run}les", "Ilkley")) == "duplicate"
+      expect conflict(list_premises("Dales", "ILK{run}LEY")) == "duplicate"
+    }
+  })
+}
+
+test "of two listings at once, both are taken only if more than fillers set them apart" (
+  added: Storable,
+  is_in_name: Bool,
+) {
+  with_server(() => {
+    other = if is_in_name { ("1{added}2", "3") } else { ("12", "3{added}") }
+    listings = [("12", "3"), other]
+    statuses = simulate(only: [], () => {
+      tasks.map_index(2, i => list_premises(listings[i].0, listings[i].1).status())
+    })
+
+    expect statuses.sorted() == if is_saved_as_filler(added) { [201, 409] } else { [201, 201] }
   })
 }
 
