@@ -38,7 +38,8 @@
 - A sold-out batch may still be delivered to the orders that have it. A withdrawn one may not.
 - To correct a batch's reference, meat or slaughter, its supplier withdraws it and enters it again. That makes no notice, and the new batch isn't linked to the old one's orders. Those are listed in `GET /withdrawals` for as long as they have the old batch, and their coverage and notices still go by its steps.
 - A supplier can't use one reference for two batches, unless the first is withdrawn.
-- In a name, an address, a reference or a certificate's number, any run of spaces or line breaks is saved as one space, and invisible characters around words are dropped. Two that differ only in those, or in how an accent was typed, are the same. One that was stored with such a spelling keeps it, and a new one isn't refused as its duplicate.
+- In a name, an address, a reference or a certificate's number, any run of spaces or line breaks is saved as one space, and invisible characters around words are dropped. Two that differ only in those, or in how an accent was typed, are the same. One that was stored with such a spelling keeps it, and apart from premises, a new one isn't refused as its duplicate.
+- New premises are refused if their name and their address both match a listing's, as two numbers do. A body's name and a batch's reference aren't compared so loosely: "H.M.C." may be listed beside "HMC", and is another body.
 - An order is for one meat, and has one batch, which staff may swap until it's delivered.
 - A delivery names its day, which can't be before the batch's first, or after the last that any of its steps includes. It's refused as `closed`, `no_batch`, `withdrawn`, `unaccounted_day` or `not_covered`, in that order. An order's `delivered_on` is null until then, and never changes afterward.
 - Offers, allocations and an allocated order go by all of the batch's steps, as they are now. A delivery, and the order from then on, go by the steps that the batch had at that moment, up to and including its day: a step that begins later is left out, and one that runs past it ends on it. An order's report shows just the steps that it goes by.

@@ -781,5 +781,21 @@ pub Migrations is db.Schema {
         drop view every_step
         """,
     ),
+    // Premises that had been listed again stay as they are. The first listing keeps out any more.
+    db.step(
+      "premises_are_listed_once",
+      """
+        alter table premises add column is_repeat boolean not null default false, disable trigger user;
+        update premises set is_repeat = true
+        from (
+          select id, min(id) over (partition by spelling_key(name), spelling_key(address)) as first_id
+          from premises) listed
+        where listed.id = premises.id and listed.id > first_id;
+        alter table premises enable trigger user;
+        drop index premises_once;
+        create unique index premises_once on premises (spelling_key(name), spelling_key(address))
+          where not is_repeat
+        """,
+    ),
   ]
 }

@@ -42,6 +42,7 @@ fn list_premises(_: SignedIn<Text>, paging: Paging) -> Page<Premises> {
 
 data NewPremises is Json { name: Name, address: Name }
 
+// A second listing would escape the first's suspensions, so the unique index ignores punctuation.
 fn add_premises(caller: SupplierOrStaff, edit tx: Tx, new: NewPremises) -> Created<Premises> {
   premises = tx.execute_one<Premises>("""
     insert into {access.premises_to_add(caller)} (name, address)
