@@ -33,7 +33,7 @@
 - Staff may take back a batch's last step, whoever entered it, and whatever orders have the batch. It's refused with 404, or as `withdrawn`, `not_last` or `only_step`, in that order. A sold-out batch stays sold out. The next step to be added takes the number that was freed, and only those that are left count toward the 100.
 - A step that's been taken back still counts for the delivered orders and the notices' lines that went by it, and for nothing else. So a later suspension at its premises may list such an order.
 - Nobody checks a supplier's steps. They may name any premises, and a batch with only a slaughter is offered.
-- A supplier may store any number of batches. A list of offers has to read past every uncovered one that's still available, so 30,000 with 100 steps each make it take 8 s, and many more would make it fail until staff withdrew them.
+- A supplier may store any number of batches. A list of offers has to read past every uncovered one that's still available, so past README.md's sizes it fails until staff withdraw them.
 - A batch is offered until it's sold out or withdrawn. Quantities aren't tracked, so any number of orders may have it.
 - A sold-out batch may still be delivered to the orders that have it. A withdrawn one may not.
 - To correct a batch's reference, meat or slaughter, its supplier withdraws it and enters it again. That makes no notice, and the new batch isn't linked to the old one's orders. Those are listed in `GET /withdrawals` for as long as they have the old batch, and their coverage and notices still go by its steps.

@@ -1,6 +1,6 @@
 // Decides whether a batch's handling was certified. Nothing here reads the clock or the database,
 // so the answer depends only on the days of the handling, and never on the day that it's asked.
-part coverage_rules
+part coverage_rules, coverage_runs
 
 import json { Json }
 import sql { Row }
@@ -44,7 +44,15 @@ pub data Suspension {
 }
 
 // The certificates of some premises, and their suspensions in the order that they were recorded.
-pub data Register { certificates: Frozen<List<Certificate>>, suspensions: List<Suspension> }
+// The days that those leave are worked out once, so a step takes no longer for spanning more
+// entries.
+pub type Register {
+  pub readonly certificates: List<Certificate>,
+  pub readonly suspensions: List<Suspension>,
+  runs: Map<Scope, List<Run>>,
+}
+  claim every _, runs in @runs { is_in_order(runs) }
+  claim are_the_runs(@runs, @certificates, @suspensions)
 
 fn Period.has(self, day: Int) -> Bool { @first <= day <= @last }
 
@@ -85,41 +93,25 @@ fn Suspension.reaches(self, entry: Certificate) -> Bool {
     and @number == entry.number
 }
 
-// Returns the last day of the unbroken run of days, starting at `day`, on which the certificate is
-// in force. That's none if it isn't in force on `day`.
-fn Register.in_force_through(self, certificate: Certificate, day: Int) -> DayNumber? {
-  claim (result is not none) == is_in_force(@suspensions, certificate, day)
-  claim if result is some(end) {
-    day <= end and every later in day..=end { is_in_force(@suspensions, certificate, later) }
-  }
+pub fn Register.new(
+  take certificates: List<Certificate>,
+  take suspensions: List<Suspension>,
+) -> Register {
+  claim result.certificates == old certificates and result.suspensions == old suspensions
+  claim terminates
 
-  if not certificate.period.has(day) { return none }
-
-  var last = certificate.period.last
-  for suspension in @suspensions {
-    if not suspension.reaches(certificate) { continue }
-    if suspension.period.has(day) { return none }
-    if day < suspension.period.first <= last { last = suspension.period.first - 1 }
-  }
-
-  last
-}
-
-// Like `in_force_through`, for any one of the body's certificates that applies to the step.
-fn Register.certified_through(self, body_id: Int, meat: Meat, step: Step, day: Int) -> DayNumber? {
-  claim (result is not none) == is_certified(@certificates, @suspensions, body_id, meat, step, day)
-  claim if result is some(end) {
-    day <= end and every later in day..=end {
-      is_certified(@certificates, @suspensions, body_id, meat, step, later)
+  var runs = runs_by_scope(certificates, suspensions)
+  spec apart = runs
+  for _, edit own in runs { own = joined(own) }
+  prove every scope: Scope {
+    every count: Int {
+      every day: Int {
+        has_run(runs, scope, count, day) == has_run(apart, scope, count, day)
+      }
     }
   }
 
-  for certificate in @certificates {
-    if certificate.body_id != body_id or not certificate.applies_to(meat, step) { continue }
-    if @in_force_through(certificate, day) is some(last) { return last }
-  }
-
-  none
+  Register { certificates, suspensions, runs }
 }
 
 // Whether this one body certified every day of the step. A renewal may take over partway.
@@ -128,18 +120,16 @@ pub fn Register.body_covers(self, body_id: Int, meat: Meat, step: Step) -> Bool 
   claim never panics
   claim terminates
 
-  var day: Int = step.period.first
-  while day <= step.period.last {
-    // The loop jumps over whole runs of days, and all that it has passed are certified.
-    invariant every earlier in step.period.first..day {
-      is_certified(@certificates, @suspensions, body_id, meat, step, earlier)
-    }
+  @body_covers_despite(@suspensions.size, body_id, meat, step)
+}
 
-    last = @certified_through(body_id, meat, step, day) else return false
-    day = last + 1
-  }
+// Like `body_covers`, as if only the first `count` suspensions had been recorded.
+fn Register.body_covers_despite(self, count: Size, body_id: Int, meat: Meat, step: Step) -> Bool {
+  proved require count <= @suspensions.size
+  claim result == is_step_covered(@certificates, @suspensions[..count], body_id, meat, step)
 
-  true
+  scope = Scope { body_id, premises_id: step.premises_id, activity: step.activity, meat }
+  spans(@runs.get(scope) else return false, count, step.period)
 }
 
 // Returns each body that covers the step, once.
@@ -180,17 +170,17 @@ pub fn Register.covering_bodies(self, meat: Meat, step: Step) -> List<Int> {
 pub fn Register.covers(self, batch: Batch, accepted: [Int]) -> Bool {
   claim result == is_covered(@certificates, @suspensions, batch, accepted)
 
-  not batch.steps.is_empty()
-    and batch.steps.all(
-      step => @covering_bodies(batch.meat, step).any(body_id => accepted.has(body_id))
-    )
+  @covers_despite(@suspensions.size, batch, accepted)
 }
 
-// The register without its later suspensions.
-fn Register.with_first(self, count: Size) -> Register {
-  require count <= @suspensions.size
+fn Register.covers_despite(self, count: Size, batch: Batch, accepted: [Int]) -> Bool {
+  proved require count <= @suspensions.size
+  claim result == is_covered(@certificates, @suspensions[..count], batch, accepted)
 
-  Register { certificates: @certificates, suspensions: @suspensions[..count] }
+  not batch.steps.is_empty()
+    and batch.steps.all(
+      step => accepted.any(body_id => @body_covers_despite(count, body_id, batch.meat, step))
+    )
 }
 
 // Returns the position of the suspension that the batch owes its loss of coverage to, which is the
@@ -199,7 +189,7 @@ pub fn Register.find_blame(self, batch: Batch, accepted: [Int]) -> Size? {
   claim if result is some(at) { @is_to_blame(at, batch, accepted) }
   claim every at in 0..@suspensions.size { result == at or not @is_to_blame(at, batch, accepted) }
 
-  if @covers(batch, accepted) or not @with_first(0).covers(batch, accepted) { return none }
+  if @covers(batch, accepted) or not @covers_despite(0, batch, accepted) { return none }
 
   // A suspension never gives coverage back, so this can halve the range each time.
   var harmless: Size = 0, too_many: Size = @suspensions.size
@@ -208,7 +198,7 @@ pub fn Register.find_blame(self, batch: Batch, accepted: [Int]) -> Size? {
     invariant not is_covered(@certificates, @suspensions[..too_many], batch, accepted)
 
     count = (harmless + too_many) / 2
-    if @with_first(count).covers(batch, accepted) { harmless = count } else { too_many = count }
+    if @covers_despite(count, batch, accepted) { harmless = count } else { too_many = count }
   }
 
   harmless

@@ -34,7 +34,7 @@ fn register(
   take certificates: List<Certificate>,
   take suspensions: List<Suspension> = [],
 ) -> Register {
-  Register { certificates: Frozen.of(certificates), suspensions }
+  Register(certificates, suspensions)
 }
 
 fn stored(periods: [Period]) -> Batch {

@@ -653,7 +653,8 @@ pub Migrations is db.Schema {
         alter table suspension enable trigger user
         """,
     ).block_rollback(),
-    // This replaces the function again. Only the comparison of numbers differs.
+    // This replaces the function again, to compare numbers by their keys. It also adds up each
+    // certificate's days once, and not for every step, since a suspension has to wait for it.
     db.step(
       "suspension_reaches_every_spelling",
       """
@@ -675,23 +676,41 @@ pub Migrations is db.Schema {
             from step where batch_id = new.batch_id and first_day <= new.delivered_on) is not true
           then broken = 'order_gets_accounted_day';
           elsif (
-            select bool_and(exists (
-              select 1
-              from certificate, unnest(
-                datemultirange(daterange(certificate.first_day, certificate.last_day, '[]')) - (
+            with needed as (
+              select premises_id, activity, daterange(first_day, last_day, '[]') * so_far as days
+              from step where batch_id = new.batch_id and first_day <@ so_far),
+            entered as (
+              select premises_id, activity, body_id, number_key, range_agg(days_left) as days
+              from (
+                  select premises_id, activity, range_merge(range_agg(days)) as span
+                  from needed group by premises_id, activity
+                ) stay
+                join certificate using (premises_id),
+                unnest(
+                  datemultirange(daterange(first_day, last_day, '[]')) - (
+                    select coalesce(range_agg(daterange(first_day, last_day, '[]')), datemultirange())
+                    from suspension
+                    where certificate_id = certificate.id and entry_only and rescinded_at is null)
+                ) as days_left
+              where body_id = any(new.accepted_body_ids) and verified_by is not null
+                and activity = any(activities) and new.meat = any(meats)
+                and daterange(first_day, last_day, '[]') && span
+              group by premises_id, activity, body_id, number_key),
+            certified as materialized (
+              select premises_id, activity, range_agg(days_in_force) as days
+              from entered, unnest(
+                days - (
                   select coalesce(range_agg(daterange(first_day, last_day, '[]')), datemultirange())
                   from suspension
-                  where premises_id = certificate.premises_id and body_id = certificate.body_id
-                    and number_key = certificate.number_key and rescinded_at is null
-                    and (certificate_id = certificate.id or not entry_only))
+                  where premises_id = entered.premises_id and body_id = entered.body_id
+                    and number_key = entered.number_key and not entry_only and rescinded_at is null)
               ) as days_in_force
-              where premises_id = step.premises_id and body_id = any(new.accepted_body_ids)
-                and step.activity = any(activities) and new.meat = any(meats)
-                and verified_by is not null
-                and certificate.first_day <= step.last_day and certificate.last_day >= step.first_day
-              group by body_id
-              having range_agg(days_in_force) @> (daterange(step.first_day, step.last_day, '[]') * so_far)))
-            from step where batch_id = new.batch_id and first_day <@ so_far) is not true
+              group by premises_id, activity, body_id)
+            select bool_and(exists (
+              select 1 from certified
+              where premises_id = needed.premises_id and activity = needed.activity
+                and days @> needed.days))
+            from needed) is not true
           then broken = 'order_gets_covered_batch';
           else return null;
           end if;
@@ -702,7 +721,8 @@ pub Migrations is db.Schema {
     // Stored suspensions now reach more entries, so this judges the orders again at the premises
     // where one does. A row of certified_days has what a body had certified before that suspension
     // was recorded, or with the largest id, after them all. So a step lasts until the latest that
-    // has its days, and an order is lost along with the first of its steps.
+    // has its days, and an order is lost along with the first of its steps. Entries that no
+    // suspension tells apart are taken together.
     db.step(
       "list_orders_by_number_key",
       """
@@ -719,7 +739,16 @@ pub Migrations is db.Schema {
 
         create table certified_days as
         select premises_id, body_id, activity, meat, until_id, range_agg(days_in_force) as days
-        from certificate,
+        from (
+            select premises_id, body_id, activities, meats,
+              case when number_key in (select number_key from suspension) then number_key end,
+              case when id in (select certificate_id from suspension where entry_only) then id end,
+              range_agg(daterange(first_day, last_day, '[]'))
+            from certificate
+            where verified_by is not null
+              and premises_id in (select premises_id from every_step join exposed_batch using (batch_id))
+            group by 1, 2, 3, 4, 5, 6
+          ) certificate (premises_id, body_id, activities, meats, number_key, id, days),
           lateral (
             select id from suspension
             where premises_id = certificate.premises_id and body_id = certificate.body_id
@@ -727,7 +756,7 @@ pub Migrations is db.Schema {
             union all select 9223372036854775807
           ) recorded (until_id),
           unnest(
-            datemultirange(daterange(certificate.first_day, certificate.last_day, '[]')) - (
+            certificate.days - (
               select coalesce(range_agg(daterange(first_day, last_day, '[]')), datemultirange())
               from suspension
               where premises_id = certificate.premises_id and body_id = certificate.body_id
@@ -735,8 +764,6 @@ pub Migrations is db.Schema {
                 and (certificate_id = certificate.id or not entry_only) and id < until_id)
           ) as days_in_force,
           unnest(activities) as activity, unnest(meats) as meat
-        where verified_by is not null
-          and premises_id in (select premises_id from every_step join exposed_batch using (batch_id))
         group by premises_id, body_id, activity, meat, until_id;
         create index on certified_days (premises_id, activity, meat);
         analyze certified_days;

@@ -96,7 +96,9 @@ fn main() {
     fail config.invalid("ADMIN_TOKEN", "it's under 16 bytes, so it could be guessed")
   }
 
-  http_config = http.Config { max_body: 65_536, staff_role: Int(Role.staff) }
+  // A request may compute for `cpu` between statements, and 40 times that in all, which outlasts
+  // its 30 s. It has to stay well under the 3 s for which a transaction may be idle.
+  http_config = http.Config { max_body: 65_536, cpu: 1s, staff_role: Int(Role.staff) }
 
   // Check the settings first, since a migration can't be undone.
   http_config.validate(host)

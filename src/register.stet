@@ -62,12 +62,8 @@ pub fn load_for(edit tx: Tx, handled: [Batch]) -> Register {
     .where("premises_id = any({premises_ids}) and first_day <= {latest} and last_day >= {earliest}")
   entries = tx.all<CertificateRow>("select * from {rows}")
   suspended = suspensions.on_any_entry_of(rows, access.standing_suspensions())
-
-  Register {
-    certificates: Frozen.of(entries.map(row => row.to_check())),
-    suspensions: tx.all<SuspensionRow>("select * from {suspended} order by id")
-      .map(row => row.to_check()),
-  }
+  standing = tx.all<SuspensionRow>("select * from {suspended} order by id")
+  Register(entries.map(row => row.to_check()), standing.map(row => row.to_check()))
 }
 
 // ## Taking turns
