@@ -197,7 +197,13 @@ pub Suspensions is row_ids.Table {
   fn column() -> row_ids.Column { Suspensions.whole().ids_in("id") }
 }
 
+// For a route that saves nothing. main.stet limits who may call this.
 pub fn suspensions_for_staff(_: Staff<Text>) -> sql.Rows<Suspensions> {
+  Suspensions.rows().read_only()
+}
+
+// For a change, which main.stet says has to wait its turn.
+pub fn suspensions_to_rely_on(_: Staff<Text>) -> sql.Rows<Suspensions> {
   Suspensions.rows().read_only()
 }
 

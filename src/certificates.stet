@@ -119,7 +119,7 @@ fn reject(staff: Staff<Text>, edit tx: Tx, id: Int) {
   }
 
   // Otherwise it could be entered again, with a clean record.
-  suspensions = access.suspensions_for_staff(staff)
+  suspensions = access.suspensions_to_rely_on(staff)
   if tx.one<Int>("select id from {suspensions} where certificate_id = {id} limit 1") is not none {
     fail error.conflict("a certificate that has been suspended is kept", code: "suspended")
   }

@@ -73,6 +73,19 @@ claim before notices.find_exposed inside db.change { register.lock_to_change ret
 claim before notices.find_holding inside db.change { register.lock_to_change returned _ }
 claim before notices.find_allocated inside db.change { register.lock_to_rely_on returned _ }
 
+// Any other change that reads the suspensions takes its turn too. If it committed while one was
+// being saved, that one might have to start again.
+claim before access.suspensions_to_rely_on inside db.change {
+  register.lock_to_rely_on returned _ or register.lock_to_change returned _
+}
+
+claim never uses access.suspensions_for_staff except [
+  suspensions.list_suspensions,
+  suspensions.show_suspension,
+  notices.list_entries,
+  notices.list_customers,
+]
+
 fn add_routes(edit router: http.Router<Text>) {
   accounts.add_routes(edit router)
   directory.add_routes(edit router)

@@ -117,7 +117,7 @@ fn show_suspension(staff: Staff<Text>, id: Int) -> Suspension {
 // has a notice of its own.
 
 fn find_standing(staff: Staff<Text>, edit tx: Tx, id: Int) -> Suspension {
-  suspension = error.found(tx.find<Suspension>(access.suspensions_for_staff(staff), id))
+  suspension = error.found(tx.find<Suspension>(access.suspensions_to_rely_on(staff), id))
   if suspension.rescinded_at is not none {
     fail error.conflict("that suspension has been rescinded", code: "rescinded")
   }
