@@ -21,6 +21,7 @@
 12. A batch always begins with its slaughter, and accounts for every day from its first to its last.
 13. Only staff can take a step back, and a request takes only the step that it names.
 14. Only the admin can give anyone a staff member's access.
+15. Within README.md's sizes, neither long steps nor a colleague's work keeps my suspension from being saved.
 
 ## Other rules
 
@@ -55,7 +56,7 @@
 - Nothing is taken off a notice. Each line keeps the batch, the steps and the bodies that it was first judged by, and `is_covered_again` goes by those. `is_covered_now` is what the order's report says now, with whatever batch it has, or null if it has none.
 - An uncovered order owes its loss to the first standing suspension that, with those before it, leaves it uncovered. When a lift, a rescind, a newly verified certificate, a change of bodies, or a step that's added or taken back leaves it owing that to another suspension, the order is added to that one's notice, and stays on the first. If it would be uncovered with no suspension at all, it's added to none, until something else leaves it owing that to one.
 - A suspension keeps its list of customers, even once it's rescinded or their orders are covered again. Only the notice's lines tell them apart.
-- Allocations, deliveries and changes of bodies wait while a suspension, a lift, a rescind, a verification or a change to a batch's steps is being saved, and those wait for each other.
+- Allocations, deliveries, rejections and changes of bodies wait while a suspension, a lift, a rescind, a verification or a change to a batch's steps is being saved, and those wait for each other.
 - Replacing a staff member's token ends only that token. Those that they've issued for suppliers and customers go on working until each is replaced, and so does any that they issued for staff while they could.
 - A customer or staff may change that customer's contact details, which may be blank, and have at most 2,000 characters. Every list shows the latest.
 - The service sends no messages. Staff contact the customers on a notice.

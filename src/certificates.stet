@@ -110,6 +110,7 @@ fn verify(staff: Staff<Text>, edit tx: Tx, id: Int) -> Certificate {
 }
 
 fn reject(staff: Staff<Text>, edit tx: Tx, id: Int) {
+  register.lock_to_rely_on(edit tx)
   certificates = access.certificates_for_staff(staff)
   if error.found(tx.find<Certificate>(certificates, id)).verified_by is not none {
     fail error.conflict(

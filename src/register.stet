@@ -68,11 +68,11 @@ pub fn load_for(edit tx: Tx, handled: [Batch]) -> Register {
 
 // ## Taking turns
 // Of two transactions that conflict, the first to commit wins, so a long notice would lose to every
-// allocation. These locks make allocations wait for it instead, until its transaction ends. They
+// short change. These locks make such changes wait for it instead, until its transaction ends. They
 // only decide who goes first: it's serializable transactions that keep the answers right.
 
-// Call this before checking a batch for an order that's to be saved, or changing the bodies that
-// orders go by.
+// Call this before any other change reads the suspensions, as it does to check a batch for an
+// order, to change the bodies that orders go by, or to reject a certificate.
 pub fn lock_to_rely_on(edit tx: Tx) {
   tx.execute("select pg_advisory_xact_lock_shared(hashtext(current_schema() || ' register'))")
 }
