@@ -159,7 +159,10 @@ def nothing_makes_it_start_again(change):
     else:
         mistaken, _ = suspend(shop.certificate), suspend(shop.certificate)
         request = (f"/suspensions/{mistaken}/{change}", {"last_day": day(1)} if change == "lift" else None)
-    sql("analyze")
+
+    # Every request has an idempotency key. This is a quiet day, when the earlier keys have expired.
+    sql("delete from acted_once")
+    sql("vacuum analyze")
 
     with ThreadPoolExecutor(len(writes) + 1) as pool:
         with notices_held_up():
