@@ -824,5 +824,17 @@ pub Migrations is db.Schema {
           where not is_repeat
         """,
     ),
+    // A write with an idempotency key ends by updating the key's row. If the database scanned the
+    // table for that, or had to add the new row to the index, then any such write could make a long
+    // notice that had a key start again. So the table stays too large to scan, with room in each
+    // page.
+    db.step(
+      "keep_idempotency_keys_apart",
+      """
+        alter table acted_once set (fillfactor = 50, vacuum_truncate = false);
+        insert into acted_once (who, key, sum) select '', n, '' from generate_series(1, 5000) n;
+        delete from acted_once where who = ''
+        """,
+    ),
   ]
 }
