@@ -3,7 +3,6 @@
 ## Open questions about the spec
 
 - **Which signs are punctuation?** All that Unicode calls so, every dash and minus sign, the Arabic tatweel, and every sign in ASCII, such as `+` and `|`. So `A+17` is `A-17`, since a suspension that's escaped is the worse mistake. Other symbols, such as `€` or `№`, count as letters do.
-- **Should an order that was delivered on a mistaken step be corrected too?** It isn't, by rules 5 and 9: it keeps the step that was taken back, and doesn't gain the one that replaces it. So if the slip named other certified premises, a suspension there lists the order, and one where the meat really was doesn't.
 
 ## Rules that must always hold
 
