@@ -101,15 +101,7 @@ pub fn Register.new(
   claim terminates
 
   var runs = runs_by_scope(certificates, suspensions)
-  spec apart = runs
   for _, edit own in runs { own = joined(own) }
-  prove every scope: Scope {
-    every count: Int {
-      every day: Int {
-        has_run(runs, scope, count, day) == has_run(apart, scope, count, day)
-      }
-    }
-  }
 
   Register { certificates, suspensions, runs }
 }

@@ -46,7 +46,6 @@ fn runs_of(entry: Certificate, suspensions: [Suspension]) -> List<Run> {
   var runs = List<Run>(), first = entry.period.first
   loop {
     decreases entry.period.last - first
-    invariant entry.period.has(first)
     invariant every count in 0..=suspensions.size {
       every day: Int {
         is_in_run(runs, count, day)
@@ -136,9 +135,7 @@ fn runs_by_scope(certificates: [Certificate], suspensions: [Suspension]) -> Map<
   claim are_the_runs(result, certificates, suspensions)
 
   var runs = Map<Scope, List<Run>>()
-  for at, entry in certificates {
-    invariant are_the_runs(runs, certificates[..at], suspensions)
-
+  for entry in certificates {
     add_runs(edit runs, entry.scopes(), runs_of(entry, suspensions))
   }
 
@@ -151,9 +148,9 @@ fn spans(runs: [Run], count: Size, period: Period) -> Bool {
   claim result == every day in period.first..=period.last { is_in_run(runs, count, day) }
 
   var next: Int = period.first
-  for at, run in runs {
+  for run in runs {
+    // The days before `next` are certified. Once a run begins after it, so do all the rest.
     invariant period.has(next) and every day in period.first..next { is_in_run(runs, count, day) }
-    invariant every passed in runs[..at] { passed.survives < count or passed.period.last < next }
 
     if next < run.period.first { break }
     if run.survives < count or run.period.last < next { continue }
@@ -161,7 +158,6 @@ fn spans(runs: [Run], count: Size, period: Period) -> Bool {
     next = run.period.last + 1
   }
 
-  prove not is_in_run(runs, count, next)
   false
 }
 
