@@ -110,17 +110,11 @@ def notices_held_up():
         yield
 
 
-def filled_order(shop, batch):
-    order = shop.order("lamb")
-    call("PUT", f"/orders/{order}/batch", {"batch_id": batch})
-    return order
-
-
 def every_write(name):
     """A request that succeeds for each route that writes, in whatever order they're done."""
     shop = Shop(name)
     batches = [shop.add_batch("lamb", [(day(n), day(n))] * 2) for n in range(5)]
-    to_deliver, to_cancel = filled_order(shop, batches[0]), filled_order(shop, batches[0])
+    to_deliver, to_cancel = shop.filled_order(batches[0]), shop.filled_order(batches[0])
     to_verify, to_reject = [enter_certificate(shop.body, shop.plant, number) for number in "VR"]
     to_lift, to_rescind = [shop.suspend(day(100), None) for _ in range(2)]
     step = {"activity": "storage", "premises_id": shop.plant, "first_day": day(1), "last_day": day(1)}
@@ -153,7 +147,7 @@ def every_write(name):
 def nothing_makes_it_start_again(change):
     """Whatever colleagues send while a notice is being drawn up, it's saved at its first try."""
     shop, writes = Shop(change), every_write(f"Not {change}")
-    filled_order(shop, shop.add_batch("lamb", [(day(2), day(2))]))
+    shop.filled_order(shop.add_batch("lamb", [(day(2), day(2))]))
     if change == "suspend":
         request = (f"/certificates/{shop.certificate}/suspensions", {"first_day": day(1)})
     else:

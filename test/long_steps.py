@@ -39,12 +39,6 @@ def enter(shop, reference, steps):
     return call("POST", "/batches", batch, token=shop.supplier_token)["id"]
 
 
-def filled_order(shop, batch):
-    order = shop.order("lamb")
-    call("PUT", f"/orders/{order}/batch", {"batch_id": batch})
-    return order
-
-
 def conflict(method, path, body):
     status, reply = send(method, path, body)
     assert status == 409, (method, path, status, reply)
@@ -62,7 +56,7 @@ def steps_added_to_one_batch(shop):
     for suspended in premises[:30]:
         suspend(suspended, other_body, 5, 6)
     batch = enter(shop, "L1", [step("slaughter", first, 0, 0)])
-    orders = [filled_order(shop, batch) for _ in range(200)]
+    orders = [shop.filled_order(batch) for _ in range(200)]
     added = [step("storage", store, 0, 1824) for store in others * 2] + [step("storage", first, 1, 2)]
     call("POST", f"/batches/{batch}/steps", {"steps": added}, token=shop.supplier_token)
 
@@ -78,7 +72,7 @@ def an_entry_for_each_day(shop):
     orders = []
     for n in range(1, 201):
         batch = enter(shop, n, [step("slaughter", plant, n, n), step("storage", plant, n, n + 365)])
-        orders.append(filled_order(shop, batch))
+        orders.append(shop.filled_order(batch))
         call("POST", f"/orders/{orders[-1]}/deliver", {"day": day(n + 365)})
 
     assert notice(suspend(plant, shop.body, 0)) == orders

@@ -118,6 +118,11 @@ class Shop:
     def order(self, meat):
         return call("POST", f"/customers/{self.customer}/orders", {"meat": meat})["id"]
 
+    def filled_order(self, batch):
+        order = self.order("lamb")
+        call("PUT", f"/orders/{order}/batch", {"batch_id": batch})
+        return order
+
     def accept(self, bodies, **options):
         call("PUT", f"/customers/{self.customer}/bodies", {"body_ids": bodies}, **options)
 
