@@ -1,5 +1,7 @@
 # Reviews
 
+Since these were written, both bugs and gaps 3, 9 and 12 have been fixed. Gap 11, and the mistaken step and the mistyped day in gap 1, are now limits that README.md states.
+
 ## 2027-01-07, at d51a904
 
 **No bug found.**
