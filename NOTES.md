@@ -1,26 +1,18 @@
 # Notes
 
-## Open questions about the spec
-
-- **Which signs are punctuation?** All that Unicode calls so, every dash and minus sign, the Arabic tatweel, and every sign in ASCII, such as `+` and `|`. So `A+17` is `A-17`, since a suspension that's escaped is the worse mistake. Other symbols, such as `€` or `№`, count as letters do.
-
 ## Rules that must always hold
 
 1. I'm never offered or allocated a batch unless every day of every handling step was certified by a body that I accept. My order is delivered only if every day from slaughter to delivery is accounted for, and certified by a body that I accept.
 2. A certificate that ran out after a step had ended never counts against that step.
-3. A suspension's notice lists exactly the orders that lost their coverage: none is missed, and nobody is alarmed for nothing.
+3. A suspension's notice lists exactly the orders that lost their coverage. If suspensions have left an order uncovered, by the steps and bodies that it goes by, it's on the notice of the one to blame, and nobody is alarmed for nothing.
 4. A certificate counts only once staff have verified it, and only for its own premises, activities and meats.
-5. The record that an order was judged on isn't rewritten afterward.
-6. No caterer sees another's orders or contact details, and no supplier sees or changes another's batches.
+5. The record that my order was judged on isn't rewritten afterward. No day after my delivery, and no step added since, ever counts against it.
+6. No caterer sees another's orders or contact details. No supplier sees or changes another's batches, or learns anything about a batch's orders by adding steps to it.
 7. Once a certificate is suspended, no other entry of it covers those days, however its number is spaced or punctuated, unless staff said that only one entry was meant.
-8. If suspensions have left an order uncovered, by the steps and bodies that it goes by, it's on the notice of the one to blame.
-9. No day after my delivery, and no step added since, ever counts against my order.
-10. A supplier who adds steps learns nothing about the batch's orders.
-11. A step that has been taken back never keeps a batch from being offered.
-12. A batch always begins with its slaughter, and accounts for every day from its first to its last.
-13. Only staff can take a step back, and a request takes only the step that it names.
-14. Only the admin can give anyone a staff member's access.
-15. Within README.md's sizes, neither long steps nor a colleague's work keeps my suspension from being saved.
+8. A batch always begins with its slaughter, and accounts for every day from its first to its last.
+9. Only staff can take a step back, and a request takes only the step that it names. That step then never keeps its batch from being offered.
+10. Only the admin can give anyone a staff member's access.
+11. Within README.md's sizes, neither long steps nor a colleague's work keeps my suspension from being saved.
 
 ## Other rules
 
@@ -47,6 +39,7 @@
 - Offers, allocations and deliveries go by the bodies that the customer accepts at that moment. A new customer accepts none.
 - Until it's delivered, an order's report and notices go by the bodies that its customer accepts now. After that they go by those at delivery. The order's own `accepted_body_ids` are those that it was allocated or delivered under.
 - Entries with the same body, premises and number are one certificate, whatever their days and scope, so a renewal that keeps its number is one too. Two numbers are the same if they differ only in case, spaces, punctuation, dashes or invisible characters. An entry keeps its spelling.
+- Punctuation is all that Unicode calls so, every dash and minus sign, the Arabic tatweel, and every sign in ASCII, such as `+` and `|`. Other symbols, such as `€` or `№`, count as letters do. So `A+17` is `A-17`, and `A€17` isn't.
 - A suspension that's recorded on any entry, verified or not, reaches them all on its days, including those entered or verified later. So does lifting or rescinding it. One with `entry_only` reaches its own entry alone, as do all that were stored before there was a choice.
 - An entry can't be made twice with the same details. For that, a number's case doesn't matter, but its punctuation does, so `A17` may be entered beside `A-17`. To correct a verified one, staff enter and verify the right one, and then suspend the wrong one from its first day, with `entry_only`. If the body's own suspension is stored with `entry_only`, as an old one is, they first record it again without. If the body, the premises, or a letter or digit of the number was wrong, they record each standing suspension on the right entry before verifying it.
 - An entry that a suspension was ever recorded on can't be rejected, even if it's unverified. Another unverified entry of that certificate can.
@@ -59,4 +52,4 @@
 - Replacing a staff member's token ends only that token. Those that they've issued for suppliers and customers go on working until each is replaced, and so does any that they issued for staff while they could.
 - A customer or staff may change that customer's contact details, which may be blank, and have at most 2,000 characters. Every list shows the latest.
 - The service sends no messages. Staff contact the customers on a notice.
-- Ids are given out in turn, so a business can tell from the gaps how many orders or batches the others have. Adding steps takes longer if the batch has many allocated orders. Rules 6 and 10 are about what's in the rows and the replies.
+- Ids are given out in turn, so a business can tell from the gaps how many orders or batches the others have. Adding steps takes longer if the batch has many allocated orders. Rule 6 is about what's in the rows and the replies.
