@@ -37,53 +37,6 @@ fn add_party(name: Str, role: Role) -> Party {
   Party { id, client: with_token(name, staff().post("/accounts/{id}/token", "").text_at("token")) }
 }
 
-test "only staff hand out tokens, and a new token ends the last one" {
-  with_server(() => {
-    ann = add_party("ann", each(Role.customer, :supplier))
-    expect ann.client.get("/me").text_at("name") == "ann"
-    expect anonymous().get("/me").status() == 401
-    expect ann.client.get("/accounts").status() == 403
-    expect ann.client.post("/accounts", `{"name":"bo","role":"staff"}`).status() == 403
-    expect ann.client.post("/accounts/{ann.id}/token", "").status() == 403
-    expect staff().get("/accounts").text_at("items.1.contact") == "ann@example.com"
-    expect staff().post("/accounts/{ann.id}/token", "").status() == 201
-    expect ann.client.get("/me").status() == 401
-  })
-}
-
-test "the admin gets no second token, which changing ADMIN_TOKEN wouldn't end" {
-  with_server(() => {
-    refusal = each(staff(), add_party("zara", :staff).client).post("/accounts/1/token", "")
-    expect refusal.status() == 409 and refusal.text_at("code") == "admin"
-    expect staff().get("/me").int_at("id") == 1
-  })
-}
-
-test "only the admin gives anyone a staff member's access" {
-  with_server(() => {
-    (zara, yusuf) = (add_party("zara", :staff), add_party("yusuf", :staff))
-    expect zara.client.post("/accounts", `{"name":"spare","role":"staff"}`).status() == 403
-    for colleague in [yusuf, zara] {
-      expect zara.client.post("/accounts/{colleague.id}/token", "").status() == 403
-      expect colleague.client.get("/me").int_at("id") == colleague.id
-    }
-
-    expect listed(zara.client.get("/accounts")) == [1, zara.id, yusuf.id]
-    for role in [Role.supplier, :customer] {
-      added =
-        zara.client.post("/accounts", json.object().put("name", "sam").put("role", role).finish())
-      issued = zara.client.post("/accounts/{added.int_at("id")}/token", "")
-      expect added.status() == 201 and issued.status() == 201
-      expect with_token("sam", issued.text_at("token")).get("/me").body == added.body
-    }
-
-    expect conflict(zara.client.post("/accounts/1/token", "")) == "admin"
-    expect zara.client.post("/accounts/99/token", "").status() == 404
-    expect staff().post("/accounts/{zara.id}/token", "").status() == 201
-    expect zara.client.get("/me").status() == 401
-  })
-}
-
 test "the database ends a token that was stored for the admin, and takes no other" {
   before_the_rule = database.Migrations.steps[..29]
   inserts: [Sql] = [
@@ -108,21 +61,6 @@ fn add_body(name: Str) -> Int {
 fn add_premises(name: Str) -> Int {
   body = json.object().put("name", name).put("address", "Bradford").finish()
   staff().post("/premises", body).int_at("id")
-}
-
-test "staff list bodies, suppliers may list premises too, and neither is listed twice" {
-  with_server(() => {
-    (supplier, customer) = (add_party("sam", :supplier).client, add_party("ann", :customer).client)
-    _ = (add_body("HMC"), add_premises("Abattoir"))
-    expect staff().post("/bodies", `{"name":" hmc"}`).status() == 409
-    expect staff().post("/bodies", `{"name":" "}`).status() == 400
-    expect supplier.post("/bodies", `{"name":"HFA"}`).status() == 403
-    expect supplier.post("/premises", `{"name":"abattoir","address":"Bradford"}`).status() == 409
-    expect supplier.post("/premises", `{"name":"Abattoir","address":"Leeds"}`).status() == 201
-    expect customer.post("/premises", `{"name":"Kitchen","address":"Leeds"}`).status() == 403
-    expect customer.get("/bodies").text_at("items.0.name") == "HMC"
-    expect customer.get("/premises").int_at("items.size") == 2
-  })
 }
 
 // ## Certificates
@@ -162,55 +100,9 @@ fn certify(body_id: Int, premises_id: Int, first: Int, last: Int, scope: Scope =
   id
 }
 
-test "a supplier may enter a certificate, but only staff verify or reject it" {
-  with_server(() => {
-    (sam, body_id, premises_id) =
-      (add_party("sam", :supplier).client, add_body("HMC"), add_premises("Abattoir"))
-    id = sam.post("/certificates", certificate_json(body_id, premises_id, 1, 9)).int_at("id")
-    forged = sam.post("/certificates", certificate_json(body_id, premises_id, 1, 31)).int_at("id")
-    expect sam.post("/certificates/{id}/verify", "").status() == 403
-    expect sam.delete("/certificates/{id}").status() == 403
-    expect sam.get("/certificates/{id}").json_at("verified_by") == "null"
-
-    expect staff().post("/certificates/{id}/verify", "").int_at("verified_by") == 1
-    expect add_party("zara", :staff).client
-        .post("/certificates/{id}/verify", "")
-        .int_at("verified_by")
-      == 1
-    expect staff().get("/certificates?is_verified=false").int_at("items.0.id") == forged
-    expect staff().delete("/certificates/{id}").text_at("code") == "verified"
-    expect staff().delete("/certificates/{forged}").status() == 204
-    expect staff().get("/certificates?premises_id={premises_id}").int_at("items.size") == 1
-  })
-}
-
 fn refused_field(reply: Reply) -> Text {
   expect reply.status() == 400
   reply.text_at("field")
-}
-
-test "a certificate is refused if it makes no sense, or is a copy" {
-  with_server(() => {
-    (body_id, premises_id) = (add_body("HMC"), add_premises("Abattoir"))
-    good = certificate_json(body_id, premises_id, 1, 9)
-    for (bad, field) in [
-      (certificate_json(99, premises_id, 1, 9), "body_id"),
-      (certificate_json(body_id, 99, 1, 9), "premises_id"),
-      (certificate_json(body_id, premises_id, 9, 8), "last_day"),
-      (certificate_json(body_id, premises_id, 1, 32), "last_day"),
-      (certificate_json(body_id, premises_id, 1, 9, Scope { meats: [] }), "meats"),
-      (good.replace("2027-01-01", "0000-01-01"), "first_day"),
-    ] {
-      expect refused_field(staff().post("/certificates", bad)) == field
-    }
-
-    expect staff().post("/certificates", good).status() == 201
-    reordered = Scope { activities: ["storage", "cutting", "slaughter"], meats: ["lamb", "lamb"] }
-    expect staff()
-        .post("/certificates", certificate_json(body_id, premises_id, 1, 9, reordered))
-        .status()
-      == 409
-  })
 }
 
 // Sends a statement that no route would, and returns the name of the rule that refuses it. Any
@@ -340,23 +232,6 @@ fn accept(customer: Party, body_ids: [Int]) -> Reply {
     "/customers/{customer.id}/bodies",
     json.object().put("body_ids", body_ids).finish(),
   )
-}
-
-test "a customer or staff choose which bodies that customer accepts" {
-  with_server(() => {
-    (ann, bo, hmc, hfa) =
-      (add_party("ann", :customer), add_party("bo", :customer), add_body("HMC"), add_body("HFA"))
-    path = "/customers/{ann.id}/bodies"
-    expect ann.client.get(path).json_at("body_ids") == "[]"
-    expect accept(ann, [hfa, hmc, hfa]).json_at("body_ids") == "[{hmc},{hfa}]"
-    expect refused_field(accept(ann, [hmc, 99])) == "body_ids"
-    expect staff().get(path).json_at("body_ids") == "[{hmc},{hfa}]"
-    expect bo.client.get(path).status() == 404
-    expect bo.client.put(path, `{"body_ids":[]}`).status() == 404
-    expect staff().put("/customers/1/bodies", `{"body_ids":[]}`).status() == 404
-    expect staff().put(path, `{"body_ids":[]}`).status() == 200
-    expect ann.client.get(path).json_at("body_ids") == "[]"
-  })
 }
 
 // ## Offers
@@ -1343,27 +1218,6 @@ test "staff can list the orders whose batch has been withdrawn" {
 
 fn set_contact(by: TestClient, customer_id: Int, contact: Str) -> Reply {
   by.put("/customers/{customer_id}/contact", json.object().put("contact", contact).finish())
-}
-
-test "a customer or staff can mend that customer's contact details" {
-  with_server(() => {
-    (story, bo) = (begin_story(), add_party("bo", :customer))
-    certificate = story.certify()
-    _ = story.deliver(story.slaughter())
-    path = "/suspensions/{suspend_from(certificate).int_at("id")}/customers"
-    (by, id) = (each(story.noor.client, staff()), story.noor.id)
-    expect set_contact(by, id, "x".repeat(2000)).status() == 200
-    mended = set_contact(by, id, "01274 496001")
-    expect mended.status() == 200 and mended.body == `{"contact":"01274 496001"}`
-
-    expect set_contact(bo.client, id, "").status() == 404
-    expect set_contact(staff(), story.sam.id, "").status() == 404
-    expect set_contact(story.sam.client, id, "").status() == 403
-    expect refused_field(set_contact(by, id, "x".repeat(2001))) == "contact"
-    expect refused_field(by.put("/customers/{id}/contact", `{}`)) == "contact"
-    expect staff().get(path).text_at("items.0.contact") == "01274 496001"
-    expect bo.client.get("/me").text_at("contact") == "bo@example.com"
-  })
 }
 
 // ## From slaughter to delivery

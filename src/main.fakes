@@ -1,0 +1,11 @@
+// What the server runs on in src/tests. A file there gets these providers by saying `with main`.
+import keys { FakeKeys }
+import server/scenarios
+
+with scenarios
+
+pub const test_admin_token: Str = "the admin's token for tests"
+
+// The test database accepts any client, so its password is empty.
+with Keys, KeyChecks =
+  FakeKeys.with_keys([("DATABASE_URL", "".bytes), ("ADMIN_TOKEN", test_admin_token.bytes)])
