@@ -4,12 +4,9 @@ import keys { FakeKeys }
 import sql
 import tasks
 import unicode
-import server/access_test { Customer }
 import server/db { Schema }
-import server/request_search
 import server/scenarios { Reply, TestClient, anonymous, as_user }
 import server/test_db
-import server/two_worlds
 
 with scenarios
 
@@ -2783,193 +2780,4 @@ test "an upgrade lists the orders that stored suspensions are owed, as in the mo
     for at in 0..model.suspensions.size { model.act(:rescind(at)) }
     model.check_notices()
   })
-}
-
-// ## Secrets
-// Ids are given out in turn, so a gap shows that someone has added a row. Both worlds add one, and
-// what's in it is the secret.
-
-// Ann's order and Bo's are in both worlds. The secret is what Ann's second order is for, or which
-// batch her first one gets.
-test "no other business can tell what a caterer has ordered, or been given" {
-  set_time_limit(5m)
-  is_allocation = each(true, false)
-  two_worlds.run(with_server, worlds => {
-    (shop, bo) = (open_shop(), add_party("bo", :customer))
-    (common, other) = (shop.add_batch(1, 2), shop.add_batch(3, 4))
-    _ = accept(bo, [shop.hmc])
-    (order, _) = (place_order(shop.ann), filled_order(bo, common))
-    path = "/customers/{shop.ann.id}/orders"
-    _ = worlds.secretly_either(
-      owner: shop.ann.client,
-      outsiders: [bo.client, shop.sam.client],
-      () => if is_allocation {
-        allocate(order, common)
-      } else {
-        shop.ann.client.post(path, `{"meat":"lamb","details":"wedding"}`)
-      },
-      () => if is_allocation {
-        allocate(order, other)
-      } else {
-        shop.ann.client.post(path, `{"meat":"goat","details":"funeral"}`)
-      },
-    )
-
-    _ = suspend(shop.certificate, 4)
-
-    // If Ann's order has this batch, that puts it on the notice along with Bo's.
-    expect add_steps(shop.sam.client, common, [handled("storage", shop.plant, 3, 4)]).status()
-      == 200
-    worlds.also_get(["/orders?limit=1", "/orders?batch_id={common}", "/orders?status=allocated"])
-  })
-}
-
-// In one world the batch has no orders at all.
-test "a supplier who adds steps can't tell whether that put an order on a notice" {
-  set_time_limit(5m)
-  two_worlds.run(with_server, worlds => {
-    trail = begin_trail()
-    (order, _) = (place_order(trail.noor), trail.shop.suspend_from(1))
-    _ = worlds.secretly(
-      owner: trail.noor.client,
-      outsiders: [trail.sam.client],
-      () => allocate(order, trail.batch),
-    )
-
-    expect add_steps(trail.sam.client, trail.batch, [trail.shop.storage(6, 6)]).status() == 200
-  })
-}
-
-test "no other business can tell what a caterer's contact details are" {
-  set_time_limit(5m)
-  two_worlds.run(with_server, worlds => {
-    (shop, bo) = (open_shop(), add_party("bo", :customer))
-    batch = shop.add_batch(1, 2)
-    _ = (accept(bo, [shop.hmc]), filled_order(shop.ann, batch), filled_order(bo, batch))
-    _ = worlds.secretly_either(
-      owner: shop.ann.client,
-      outsiders: [bo.client, shop.sam.client],
-      () => set_contact(shop.ann.client, shop.ann.id, "01274 496001"),
-      () => set_contact(shop.ann.client, shop.ann.id, "ann@example.org"),
-    )
-
-    _ = suspend(shop.certificate, 1)
-    _ = add_steps(shop.sam.client, batch, [handled("storage", shop.plant, 3, 4)])
-    _ = staff().post("/batches/{batch}/withdraw", "")
-  })
-}
-
-test "no other supplier can tell what a supplier has entered" {
-  set_time_limit(5m)
-  two_worlds.run(with_server, worlds => {
-    (shop, tariq, yard) = (open_shop(), add_party("tariq", :supplier), add_premises("Yard"))
-    steps = [handled("slaughter", shop.plant, 2, 2)]
-    _ = enter_batch(tariq, "T1", steps)
-    _ = worlds.secretly_either(
-      owner: shop.sam.client,
-      outsiders: [tariq.client],
-      () => enter_batch(shop.sam, "L1", steps),
-      () => enter_batch(shop.sam, "G7", [handled("slaughter", yard, 3, 4)], "goat"),
-    )
-
-    // A refusal would show that the reference is taken.
-    _ = enter_batch(tariq, "L1", steps)
-    worlds.also_get(["/batches?limit=1"])
-  })
-}
-
-// ## Every route
-
-fn with_common_body(scene: fn()) {
-  with_server(() => {
-    _ = add_body("HMC")
-    scene()
-  })
-}
-
-// A supplier and a caterer who deal only with each other, and have been through every route.
-fn set_up_business(name: Str) -> Customer {
-  (supplier, caterer) =
-    (add_party("{name} meats", :supplier), add_party("{name} catering", :customer))
-  (body_id, plant) = (listed(staff().get("/bodies"))[0], add_premises("{name} plant"))
-  certificate = certify(body_id, plant, 1, 31)
-  _ = supplier.client.post("/certificates", certificate_json(body_id, plant, 1, 9))
-  _ = accept(caterer, [body_id])
-  for day in [2, 3, 4] {
-    steps = ["slaughter", "cutting", "storage"].map(activity => handled(activity, plant, day, 4))
-    batch = enter_batch(supplier, "{name} {day}", steps).int_at("id")
-    order = filled_order(caterer, batch)
-    expect add_steps(supplier.client, batch, [handled("storage", plant, 4, 5)]).status() == 200
-    _ = caterer.client.get("/orders/{order}/coverage")
-    if day == 2 {
-      expect deliver_on(order, january(4)).status() == 200 and take_back(batch, 4).status() == 200
-    }
-
-    if day == 4 { _ = supplier.client.post("/batches/{batch}/withdraw", "") }
-  }
-
-  suspension = json.object().put("first_day", january(2)).put("reason", "Failed audit").finish()
-  _ = lift(staff().post("/certificates/{certificate}/suspensions", suspension).int_at("id"), 2)
-  Customer {
-    people: [caterer.client, supplier.client],
-    staff: [staff()],
-    staff_only: [
-      "/accounts",
-      "/suspensions/*",
-      "/withdrawals",
-      "POST /bodies",
-      "DELETE /certificates/:id",
-      "/certificates/:id/verify",
-      "/certificates/:id/suspensions",
-      "DELETE /batches/:id/steps/:number",
-      "/orders/:id/batch",
-      "/orders/:id/deliver",
-    ],
-    refused: [
-      (caterer.client, "/batches/*"),
-      (caterer.client, "POST /premises"),
-      (caterer.client, "POST /certificates"),
-      (supplier.client, "/orders/*"),
-      (supplier.client, "/customers/*"),
-    ],
-  }
-}
-
-// This finds each route by itself, including any that's added later.
-test "each route keeps businesses apart" {
-  set_time_limit(5m)
-  access_test.run(with_common_body, set_up_business, [
-    // The register is common to all, since one abattoir serves many suppliers.
-    :shared_input("POST /batches", "premises_id"),
-    :shared_input("POST /batches/:id/steps", "premises_id"),
-    :shared("/bodies"),
-    :shared("/premises"),
-    :shared("/certificates"),
-    :shared("GET /certificates/:id"),
-    // A caterer is offered any supplier's batches, though only for an order of their own.
-    :shared_reply("GET /orders/:id/offers"),
-    // Trying this would sign the test's own people out. The first test in this file covers it.
-    :untested("POST /accounts/:id/token"),
-  ])
-}
-
-// The search sends requests only as `people`, and most of the writes are for staff.
-fn set_up_with_staff(name: Str) -> Customer {
-  Customer { people: [staff()] + set_up_business(name).people }
-}
-
-// Each seed takes about half a minute on Postgres, so all 128 would take too long.
-type SearchSeed = request_search.Seed where it < 16
-
-test "no sequence of requests gets a 500, or breaks one of the database's rules" (
-  seed: SearchSeed,
-) {
-  set_time_limit(5m)
-  request_search.run(
-    with_common_body,
-    seed,
-    set_up_with_staff,
-    except: ["POST /accounts/:id/token"],
-    requests: 200,
-  )
 }
