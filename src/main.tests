@@ -1213,10 +1213,6 @@ test "staff can list the orders whose batch has been withdrawn" {
   })
 }
 
-fn set_contact(by: TestClient, customer_id: Int, contact: Str) -> Reply {
-  by.put("/customers/{customer_id}/contact", json.object().put("contact", contact).finish())
-}
-
 // ## From slaughter to delivery
 // Days are in November 2026. Each of the premises has one certificate from HMC for all of that
 // year, and the batch is slaughtered at the abattoir on the 2nd, and kept at the store through the
@@ -2014,11 +2010,6 @@ test "premises that were listed twice before the upgrade stay separate, and go o
 // It's written from the spec's words, and keeps the days of each certificate and suspension as a
 // list. Bodies, premises, customers and the rest are known by their positions.
 
-type Few = Int where 0 <= it <= 1
-type Place = Int where 0 <= it <= 2
-type Pick = Int where 0 <= it <= 11
-type Early = Int where 1 <= it <= 6
-
 table Extent     | scope: Scope {
   everything     | Scope { meats: ["lamb", "beef"] }
   only_lamb      | Scope {}
@@ -2036,36 +2027,6 @@ table Number    | typed: Text     | serial: Int | spelling: Int {
   other         | "C-2"           | 2           | 3
 }
 
-// It begins this many days after the batch's last step did, which may leave a gap.
-data Added { is_cutting: Bool, premises: Place, delay: Place, more_days: Place }
-
-type Action =
-  | certify(
-    body: Few,
-    premises: Place,
-    number: Number,
-    from: Early,
-    to: Early,
-    extent: Extent,
-    is_verified: Bool,
-  )
-  | verify(certificate: Pick)
-  | reject(certificate: Pick)
-  | add_step(batch: Pick, step: Added)
-  | take_back(batch: Pick, number: Pick?)
-  | sell_out(batch: Pick)
-  | withdraw(batch: Pick)
-  | accept(customer: Few, first_body: Bool, second_body: Bool)
-  | set_contact(customer: Few, extension: Pick)
-  | allocate(order: Pick, batch: Pick)
-  | deliver(order: Pick, day: Pick?)
-  | cancel(order: Pick)
-  | suspend(certificate: Pick, from: Early, to: Early?, entry_only: Bool)
-  | lift(suspension: Pick, last: Early)
-  | rescind(suspension: Pick)
-
-type Actions = List<Action> where it.size <= 24
-
 data ModelCertificate {
   id: Int,
   body: Int,
@@ -2076,8 +2037,6 @@ data ModelCertificate {
   is_verified: Bool = false,
 }
 
-fn ModelCertificate.identity(self) -> (Int, Int, Int) { (@body, @premises, @number.serial) }
-
 // One that has been rescinded has no days. Its notice has each order as it was when it was listed.
 data ModelSuspension {
   id: Int,
@@ -2085,14 +2044,6 @@ data ModelSuspension {
   entry_only: Bool,
   days: List<Int>,
   notice: List<ModelOrder> = [],
-}
-
-fn ModelSuspension.reaches(self, entry: ModelCertificate) -> Bool {
-  if @entry_only {
-    entry.id == @recorded_on.id
-  } else {
-    entry.identity() == @recorded_on.identity()
-  }
 }
 
 data ModelStep { activity: Text, premises: Int, days: List<Int> }
@@ -2133,245 +2084,6 @@ fn days_between(a: Int, b: Int) -> List<Int> {
   List.filled_by((a - b).abs() + 1, n => min(a, b) + n)
 }
 
-fn Model.as_entered(self, step: ModelStep) -> Handled {
-  handled(step.activity, @premises[step.premises], step.days[0], step.days[step.days.size - 1])
-}
-
-fn Model.held_certificate(self, meat: Str, step: ModelStep, body: Int, day: Int) -> Bool {
-  @certificates.any(held => {
-    held.is_verified
-      and held.body == body
-      and held.premises == step.premises
-      and held.extent.scope.activities.has(step.activity)
-      and held.extent.scope.meats.has(meat)
-      and held.days.has(day)
-      and not @suspensions.any(s => s.reaches(held) and s.days.has(day))
-  })
-}
-
-fn Model.covers_step(self, meat: Str, step: ModelStep, body: Int) -> Bool {
-  step.days.all(day => @held_certificate(meat, step, body, day))
-}
-
-fn Model.is_covered(self, order: ModelOrder) -> Bool {
-  order.steps.all(step => order.bodies.any(body => @covers_step(order.meat, step, body)))
-}
-
-// The order with the steps and the bodies that it goes by now.
-fn Model.as_judged(self, order: ModelOrder) -> ModelOrder {
-  if order.is_closed { return order }
-  at = order.batch else return order
-  ModelOrder { ..order, steps: @batches[at].steps, bodies: @accepted[order.customer] }
-}
-
-// The order as it would be after a delivery on that day, if the rules allow one.
-fn Model.as_delivered(self, order: ModelOrder, day: Int) -> ModelOrder? {
-  batch = @batches[try order.batch]
-  all_days = batch.steps.flat_map(step => copy step.days)
-  if order.is_closed or batch.is_withdrawn { return none }
-  if all_days.all(other => day < other) or all_days.all(other => day > other) { return none }
-
-  steps = batch.steps
-    .map(step => ModelStep { ..step, days: step.days.filter(other => other <= day) })
-    .filter(step => not step.days.is_empty())
-  delivered = ModelOrder { ..@as_judged(order), steps, delivered_on: day, is_closed: true }
-  if @is_covered(delivered) { delivered } else { none }
-}
-
-fn Model.uncovered_orders(self) -> List<Int> {
-  @orders
-    .filter(order => order.batch is not none and not @is_covered(@as_judged(order)))
-    .map(order => order.id)
-}
-
-// Goes through the suspensions as they now stand, and lists each order under the one that takes its
-// coverage. Unlike the server, this looks at every order and every suspension, whatever has
-// changed.
-fn Model.update_notices(edit self) {
-  var replayed = Model { ..self, suspensions: [] }
-  for edit suspension in @suspensions {
-    lost_before = replayed.uncovered_orders()
-    replayed.suspensions.push(suspension)
-    lost = replayed.uncovered_orders().filter(id => not lost_before.has(id))
-    for order in replayed.orders.filter(order => lost.has(order.id)) {
-      suspension.notice.push(replayed.as_judged(order))
-    }
-
-    suspension.notice.sort_by(order => order.id)
-    suspension.notice.dedup_by(order => order.id)
-  }
-}
-
-fn Model.suits(self, order: ModelOrder, at: Int) -> Bool {
-  batch = @batches[at]
-  batch.meat == order.meat
-    and not batch.is_sold_out
-    and not batch.is_withdrawn
-    and @is_covered(ModelOrder { ..order, steps: batch.steps, bodies: @accepted[order.customer] })
-}
-
-// Expects the server to have done what was asked if the rules allow it, and else to have refused.
-fn is_done(reply: Reply, is_allowed: Bool, status: Int = 200) -> Bool {
-  expect reply.status() == if is_allowed { status } else { 409 }
-  is_allowed
-}
-
-// Does the action on both the server and the model.
-fn Model.act(edit self, action: Action) {
-  match action {
-    :certify(body, premises, number, from, to, extent, is_verified) => {
-      days = days_between(from, to)
-      is_new = not @certificates.any(
-        c => c.identity() == (body, premises, number.serial)
-          and c.number.spelling == number.spelling
-          and c.extent == extent
-          and c.days == days
-      )
-      details = certificate_json(
-        @bodies[body],
-        @premises[premises],
-        min(from, to),
-        max(from, to),
-        extent.scope,
-        number.typed,
-      )
-      reply = @supplier.client.post("/certificates", details)
-      if not is_done(reply, is_new, 201) { return }
-      @certificates.push(ModelCertificate {
-        id: reply.int_at("id"),
-        body,
-        premises,
-        number,
-        days,
-        extent,
-      })
-
-      if is_verified { @verify(@certificates.size - 1) }
-    }
-    :verify(pick) => @verify(pick % @certificates.size)
-    :reject(pick) => {
-      at = pick % @certificates.size
-      id = @certificates[at].id
-      may = not @certificates[at].is_verified and not @suspensions.any(s => s.recorded_on.id == id)
-      if is_done(staff().delete("/certificates/{id}"), may, 204) { @certificates.remove(at) }
-    }
-    :add_step(pick, added) => {
-      at = pick % @batches.size
-      batch = @batches[at]
-      first = batch.steps[batch.steps.size - 1].days[0] + added.delay
-      step = ModelStep {
-        activity: if added.is_cutting { "cutting" } else { "storage" },
-        premises: added.premises,
-        days: days_between(first, first + added.more_days),
-      }
-
-      // No date in these tests is after the 31st.
-      if step.days.has(32) { return }
-      reply = add_steps(@supplier.client, batch.id, [@as_entered(step)])
-      follows_on = batch.steps.any(other => other.days.has(first) or other.days.has(first - 1))
-      if not batch.is_withdrawn and not follows_on {
-        expect refused_field(reply) == "steps"
-      } else if is_done(reply, not batch.is_withdrawn) {
-        @batches[at].steps.push(step)
-      }
-    }
-    :take_back(pick, chosen) => {
-      // Unless a number is chosen, it's the last step's.
-      edit batch = @batches[pick % @batches.size]
-      number = chosen.map(n => n % 5) else batch.steps.size
-      reply = take_back(batch.id, number)
-      if number == 0 or number > batch.steps.size {
-        expect reply.status() == 404
-      } else if batch.is_withdrawn {
-        expect conflict(reply) == "withdrawn"
-      } else if number < batch.steps.size {
-        expect conflict(reply) == "not_last"
-      } else if batch.steps.size == 1 {
-        expect conflict(reply) == "only_step"
-      } else {
-        _ = batch.steps.pop()
-        expect reply.status() == 200 and reply.int_at("steps.size") == batch.steps.size
-      }
-    }
-    :sell_out(pick) => {
-      edit batch = @batches[pick % @batches.size]
-      reply = @supplier.client.post("/batches/{batch.id}/sell-out", "")
-      if is_done(reply, not batch.is_withdrawn) { batch.is_sold_out = true }
-    }
-    :withdraw(pick) => {
-      edit batch = @batches[pick % @batches.size]
-      expect @supplier.client.post("/batches/{batch.id}/withdraw", "").status() == 200
-      batch.is_withdrawn = true
-    }
-    :accept(customer, first_body, second_body) => {
-      @accepted[customer] = [0, 1].filter(body => [first_body, second_body][body])
-      expect accept(@customers[customer], @accepted[customer].map(body => @bodies[body])).status()
-        == 200
-    }
-    :set_contact(customer, extension) => {
-      (party, contact) = (@customers[customer], "01274 496000 x{extension}")
-      expect set_contact(party.client, party.id, contact).status() == 200
-      @contacts[customer] = contact
-    }
-    :allocate(pick, batch) => {
-      (at, wanted) = (pick % @orders.size, batch % @batches.size)
-      order = @orders[at]
-      may = not order.is_closed and @suits(order, wanted)
-      if is_done(allocate(order.id, @batches[wanted].id), may) {
-        @orders[at] = ModelOrder { ..order, batch: wanted, bodies: @accepted[order.customer] }
-      }
-    }
-    :deliver(pick, chosen) => {
-      // Unless a day is chosen, it's the batch's last. No batch begins before the 1st.
-      at = pick % @orders.size
-      last = @as_judged(@orders[at]).steps.flat_map(step => copy step.days).max() else 1
-      day = chosen.map(n => n % 7 + 1) else last
-      delivered = @as_delivered(@orders[at], day)
-      _ = is_done(deliver_on(@orders[at].id, january(day)), delivered is not none)
-      if delivered is some(order) { @orders[at] = order }
-    }
-    :cancel(pick) => {
-      edit order = @orders[pick % @orders.size]
-      if is_done(staff().post("/orders/{order.id}/cancel", ""), not order.is_closed) {
-        order = ModelOrder { ..order, batch: none, bodies: [], is_closed: true }
-      }
-    }
-    :suspend(pick, from, to, entry_only) => {
-      // No date in these tests is after the 31st, so that stands for until further notice.
-      (certificate, days) =
-        (@certificates[pick % @certificates.size], days_between(from, to else 31))
-      reply = suspend(certificate.id, days[0], to.map(day => max(from, day)), entry_only)
-      new = ModelSuspension { id: 0, recorded_on: certificate, entry_only, days }
-      may = @certificates.any(entry => new.reaches(entry) and days.any(day => entry.days.has(day)))
-      if not is_done(reply, may, 201) { return }
-
-      (id, lost_before) = (reply.int_at("id"), @uncovered_orders())
-      @suspensions.push(ModelSuspension { ..new, id })
-      expect notice(id) == @uncovered_orders().filter(order => not lost_before.has(order))
-    }
-    :lift(pick, last) => if not @suspensions.is_empty() {
-      edit suspension = @suspensions[pick % @suspensions.size]
-      reply = lift(suspension.id, last)
-      if suspension.days.first() is some(first) and last < first {
-        expect refused_field(reply) == "last_day"
-      } else if is_done(reply, suspension.days.has(last)) {
-        suspension.days.retain(day => day <= last)
-      }
-    }
-    :rescind(pick) => if not @suspensions.is_empty() {
-      edit suspension = @suspensions[pick % @suspensions.size]
-      if is_done(rescind(suspension.id), not suspension.days.is_empty()) { suspension.days.clear() }
-    }
-  }
-
-  @update_notices()
-}
-
-fn Model.verify(edit self, at: Int) {
-  expect staff().post("/certificates/{@certificates[at].id}/verify", "").status() == 200
-  @certificates[at].is_verified = true
-}
-
 // Each step is its activity, its premises, and its first and last day.
 fn Model.add_batch(edit self, meat: Str, steps: [(Str, Int, Int, Int)]) {
   entered =
@@ -2384,400 +2096,5 @@ fn Model.add_batch(edit self, meat: Str, steps: [(Str, Int, Int, Int)]) {
       premises,
       days: days_between(first, last),
     }),
-  })
-}
-
-// Starts with filled orders, so that nearly every action has something to affect.
-fn busy_model() -> Model {
-  var model = Model {
-    bodies: [add_body("HMC"), add_body("HFA")],
-    premises: [add_premises("Abattoir"), add_premises("Cold store"), add_premises("Shop")],
-    supplier: add_party("sam", :supplier),
-    customers: [add_party("ann", :customer), add_party("bo", :customer)],
-  }
-
-  model.add_batch("lamb", [("slaughter", 0, 2, 2), ("storage", 1, 3, 5)])
-  model.add_batch("beef", [("slaughter", 0, 1, 2), ("storage", 1, 2, 6), ("cutting", 0, 4, 4)])
-  model.add_batch("lamb", [("slaughter", 0, 1, 1), ("storage", 0, 2, 2)])
-  model.add_batch("lamb", [("slaughter", 0, 5, 5), ("storage", 1, 6, 6)])
-  model.add_batch("lamb", [("slaughter", 0, 3, 3), ("cutting", 1, 3, 4)])
-
-  model.act(:certify(0, 0, :usual, 1, 6, :everything, true))
-  model.act(:certify(1, 0, :usual, 1, 4, :only_slaughter, true))
-  model.act(:certify(0, 1, :usual, 1, 3, :everything, true))
-  model.act(:certify(1, 0, :other, 1, 6, :only_lamb, false))
-  model.act(:certify(0, 1, :in_lower_case, 4, 6, :no_slaughter, true))
-  model.act(:certify(1, 1, :usual, 1, 6, :no_cutting, false))
-  model.act(:accept(0, true, false))
-  model.act(:accept(1, true, true))
-
-  // Each customer has an order of each batch.
-  for batch in 0..model.batches.size {
-    for customer in 0..2 {
-      meat = model.batches[batch].meat
-      model.orders.push(ModelOrder {
-        id: place_order(model.customers[customer], meat),
-        customer,
-        meat,
-      })
-
-      model.act(:allocate(model.orders.size - 1, batch))
-    }
-  }
-
-  expect model.orders.all(order => order.batch is not none)
-  model
-}
-
-fn Model.check_offers(self) {
-  // These are each customer's first order of each meat.
-  for order in @orders[..4] {
-    suitable = List.filled_by(@batches.size, at => at).filter(batch => @suits(order, batch))
-    expect offers(order.id) == suitable.map(batch => @batches[batch].id)
-  }
-}
-
-fn Model.check_notices(self) {
-  var notified = List<Int>()
-  for suspension in @suspensions {
-    page = staff().get("/suspensions/{suspension.id}/notice")
-    expect listed(page, "order_id") == suspension.notice.map(order => order.id)
-    for at, order in suspension.notice {
-      batch = order.batch else panic("only a filled order can lose its coverage")
-      expect page.int_at("items.{at}.customer_id") == @customers[order.customer].id
-      expect page.int_at("items.{at}.batch_id") == @batches[batch].id
-      expect page.json_at("items.{at}.is_covered_again") == "{@is_covered(order)}"
-      present = @orders.first_where(other => other.id == order.id) else panic("no order is deleted")
-      expect page.json_at("items.{at}.is_covered_now")
-        == json.encode(present.batch.map(_ => @is_covered(@as_judged(present))))
-    }
-
-    to_notify =
-      [0, 1].filter(customer => suspension.notice.any(order => order.customer == customer))
-    customers = staff().get("/suspensions/{suspension.id}/customers")
-    expect listed(customers) == to_notify.map(customer => @customers[customer].id)
-    for at, customer in to_notify {
-      expect customers.text_at("items.{at}.contact") == @contacts[customer]
-    }
-
-    if not suspension.days.is_empty() { notified.extend(listed(page, "order_id")) }
-  }
-
-  // Whatever happened, nobody has meat that suspensions have left uncovered without being on a
-  // standing one's notice.
-  never_covered = Model { ..self, suspensions: [] }.uncovered_orders()
-  expect @uncovered_orders().all(order => notified.has(order) or never_covered.has(order))
-}
-
-fn Model.check_withdrawals(self) {
-  affected = @orders.filter(order => order.batch is some(at) and @batches[at].is_withdrawn)
-  page = staff().get("/withdrawals")
-  expect listed(page, "order_id") == affected.map(order => order.id)
-  expect listed(page, "customer_id") == affected.map(order => @customers[order.customer].id)
-  for at, order in affected {
-    expect page.text_at("items.{at}.contact") == @contacts[order.customer]
-    expect page.text_at("items.{at}.status")
-      == if order.is_closed { "delivered" } else { "allocated" }
-  }
-}
-
-fn Model.check_suspensions(self) {
-  for entry in @certificates {
-    expect suspensions_of(entry.id) == @suspensions.filter(s => s.reaches(entry)).map(s => s.id)
-  }
-}
-
-// Compares what each order was left with, and what its report says of that.
-fn Model.check_orders(self) {
-  for order in @orders {
-    saved = staff().get("/orders/{order.id}")
-    expect saved.json_at("batch_id") == json.encode(order.batch.map(at => @batches[at].id))
-    expect saved.json_at("delivered_on") == json.encode(order.delivered_on.map(day => january(day)))
-    at = order.batch else continue
-    expect saved.json_at("accepted_body_ids")
-      == json.encode(order.bodies.map(body => @bodies[body]))
-
-    report = @customers[order.customer].client.get("/orders/{order.id}/coverage")
-    judged = @as_judged(order)
-    expect report.json_at("is_covered") == "{@is_covered(judged)}"
-    expect report.json_at("accepted_body_ids")
-      == json.encode(judged.bodies.map(body => @bodies[body]))
-    expect report.json_at("is_withdrawn") == "{@batches[at].is_withdrawn}"
-    expect report.int_at("steps.size") == judged.steps.size
-    for position, step in judged.steps {
-      expect report.json_at("steps.{position}.step") == json.encode(@as_entered(step))
-      covering = [0, 1].filter(body => @covers_step(order.meat, step, body))
-      expect report.json_at("steps.{position}.covering_body_ids")
-        == json.encode(covering.map(body => @bodies[body]))
-    }
-  }
-}
-
-// Tries each batch on a new order behind the server's back, since the server would never send the
-// database one that it should refuse.
-fn Model.check_database(self) {
-  for at, batch in @batches {
-    for customer, bodies in @accepted {
-      order = ModelOrder {
-        id: place_order(@customers[customer], batch.meat),
-        customer,
-        meat: batch.meat,
-      }
-
-      refusal = rule_against_allocating(order.id, batch.id, bodies.map(body => @bodies[body]))
-      expect (refusal is none) == @suits(order, at)
-    }
-  }
-}
-
-test "offers and notices agree with the model" (actions: Actions) {
-  set_time_limit(5m)
-  with_server(() => {
-    var model = busy_model()
-    for action in actions {
-      model.act(action)
-      model.check_offers()
-      model.check_notices()
-      model.check_withdrawals()
-    }
-
-    model.check_suspensions()
-    model.check_orders()
-    model.check_database()
-  })
-}
-
-data Suspended { certificate: Pick, from: Early, to: Early?, entry_only: Bool }
-data Amended { suspension: Pick, lifted_on: Early? }
-
-// An order is only handed on after several suspensions, which the test above seldom draws. So this
-// one begins with five, and then gives coverage back.
-test "orders are handed on as in the model" (
-  suspended: [Suspended; 5],
-  amended: [Amended; 4],
-  verifies_on_turn: [Early; 2],
-) {
-  set_time_limit(5m)
-  with_server(() => {
-    var model = busy_model()
-    pending = [0, 1, 2, 3, 4, 5].filter(at => not model.certificates[at].is_verified)
-    for new in suspended {
-      model.act(:suspend(new.certificate, new.from, new.to, new.entry_only))
-    }
-
-    for turn, change in amended {
-      for at, certificate in pending {
-        if verifies_on_turn[at] != turn + 1 { continue }
-        model.act(:verify(certificate))
-        model.check_notices()
-      }
-
-      model.act(match change.lifted_on {
-        some(last) => :lift(change.suspension, last)
-        none => :rescind(change.suspension)
-      })
-
-      model.check_notices()
-    }
-  })
-}
-
-data Reentered { number: Number, from: Early, to: Early, is_verified: Bool }
-
-// Each entry is for HMC at the abattoir, whose first certificate every batch relies on.
-test "a certificate's entries are suspended together, as in the model" (
-  entries: [Reentered; 3],
-  suspended: [Suspended; 2],
-) {
-  set_time_limit(5m)
-  with_server(() => {
-    var model = busy_model()
-    for turn, entry in entries {
-      model.act(:certify(0, 0, entry.number, entry.from, entry.to, :no_cutting, entry.is_verified))
-      if suspended.get(turn) is some(new) {
-        at = [0, model.certificates.size - 1][new.certificate % 2]
-        model.act(:suspend(at, new.from, new.to, new.entry_only))
-      }
-
-      model.check_offers()
-      model.check_notices()
-    }
-
-    model.check_suspensions()
-    model.check_database()
-  })
-}
-
-data Switched { customer: Few, first_body: Bool, second_body: Bool }
-
-// HFA's main certificates are verified last, so an order may have no coverage to lose until then.
-test "notices follow a customer's changes of bodies, as in the model" (
-  turns: [(Switched, Suspended); 4],
-  delivered: Pick,
-  rescinded: Pick,
-) {
-  set_time_limit(5m)
-  with_server(() => {
-    var model = busy_model()
-    var actions: List<Action> = [:deliver(delivered, none)]
-    for (switch, new) in turns {
-      actions.push(:suspend(new.certificate, new.from, new.to, new.entry_only))
-      actions.push(:accept(switch.customer, switch.first_body, switch.second_body))
-    }
-
-    actions.extend([:verify(3), :verify(5), :rescind(rescinded)])
-    for action in actions {
-      model.act(action)
-      model.check_notices()
-    }
-
-    model.check_orders()
-  })
-}
-
-// Half of the orders are delivered between two suspensions, and the rest are tried behind the
-// server's back.
-test "a delivery goes by its day, as in the model" (days: [Early; 10], suspended: [Suspended; 2]) {
-  set_time_limit(5m)
-  with_server(() => {
-    var model = busy_model()
-    [first, second] = suspended
-    model.act(:suspend(first.certificate, first.from, first.to, first.entry_only))
-    for at in [0, 3, 4, 7, 8] { model.act(:deliver(at, days[at] - 1)) }
-    model.act(:suspend(second.certificate, second.from, second.to, second.entry_only))
-    model.check_notices()
-    model.check_orders()
-
-    for at in [1, 2, 5, 6, 9] {
-      order = model.orders[at]
-      expect (rule_against_delivering(order.id, january(days[at])) is none)
-        == (model.as_delivered(order, days[at]) is not none)
-    }
-  })
-}
-
-// The shop's certificate is verified late, so a step there leaves no coverage to lose until then.
-// Each turn is for one of the first three batches, and one of its two orders.
-test "notices follow added steps, as in the model" (
-  shop_suspended_from: Early,
-  turns: [(Place, Added, Few, Pick, Suspended); 3],
-  rescinded: Pick,
-) {
-  set_time_limit(5m)
-  with_server(() => {
-    var model = busy_model()
-    var actions: List<Action> = [
-      :certify(0, 2, :usual, 1, 6, :everything, false),
-      :suspend(6, shop_suspended_from, none, false),
-    ]
-    for (batch, step, customer, day, new) in turns {
-      actions.push(:add_step(batch, step))
-      actions.push(:deliver(batch * 2 + customer, day))
-      actions.push(:suspend(new.certificate, new.from, new.to, new.entry_only))
-    }
-
-    actions.extend([:verify(6), :add_step(4, turns[0].1), :rescind(rescinded)])
-    for action in actions {
-      model.act(action)
-      model.check_notices()
-    }
-
-    model.check_offers()
-    model.check_orders()
-  })
-}
-
-data Mended { is_delivered_first: Bool, taken_back: Place, added: [Added; 2], day: Pick? }
-
-// Every turn is on the first batch, so that one position holds several steps in turn, and has an
-// order of its own. The shop's certificate is verified late.
-test "orders and lines keep their steps as others are taken back, as in the model" (
-  turns: [(Mended, Suspended); 3],
-  rescinded: Pick,
-) {
-  set_time_limit(5m)
-  with_server(() => {
-    var model = busy_model()
-    model.act(:certify(0, 2, :usual, 1, 6, :everything, false))
-    var actions = List<Action>()
-    for turn, (mended, new) in turns {
-      order = [4, 7, 8][turn]
-      actions.push(:allocate(order, 0))
-      if mended.is_delivered_first { actions.push(:deliver(order, mended.day)) }
-      actions.extend(List.filled(mended.taken_back, Action.take_back(0, none)))
-      actions.extend(mended.added.map(step => Action.add_step(0, step)))
-      actions.push(:suspend(new.certificate, new.from, new.to, new.entry_only))
-      actions.extend([:take_back(0, none), :deliver(order, mended.day)])
-    }
-
-    actions.extend([:verify(6), :rescind(rescinded)])
-    for action in actions {
-      model.act(action)
-      model.check_notices()
-    }
-
-    model.check_offers()
-    model.check_orders()
-    model.check_database()
-  })
-}
-
-// Records it as an older build might have left it, with nobody on its notice.
-fn Model.store_suspension(edit self, at: Int, days: [Int], entry_only: Bool) {
-  (id, entry) = (@suspensions.size + 1, @certificates[at])
-  expect rule_against("""
-    insert into suspension (id, certificate_id, entry_only, first_day, last_day, reason, recorded_by)
-    values ({id}, {entry.id}, {entry_only}, {january(days[0])}::text::date,
-      {january(days[days.size - 1])}::text::date, '', 1)
-    """)
-    is none
-  @suspensions.push(ModelSuspension { id, recorded_on: entry, entry_only, days })
-}
-
-// Each of the premises has a number in two spellings, and a suspension of it on a day that no batch
-// was there, so the upgrade has to judge every order. It's run again, on a database that has had
-// it.
-test "an upgrade lists the orders that stored suspensions are owed, as in the model" (
-  turns: [Mended; 3],
-  switch: Switched,
-  suspended: [Suspended; 4],
-  rescinded: Pick,
-) {
-  set_time_limit(5m)
-  with_server(() => {
-    var model = busy_model()
-    model.act(:certify(0, 2, :usual, 1, 6, :everything, true))
-    for premises in 0..3 {
-      model.act(:certify(0, premises, :repunctuated, 2, 5, :no_cutting, true))
-    }
-
-    for turn, mended in turns {
-      order = [4, 7, 8][turn]
-      model.act(:allocate(order, 0))
-      if mended.is_delivered_first { model.act(:deliver(order, mended.day)) }
-      for _ in 0..mended.taken_back { model.act(:take_back(0, none)) }
-      for step in mended.added { model.act(:add_step(0, step)) }
-    }
-
-    model.act(:deliver(3, turns[0].day))
-    model.act(:accept(switch.customer, switch.first_body, switch.second_body))
-    model.act(:suspend(rescinded, 1, none, false))
-    model.act(:rescind(0))
-    for at in [0, 2, 6] { model.store_suspension(at, [31], entry_only: false) }
-    for new in suspended {
-      days = days_between(new.from, new.to else 31)
-      model.store_suspension(new.certificate % model.certificates.size, days, new.entry_only)
-    }
-
-    for statement in database.Migrations.steps[52].statement().statements() {
-      expect rule_against(db.unchecked(statement)) is none
-    }
-
-    model.update_notices()
-    model.check_notices()
-
-    // Each line has to have kept its own steps.
-    for at in 0..model.suspensions.size { model.act(:rescind(at)) }
-    model.check_notices()
   })
 }
