@@ -227,158 +227,184 @@ fn is_done(reply: Reply, is_allowed: Bool, status: Int = 200) -> Bool {
   is_allowed
 }
 
-// Does the action on both the server and the model.
+// Does the action on both the server and the model. A pick wraps around the list that it's from.
 pub fn Model.act(edit self, action: Action) {
+  has_suspensions = not @suspensions.is_empty()
   match action {
     :certify(body, premises, number, from, to, extent, is_verified) => {
-      days = days_between(from, to)
-      is_new = not @certificates.any(
-        c => c.identity() == (body, premises, number.serial)
-          and c.number.spelling == number.spelling
-          and c.extent == extent
-          and c.days == days
-      )
-      details = Entry {
-        body_id: @bodies[body],
-        premises_id: @premises[premises],
-        number: number.typed,
-        activities: extent.scope.activities,
-        meats: extent.scope.meats,
-      }
-
-      reply = add_entry(details.during(min(from, to), max(from, to)), by: @supplier.client)
-      if not is_done(reply, is_new, 201) { return }
-      @certificates.push(ModelCertificate {
-        id: reply.int_at("id"),
-        body,
-        premises,
-        number,
-        days,
-        extent,
-      })
-
-      if is_verified { @verify(@certificates.size - 1) }
+      is_added = @add_entry(body, premises, number, days_between(from, to), extent)
+      if is_added and is_verified { @verify(@certificates.size - 1) }
     }
     :verify(pick) => @verify(pick % @certificates.size)
-    :reject(pick) => {
-      at = pick % @certificates.size
-      id = @certificates[at].id
-      may = not @certificates[at].is_verified and not @suspensions.any(s => s.recorded_on.id == id)
-      if is_done(staff().delete("/certificates/{id}"), may, 204) { @certificates.remove(at) }
-    }
-    :add_step(pick, added) => {
-      at = pick % @batches.size
-      batch = @batches[at]
-      first = batch.steps[batch.steps.size - 1].days[0] + added.delay
-      step = ModelStep {
-        activity: if added.is_cutting { "cutting" } else { "storage" },
-        premises: added.premises,
-        days: days_between(first, first + added.more_days),
-      }
-
-      if step.days.has(end_of_month + 1) { return }
-      reply = add_steps(batch.id, [@as_entered(step)], by: @supplier.client)
-      follows_on = batch.steps.any(other => other.days.has(first) or other.days.has(first - 1))
-      if not batch.is_withdrawn and not follows_on {
-        expect refused_field(reply) == "steps"
-      } else if is_done(reply, not batch.is_withdrawn) {
-        @batches[at].steps.push(step)
-      }
-    }
-    :take_back(pick, chosen) => {
-      // Unless a number is chosen, it's the last step's.
-      edit batch = @batches[pick % @batches.size]
-      number = chosen.map(n => n % 5) else batch.steps.size
-      reply = take_back(batch.id, number)
-      if number == 0 or number > batch.steps.size {
-        expect reply.status() == 404
-      } else if batch.is_withdrawn {
-        expect conflict(reply) == "withdrawn"
-      } else if number < batch.steps.size {
-        expect conflict(reply) == "not_last"
-      } else if batch.steps.size == 1 {
-        expect conflict(reply) == "only_step"
-      } else {
-        _ = batch.steps.pop()
-        expect reply.status() == 200 and reply.int_at("steps.size") == batch.steps.size
-      }
-    }
-    :sell_out(pick) => {
-      edit batch = @batches[pick % @batches.size]
-      reply = sell_out(batch.id, by: @supplier.client)
-      if is_done(reply, not batch.is_withdrawn) { batch.is_sold_out = true }
-    }
-    :withdraw(pick) => {
-      edit batch = @batches[pick % @batches.size]
-      expect withdraw(batch.id, by: @supplier.client).status() == 200
-      batch.is_withdrawn = true
-    }
-    :accept(customer, first_body, second_body) => {
-      @accepted[customer] = [0, 1].filter(body => [first_body, second_body][body])
-      expect accept(@customers[customer], @accepted[customer].map(body => @bodies[body])).status()
-        == 200
-    }
-    :set_contact(customer, extension) => {
-      (party, contact) = (@customers[customer], "01274 496000 x{extension}")
-      expect set_contact(party.client, party.id, contact).status() == 200
-      @contacts[customer] = contact
-    }
-    :allocate(pick, batch) => {
-      (at, wanted) = (pick % @orders.size, batch % @batches.size)
-      order = @orders[at]
-      may = not order.is_closed and @suits(order, wanted)
-      if is_done(allocate(order.id, @batches[wanted].id), may) {
-        @orders[at] = ModelOrder { ..order, batch: wanted, bodies: @accepted[order.customer] }
-      }
-    }
-    :deliver(pick, chosen) => {
-      // Unless a day is chosen, it's the batch's last. No batch begins before the 1st.
-      at = pick % @orders.size
-      last = @as_judged(@orders[at]).steps.flat_map(step => copy step.days).max() else 1
-      day = chosen.map(n => n % 7 + 1) else last
-      delivered = @as_delivered(@orders[at], day)
-      _ = is_done(deliver_on(@orders[at].id, november(day)), delivered is not none)
-      if delivered is some(order) { @orders[at] = order }
-    }
-    :cancel(pick) => {
-      edit order = @orders[pick % @orders.size]
-      if is_done(cancel(order.id), not order.is_closed) {
-        order = ModelOrder { ..order, batch: none, bodies: [], is_closed: true }
-      }
-    }
-    :suspend(pick, from, to, entry_only) => {
-      (certificate, days) =
-        (@certificates[pick % @certificates.size], days_between(from, to else end_of_month))
-      reply = suspend(certificate.id, days[0], to.map(day => max(from, day)), entry_only)
-      new = ModelSuspension { id: 0, recorded_on: certificate, entry_only, days }
-      may = @certificates.any(entry => new.reaches(entry) and days.any(day => entry.days.has(day)))
-      if not is_done(reply, may, 201) { return }
-
-      (id, lost_before) = (reply.int_at("id"), @uncovered_orders())
-      @suspensions.push(ModelSuspension { ..new, id })
-      expect notice(id) == @uncovered_orders().filter(order => not lost_before.has(order))
-    }
-    :lift(pick, last) => if not @suspensions.is_empty() {
-      edit suspension = @suspensions[pick % @suspensions.size]
-      reply = lift(suspension.id, last)
-      if suspension.days.first() is some(first) and last < first {
-        expect refused_field(reply) == "last_day"
-      } else if is_done(reply, suspension.days.has(last)) {
-        suspension.days.retain(day => day <= last)
-      }
-    }
-    :rescind(pick) => if not @suspensions.is_empty() {
-      edit suspension = @suspensions[pick % @suspensions.size]
-      if is_done(rescind(suspension.id), not suspension.days.is_empty()) { suspension.days.clear() }
-    }
+    :reject(pick) => @reject(pick % @certificates.size)
+    :add_step(pick, added) => @add_step(pick % @batches.size, added)
+    :take_back(pick, number) => @take_back(pick % @batches.size, number.map(n => n % 5))
+    :sell_out(pick) => @sell_out(pick % @batches.size)
+    :withdraw(pick) => @withdraw(pick % @batches.size)
+    :accept(customer, first_body, second_body) => @accept(customer, [first_body, second_body])
+    :set_contact(customer, extension) => @set_contact(customer, "01274 496000 x{extension}")
+    :allocate(pick, batch) => @allocate(pick % @orders.size, batch % @batches.size)
+    :deliver(pick, day) => @deliver(pick % @orders.size, day.map(n => n % 7 + 1))
+    :cancel(pick) => @cancel(pick % @orders.size)
+    :suspend(pick, from, to, entry_only) =>
+      @suspend(pick % @certificates.size, from, to, entry_only)
+    :lift(pick, last) => if has_suspensions { @lift(pick % @suspensions.size, last) }
+    :rescind(pick) => if has_suspensions { @rescind(pick % @suspensions.size) }
   }
 
   @update_notices()
 }
 
+// Returns false if it's a duplicate.
+fn Model.add_entry(
+  edit self,
+  body: Int,
+  premises: Int,
+  number: Number,
+  days: [Int],
+  extent: Extent,
+) -> Bool {
+  is_new = not @certificates.any(
+    c => c.identity() == (body, premises, number.serial)
+      and c.number.spelling == number.spelling
+      and c.extent == extent
+      and c.days == days
+  )
+  details = Entry {
+    body_id: @bodies[body],
+    premises_id: @premises[premises],
+    number: number.typed,
+    activities: extent.scope.activities,
+    meats: extent.scope.meats,
+  }
+
+  reply = add_entry(details.during(days[0], days[days.size - 1]), by: @supplier.client)
+  if not is_done(reply, is_new, 201) { return false }
+  @certificates.push(ModelCertificate { id: id_of(reply), body, premises, number, days, extent })
+  true
+}
+
 fn Model.verify(edit self, at: Int) {
   expect verify(@certificates[at].id).status() == 200
   @certificates[at].is_verified = true
+}
+
+fn Model.reject(edit self, at: Int) {
+  id = @certificates[at].id
+  may = not @certificates[at].is_verified and not @suspensions.any(s => s.recorded_on.id == id)
+  if is_done(staff().delete("/certificates/{id}"), may, 204) { @certificates.remove(at) }
+}
+
+fn Model.add_step(edit self, at: Int, added: Added) {
+  batch = @batches[at]
+  first = batch.steps[batch.steps.size - 1].days[0] + added.delay
+  step = ModelStep {
+    activity: if added.is_cutting { "cutting" } else { "storage" },
+    premises: added.premises,
+    days: days_between(first, first + added.more_days),
+  }
+
+  if step.days.has(end_of_month + 1) { return }
+  reply = add_steps(batch.id, [@as_entered(step)], by: @supplier.client)
+  follows_on = batch.steps.any(other => other.days.has(first) or other.days.has(first - 1))
+  if not batch.is_withdrawn and not follows_on {
+    expect refused_field(reply) == "steps"
+  } else if is_done(reply, not batch.is_withdrawn) {
+    @batches[at].steps.push(step)
+  }
+}
+
+// Unless a number is chosen, it's the last step's.
+fn Model.take_back(edit self, at: Int, chosen: Int?) {
+  edit batch = @batches[at]
+  number = chosen else batch.steps.size
+  reply = take_back(batch.id, number)
+  if number == 0 or number > batch.steps.size {
+    expect reply.status() == 404
+  } else if batch.is_withdrawn {
+    expect conflict(reply) == "withdrawn"
+  } else if number < batch.steps.size {
+    expect conflict(reply) == "not_last"
+  } else if batch.steps.size == 1 {
+    expect conflict(reply) == "only_step"
+  } else {
+    _ = batch.steps.pop()
+    expect reply.status() == 200 and reply.int_at("steps.size") == batch.steps.size
+  }
+}
+
+fn Model.sell_out(edit self, at: Int) {
+  edit batch = @batches[at]
+  reply = sell_out(batch.id, by: @supplier.client)
+  if is_done(reply, not batch.is_withdrawn) { batch.is_sold_out = true }
+}
+
+fn Model.withdraw(edit self, at: Int) {
+  expect withdraw(@batches[at].id, by: @supplier.client).status() == 200
+  @batches[at].is_withdrawn = true
+}
+
+fn Model.accept(edit self, customer: Int, is_accepted: [Bool; 2]) {
+  @accepted[customer] = [0, 1].filter(body => is_accepted[body])
+  body_ids = @accepted[customer].map(body => @bodies[body])
+  expect accept(@customers[customer], body_ids).status() == 200
+}
+
+fn Model.set_contact(edit self, customer: Int, contact: Str) {
+  party = @customers[customer]
+  expect set_contact(party.client, party.id, contact).status() == 200
+  @contacts[customer] = contact
+}
+
+fn Model.allocate(edit self, at: Int, batch: Int) {
+  order = @orders[at]
+  may = not order.is_closed and @suits(order, batch)
+  if is_done(allocate(order.id, @batches[batch].id), may) {
+    @orders[at] = ModelOrder { ..order, batch, bodies: @accepted[order.customer] }
+  }
+}
+
+// Unless a day is chosen, it's the batch's last. No batch begins before the 1st.
+fn Model.deliver(edit self, at: Int, chosen: Int?) {
+  last = @as_judged(@orders[at]).steps.flat_map(step => copy step.days).max() else 1
+  day = chosen else last
+  delivered = @as_delivered(@orders[at], day)
+  _ = is_done(deliver_on(@orders[at].id, november(day)), delivered is not none)
+  if delivered is some(order) { @orders[at] = order }
+}
+
+fn Model.cancel(edit self, at: Int) {
+  edit order = @orders[at]
+  if is_done(cancel(order.id), not order.is_closed) {
+    order = ModelOrder { ..order, batch: none, bodies: [], is_closed: true }
+  }
+}
+
+fn Model.suspend(edit self, at: Int, from: Int, to: Int?, entry_only: Bool) {
+  (certificate, days) = (@certificates[at], days_between(from, to else end_of_month))
+  reply = suspend(certificate.id, days[0], to.map(day => max(from, day)), entry_only)
+  new = ModelSuspension { id: 0, recorded_on: certificate, entry_only, days }
+  may = @certificates.any(entry => new.reaches(entry) and days.any(day => entry.days.has(day)))
+  if not is_done(reply, may, 201) { return }
+
+  (id, lost_before) = (id_of(reply), @uncovered_orders())
+  @suspensions.push(ModelSuspension { ..new, id })
+  expect notice(id) == @uncovered_orders().filter(order => not lost_before.has(order))
+}
+
+fn Model.lift(edit self, at: Int, last: Int) {
+  edit suspension = @suspensions[at]
+  reply = lift(suspension.id, last)
+  if suspension.days.first() is some(first) and last < first {
+    expect refused_field(reply) == "last_day"
+  } else if is_done(reply, suspension.days.has(last)) {
+    suspension.days.retain(day => day <= last)
+  }
+}
+
+fn Model.rescind(edit self, at: Int) {
+  edit suspension = @suspensions[at]
+  if is_done(rescind(suspension.id), not suspension.days.is_empty()) { suspension.days.clear() }
 }
 
 // Each step is its activity, its premises, and its first and last day.
