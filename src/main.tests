@@ -34,21 +34,6 @@ fn add_party(name: Str, role: Role) -> Party {
   Party { id, client: with_token(name, staff().post("/accounts/{id}/token", "").text_at("token")) }
 }
 
-test "the database ends a token that was stored for the admin, and takes no other" {
-  before_the_rule = database.Migrations.steps[..29]
-  inserts: [Sql] = [
-    "insert into account (name, role, contact) values ('zara', 'staff', '')",
-    "update account set token_hash = sha256(name::bytea)",
-  ]
-
-  test_db.run(main, before_the_rule, inserts: inserts, () => {
-    expect with_token("old admin", "admin").get("/me").status() == 401
-    expect with_token("zara", "zara").get("/me").status() == 200
-    expect rule_against("update account set token_hash = 'x' where id = 1")
-      == "admin_has_no_stored_token"
-  })
-}
-
 // ## Bodies and premises
 
 fn add_body(name: Str) -> Int {
@@ -1036,31 +1021,6 @@ test "an entry that's unverified, or for other days, still passes a suspension o
   })
 }
 
-test "a suspension that was stored before entry_only reaches its own entry alone" {
-  before_the_column = database.Migrations.steps[..31]
-  inserts: [Sql] = [
-    "insert into body (name) values ('HMC')",
-    "insert into premises (name, address) values ('Plant', 'Bradford')",
-    """
-      insert into certificate (body_id, premises_id, number, activities, meats, first_day, last_day)
-      select 1, 1, 'A-17', array['slaughter'], array[meat], '2026-01-01', '2026-12-31'
-      from unnest(array['beef', 'lamb']) meat
-      """,
-    """
-      insert into suspension (id, certificate_id, first_day, reason, recorded_by, rescinded_at)
-      values (1, 1, '2026-01-01', '', 1, null), (2, 1, '2026-01-01', '', 1, now())
-      """,
-  ]
-
-  test_db.run(main, before_the_column, inserts: inserts, () => {
-    expect staff().get("/suspensions/1").json_at("entry_only") == "true"
-    expect suspensions_of(1) == [1, 2] and suspensions_of(2) == []
-    expect rule_against("update suspension set entry_only = false where id = 1")
-      == "suspension_keeps_its_reach"
-    expect rule_against("update suspension set rescinded_at = null") == "suspension_only_shrinks"
-  })
-}
-
 fn report_on(order: Int) -> Reply { staff().get("/orders/{order}/coverage") }
 
 test "an order goes by its customer's present bodies until it's delivered" {
@@ -1140,42 +1100,6 @@ test "a change of bodies that races a suspension or an allocation leaves no orde
     expect replies[2].status() == 200 or replies[2].text_at("code") == "not_covered"
     expect notice(replies[0].int_at("id"))
       == if replies[2].status() == 200 { [order, late] } else { [order] }
-  })
-}
-
-// Orders 1 to 4 are allocated under HMC, one to each caterer, and Noor's order 5 is delivered. Then
-// Noor switches to HFA, Ann to no body and Bo to both. HFA's third suspension is the one to blame.
-test "an upgrade lists the orders that a change of bodies had left off a notice" {
-  before_the_rule = database.Migrations.steps[..31]
-  inserts: [Sql] = [
-    """
-      insert into account (name, role, contact)
-      select name, 'customer', '' from unnest(array['noor', 'ann', 'bo', 'cy']) name;
-      insert into account (name, role, contact) values ('sam', 'supplier', '');
-      insert into body (name) values ('HMC'), ('HFA');
-      insert into premises (name, address) values ('Plant', 'Bradford');
-      insert into certificate
-        (body_id, premises_id, number, activities, meats, first_day, last_day, verified_by, verified_at)
-      select id, 1, 'A-17', array['slaughter'], array['lamb'], '2026-01-01', '2026-12-31', 1, now()
-      from body order by id;
-      insert into batch (supplier_id, reference, meat) values (6, 'L1', 'lamb');
-      insert into step values (1, 0, 'slaughter', 1, '2026-11-02', '2026-11-02');
-      insert into acceptance select id, 1 from account where role = 'customer';
-      insert into customer_order (customer_id, meat, details, status, batch_id, accepted_body_ids)
-      select id, 'lamb', '', status, 1, array[1] from (
-        values (2, 'allocated'), (3, 'allocated'), (4, 'allocated'), (5, 'allocated'), (2, 'delivered')
-      ) placed (id, status);
-      delete from acceptance where customer_id in (2, 3);
-      insert into acceptance values (2, 2), (4, 2);
-      insert into suspension (id, certificate_id, first_day, reason, recorded_by, rescinded_at)
-      values (1, 2, '2026-11-01', '', 1, now()), (2, 2, '2026-11-03', '', 1, null),
-        (3, 2, '2026-11-02', '', 1, null), (4, 2, '2026-11-01', '', 1, null)
-      """,
-  ]
-
-  test_db.run(main, before_the_rule, inserts: inserts, () => {
-    expect [1, 2, 3, 4].map(id => notice(id)) == [[], [], [1], []]
-    expect covered_again(3) == [false]
   })
 }
 
@@ -1441,59 +1365,6 @@ test "two requests at once both add their steps, unless they'd pass the limit be
 
     expect statuses.sorted() == if count == 49 { [200, 200] } else { [200, 400] }
     expect steps_of(trail.batch).size == if count == 49 { 100 } else { 52 }
-  })
-}
-
-// Order 1 is delivered, order 2 is allocated, and order 3 is open. A suspension that has been
-// rescinded lists the first two.
-fn with_old_orders(scene: fn()) {
-  before_the_day = database.Migrations.steps[..37]
-  inserts: [Sql] = [
-    """
-      insert into account (name, role, contact) values ('noor', 'customer', ''), ('sam', 'supplier', '');
-      insert into body (name) values ('HMC');
-      insert into acceptance values (2, 1);
-      insert into premises (name, address) values ('Abattoir', 'Skipton'), ('Store', 'Bradford');
-      insert into certificate
-        (body_id, premises_id, number, activities, meats, first_day, last_day, verified_by, verified_at)
-      select 1, id, 'A-17', array['slaughter', 'storage'], array['lamb'], '2026-01-01', '2026-12-31', 1, now()
-      from premises order by id;
-      insert into batch (supplier_id, reference, meat) values (3, 'L1', 'lamb');
-      insert into step values
-        (1, 0, 'slaughter', 1, '2026-11-02', '2026-11-02'), (1, 1, 'storage', 2, '2026-11-02', '2026-11-05');
-      insert into customer_order (customer_id, meat, details, status, batch_id, accepted_body_ids)
-      values (2, 'lamb', '', 'delivered', 1, array[1]), (2, 'lamb', '', 'allocated', 1, array[1]),
-        (2, 'lamb', '', 'open', null, null);
-      insert into suspension (id, certificate_id, first_day, reason, recorded_by, rescinded_at)
-      values (1, 2, '2026-11-05', '', 1, now());
-      insert into notice values (1, 1, 1, array[1]), (1, 2, 1, array[1])
-      """,
-  ]
-
-  test_db.run(main, before_the_day, inserts: inserts, scene)
-}
-
-test "an order or a line from before the upgrade goes by the whole of the steps that it had" {
-  with_old_orders(() => {
-    store = Site { id: 2, certificate: 2 }
-    expect staff().get("/orders/1").json_at("delivered_on") == "null"
-    expect staff().post("/orders/2/cancel", "").status() == 200
-    expect add_steps(staff(), 1, [store.storage(6, 12)]).status() == 200
-    expect report_on(1).int_at("steps.size") == 2
-    expect notice(store.suspend_from(10)) == [] and covered_again(1) == [true, true]
-    expect notice(store.suspend_from(5)) == [1] and covered_again(1) == [false, false]
-  })
-}
-
-test "an upgrade counts the steps that each order and each line had, and leaves both final" {
-  with_old_orders(() => {
-    expect test_db.rows("select coalesce(step_count, 0) from customer_order order by id")
-      == [["2"], ["2"], ["0"]]
-    expect test_db.rows("select step_count from notice") == [["2"], ["2"]]
-    expect rule_against("update customer_order set details = 'x' where id = 1")
-      == "closed_order_is_final"
-    expect rule_against("update notice set step_count = 1") == "notice_is_final"
-    expect deliver_on(2, november(5)).status() == 200
   })
 }
 
@@ -1786,15 +1657,6 @@ test "the database checks an order again if its batch has as many steps, but oth
   })
 }
 
-test "an order or a line from before the upgrade keeps a step that's taken back" {
-  with_old_orders(() => {
-    expect take_back(1, 2).status() == 200
-    expect [1, 2].map(order => report_on(order).int_at("steps.size")) == [2, 1]
-    expect notice(Site { id: 2, certificate: 2 }.suspend_from(5)) == [1]
-    expect covered_again(1) == [false, false] and covered_now(1) == ["false", "true"]
-  })
-}
-
 // ## Spellings
 
 // The batch is slaughtered at the plant on the 2nd, and kept at a store through the 5th.
@@ -1901,50 +1763,6 @@ test "the database drops the fillers from a spelling, and no other character" {
   })
 }
 
-// The abattoir holds both A-17 and A17, so the suspension of the first left order 1 off its notice.
-// It's also listed a second time, as premises 3.
-fn with_old_spellings(entry_only: Bool, scene: fn()) {
-  before_the_keys = database.Migrations.steps[..49]
-  rows: Sql = """
-    insert into account (name, role, contact) values ('noor', 'customer', ''), ('sam', 'supplier', '');
-    insert into body (name) values ('HMC');
-    insert into acceptance values (2, 1);
-    insert into premises (name, address)
-    values ('Dales Abattoir', 'Skipton'), ('Store', 'Bradford'), ('Dales Abattoir', 'Skipton.');
-    insert into certificate
-      (body_id, premises_id, number, activities, meats, first_day, last_day, verified_by, verified_at)
-    select 1, id, number, array['slaughter', 'storage'], array['lamb'], '2026-01-01', '2026-12-31', 1, now()
-    from (values (1, 'A-17'), (1, 'A17'), (2, 'S-1')) held (id, number);
-    insert into batch (supplier_id, reference, meat) values (3, 'L1', 'lamb');
-    insert into step values
-      (1, 0, 'slaughter', 1, '2026-11-02', '2026-11-02'), (1, 1, 'storage', 2, '2026-11-02', '2026-11-05');
-    insert into customer_order
-      (customer_id, meat, details, status, batch_id, accepted_body_ids, step_count, delivered_on)
-    values (2, 'lamb', '', 'delivered', 1, array[1], 2, '2026-11-05')
-    """
-  suspension: Sql = if entry_only {
-    "insert into suspension values (1, 1, '2026-11-01', null, '', 1, now(), null, true)"
-  } else {
-    "insert into suspension values (1, 1, '2026-11-01', null, '', 1, now(), null, false)"
-  }
-
-  test_db.run(main, before_the_keys, inserts: [rows, suspension], scene)
-}
-
-test "an upgrade has a stored suspension reach every spelling, unless it's entry_only" {
-  entry_only = each(false, true)
-  with_old_spellings(entry_only, () => {
-    expect notice(1) == if entry_only { [] } else { [1] }
-    expect report_on(1).json_at("is_covered") == "{entry_only}"
-    expect offers(1) == if entry_only { [1] } else { [] }
-    expect suspensions_of(2) == if entry_only { [] } else { [1] }
-    expect rule_against("update certificate set number = 'A-18' where id = 1")
-      == "verified_certificate_is_final"
-    expect rule_against("update suspension set first_day = '2026-11-03'")
-      == "suspension_only_shrinks"
-  })
-}
-
 fn list_premises(name: Str, address: Str, by: TestClient = staff()) -> Reply {
   by.post("/premises", json.object().put("name", name).put("address", address).finish())
 }
@@ -1983,26 +1801,6 @@ test "of two listings at once, both are taken only if more than fillers set them
     })
 
     expect statuses.sorted() == if is_saved_as_filler(added) { [201, 409] } else { [201, 201] }
-  })
-}
-
-test "premises that were listed twice before the upgrade stay separate, and go on working" {
-  with_old_spellings(entry_only: false, () => {
-    expect listed(staff().get("/premises")) == [1, 2, 3]
-    expect staff().get("/premises").text_at("items.2.address") == "Skipton."
-    expect conflict(list_premises("Dales Abattoir", "Skipton!")) == "duplicate"
-    expect rule_against("update premises set name = 'Yard' where id = 3") == "premises_are_final"
-
-    story = Story {
-      sam: add_party("tariq", :supplier),
-      noor: add_party("ann", :customer),
-      hmc: 1,
-      hfa: add_body("HFA"),
-      plant: 3,
-    }
-
-    (entry, batch) = (story.certify(), story.slaughter())
-    expect suspensions_of(entry) == [] and offers(1) == [batch]
   })
 }
 

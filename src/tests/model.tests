@@ -11,7 +11,6 @@ import ./requests {
   place_order, refused_field, rescind, sell_out, set_contact, staff, suspend, suspensions_of,
   take_back, verify, withdraw,
 }
-import ./scene { certify, deliver }
 
 with main
 
