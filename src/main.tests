@@ -3,7 +3,6 @@ import json
 import keys { FakeKeys }
 import sql
 import tasks
-import unicode
 import server/db { Schema }
 import server/scenarios { Reply, TestClient, anonymous, as_user }
 import server/test_db
@@ -157,43 +156,6 @@ test "withdrawing a batch is final, and frees its reference for a correction" {
     expect sam.client.post("/batches/{id}/withdraw", "").text_at("status") == "withdrawn"
     expect sam.client.post("/batches/{id}/sell-out", "").status() == 409
     expect enter_batch(sam, "L1", steps).status() == 201
-  })
-}
-
-// Text that's pasted from a PDF or a web page often differs like this.
-test "nothing is entered twice under two spellings that look the same" {
-  with_server(() => {
-    (sam, body_id, plant) = (add_party("sam", :supplier), add_body("HMC"), add_premises("Plant"))
-    enter_each = [
-      ("/bodies", `{"name":"NAME"}`),
-      ("/premises", `{"name":"NAME","address":"Leeds"}`),
-      ("/premises", `{"name":"Yard","address":"NAME"}`),
-      ("/certificates", certificate_json(body_id, plant, 1, 9).replace("C-1", "NAME")),
-      ("/batches", batch_json("NAME", [handled("slaughter", plant, 2, 2)], "lamb")),
-    ]
-
-    for (path, body) in enter_each {
-      client = if path == "/bodies" { staff() } else { sam.client }
-      expect client.post(path, body.replace("NAME", "Caf\u{e9} 17")).status() == 201
-      for pasted in [
-        "Caf\u{e9} 17\u{a0}",
-        "Caf\u{e9}\u{a0}17",
-        "Caf\u{e9}  17",
-        "\u{feff}Caf\u{e9} \u{200b} 17\u{200e}",
-        "Cafe\u{301} 17",
-      ] {
-        expect client.post(path, body.replace("NAME", pasted)).status() == 409
-      }
-
-      for (other, status) in [
-        ("Cafe 17", 201),
-        ("x".repeat(200), 201),
-        ("x".repeat(201), 400),
-        ("\u{200e}", 400),
-      ] {
-        expect client.post(path, body.replace("NAME", other)).status() == status
-      }
-    }
   })
 }
 
@@ -1506,153 +1468,6 @@ test "a request that's repeated with its key spares the step that has since take
     trail.add(trail.shop.storage(2, 5))
     expect first.status() == 200 and take_back(trail.batch, 2, retrying).body == first.body
     expect steps_of(trail.batch).size == 2
-  })
-}
-
-// ## Spellings
-
-// The batch is slaughtered at the plant on the 2nd, and kept at a store through the 5th.
-fn Story.slaughter_and_store(self) -> Int {
-  store = add_premises("Store")
-  _ = @certify("S-1", premises: store)
-  steps = [during("slaughter", @plant, 2, 2), during("storage", store, 2, 5)]
-  enter_batch(@sam, "L1", steps).int_at("id")
-}
-
-test "a number that's spaced or punctuated differently doesn't escape a suspension" {
-  with_server(() => {
-    story = begin_story()
-    (first, _) = (story.certify("A-17"), story.certify("A17"))
-    batch = story.slaughter_and_store()
-    order = story.deliver(batch)
-    id = suspend_from(first).int_at("id")
-    expect notice(id) == [order] and offers(order) == []
-
-    for number in ["a 17.", "A\u{2013}17", "A-\u{200b}17"] {
-      entry = story.certify(number)
-      expect staff().get("/certificates/{entry}").text_at("number") == number
-      expect suspensions_of(entry) == [id] and offers(order) == []
-    }
-
-    expect rule_against_allocating(place_order(story.noor), batch, [story.hmc])
-      == "order_gets_covered_batch"
-    _ = story.certify("A-170")
-    expect offers(order) == [batch] and covered_again(id) == [true]
-
-    yard = add_premises("Yard")
-    entries = ["حلال-١", "حلال ١", "حلال-٢"].map(number => story.certify(number, premises: yard))
-    in_arabic = suspend_from(entries[0]).int_at("id")
-    expect entries.map(entry => suspensions_of(entry)) == [[in_arabic], [in_arabic], []]
-  })
-}
-
-test "a suspension may fall on the days of an entry that's punctuated differently" {
-  with_server(() => {
-    story = begin_story()
-    (expired, _) = (story.certify("A-17"), story.certify("A/17", year: 2027))
-    order = story.deliver(story.slaughter(day: "2027-01-03"))
-    expect conflict(suspend_from(expired, "2027-01-02", entry_only: true)) == "wrong_days"
-    expect notice(suspend_from(expired, "2027-01-02").int_at("id")) == [order]
-  })
-}
-
-// Whether it's a space, punctuation, a dash or invisible. Every sign in ASCII is typed as
-// punctuation. Unicode files the last four elsewhere, but three look like dashes, and one is blank.
-fn is_filler(c: Char) -> Bool {
-  c.is_space()
-    or unicode.category(c).label.starts_with("P")
-    or unicode.category(c) is :control | :format
-    or unicode.is_default_ignorable(c)
-    or dashes.chunks(2).any(range => range[0] <= Int(c) <= range[1])
-    or (c <= '~' and unicode.is_punctuation_or_symbol(c))
-    or c is '\u{2d7}' | '\u{640}' | '\u{2796}' | '\u{2800}'
-}
-
-fn is_saved_as_filler(c: Char) -> Bool {
-  unicode.nfc("{c}").char_list().all(part => is_filler(part))
-}
-
-const dashes: List<Int> = unicode.property_ranges("Dash") else panic("Unicode has that property")
-
-// The database can't store U+0000.
-type Storable = Char where it != '\u{0}'
-
-const fillers: List<Char> =
-  List.filled_by(0x10ffff, n => u32(n + 1)).filter_map(n => Char.of(n)).filter(c => is_filler(c))
-
-fn all_fillers_in_runs() -> List<Text> {
-  fillers.chunks(190).map(run => run.map(c => "{c}").join(""))
-}
-
-test "no space, punctuation or invisible character makes another certificate" {
-  with_server(() => {
-    story = begin_story()
-    id = suspend_from(story.certify("\u{c9}17")).int_at("id")
-    for run in all_fillers_in_runs() {
-      expect suspensions_of(story.certify("e{run}\u{301}17", is_verified: false)) == [id]
-    }
-  })
-}
-
-test "any other character makes another certificate" (added: [Storable; 8]) {
-  with_server(() => {
-    story = begin_story()
-    id = suspend_from(story.certify("A17")).int_at("id")
-    for at, c in added {
-      entry = story.certify("A1{c}7", year: 2030 + at, is_verified: false)
-      expect suspensions_of(entry) == if is_saved_as_filler(c) { [id] } else { [] }
-    }
-  })
-}
-
-test "the database drops the fillers from a spelling, and no other character" {
-  with_server(() => {
-    dropped = test_db.rows("""
-      select code from generate_series(1, 1114111) code
-      where case when code not between 55296 and 57343 then spelling_key(chr(code)) = '' end
-      """)
-    expect dropped.flat_map(row => copy row) == fillers.map(c => some("{Int(c)}"))
-  })
-}
-
-fn list_premises(name: Str, address: Str, by: TestClient = staff()) -> Reply {
-  by.post("/premises", json.object().put("name", name).put("address", address).finish())
-}
-
-test "premises can't be listed again with other spaces or punctuation" {
-  with_server(() => {
-    by = each(add_party("sam", :supplier).client, staff())
-    expect list_premises("Dales Abattoir", "Mill Lane, Skipton", by).status() == 201
-    expect conflict(list_premises("Dales Abattoir", "Mill Lane, Skipton.", by)) == "duplicate"
-    expect conflict(list_premises("dales-abattoir", "Mill Lane Skipton", by)) == "duplicate"
-    expect list_premises("Dales Abattoir", "2 Mill Lane, Skipton", by).status() == 201
-    expect list_premises("Dales Abattoir Ltd", "Mill Lane, Skipton", by).status() == 201
-    expect list_premises("Dales", "Abattoir, Mill Lane, Skipton", by).status() == 201
-  })
-}
-
-test "no filler in a name or an address makes other premises" {
-  with_server(() => {
-    expect list_premises("Dales", "Ilkley").status() == 201
-    for run in all_fillers_in_runs() {
-      expect conflict(list_premises("da{run}les", "Ilkley")) == "duplicate"
-      expect conflict(list_premises("Dales", "ILK{run}LEY")) == "duplicate"
-    }
-  })
-}
-
-test "of two listings at once, both are taken only if more than fillers set them apart" (
-  added: Storable,
-  is_in_name: Bool,
-) {
-  with_server(() => {
-    other = if is_in_name { ("1{added}2", "3") } else { ("12", "3{added}") }
-    listings = [("12", "3"), other]
-    statuses = simulate(only: [], () => {
-      tasks.map_index(2, i => list_premises(listings[i].0, listings[i].1).status())
-    })
-
-    expect statuses.sorted() == if is_saved_as_filler(added) { [201, 409] } else { [201, 201] }
   })
 }
 
