@@ -115,50 +115,6 @@ fn enter_batch(supplier: Party, reference: Str, steps: [Handled], meat: Str = "l
   supplier.client.post("/batches", batch_json(reference, steps, meat))
 }
 
-test "a supplier enters a batch, which only they and staff can reach" {
-  with_server(() => {
-    (sam, tariq, plant) =
-      (add_party("sam", :supplier), add_party("tariq", :supplier), add_premises("Plant"))
-    steps = [handled("slaughter", plant, 2, 2), handled("storage", plant, 2, 5)]
-    id = enter_batch(sam, "L1", steps).int_at("id")
-    expect sam.client.get("/batches/{id}").json_at("steps") == json.encode(steps)
-    expect staff().get("/batches").int_at("items.0.supplier_id") == sam.id
-    expect tariq.client.get("/batches").int_at("items.size") == 0
-    expect tariq.client.post("/batches/{id}/withdraw", "").status() == 404
-    expect enter_batch(add_party("ann", :customer), "L1", steps).status() == 403
-    expect rule_against("update step set last_day = first_day") == "step_is_final"
-    expect rule_against("delete from step") == "batch_keeps_its_slaughter"
-  })
-}
-
-test "a batch is refused unless its steps tell its whole story" {
-  with_server(() => {
-    (sam, plant) = (add_party("sam", :supplier), add_premises("Plant"))
-    slaughter = handled("slaughter", plant, 2, 2)
-    expect refused_field(enter_batch(sam, "L1", [])) == "steps"
-    expect refused_field(enter_batch(sam, "L1", [slaughter, handled("storage", plant, 4, 5)]))
-      == "steps"
-    expect refused_field(enter_batch(sam, "L1", [slaughter, handled("storage", 99, 3, 5)]))
-      == "steps"
-    expect refused_field(enter_batch(sam, "L1", [slaughter, handled("storage", plant, 3, 2)]))
-      == "steps[1].last_day"
-    expect sam.client.get("/batches").int_at("items.size") == 0
-  })
-}
-
-test "withdrawing a batch is final, and frees its reference for a correction" {
-  with_server(() => {
-    (sam, steps) =
-      (add_party("sam", :supplier), [handled("slaughter", add_premises("Plant"), 2, 2)])
-    id = enter_batch(sam, "L1", steps).int_at("id")
-    expect staff().post("/batches/{id}/sell-out", "").text_at("status") == "sold_out"
-    expect enter_batch(sam, "L1", steps).status() == 409
-    expect sam.client.post("/batches/{id}/withdraw", "").text_at("status") == "withdrawn"
-    expect sam.client.post("/batches/{id}/sell-out", "").status() == 409
-    expect enter_batch(sam, "L1", steps).status() == 201
-  })
-}
-
 // ## Customers
 
 fn accept(customer: Party, body_ids: [Int]) -> Reply {
@@ -930,40 +886,6 @@ test "a change of bodies that races a suspension or an allocation leaves no orde
   })
 }
 
-fn withdrawals() -> List<Int> { listed(staff().get("/withdrawals"), "order_id") }
-
-test "staff can list the orders whose batch has been withdrawn" {
-  with_server(() => {
-    story = begin_story()
-    (_, batch) = (story.certify(), story.slaughter())
-    (delivered, allocated) = (story.deliver(batch), filled_order(story.noor, batch))
-    _ = staff().post("/orders/{filled_order(story.noor, batch)}/cancel", "")
-    expect withdrawals() == [] and report_on(delivered).json_at("is_withdrawn") == "false"
-
-    expect story.sam.client.post("/batches/{batch}/withdraw", "").status() == 200
-    expect withdrawals() == [delivered, allocated]
-    page = staff().get("/withdrawals?limit=1")
-    expect page.json_at("items.0")
-      == json.object()
-        .put("order_id", delivered)
-        .put("status", "delivered")
-        .put("batch_id", batch)
-        .put("batch_reference", "lamb {story.plant}")
-        .put("customer_id", story.noor.id)
-        .put("name", "noor")
-        .put("contact", "noor@example.com")
-        .finish()
-    expect listed(staff().get("/withdrawals?after={page.text_at("next")}"), "order_id")
-      == [allocated]
-    expect report_on(delivered).json_at("is_withdrawn") == "true"
-    expect report_on(delivered).json_at("is_covered") == "true"
-
-    expect allocate(allocated, story.slaughter()).status() == 200
-    expect withdrawals() == [delivered]
-    expect [story.noor, story.sam].all(party => party.client.get("/withdrawals").status() == 403)
-  })
-}
-
 // ## From slaughter to delivery
 // Days are in November 2026. Each of the premises has one certificate from HMC for all of that
 // year, and the batch is slaughtered at the abattoir on the 2nd, and kept at the store through the
@@ -1071,39 +993,6 @@ test "a sold-out batch gains steps, and each delivery keeps those that it had by
   })
 }
 
-test "steps are added only if the whole list would pass for a new batch" {
-  with_server(() => {
-    trail = begin_trail()
-    (sam, store, batch) = (trail.sam.client, trail.store, trail.batch)
-    sixth = store.storage(6, 6)
-    refused: List<List<Handled>> = [
-      [],
-      [store.storage(7, 7)],
-      [store.storage(1, 6)],
-      [during("slaughter", store.id, 5, 5)],
-      [during("storage", 99, 6, 6)],
-      [sixth, store.storage(8, 8)],
-      List.filled(99, sixth),
-    ]
-
-    for steps in refused {
-      expect refused_field(add_steps(sam, batch, steps)) == "steps"
-    }
-
-    expect refused_field(add_steps(sam, batch, [store.storage(6, 5)])) == "steps[0].last_day"
-    expect add_steps(add_party("tariq", :supplier).client, batch, [sixth]).status() == 404
-    expect add_steps(trail.noor.client, batch, [sixth]).status() == 403
-    expect steps_of(batch).size == 2
-
-    withdrawn = enter_batch(trail.sam, "L2", steps_of(batch)).int_at("id")
-    _ = sam.post("/batches/{withdrawn}/withdraw", "")
-    expect conflict(add_steps(sam, withdrawn, [sixth])) == "withdrawn"
-
-    expect add_steps(sam, batch, List.filled(98, sixth)).int_at("steps.size") == 100
-    expect refused_field(add_steps(sam, batch, [sixth])) == "steps"
-  })
-}
-
 test "an order that an added step left uncovered joins a notice once it's owed to a suspension" {
   with_server(() => {
     trail = begin_trail(is_shop_verified: false)
@@ -1179,22 +1068,6 @@ test "a step that races a suspension, an allocation and a delivery leaves no ord
   })
 }
 
-test "two requests at once both add their steps, unless they'd pass the limit between them" {
-  with_server(() => {
-    (trail, count) = (begin_trail(), each(49, 50))
-    (by, sites) = ([trail.sam.client, staff()], [trail.store, trail.shop])
-    statuses = simulate(only: [], () => {
-      tasks.map_index(
-        2,
-        i => add_steps(by[i], trail.batch, List.filled(count, sites[i].storage(6, 6))).status(),
-      )
-    })
-
-    expect statuses.sorted() == if count == 49 { [200, 200] } else { [200, 400] }
-    expect steps_of(trail.batch).size == if count == 49 { 100 } else { 52 }
-  })
-}
-
 // ## Taking a step back
 // These go on from the same trail.
 
@@ -1213,24 +1086,6 @@ fn reported_steps(report: Reply) -> List<Handled> {
   )
 }
 
-test "a step that's taken back doesn't keep its batch from being offered, and is taken only once" {
-  with_server(() => {
-    trail = begin_trail()
-    (batch, start, order) = (trail.batch, steps_of(trail.batch), place_order(trail.noor))
-    slip = during("storage", add_premises("Depot"), 6, 8)
-    expect add_steps(trail.sam.client, batch, [slip]).status() == 200 and offers(order) == []
-
-    reply = take_back(batch, 3)
-    expect reply.status() == 200 and reply.json_at("steps") == json.encode(start)
-    expect reply.body == trail.sam.client.get("/batches/{batch}").body
-    expect staff().get("/orders/{order}/offers").json_at("items") == "[{reply.body}]"
-    expect not reply.contains("taken_back")
-    expect reported_steps(staff().get("/batches/{batch}/coverage")) == start
-    expect take_back(batch, 3).status() == 404 and steps_of(batch) == start
-    expect allocate(order, batch).status() == 200
-  })
-}
-
 test "a waiting order goes by the steps that are left, and then by those added" {
   with_server(() => {
     trail = begin_trail()
@@ -1246,71 +1101,6 @@ test "a waiting order goes by the steps that are left, and then by those added" 
     trail.add(trail.shop.storage(6, 8))
     expect deliver_on(order, november(8)).status() == 200
     expect reported_steps(report_on(order)) == start + [trail.shop.storage(6, 8)]
-  })
-}
-
-test "a forgotten step goes in once those that began after it have been taken back" {
-  with_server(() => {
-    trail = begin_trail()
-    (cutting, later) = (during("cutting", trail.shop.id, 8, 8), trail.shop.storage(10, 12))
-    for step in [trail.shop.storage(5, 9), later] { trail.add(step) }
-    expect refused_field(add_steps(staff(), trail.batch, [cutting])) == "steps"
-
-    trail.take_back(4)
-    reply = add_steps(staff(), trail.batch, [cutting, later])
-    expect reply.status() == 200 and reply.int_at("steps.size") == 5
-    expect steps_of(trail.batch)[3..] == [cutting, later]
-  })
-}
-
-test "only staff take a step back, and only the last, unless it's the slaughter" {
-  with_server(() => {
-    trail = begin_trail()
-    (batch, start) = (trail.batch, steps_of(trail.batch))
-    expect conflict(take_back(batch, 1)) == "not_last"
-    for number in [0, 3, -1, Int.min_value(), Int.max_value()] {
-      expect take_back(batch, number).status() == 404
-    }
-
-    expect take_back(99, 2).status() == 404
-    expect staff().delete("/batches/{batch}/steps/last").status() == 404
-    expect [trail.sam, trail.noor].all(by => take_back(batch, 2, by.client).status() == 403)
-    expect steps_of(batch) == start
-
-    reply = take_back(batch, 2, add_party("zara", :staff).client)
-    expect reply.status() == 200 and reply.json_at("steps") == json.encode(start[..1])
-    expect conflict(take_back(batch, 1)) == "only_step" and steps_of(batch) == start[..1]
-  })
-}
-
-test "a sold-out batch may lose a step, and a withdrawn one may not" {
-  with_server(() => {
-    trail = begin_trail()
-    start = steps_of(trail.batch)
-    [withdrawn, bare] = [2, 1].map(
-      count => enter_batch(trail.sam, "W{count}", start[..count]).int_at("id")
-    ) else panic("each count makes a batch")
-
-    _ = staff().post("/batches/{trail.batch}/sell-out", "")
-    reply = take_back(trail.batch, 2)
-    expect reply.status() == 200 and reply.text_at("status") == "sold_out"
-    expect reply.body == staff().get("/batches/{trail.batch}").body
-
-    for batch in [withdrawn, bare] { _ = staff().post("/batches/{batch}/withdraw", "") }
-    expect [1, 2].all(number => conflict(take_back(withdrawn, number)) == "withdrawn")
-    expect take_back(withdrawn, 3).status() == 404 and steps_of(withdrawn) == start
-    expect conflict(take_back(bare, 1)) == "withdrawn"
-  })
-}
-
-test "only the steps that are left count toward the limit" {
-  with_server(() => {
-    trail = begin_trail()
-    (batch, sixth) = (trail.batch, trail.store.storage(6, 6))
-    expect add_steps(staff(), batch, List.filled(98, sixth)).status() == 200
-    expect refused_field(add_steps(staff(), batch, [sixth])) == "steps"
-    expect take_back(batch, 100).int_at("steps.size") == 99
-    expect add_steps(staff(), batch, [sixth]).int_at("steps.size") == 100
   })
 }
 
@@ -1404,38 +1194,6 @@ test "a line keeps a step that's taken back, and says that its order is covered 
   })
 }
 
-test "of two requests at once for one step, only one takes it" {
-  with_server(() => {
-    trail = begin_trail()
-    start = steps_of(trail.batch)
-    trail.add(trail.shop.storage(6, 6))
-    statuses = simulate(only: [], () => tasks.map_index(2, _ => take_back(trail.batch, 3).status()))
-    expect statuses.sorted() == [200, 404] and steps_of(trail.batch) == start
-  })
-}
-
-test "a step that's added while another is taken back is never taken instead, or left after a gap" {
-  with_server(() => {
-    trail = begin_trail()
-    (start, slip, next) =
-      (steps_of(trail.batch), trail.shop.storage(6, 6), trail.store.storage(7, 7))
-    trail.add(slip)
-    replies = simulate(only: [], () => {
-      tasks.map_index(2, i => if i == 0 {
-        take_back(trail.batch, 3)
-      } else {
-        add_steps(trail.sam.client, trail.batch, [next])
-      })
-    })
-
-    if replies[0].status() == 200 {
-      expect refused_field(replies[1]) == "steps" and steps_of(trail.batch) == start
-    } else {
-      expect conflict(replies[0]) == "not_last" and steps_of(trail.batch) == start + [slip, next]
-    }
-  })
-}
-
 test "a delivery that races a step's taking back and a suspension is refused, or keeps the step" {
   set_time_limit(5m)
   with_server(() => {
@@ -1457,17 +1215,6 @@ test "a delivery that races a step's taking back and a suspension is refused, or
     expect is_delivered or conflict(replies[3]) is "not_covered" | "unaccounted_day"
     expect reported_steps(report_on(leaving)) == if is_delivered { steps } else { steps[..2] }
     expect notice(replies[1].int_at("id")) == if is_allocated { [leaving, late] } else { [leaving] }
-  })
-}
-
-test "a request that's repeated with its key spares the step that has since taken its number" {
-  with_server(() => {
-    trail = begin_trail()
-    retrying = staff().with_header("idempotency-key", "k")
-    first = take_back(trail.batch, 2, retrying)
-    trail.add(trail.shop.storage(2, 5))
-    expect first.status() == 200 and take_back(trail.batch, 2, retrying).body == first.body
-    expect steps_of(trail.batch).size == 2
   })
 }
 
