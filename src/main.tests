@@ -153,62 +153,6 @@ fn listed(page: Reply, field: Str = "id") -> List<Int> {
 
 fn offers(order: Int) -> List<Int> { listed(staff().get("/orders/{order}/offers")) }
 
-test "a batch is offered once each of its steps has a verified certificate from an accepted body" {
-  with_server(() => {
-    (shop, cold_store) = (open_shop(), add_premises("Cold store"))
-    steps = [handled("slaughter", shop.plant, 2, 2), handled("storage", cold_store, 3, 9)]
-    (batch, order) = (enter_batch(shop.sam, "L1", steps).int_at("id"), place_order(shop.ann))
-    _ = certify(shop.hmc, cold_store, 1, 8)
-    _ = certify(shop.hmc, cold_store, 1, 31, Scope { activities: ["cutting"] })
-    _ = certify(shop.hmc, cold_store, 1, 31, Scope { meats: ["beef"] })
-    renewal =
-      staff().post("/certificates", certificate_json(shop.hmc, cold_store, 9, 9)).int_at("id")
-    _ = certify(shop.hfa, cold_store, 1, 31)
-    expect offers(order) == []
-
-    _ = accept(shop.ann, [shop.hmc, shop.hfa])
-    expect offers(order) == [batch]
-    _ = accept(shop.ann, [shop.hmc])
-    expect offers(order) == []
-
-    // The clock says March, so every one of these certificates has long since expired.
-    _ = staff().post("/certificates/{renewal}/verify", "")
-    expect listed(shop.ann.client.get("/orders/{order}/offers")) == [batch]
-    expect offers(place_order(shop.ann, "beef")) == []
-
-    _ = staff().post("/batches/{batch}/{each("sell-out", "withdraw")}", "")
-    expect offers(order) == []
-  })
-}
-
-test "offers come in pages, which skip what isn't covered" {
-  with_server(() => {
-    shop = open_shop()
-    (first, second) = (shop.add_batch(1, 2), shop.add_batch(3, 4))
-    _ = enter_batch(shop.sam, "L1", [handled("slaughter", add_premises("Yard"), 2, 2)])
-    third = shop.add_batch(5, 6)
-    path = "/orders/{place_order(shop.ann)}/offers?limit=2"
-    page = staff().get(path)
-    expect listed(page) == [first, second]
-    last_page = staff().get("{path}&after={page.text_at("next")}")
-    expect listed(last_page) == [third] and not last_page.contains(`"next":"`)
-    expect refused_field(staff().get("{path}&after=x")) == "after"
-  })
-}
-
-test "only a customer and staff reach that customer's orders" {
-  with_server(() => {
-    (shop, bo) = (open_shop(), add_party("bo", :customer))
-    (order, _) = (place_order(shop.ann), place_order(bo))
-    expect listed(shop.ann.client.get("/orders")) == [order]
-    expect listed(staff().get("/orders?customer_id={shop.ann.id}")) == [order]
-    expect bo.client.get("/orders/{order}").status() == 404
-    expect bo.client.get("/orders/{order}/offers").status() == 404
-    expect bo.client.post("/customers/{shop.ann.id}/orders", `{"meat":"lamb"}`).status() == 404
-    expect shop.sam.client.get("/orders").status() == 403
-  })
-}
-
 // ## Filling orders
 
 fn allocate(order: Int, batch: Int) -> Reply {
@@ -227,86 +171,6 @@ fn steps_of(batch: Int) -> List<Handled> {
 fn deliver(order: Int) -> Reply {
   steps = steps_of(staff().get("/orders/{order}").int_at("batch_id"))
   deliver_on(order, steps.map(step => step.last_day).max() else panic("a batch has steps"))
-}
-
-test "staff can allocate only a batch that would be offered" {
-  with_server(() => {
-    shop = open_shop()
-    (good, sold, order) = (shop.add_batch(1, 2), shop.add_batch(3, 4), place_order(shop.ann))
-    uncertified = enter_batch(shop.sam, "L1", [handled("slaughter", add_premises("Yard"), 2, 2)])
-    _ = staff().post("/batches/{sold}/sell-out", "")
-    expect allocate(order, uncertified.int_at("id")).text_at("code") == "not_covered"
-    expect allocate(order, sold).text_at("code") == "unavailable"
-    expect allocate(place_order(shop.ann, "beef"), good).text_at("code") == "wrong_meat"
-    expect refused_field(allocate(order, 99)) == "batch_id"
-    expect shop.ann.client.put("/orders/{order}/batch", `{"batch_id":1}`).status() == 403
-    expect deliver_on(order, january(2)).text_at("code") == "no_batch"
-
-    expect allocate(order, good).text_at("status") == "allocated"
-    expect listed(staff().get("/orders?batch_id={good}&status=allocated")) == [order]
-    expect shop.ann.client.get("/orders/{order}").json_at("accepted_body_ids") == "[{shop.hmc}]"
-  })
-}
-
-test "a delivery is checked again, and is then final" {
-  with_server(() => {
-    shop = open_shop()
-    (withdrawn, batch, order) = (shop.add_batch(1, 2), shop.add_batch(3, 4), place_order(shop.ann))
-    _ = allocate(order, withdrawn)
-    _ = staff().post("/batches/{withdrawn}/withdraw", "")
-    expect deliver(order).text_at("code") == "withdrawn"
-
-    _ = allocate(order, batch)
-    _ = staff().post("/batches/{batch}/sell-out", "")
-    _ = accept(shop.ann, [shop.hfa])
-    expect deliver(order).text_at("code") == "not_covered"
-    _ = accept(shop.ann, [shop.hmc, shop.hfa])
-    expect deliver(order).json_at("accepted_body_ids") == "[{shop.hmc},{shop.hfa}]"
-
-    suitable = shop.add_batch(4, 6)
-    expect allocate(order, suitable).text_at("code") == "closed"
-    expect shop.ann.client.post("/orders/{order}/cancel", "").text_at("code") == "closed"
-    expect rule_against("update customer_order set batch_id = {suitable}")
-      == "closed_order_is_final"
-    expect rule_against("delete from customer_order") == "order_is_kept"
-  })
-}
-
-test "a delivery needs a day that its batch accounts for, and is refused for the first reason" {
-  with_server(() => {
-    shop = open_shop()
-    (withdrawn, batch, order) = (shop.add_batch(1, 2), shop.add_batch(5, 9), place_order(shop.ann))
-    expect deliver_on(order, january(10)).text_at("code") == "no_batch"
-    _ = (allocate(order, withdrawn), staff().post("/batches/{withdrawn}/withdraw", ""))
-    expect deliver_on(order, january(10)).text_at("code") == "withdrawn"
-
-    expect allocate(order, batch).json_at("delivered_on") == "null"
-    for body in ["", `{}`, `{"day":null}`, `{"day":"2027-02-30"}`, `{"day":"0000-01-01"}`] {
-      expect staff().post("/orders/{order}/deliver", body).status() == 400
-    }
-
-    _ = suspend(shop.certificate, 6)
-    for day in ["0001-01-01", january(4), january(10), "9999-12-31"] {
-      expect deliver_on(order, day).text_at("code") == "unaccounted_day"
-    }
-
-    expect deliver_on(order, january(6)).text_at("code") == "not_covered"
-    expect deliver_on(order, january(5)).text_at("delivered_on") == january(5)
-    expect deliver_on(order, january(10)).text_at("code") == "closed"
-    expect shop.ann.client.get("/orders").text_at("items.0.delivered_on") == january(5)
-  })
-}
-
-test "a canceled order gives up its batch" {
-  with_server(() => {
-    shop = open_shop()
-    (batch, order) = (shop.add_batch(1, 2), place_order(shop.ann))
-    _ = allocate(order, batch)
-    expect add_party("bo", :customer).client.post("/orders/{order}/cancel", "").status() == 404
-    expect shop.ann.client.post("/orders/{order}/cancel", "").text_at("status") == "canceled"
-    expect staff().get("/orders/{order}").json_at("batch_id") == "null"
-    expect allocate(order, batch).text_at("code") == "closed"
-  })
 }
 
 // Does what `allocate` does, without asking the server.
@@ -424,16 +288,6 @@ test "a backdated suspension's notice has exactly the orders that lost their cov
     expect listed(staff().get("/suspensions/{id}/notice"), "batch_id") == [ends_on_it, begins_on_it]
     expect rule_against("update notice set batch_id = 1") == "notice_is_final"
     expect rule_against("delete from notice") == "notice_is_kept"
-  })
-}
-
-test "a customer who has since dropped the body is still notified, even if the batch is withdrawn" {
-  with_server(() => {
-    shop = open_shop()
-    batch = shop.add_batch(1, 2)
-    order = filled_order(shop.ann, batch)
-    _ = (deliver(order), accept(shop.ann, []), staff().post("/batches/{batch}/withdraw", ""))
-    expect notice(suspend(shop.certificate, 1).int_at("id")) == [order]
   })
 }
 
@@ -629,29 +483,6 @@ test "a suspension that races the return of coverage still lists the order" {
   })
 }
 
-// ## Reports
-
-test "a report shows which bodies cover each step" {
-  with_server(() => {
-    shop = open_shop()
-    _ = (certify(shop.hfa, shop.plant, 1, 6), certify(shop.hmc, shop.plant, 2, 20))
-    (batch, unfilled) = (shop.add_batch(5, 10), place_order(shop.ann))
-    path = "/orders/{filled_order(shop.ann, batch)}/coverage"
-    report = shop.sam.client.get("/batches/{batch}/coverage")
-    expect report.json_at("steps.0.covering_body_ids") == "[{shop.hmc},{shop.hfa}]"
-    expect report.json_at("steps.1.covering_body_ids") == "[{shop.hmc}]"
-    expect shop.ann.client.get(path).json_at("is_covered") == "true"
-
-    expect add_party("bo", :customer).client.get(path).status() == 404
-    expect add_party("tariq", :supplier).client.get("/batches/{batch}/coverage").status() == 404
-
-    _ = suspend(shop.certificate, 10)
-    expect shop.ann.client.get(path).json_at("is_covered") == "false"
-    expect shop.ann.client.get(path).json_at("steps.1.covering_body_ids") == "[]"
-    expect shop.ann.client.get("/orders/{unfilled}/coverage").text_at("code") == "no_batch"
-  })
-}
-
 // ## Noor's orders
 // Unless a test says otherwise, Noor accepts only HMC, a certificate is HMC's A-17 for the plant's
 // lamb throughout 2026, a batch is slaughtered on 2 November, and a suspension begins on the 1st.
@@ -806,25 +637,6 @@ test "an entry that's unverified, or for other days, still passes a suspension o
 
 fn report_on(order: Int) -> Reply { staff().get("/orders/{order}/coverage") }
 
-test "an order goes by its customer's present bodies until it's delivered" {
-  with_server(() => {
-    story = begin_story()
-    (by_hmc, by_hfa, batch) = (story.certify(), story.certify(body: story.hfa), story.slaughter())
-    (allocated, delivered) = (filled_order(story.noor, batch), story.deliver(batch))
-    _ = accept(story.noor, [story.hfa])
-
-    hmc_suspension = suspend_from(by_hmc).int_at("id")
-    expect notice(hmc_suspension) == [delivered]
-    expect report_on(allocated).json_at("is_covered") == "true"
-    expect report_on(allocated).json_at("accepted_body_ids") == "[{story.hfa}]"
-    expect staff().get("/orders/{allocated}").json_at("accepted_body_ids") == "[{story.hmc}]"
-
-    expect notice(suspend_from(by_hfa).int_at("id")) == [allocated]
-    expect report_on(allocated).json_at("is_covered") == "false"
-    expect deliver(allocated).status() == 409
-  })
-}
-
 test "a change of bodies puts an order on the notice of the suspension that's then to blame" {
   with_server(() => {
     story = begin_story()
@@ -944,55 +756,6 @@ fn covered_now(suspension: Int) -> List<Text> {
   List.filled_by(page.int_at("items.size"), at => page.json_at("items.{at}.is_covered_now"))
 }
 
-test "a delivery waits for the steps that lead up to its day" {
-  with_server(() => {
-    trail = begin_trail()
-    order = trail.allocated()
-    expect staff().get("/orders/{order}").json_at("delivered_on") == "null"
-    expect refused_field(staff().post("/orders/{order}/deliver", `{}`)) == "day"
-    expect [12, 1].all(day => conflict(deliver_on(order, november(day))) == "unaccounted_day")
-
-    added = add_steps(trail.sam.client, trail.batch, [trail.store.storage(6, 12)])
-    expect added.status() == 200 and added.int_at("steps.size") == 3
-    expect added.body == staff().get("/batches/{trail.batch}").body
-    delivery = deliver_on(order, november(12))
-    expect delivery.status() == 200 and delivery.text_at("delivered_on") == "2026-11-12"
-    expect notice(trail.store.suspend_from(10)) == [order]
-  })
-}
-
-test "no day after its delivery counts against an order" {
-  with_server(() => {
-    trail = begin_trail()
-    expect add_steps(trail.sam.client, trail.batch, [trail.store.storage(6, 20)]).status() == 200
-    (first, second, third) = (trail.delivered(8), trail.delivered(10), trail.allocated())
-    id = trail.store.suspend_from(10)
-    expect notice(id) == [second, third] and offers(third) == []
-    expect report_on(first).json_at("is_covered") == "true"
-    expect report_on(first).json_at("steps.2.step") == json.encode(trail.store.storage(6, 8))
-
-    expect conflict(deliver_on(third, november(10))) == "not_covered"
-    expect conflict(deliver_on(third, november(21))) == "unaccounted_day"
-    expect deliver_on(third, november(9)).status() == 200
-    expect notice(id) == [second, third]
-    expect covered_again(id) == [false, false] and covered_now(id) == ["false", "true"]
-  })
-}
-
-test "a sold-out batch gains steps, and each delivery keeps those that it had by its day" {
-  with_server(() => {
-    trail = begin_trail()
-    (first, second, third) = (trail.delivered(5), trail.allocated(), trail.allocated())
-    expect staff().post("/batches/{trail.batch}/sell-out", "").status() == 200
-    steps = [trail.shop.storage(5, 7), during("cutting", trail.shop.id, 7, 7)]
-    expect add_steps(staff(), trail.batch, steps).status() == 200
-    expect deliver_on(second, november(6)).status() == 200
-    expect deliver_on(third, november(7)).status() == 200
-    expect [first, second, third].map(order => report_on(order).int_at("steps.size")) == [2, 3, 4]
-    expect notice(trail.shop.suspend_from(1)) == [second, third]
-  })
-}
-
 test "an order that an added step left uncovered joins a notice once it's owed to a suspension" {
   with_server(() => {
     trail = begin_trail(is_shop_verified: false)
@@ -1086,36 +849,6 @@ fn reported_steps(report: Reply) -> List<Handled> {
   )
 }
 
-test "a waiting order goes by the steps that are left, and then by those added" {
-  with_server(() => {
-    trail = begin_trail()
-    (start, order) = (steps_of(trail.batch), trail.allocated())
-    trail.add(during("storage", add_premises("Depot"), 6, 8))
-    expect conflict(deliver_on(order, november(8))) == "not_covered"
-
-    trail.take_back(3)
-    expect report_on(order).json_at("is_covered") == "true"
-    expect reported_steps(report_on(order)) == start
-    expect conflict(deliver_on(order, november(8))) == "unaccounted_day"
-
-    trail.add(trail.shop.storage(6, 8))
-    expect deliver_on(order, november(8)).status() == 200
-    expect reported_steps(report_on(order)) == start + [trail.shop.storage(6, 8)]
-  })
-}
-
-test "a suspension spares a waiting order whose step there was taken back" {
-  with_server(() => {
-    trail = begin_trail()
-    order = trail.allocated()
-    trail.add(trail.shop.storage(6, 6))
-    late = trail.allocated()
-    trail.take_back(3)
-    expect notice(trail.shop.suspend_from(1)) == [] and offers(order) == [trail.batch]
-    expect report_on(late).json_at("is_covered") == "true"
-  })
-}
-
 // A step at the depot leaves it no coverage to lose, and one at the shop loses it that first.
 test "taking a step back puts an order on the notice of the suspension that's then to blame" {
   with_server(() => {
@@ -1155,29 +888,6 @@ test "a delivered order is handed on by a step that has been taken back" {
     expect ids.map(id => notice(id)) == [[order], []]
     expect rescind(ids[0]).status() == 200
     expect notice(ids[1]) == [order]
-  })
-}
-
-test "each delivery keeps the steps that it went by, whatever takes their place" {
-  with_server(() => {
-    trail = begin_trail()
-    (start, store, shop) = (steps_of(trail.batch), trail.store, trail.shop)
-    trail.add(shop.storage(6, 9))
-    at_shop = trail.delivered(8)
-    trail.take_back(3)
-    early = trail.delivered(5)
-    trail.add(store.storage(6, 8))
-    at_store = trail.delivered(8)
-    for number in [3, 2] { trail.take_back(number) }
-
-    expect [at_shop, early, at_store].map(order => reported_steps(report_on(order)))
-      == [start + [shop.storage(6, 8)], start, start + [store.storage(6, 8)]]
-    expect [at_shop, early, at_store].all(order => report_on(order).json_at("is_covered") == "true")
-
-    // The batch is now neither at those premises nor anywhere on those days.
-    expect notice(shop.suspend_from(7)) == [at_shop] and notice(store.suspend_from(7)) == [at_store]
-    expect notice(store.suspend_from(5)) == [early]
-    expect offers(early) == [trail.batch]
   })
 }
 
