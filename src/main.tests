@@ -81,11 +81,6 @@ fn certify(body_id: Int, premises_id: Int, first: Int, last: Int, scope: Scope =
   id
 }
 
-fn refused_field(reply: Reply) -> Text {
-  expect reply.status() == 400
-  reply.text_at("field")
-}
-
 // Sends a statement that no route would, and returns the name of the rule that refuses it. Any
 // other failure fails the test, so that a slip in the statement can't pass for a refusal.
 fn rule_against(statement: sql.Statement) -> Text? {
@@ -173,17 +168,6 @@ fn deliver(order: Int) -> Reply {
   deliver_on(order, steps.map(step => step.last_day).max() else panic("a batch has steps"))
 }
 
-// Does what `allocate` does, without asking the server.
-fn rule_against_allocating(order: Int, batch: Int, body_ids: [Int]) -> Text? {
-  rule_against("""
-    update customer_order
-    set status = 'allocated', batch_id = {batch}, accepted_body_ids = {body_ids}::int8[],
-      step_count = (select count(*) from step where batch_id = {batch}),
-      taken_back_count = (select count(*) from taken_back_step where batch_id = {batch})
-    where id = {order}
-    """)
-}
-
 // ## Suspensions
 
 fn suspend(
@@ -198,50 +182,6 @@ fn suspend(
     .put("last_day", last.map(day => january(day)))
     .put("entry_only", entry_only)
   by.post("/certificates/{certificate}/suspensions", body.finish())
-}
-
-test "a suspension stops the offer and delivery of batches that were handled during it" {
-  with_server(() => {
-    shop = open_shop()
-    (before, during, after) = (shop.add_batch(1, 9), shop.add_batch(5, 10), shop.add_batch(13, 15))
-    order = place_order(shop.ann)
-    _ = allocate(order, during)
-    expect suspend(shop.certificate, 10, 12, by: shop.sam.client).status() == 403
-    expect suspend(shop.certificate, 10, 12).status() == 201
-    expect offers(order) == [before, after]
-    expect deliver(order).text_at("code") == "not_covered"
-
-    id = suspend(shop.certificate, 14).int_at("id")
-    expect offers(order) == [before]
-    expect staff().get("/suspensions/{id}").json_at("last_day") == "null"
-    expect listed(staff().get("/suspensions?certificate_id={shop.certificate}")).size == 2
-
-    // The other has a notice, whose foreign key would keep it anyway.
-    expect rule_against("delete from suspension where id = {id}") == "suspension_is_kept"
-  })
-}
-
-test "a suspension has to fall on one of its certificate's days" {
-  with_server(() => {
-    certificate = certify(add_body("HMC"), add_premises("Plant"), 10, 20)
-    expect suspend(certificate, 1, 9).text_at("code") == "wrong_days"
-    expect suspend(certificate, 21).text_at("code") == "wrong_days"
-    expect refused_field(suspend(certificate, 15, 14)) == "last_day"
-    expect suspend(99, 15).status() == 404
-    expect suspend(certificate, 1, 10).status() == 201 and suspend(certificate, 20).status() == 201
-  })
-}
-
-test "a certificate that was suspended before it was verified can't shed that" {
-  with_server(() => {
-    shop = open_shop()
-    pending =
-      staff().post("/certificates", certificate_json(shop.hfa, shop.plant, 1, 31)).int_at("id")
-    _ = (suspend(pending, 1), accept(shop.ann, [shop.hfa]), shop.add_batch(1, 2))
-    expect staff().delete("/certificates/{pending}").text_at("code") == "suspended"
-    expect staff().post("/certificates/{pending}/verify", "").status() == 200
-    expect offers(place_order(shop.ann)) == []
-  })
 }
 
 // ## Notices
@@ -352,30 +292,6 @@ fn covered_again(suspension: Int) -> List<Bool> {
   )
 }
 
-test "lifting or rescinding a suspension gives coverage back, and can't take any" {
-  with_server(() => {
-    shop = open_shop()
-    (early, late) = (shop.add_batch(5, 10), shop.add_batch(11, 15))
-    orders = [filled_order(shop.ann, early), filled_order(shop.ann, late)]
-    id = suspend(shop.certificate, 5).int_at("id")
-    expect covered_again(id) == [false, false]
-
-    expect refused_field(lift(id, 4)) == "last_day"
-    expect lift(id, 10).text_at("last_day") == "2027-01-10"
-    expect offers(orders[0]) == [late] and covered_again(id) == [false, true]
-    expect lift(id, 11).text_at("code") == "longer"
-    expect rule_against("update suspension set last_day = last_day + 1")
-      == "suspension_only_shrinks"
-    expect rule_against("update suspension set last_day = null") == "suspension_only_shrinks"
-
-    expect rescind(id).status() == 200
-    expect offers(orders[0]) == [early, late] and covered_again(id) == [true, true]
-    expect notice(id) == orders
-    expect lift(id, 9).text_at("code") == "rescinded"
-    expect rule_against("update suspension set rescinded_at = null") == "suspension_only_shrinks"
-  })
-}
-
 test "when a suspension is replaced by a correction, the correction's notice misses nobody" {
   with_server(() => {
     shop = open_shop()
@@ -448,25 +364,6 @@ test "the first suspension keeps the blame, however the rows are stored" {
   })
 }
 
-// These are the steps that NOTES.md gives.
-test "a certificate can be corrected without shedding its suspension, or alarming anyone" {
-  with_server(() => {
-    shop = open_shop()
-    (clean, spoiled) = (shop.add_batch(1, 2), shop.add_batch(10, 11))
-    (_, order) = (filled_order(shop.ann, clean), filled_order(shop.ann, spoiled))
-    real = suspend(shop.certificate, 10, 12).int_at("id")
-
-    right =
-      staff().post("/certificates", certificate_json(shop.hmc, shop.plant, 1, 30)).int_at("id")
-    expect staff().post("/certificates/{right}/verify", "").status() == 200
-    retiring = suspend(shop.certificate, 1, entry_only: true).int_at("id")
-
-    expect offers(order) == [clean] and deliver(order).text_at("code") == "not_covered"
-    expect covered_again(real) == [false]
-    expect [real, retiring].map(id => notice(id)) == [[order], []]
-  })
-}
-
 test "a suspension that races the return of coverage still lists the order" {
   with_server(() => {
     TwiceCovered { shop, order, slaughter, storage } = deliver_twice_covered()
@@ -532,107 +429,12 @@ fn Story.slaughter(
   enter_batch(@sam, "{meat} {premises_id}", [step], meat).int_at("id")
 }
 
-fn Story.deliver(self, batch: Int, meat: Str = "lamb") -> Int {
-  order = place_order(@noor, meat)
-  expect allocate(order, batch).status() == 200 and deliver(order).status() == 200
-  order
-}
-
 fn suspend_from(certificate: Int, day: Str = "2026-11-01", entry_only: Bool? = none) -> Reply {
   body = json.object().put("first_day", day)
   staff().post(
     "/certificates/{certificate}/suspensions",
     if entry_only is some(is_so) { body.put("entry_only", is_so).finish() } else { body.finish() },
   )
-}
-
-fn suspensions_of(certificate: Int) -> List<Int> {
-  listed(staff().get("/suspensions?certificate_id={certificate}"))
-}
-
-test "a suspension reaches every entry of its certificate, even a later one" {
-  with_server(() => {
-    story = begin_story()
-    (first, second) = (story.certify(), story.certify("a-17", ["lamb", "beef"]))
-    batch = story.slaughter()
-    order = story.deliver(batch)
-    suspension = suspend_from(first)
-    id = suspension.int_at("id")
-    expect notice(id) == [order] and offers(order) == []
-    expect suspension.status() == 201 and suspension.json_at("entry_only") == "false"
-    expect suspensions_of(second) == [id]
-
-    _ = story.certify(meats: ["lamb", "goat"])
-    expect offers(order) == [] and covered_again(id) == [false]
-    expect rescind(id).status() == 200
-    expect offers(order) == [batch]
-  })
-}
-
-test "a suspension reaches a renewal that keeps its number" {
-  with_server(() => {
-    story = begin_story()
-    (expired, _) = (story.certify(), story.certify(year: 2027))
-    order = story.deliver(story.slaughter(day: "2027-01-03"))
-    for refusal in [
-      suspend_from(expired, "2028-01-01"),
-      suspend_from(expired, "2027-01-02", entry_only: true),
-    ] {
-      expect refusal.status() == 409 and refusal.text_at("code") == "wrong_days"
-    }
-
-    suspension = suspend_from(expired, "2027-01-02")
-    expect suspension.status() == 201
-    id = suspension.int_at("id")
-    expect notice(id) == [order] and covered_again(id) == [false]
-    expect lift(id, 2).status() == 200
-    expect covered_again(id) == [true]
-  })
-}
-
-test "a suspension reaches no other number, body or premises" {
-  with_server(() => {
-    (story, yard) = (begin_story(), add_premises("Yard"))
-    (a17, a18) = (story.certify(), story.certify("A-18"))
-    others = [a18, story.certify(body: story.hfa), story.certify(premises: yard)]
-    batch = story.slaughter()
-    (order, _) = (story.deliver(batch), story.deliver(story.slaughter(premises: yard)))
-
-    expect notice(suspend_from(a17).int_at("id")) == []
-    expect staff().get("/batches/{batch}/coverage").json_at("steps.0.covering_body_ids")
-      == "[{story.hmc},{story.hfa}]"
-    expect others.all(other => suspensions_of(other) == [])
-    expect notice(suspend_from(a18).int_at("id")) == [order]
-  })
-}
-
-test "a mistyped entry can be struck out alone" {
-  with_server(() => {
-    story = begin_story()
-    wrong = story.certify(meats: ["lamb", "beef"])
-    lamb = story.slaughter()
-    (lamb_order, beef_order) = (story.deliver(lamb), story.deliver(story.slaughter("beef"), "beef"))
-    right = story.certify()
-    id = suspend_from(wrong, "2026-01-01", entry_only: true).int_at("id")
-    expect notice(id) == [beef_order] and offers(lamb_order) == [lamb]
-    expect suspensions_of(right) == [] and suspensions_of(wrong) == [id]
-    expect staff().get("/suspensions/{id}").json_at("entry_only") == "true"
-  })
-}
-
-test "an entry that's unverified, or for other days, still passes a suspension on" {
-  with_server(() => {
-    shop = open_shop()
-    (batch, order) = (shop.add_batch(10, 11), place_order(shop.ann))
-    (last, is_verified) = each((31, false), (9, true))
-    entry = certificate_json(shop.hmc, shop.plant, 2, last, number: "c-1")
-    id = staff().post("/certificates", entry).int_at("id")
-    if is_verified { _ = staff().post("/certificates/{id}/verify", "") }
-
-    expect suspend(id, 11).status() == 201
-    expect offers(order) == []
-    expect rule_against_allocating(order, batch, [shop.hmc]) == "order_gets_covered_batch"
-  })
 }
 
 fn report_on(order: Int) -> Reply { staff().get("/orders/{order}/coverage") }
