@@ -3,8 +3,8 @@ import json
 import ../main
 import ./direct_sql { rule_against }
 import ./requests {
-  add_party, add_premises, allocate, enter_batch, handled, id_of, listed, refused_field, report_on,
-  sell_out, staff, with_server, withdraw,
+  add_party, add_premises, add_steps, allocate, deliver_on, enter_batch, handled, id_of, listed,
+  november, refused_field, report_on, sell_out, staff, take_back, with_server, withdraw,
 }
 import ./scene { delivered_order, filled_order, open_shop }
 
@@ -51,6 +51,26 @@ test "withdrawing a batch is final, and frees its reference for a correction" {
     expect withdraw(id, by: sam.client).text_at("status") == "withdrawn"
     expect sell_out(id, by: sam.client).status() == 409
     expect enter_batch(sam, "L1", steps).status() == 201
+  })
+}
+
+test "a withdrawn batch can be withdrawn again, but not changed or delivered" {
+  with_server(() => {
+    shop = open_shop()
+    (store, batch) = shop.stock_store()
+    order = filled_order(shop.noor, batch)
+    for _ in 0..2 { expect withdraw(batch).status() == 200 }
+
+    // The added step would leave a gap.
+    for reply in [add_steps(batch, [store.storage(9, 9)]), take_back(batch, 2), sell_out(batch)] {
+      expect reply.status() == 409
+      expect reply.body == `{"error":"that batch has been withdrawn","code":"withdrawn"}`
+    }
+
+    delivery = deliver_on(order, november(5))
+    expect delivery.status() == 409
+    expect delivery.body == `{"error":"its batch has been withdrawn","code":"withdrawn"}`
+    expect refused_field(add_steps(batch, [])) == "steps"
   })
 }
 

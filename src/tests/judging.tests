@@ -151,3 +151,39 @@ test "each delivery keeps the steps that it went by, whatever takes their place"
     expect offers(early) == [batch]
   })
 }
+
+test "a take-back that's repeated with no key takes the correction, which a delivery keeps" {
+  with_server(() => {
+    (shop, depot) = (open_shop(), id_of(add_premises("Depot")))
+    (store, batch) = shop.stock_store()
+    (start, order) = (steps_of(batch), filled_order(shop.noor, batch))
+    expect add_steps(batch, [handled("storage", depot, 6, 6)]).status() == 200
+    expect take_back(batch, 3).status() == 200
+    expect add_steps(batch, [store.storage(6, 6)]).status() == 200
+    expect deliver_on(order, november(6)).status() == 200
+
+    repeat = take_back(batch, 3)
+    expect repeat.status() == 200 and repeat.json_at("steps") == json.encode(start)
+    expect report_on(order).json_at("is_covered") == "true"
+    expect reported_steps(report_on(order)) == start + [store.storage(6, 6)]
+  })
+}
+
+fn field_names(object: Str) -> Text {
+  json.decode<Map<Text, json.RawJson>>(object).keys().join(" ")
+}
+
+test "no reply shows the counts that say which steps an order goes by" {
+  with_server(() => {
+    shop = open_shop()
+    (store, batch) = shop.stock_store()
+    expect field_names(deliver_on(filled_order(shop.noor, batch), november(4)).body)
+      == "id customer_id meat details status batch_id accepted_body_ids delivered_on"
+    expect field_names(take_back(batch, 2).body) == "id supplier_id reference meat status steps"
+
+    page = staff().get("/suspensions/{id_of(suspend(store.entry, 1))}/notice")
+    expect page.int_at("items.size") == 1
+    expect field_names(page.json_at("items.0"))
+      == "order_id customer_id batch_id batch_reference is_covered_again is_covered_now"
+  })
+}

@@ -158,6 +158,41 @@ test "a line keeps a step that's taken back, and says that its order is covered 
   })
 }
 
+test "an order keeps its one line, even if it loses its coverage there again with another batch" {
+  with_server(() => {
+    shop = open_shop()
+    (store, first) = shop.stock_store()
+    (order, second) = (filled_order(shop.noor, first), shop.slaughter())
+    id = id_of(suspend(store.entry, 1))
+    path = "/suspensions/{id}/notice"
+    expect allocate(order, second).status() == 200
+    expect listed(staff().get(path), "batch_id") == [first]
+    expect covered_again(id) == [false] and covered_now(id) == ["true"]
+
+    expect add_steps(second, [store.storage(3, 3)]).status() == 200
+    expect listed(staff().get(path), "batch_id") == [first]
+    expect covered_again(id) == [false] and covered_now(id) == ["false"]
+  })
+}
+
+test "a line and its customer outlast both the order and the suspension" {
+  with_server(() => {
+    shop = open_shop()
+    (_, batch) = shop.stock_store()
+    order = filled_order(shop.noor, batch)
+    _ = accept(shop.noor, [shop.hfa])
+    expect conflict(deliver_on(order, november(5))) == "not_covered"
+    id = id_of(suspend(shop.abattoir.entry, 1))
+    expect notice(id) == []
+    _ = accept(shop.noor, [shop.hmc])
+    expect notice(id) == [order]
+
+    expect cancel(order).status() == 200 and rescind(id).status() == 200
+    expect covered_again(id) == [true] and covered_now(id) == ["null"]
+    expect customers_on(id) == [shop.noor.id]
+  })
+}
+
 // ## Races and failures
 
 test "an allocation that races a suspension is either refused or on its notice" {

@@ -90,6 +90,20 @@ test "staff can allocate only a batch that would be offered" {
   })
 }
 
+test "an allocation is refused for the first reason" {
+  with_server(() => {
+    shop = open_shop()
+    (_, lamb) = shop.stock_store()
+    order = filled_order(shop.noor, lamb)
+    beef = shop.slaughter("beef", premises: id_of(add_premises("Depot")))
+    expect conflict(allocate(order, beef)) == "wrong_meat"
+    expect withdraw(beef).status() == 200 and conflict(allocate(order, beef)) == "unavailable"
+    expect sell_out(lamb).status() == 200 and conflict(allocate(order, lamb)) == "unavailable"
+    expect deliver_on(order, november(5)).status() == 200
+    expect conflict(allocate(order, 999)) == "closed"
+  })
+}
+
 test "a delivery is checked again, and is then final" {
   with_server(() => {
     shop = open_shop()

@@ -9,7 +9,7 @@ import ./requests {
   Entry, add_body, add_entry, add_party, add_premises, batch_json, conflict, covered_again, handled,
   id_of, notice, offers, place_order, staff, suspend, suspensions_of, with_server,
 }
-import ./scene { certify, delivered_order, open_shop }
+import ./scene { certify, delivered_order, filled_order, open_shop }
 
 with main
 
@@ -49,6 +49,10 @@ test "nothing is entered twice under two spellings that look the same" {
       }
     }
   })
+}
+
+test "punctuation in a body's name makes another body" {
+  with_server(() => { expect add_body("HMC") != add_body("H.M.C.") })
 }
 
 // ## Fillers
@@ -118,6 +122,19 @@ test "a number that's spaced or punctuated differently doesn't escape a suspensi
       ["حلال-١", "حلال ١", "حلال-٢"].map(number => certify(shop.entry(number, premises: yard)))
     in_arabic = id_of(suspend(entries[0], 1))
     expect entries.map(entry => suspensions_of(entry)) == [[in_arabic], [in_arabic], []]
+  })
+}
+
+test "a sign in ASCII is punctuation, and any other symbol isn't" {
+  with_server(() => {
+    shop = open_shop()
+    (_, batch) = shop.stock_store()
+    (order, id) = (filled_order(shop.noor, batch), id_of(suspend(shop.abattoir.entry, 1)))
+    for number in ["A+17", "A|17"] {
+      expect suspensions_of(certify(shop.entry(number))) == [id] and offers(order) == []
+    }
+
+    expect suspensions_of(certify(shop.entry("A€17"))) == [] and offers(order) == [batch]
   })
 }
 
