@@ -15,6 +15,7 @@ import ./certificates
 import ./customers
 import ./database
 import ./directory
+import ./notice_pages
 import ./notices
 import ./orders
 import ./register
@@ -82,8 +83,8 @@ claim before access.suspensions_to_rely_on inside db.change {
 claim never uses access.suspensions_for_staff except [
   suspensions.list_suspensions,
   suspensions.show_suspension,
-  notices.list_entries,
-  notices.list_customers,
+  notice_pages.list_lines,
+  notice_pages.list_customers,
 ]
 
 fn add_routes(edit router: http.Router<Text>) {
@@ -94,7 +95,7 @@ fn add_routes(edit router: http.Router<Text>) {
   customers.add_routes(edit router)
   orders.add_routes(edit router)
   suspensions.add_routes(edit router)
-  notices.add_routes(edit router)
+  notice_pages.add_routes(edit router)
   reports.add_routes(edit router)
   router.health("/healthz", () => true)
 }

@@ -1,12 +1,10 @@
 // A suspension's notice lists the orders that lost their coverage by it, and so whom to notify.
-// It's saved with the suspension, and later changes to the orders take nothing off it.
-import error
-import json { Json }
+// It's saved with the suspension, and later changes to the orders take nothing off it. This file
+// draws notices up, and notice_pages.stet serves them.
 import sql { Row }
 import time { Date }
 import server/db { Page, Tx }
 import server/http { Staff }
-import server/verbs { Verbs }
 import ./access { CustomerOrStaff, Notices, Orders, SupplierOrStaff }
 import ./batches { Batch }
 import ./coverage { Register }
@@ -15,11 +13,7 @@ import ./orders { Judged, load_judged }
 import ./register
 import ./suspensions { Suspension }
 
-pub fn add_routes(edit router: http.Router<Text>) {
-  router.query("GET /suspensions/:id/notice", list_entries)
-  router.query("GET /suspensions/:id/customers", list_customers)
-}
-
+// One order on one notice.
 data Line is Row { suspension_id: Int, judged: Judged }
 
 // Some days of one certificate, on which coverage has been taken away or given.
@@ -146,13 +140,9 @@ fn losses(known: Register, judged: [Judged], handled: [Batch]) -> List<Line> {
   })
 }
 
-fn batch_of(order: Judged, handled: [Batch]) -> read Batch {
+pub fn batch_of(order: Judged, handled: [Batch]) -> read Batch {
   handled.first_where(batch => batch.id.value == order.batch_id)
     else panic("a foreign key keeps an order's batch")
-}
-
-fn is_covered(known: Register, order: Judged, handled: [Batch]) -> Bool {
-  known.covers(order.part_of(batch_of(order, handled)), order.accepted_body_ids)
 }
 
 // Every line of a notice is saved here, so that main.stet can have a rule about them all.
@@ -228,63 +218,4 @@ pub fn hand_on(staff: Staff<Text>, edit tx: Tx, restored: Reach, since_suspensio
       union all select id from {extended} union all select id from {shortened})
     """)
   draw_up(staff, edit tx, restored, candidates)
-}
-
-// Fails with 404 if there's no such suspension, so that a wrong id doesn't read as an empty notice.
-fn notice_of(staff: Staff<Text>, edit tx: Tx, id: Int) -> sql.Rows<Notices> {
-  _ = error.found(tx.find<Suspension>(access.suspensions_for_staff(staff), id))
-  access.notices(staff).where("suspension_id = {id}")
-}
-
-data EntryRow is Row { judged: Judged, customer_id: Int, batch_reference: Text }
-
-data Entry {
-  order_id: Int,
-  customer_id: Int,
-  batch_id: Int,
-  batch_reference: Text,
-  is_covered_again: Bool,  // A lifted suspension or a new certificate can make this true.
-  is_covered_now: Bool?,   // What the order's report says, if it still has a batch.
-}
-
-Entry is Json { writes_null = true }
-
-fn list_entries(staff: Staff<Text>, edit tx: Tx, id: Int, paging: Paging) -> Page<Entry> {
-  notice = notice_of(staff, edit tx, id)
-  (caller, all_batches) = (access.for_any_customer(staff), access.batches_for_staff(staff))
-  rows: sql.Rows<EntryRow> = """
-    select notice.*, customer_order.customer_id, batch.reference as batch_reference
-    from {notice}
-      join {access.orders(caller)} on customer_order.id = notice.order_id
-      join {all_batches} on batch.id = notice.batch_id
-    """
-  page = tx.page<EntryRow>(rows, "order_id", paging.page())
-
-  present = load_judged(caller, edit tx, page.items.map(row => row.judged.order_id))
-  batch_ids = page.items.map(row => row.judged.batch_id) + present.map(order => order.batch_id)
-  handled = batches.load(edit tx, all_batches, batch_ids)
-  current = register.load_for(edit tx, handled)
-  entries = page.items.map(row => Entry {
-    order_id: row.judged.order_id,
-    customer_id: row.customer_id,
-    batch_id: row.judged.batch_id,
-    batch_reference: row.batch_reference,
-    is_covered_again: is_covered(current, row.judged, handled),
-    is_covered_now: present
-      .first_where(order => order.order_id == row.judged.order_id)
-      .map(order => is_covered(current, order, handled)),
-  })
-
-  Page { items: entries, next: page.next }
-}
-
-data Customer is Json, Row { id: Int, name: Text, contact: Text }
-
-fn list_customers(staff: Staff<Text>, edit tx: Tx, id: Int, paging: Paging) -> Page<Customer> {
-  notice = notice_of(staff, edit tx, id)
-  caller = access.for_any_customer(staff)
-  customers = access.customers(caller).where("""
-    id in (select customer_id from {access.orders(caller)} where id in (select order_id from {notice}))
-    """)
-  tx.page<Customer>(customers, "id", paging.page())
 }
