@@ -71,8 +71,11 @@ claim before orders.save(_, _, _, order) inside db.change {
 }
 
 claim before notices.find_exposed inside db.change { register.lock_to_change returned _ }
-claim before notices.find_holding inside db.change { register.lock_to_change returned _ }
-claim before notices.find_allocated inside db.change { register.lock_to_rely_on returned _ }
+claim before notices.find_allocated_by_batch inside db.change { register.lock_to_change returned _ }
+
+claim before notices.find_allocated_by_customer inside db.change {
+  register.lock_to_rely_on returned _
+}
 
 // Any other change that reads the suspensions takes its turn too. If it committed while one was
 // being saved, that one might have to start again.

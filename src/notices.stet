@@ -3,7 +3,7 @@
 // draws notices up, and notice_pages.stet serves them.
 import sql { Row }
 import time { Date }
-import server/db { Page, Tx }
+import server/db { Tx }
 import server/http { Staff }
 import ./access { CustomerOrStaff, Notices, Orders, SupplierOrStaff }
 import ./batches { Batch }
@@ -15,6 +15,8 @@ import ./suspensions { Suspension }
 
 // One order on one notice.
 data Line is Row { suspension_id: Int, judged: Judged }
+
+// ## Finding the orders that a change may affect
 
 // Some days of one certificate, on which coverage has been taken away or given.
 pub data Reach { certificate_id: Int, first_day: Date, last_day: Date }
@@ -53,12 +55,12 @@ pub fn draw_up(staff: Staff<Text>, edit tx: Tx, reach: Reach, orders: sql.Rows<O
 // Call this once a customer's bodies have changed, since their allocated orders go by those.
 pub fn follow_customer(caller: CustomerOrStaff, edit tx: Tx, customer_id: Int) {
   claim if succeeds {
-    any find_allocated(_, _, asked) returned found {
+    any find_allocated_by_customer(_, _, asked) returned found {
       asked == customer_id and every id in found { has_been_judged(id) }
     }
   }
 
-  allocated = find_allocated(caller, edit tx, customer_id)
+  allocated = find_allocated_by_customer(caller, edit tx, customer_id)
   judge_all(caller, edit tx, allocated)
 }
 
@@ -66,15 +68,101 @@ pub fn follow_customer(caller: CustomerOrStaff, edit tx: Tx, customer_id: Int) {
 // nothing, so that a supplier learns nothing of them.
 pub fn follow_batch(caller: SupplierOrStaff, edit tx: Tx, batch_id: Int) {
   claim if succeeds {
-    any find_holding(_, _, asked) returned found {
+    any find_allocated_by_batch(_, _, asked) returned found {
       asked == batch_id and every id in found { has_been_judged(id) }
     }
   }
 
   judging = access.for_judging_orders(caller)
-  holding = find_holding(judging, edit tx, batch_id)
-  judge_all(judging, edit tx, holding)
+  allocated = find_allocated_by_batch(judging, edit tx, batch_id)
+  judge_all(judging, edit tx, allocated)
 }
+
+// Allocated orders come first. Reading their customers' bodies may show that this transaction has
+// to start again, and it mustn't find that out only at the end of a long notice.
+fn find_exposed(
+  staff: Staff<Text>,
+  edit tx: Tx,
+  reach: Reach,
+  orders: sql.Rows<Orders>,
+) -> List<Int> {
+  tx.all<Int>("""
+    select id from {orders} where batch_id in (select batch_id from {reach.stays(staff)})
+    order by status = 'delivered', batch_id
+    """)
+}
+
+fn find_allocated_by_customer(caller: CustomerOrStaff, edit tx: Tx, customer_id: Int) -> List<Int> {
+  tx.all<Int>("""
+    select id from {access.orders(caller)} where customer_id = {customer_id} and status = 'allocated'
+    order by batch_id
+    """)
+}
+
+fn find_allocated_by_batch(caller: CustomerOrStaff, edit tx: Tx, batch_id: Int) -> List<Int> {
+  tx.all<Int>(
+    "select id from {access.orders(caller)} where batch_id = {batch_id} and status = 'allocated'"
+  )
+}
+
+// ## Handing orders on
+
+// Call this once coverage has been given, by verifying a certificate or amending a suspension. An
+// order that's still uncovered may now owe that to a suspension whose notice left it out, since it
+// had no coverage to lose. Either an earlier suspension had taken that, or the order would have
+// been uncovered with none. It was covered when it was filled, so in that case its bodies or its
+// steps have changed since.
+pub fn hand_on(staff: Staff<Text>, edit tx: Tx, restored: Reach, since_suspension: Int = 0) {
+  claim if succeeds { draw_up(reach: restored) returned _ }
+
+  candidates = access.orders(access.for_any_customer(staff)).where("""
+    id in (
+      select order_id from {lines_to_hand_on(staff, since_suspension)}
+      union all select id from {orders_with_a_dropped_body(staff)}
+      union all select id from {orders_with_more_steps(staff)}
+      union all select id from {orders_with_a_step_taken_back(staff)})
+    """)
+  draw_up(staff, edit tx, restored, candidates)
+}
+
+// A line's blame rests on its own suspension and those before it, so amending a later one can't
+// move it. And it can only move if a later suspension is standing.
+fn lines_to_hand_on(staff: Staff<Text>, since_suspension: Int) -> sql.Rows<Notices> {
+  access.notices(staff).where("""
+    suspension_id >= {since_suspension}
+      and suspension_id < (select max(id) from {access.standing_suspensions()})
+    """)
+}
+
+// Their customer no longer accepts all of the bodies that they were allocated under.
+fn orders_with_a_dropped_body(staff: Staff<Text>) -> sql.Rows<Orders> {
+  caller = access.for_any_customer(staff)
+  access.orders(caller).where("""
+    status = 'allocated' and not accepted_body_ids <@ array(
+      select body_id from {access.acceptances(caller)}
+      where acceptance.customer_id = customer_order.customer_id)
+    """)
+}
+
+// Positions count from 0, so the steps that an order was allocated with ended just before position
+// `step_count`. If a step is there now, the batch has more than it did.
+fn orders_with_more_steps(staff: Staff<Text>) -> sql.Rows<Orders> {
+  access.orders(access.for_any_customer(staff)).where("""
+    status = 'allocated' and (batch_id, step_count) in (
+      select batch_id, position from {access.steps_of(access.batches_for_staff(staff))})
+    """)
+}
+
+// Turns count from 0 too, so the first step to be taken back after an order was allocated has the
+// turn `taken_back_count`. That finds a batch that has changed, even if it has as many steps.
+fn orders_with_a_step_taken_back(staff: Staff<Text>) -> sql.Rows<Orders> {
+  access.orders(access.for_any_customer(staff)).where("""
+    status = 'allocated' and (batch_id, taken_back_count) in (
+      select batch_id, turn from {access.taken_back_from(access.batches_for_staff(staff))})
+    """)
+}
+
+// ## Judging the orders that were found
 
 fn judge_all(caller: CustomerOrStaff, edit tx: Tx, order_ids: [Int]) {
   claim if succeeds {
@@ -92,33 +180,6 @@ fn judge_all(caller: CustomerOrStaff, edit tx: Tx, order_ids: [Int]) {
 
 spec fn has_been_judged(order_id: Int) -> Bool {
   any judge(_, _, ids) returned _ { ids.has(order_id) }
-}
-
-// Allocated orders come first. Reading their customers' bodies may show that this transaction has
-// to start again, and it mustn't find that out only at the end of a long notice.
-fn find_exposed(
-  staff: Staff<Text>,
-  edit tx: Tx,
-  reach: Reach,
-  orders: sql.Rows<Orders>,
-) -> List<Int> {
-  tx.all<Int>("""
-    select id from {orders} where batch_id in (select batch_id from {reach.stays(staff)})
-    order by status = 'delivered', batch_id
-    """)
-}
-
-fn find_allocated(caller: CustomerOrStaff, edit tx: Tx, customer_id: Int) -> List<Int> {
-  tx.all<Int>("""
-    select id from {access.orders(caller)} where customer_id = {customer_id} and status = 'allocated'
-    order by batch_id
-    """)
-}
-
-fn find_holding(caller: CustomerOrStaff, edit tx: Tx, batch_id: Int) -> List<Int> {
-  tx.all<Int>(
-    "select id from {access.orders(caller)} where batch_id = {batch_id} and status = 'allocated'"
-  )
 }
 
 fn judge(caller: CustomerOrStaff, edit tx: Tx, order_ids: [Int]) {
@@ -183,39 +244,4 @@ spec fn are_exactly_the_losses(
       }
     }
   }
-}
-
-// Call this once coverage has been given, by verifying a certificate or amending a suspension. A
-// suspension may have left an order off its notice only because an earlier one had already taken
-// its coverage, and now has to list it. The order is on that earlier one's notice, which needn't be
-// the one that was amended, though it's no older. Or its customer has dropped a body since it was
-// allocated, or its batch has gained a step, perhaps in place of another, so that it had no
-// coverage to lose until this certificate was verified.
-pub fn hand_on(staff: Staff<Text>, edit tx: Tx, restored: Reach, since_suspension: Int = 0) {
-  claim if succeeds { draw_up(reach: restored) returned _ }
-
-  lines = access.notices(staff).where("""
-    suspension_id >= {since_suspension}
-      and suspension_id < (select max(id) from {access.standing_suspensions()})
-    """)
-  caller = access.for_any_customer(staff)
-  switched = access.orders(caller).where("""
-    status = 'allocated' and not accepted_body_ids <@ array(
-      select body_id from {access.acceptances(caller)}
-      where acceptance.customer_id = customer_order.customer_id)
-    """)
-  extended = access.orders(caller).where("""
-    status = 'allocated' and (batch_id, step_count) in (
-      select batch_id, position from {access.steps_of(access.batches_for_staff(staff))})
-    """)
-  shortened = access.orders(caller).where("""
-    status = 'allocated' and (batch_id, taken_back_count) in (
-      select batch_id, turn from {access.taken_back_from(access.batches_for_staff(staff))})
-    """)
-  candidates = access.orders(caller).where("""
-    id in (
-      select order_id from {lines} union all select id from {switched}
-      union all select id from {extended} union all select id from {shortened})
-    """)
-  draw_up(staff, edit tx, restored, candidates)
 }
