@@ -229,6 +229,12 @@ fn add_batch(supplier: Supplier, edit tx: Tx, new: NewBatch) -> Created<Batch> {
   Created(error.found(find(edit tx, batches.read_only(), batch_id)))
 }
 
+fn Batch.check_not_withdrawn(self) {
+  if @status == :withdrawn {
+    fail error.conflict("that batch has been withdrawn", code: "withdrawn")
+  }
+}
+
 type AddedSteps = List<Step> where not it.is_empty(), "can't be empty"
 data Addition is Json { steps: AddedSteps }
 
@@ -243,10 +249,7 @@ fn add_steps(caller: SupplierOrStaff, edit tx: Tx, id: Int, new: Addition) -> Ba
   register.lock_to_change(edit tx)
   batches = access.batches(caller)
   batch = error.found(find(edit tx, batches.read_only(), id))
-  if batch.status == :withdrawn {
-    fail error.conflict("that batch has been withdrawn", code: "withdrawn")
-  }
-
+  batch.check_not_withdrawn()
   check_steps(edit tx, batch.steps, new.steps)
   save_steps(edit tx, batches, id, batch.steps, new.steps)
   notices.follow_batch(caller, edit tx, id)
@@ -284,10 +287,7 @@ fn take_back_step(staff: Staff<Text>, edit tx: Tx, id: Int, number: Int) -> Batc
   register.lock_to_change(edit tx)
   batch = error.found(find(edit tx, access.batches_for_staff(staff), id))
   if number < 1 or number > batch.steps.size { fail error.not_found() }
-  if batch.status == :withdrawn {
-    fail error.conflict("that batch has been withdrawn", code: "withdrawn")
-  }
-
+  batch.check_not_withdrawn()
   if number != batch.steps.size {
     fail error.conflict("only a batch's last step can be taken back", code: "not_last")
   }
@@ -312,10 +312,7 @@ fn withdraw(caller: SupplierOrStaff, edit tx: Tx, id: Int) -> Batch {
 fn stop_offering(caller: SupplierOrStaff, edit tx: Tx, id: Int, status: Status) -> Batch {
   batches = access.batches(caller)
   batch = error.found(find(edit tx, batches.read_only(), id))
-  if batch.status == :withdrawn and status != :withdrawn {
-    fail error.conflict("that batch has been withdrawn", code: "withdrawn")
-  }
-
+  if status != :withdrawn { batch.check_not_withdrawn() }
   tx.must_change("update {batches} set status = {status} where id = {id}")
   Batch { ..batch, status }
 }
