@@ -1,5 +1,5 @@
 // Suppliers enter batches, each with the steps of its handling. More may be added later, and staff
-// may take back the last, but none ever changes.
+// may take back the last, but none ever changes. judging.stet says which an order goes by.
 import error
 import json { Json }
 import sql { Row }
@@ -66,59 +66,10 @@ pub fn Step.from_checked(step: coverage.Step) -> Step {
   }
 }
 
-pub fn Batch.to_check(self) -> coverage.Batch {
-  coverage.Batch { meat: @meat, steps: @steps.map(step => step.to_check()) }
-}
+pub fn Batch.to_check(self) -> coverage.Batch { to_check(@meat, @steps) }
 
-pub fn Batch.up_to(self, step_count: Size, delivered_on: Date?) -> coverage.Batch {
-  @to_check().up_to(step_count, delivered_on.map(day => day.day_number()))
-}
-
-// The batch as it last was while only that many steps had been taken back. Until then it had only
-// gained steps, so an order or a line from that time goes by the first of these.
-pub fn Batch.rewound(self, taken_back_count: Size) -> Batch {
-  claim result.meat == @meat and result.steps == put_back(@steps, @taken_back[taken_back_count..])
-
-  since = @taken_back[taken_back_count..]
-  var steps = copy @steps
-  for gone in reverse since {
-    steps.truncate(gone.position)
-    steps.push(gone.step)
-  }
-
-  Batch { ..self, steps, taken_back: @taken_back[..taken_back_count] }
-}
-
-spec fn put_back(steps: [Step], taken_back: [TakenBack]) -> [Step] {
-  gone = taken_back.last() else return steps
-  put_back(steps[..min(gone.position, steps.size)] + [gone.step], taken_back[..taken_back.size - 1])
-}
-
-// Whether the batch can say that it began with these steps when that many had been taken back. A
-// new one remembers having none.
-spec fn Batch.remembers(self, steps: [Step], taken_back_count: Size) -> Bool {
-  taken_back_count <= @taken_back.size
-    and (@taken_back.is_empty() or @taken_back[@taken_back.size - 1].position <= @steps.size)
-    and steps.size <= put_back(@steps, @taken_back[taken_back_count..]).size
-    and put_back(@steps, @taken_back[taken_back_count..])[..steps.size] == steps
-}
-
-// The harm of a record that's rewritten. Whichever steps are added or taken back, in whatever
-// order, a delivery or a line is judged by those that the batch had at the time.
-pub proof fn no_change_of_steps_rewrites_the_past(
-  batch: Batch,
-  had: [Step],
-  taken_back_count: Size,
-  grown: Batch,
-  added: [Step],
-) {
-  require batch.remembers(had, taken_back_count) and batch.steps.size > 0
-  require grown.steps == batch.steps + added and grown.taken_back == batch.taken_back
-
-  claim batch.remembers(batch.steps, batch.taken_back.size)
-  claim grown.remembers(had, taken_back_count)
-  claim if batch.without_last_step() returns shorter { shorter.remembers(had, taken_back_count) }
-  claim if batch.rewound(taken_back_count) returns earlier { earlier.steps[..had.size] == had }
+pub fn to_check(meat: Meat, steps: [Step]) -> coverage.Batch {
+  coverage.Batch { meat, steps: steps.map(step => step.to_check()) }
 }
 
 data BatchRow is Row {
@@ -256,7 +207,7 @@ fn add_steps(caller: SupplierOrStaff, edit tx: Tx, id: Int, new: Addition) -> Ba
   Batch { ..batch, steps: batch.steps + new.steps }
 }
 
-fn Batch.without_last_step(self) -> Batch {
+pub fn Batch.without_last_step(self) -> Batch {
   position = @steps.size - 1
   gone = TakenBack { position, step: @steps[position] }
   Batch { ..self, steps: @steps[..position], taken_back: @taken_back + [gone] }

@@ -56,21 +56,14 @@ pub type Register {
 
 fn Period.has(self, day: Int) -> Bool { @first <= day <= @last }
 
-// The part of the handling that an order goes by: the batch's first steps, through the day of
-// delivery if there is one.
-pub fn Batch.up_to(self, step_count: Size, delivered_on: DayNumber?) -> Batch {
-  require step_count <= @steps.size
+// The handling up to and including that day.
+pub fn Batch.through(self, day: DayNumber) -> Batch {
   claim result.meat == @meat
-  claim if delivered_on is some(day) {
-    every kept: Step {
-      result.steps.has(kept) == any step in @steps[..step_count] { is_cut_short(kept, step, day) }
-    }
-  } else {
-    result.steps == @steps[..step_count]
+  claim every kept: Step {
+    result.steps.has(kept) == any step in @steps { is_cut_short(kept, step, day) }
   }
 
-  day = delivered_on else return Batch { meat: @meat, steps: @steps[..step_count] }
-  Batch { meat: @meat, steps: @steps[..step_count].filter_map(step => step.through(day)) }
+  Batch { meat: @meat, steps: @steps.filter_map(step => step.through(day)) }
 }
 
 fn Step.through(self, day: DayNumber) -> Step? {

@@ -126,19 +126,3 @@ test "an order loses coverage only if it had some, and nothing else covers it" {
   expect blamed(41, 45, [hmc]) is none   // It began the day after.
   expect blamed(30, 100, [hmc]) is none  // It was never covered.
 }
-
-fn days_gone_by(step_count: Size, delivered_on: DayNumber?) -> List<(Int, Int)> {
-  batch = stored([days(2, 2), days(2, 9), days(4, 4), days(4, 20)])
-  batch.up_to(step_count, delivered_on).steps.map(step => (step.period.first, step.period.last))
-}
-
-test days_gone_by {
-  4, none      => [(2, 2), (2, 9), (4, 4), (4, 20)]
-  2, none      => [(2, 2), (2, 9)]
-  4, 2         => [(2, 2), (2, 2)]
-  4, 3         => [(2, 2), (2, 3)]
-  4, 4         => [(2, 2), (2, 4), (4, 4), (4, 4)]
-  4, 10        => [(2, 2), (2, 9), (4, 4), (4, 10)]
-  3, 9         => [(2, 2), (2, 9), (4, 4)]
-  4, 2_932_896 => [(2, 2), (2, 9), (4, 4), (4, 20)]
-}

@@ -170,6 +170,8 @@ pub proof fn suspension_spares_other_days_and_premises(
   claim register.find_blame(batch, accepted) != at
 }
 
+spec fn Batch.first_steps(self, count: Size) -> Batch { Batch { ..self, steps: @steps[..count] } }
+
 // The harm of being alarmed about meat that had already left. Whatever steps the batch has gained,
 // and whatever has become of the certificates on later days, a delivered order is judged the same.
 pub proof fn nothing_after_a_delivery_counts(
@@ -191,8 +193,8 @@ pub proof fn nothing_after_a_delivery_counts(
     }
   }
 
-  claim after.covers(grown.up_to(batch.steps.size, day), accepted)
-    == before.covers(batch.up_to(batch.steps.size, day), accepted)
+  claim after.covers(grown.first_steps(batch.steps.size).through(day), accepted)
+    == before.covers(batch.through(day), accepted)
 }
 
 pub proof fn later_suspension_spares_a_delivery(
@@ -206,7 +208,7 @@ pub proof fn later_suspension_spares_a_delivery(
   require step_count <= batch.steps.size
   require at < register.suspensions.size and day < register.suspensions[at].period.first
 
-  claim register.find_blame(batch.up_to(step_count, day), accepted) != at
+  claim register.find_blame(batch.first_steps(step_count).through(day), accepted) != at
 }
 
 // The harm of a loss with no notice. Only a new suspension has a notice, so verifying a
@@ -241,7 +243,7 @@ pub proof fn fewer_steps_stay_covered(
 ) {
   require 1 <= count <= batch.steps.size
 
-  claim if register.covers(batch, accepted) { register.covers(batch.up_to(count, none), accepted) }
+  claim if register.covers(batch, accepted) { register.covers(batch.first_steps(count), accepted) }
 }
 
 // The server loads only part of the register. It gets the same answer as from the whole, as long as

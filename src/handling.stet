@@ -98,7 +98,7 @@ pub proof fn every_day_to_delivery_is_certified(
   day: DayNumber,
 ) {
   require fault(batch.steps) is none and accounts_for(batch.steps, delivered_on)
-  require register.covers(batch.up_to(batch.steps.size, delivered_on), accepted)
+  require register.covers(batch.through(delivered_on), accepted)
   require batch.steps[0].period.first <= day <= delivered_on
 
   claim is_accounted_for(batch.steps, day)

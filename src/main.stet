@@ -23,8 +23,8 @@ import ./reports
 import ./suspensions
 
 // No route saves an order with a batch unless the same transaction has shown that it's covered.
-claim before orders.save(_, _, _, order) inside db.change {
-  order.batch_id is none or orders.is_shown_covered(order)
+claim before orders.save(_, _, _, changed) inside db.change {
+  changed.order.batch_id is none or orders.is_shown_covered(changed)
 }
 
 claim never uses access.orders_to_change except [access.orders, orders.place_order, orders.save]
@@ -66,8 +66,8 @@ claim never uses access.steps_to_take_back except [batches.delete_step]
 claim never uses access.customers_to_change except [access.customers, customers.set_contact]
 
 // Orders are filled and notices are drawn up in turns, so that a busy shop can't hold off a notice.
-claim before orders.save(_, _, _, order) inside db.change {
-  order.batch_id is none or register.lock_to_rely_on returned _
+claim before orders.save(_, _, _, changed) inside db.change {
+  changed.order.batch_id is none or register.lock_to_rely_on returned _
 }
 
 claim before notices.find_exposed inside db.change { register.lock_to_change returned _ }

@@ -9,8 +9,8 @@ import ./access { Notices }
 import ./batches { Batch }
 import ./coverage { Register }
 import ./fields { Paging }
-import ./notices { batch_of }
-import ./orders { Judged, load_judged }
+import ./judging { Judged, load_filled }
+import ./notices { batch_with_id }
 import ./register
 import ./suspensions { Suspension }
 
@@ -39,7 +39,7 @@ data ShownLine {
 ShownLine is Json { writes_null = true }
 
 fn is_covered(known: Register, order: Judged, handled: [Batch]) -> Bool {
-  known.covers(order.part_of(batch_of(order, handled)), order.accepted_body_ids)
+  known.covers(order.part_of(batch_with_id(order.batch_id, handled)), order.accepted_body_ids)
 }
 
 fn list_lines(staff: Staff<Text>, edit tx: Tx, id: Int, paging: Paging) -> Page<ShownLine> {
@@ -53,7 +53,7 @@ fn list_lines(staff: Staff<Text>, edit tx: Tx, id: Int, paging: Paging) -> Page<
     """
   page = tx.page<LineRow>(rows, "order_id", paging.page())
 
-  present = load_judged(caller, edit tx, page.items.map(row => row.judged.order_id))
+  present = load_filled(caller, edit tx, page.items.map(row => row.judged.order_id))
   batch_ids = page.items.map(row => row.judged.batch_id) + present.map(order => order.batch_id)
   handled = batches.load(edit tx, all_batches, batch_ids)
   current = register.load_for(edit tx, handled)
@@ -65,6 +65,7 @@ fn list_lines(staff: Staff<Text>, edit tx: Tx, id: Int, paging: Paging) -> Page<
     is_covered_again: is_covered(current, row.judged, handled),
     is_covered_now: present
       .first_where(order => order.order_id == row.judged.order_id)
+      .map(order => order.as_judged(batch_with_id(order.batch_id, handled)))
       .map(order => is_covered(current, order, handled)),
   })
 

@@ -8,8 +8,7 @@ import server/http { Staff }
 import ./access { CustomerOrStaff, Notices, Orders, SupplierOrStaff }
 import ./batches { Batch }
 import ./coverage { Register }
-import ./fields { Paging }
-import ./orders { Judged, load_judged }
+import ./judging { Filled, Judged, load_filled }
 import ./register
 import ./suspensions { Suspension }
 
@@ -184,25 +183,26 @@ spec fn has_been_judged(order_id: Int) -> Bool {
 
 fn judge(caller: CustomerOrStaff, edit tx: Tx, order_ids: [Int]) {
   claim if succeeds { add_lines returned _ }
-  claim before load_judged(_, _, ids) { ids == order_ids }
+  claim before load_filled(_, _, ids) { ids == order_ids }
 
-  judged = load_judged(caller, edit tx, order_ids)
-  handled = batches.load(edit tx, access.batches_to_judge(), judged.map(order => order.batch_id))
-  add_lines(caller, edit tx, losses(register.load_for(edit tx, handled), judged, handled))
+  filled = load_filled(caller, edit tx, order_ids)
+  handled = batches.load(edit tx, access.batches_to_judge(), filled.map(order => order.batch_id))
+  add_lines(caller, edit tx, losses(register.load_for(edit tx, handled), filled, handled))
 }
 
-fn losses(known: Register, judged: [Judged], handled: [Batch]) -> List<Line> {
-  claim are_exactly_the_losses(result, known, judged, handled)
+fn losses(known: Register, filled: [Filled], handled: [Batch]) -> List<Line> {
+  claim are_exactly_the_losses(result, known, filled, handled)
 
-  judged.filter_map(order => {
-    batch = batch_of(order, handled)
-    at = try known.find_blame(order.part_of(batch), order.accepted_body_ids)
-    Line { suspension_id: known.suspensions[at].id, judged: order.frozen(batch) }
+  filled.filter_map(order => {
+    batch = batch_with_id(order.batch_id, handled)
+    judged = order.as_judged(batch)
+    at = try known.find_blame(judged.part_of(batch), judged.accepted_body_ids)
+    Line { suspension_id: known.suspensions[at].id, judged }
   })
 }
 
-pub fn batch_of(order: Judged, handled: [Batch]) -> read Batch {
-  handled.first_where(batch => batch.id.value == order.batch_id)
+pub fn batch_with_id(id: Int, handled: [Batch]) -> read Batch {
+  handled.first_where(batch => batch.id.value == id)
     else panic("a foreign key keeps an order's batch")
 }
 
@@ -214,18 +214,18 @@ fn add_lines(caller: CustomerOrStaff, edit tx: Tx, lines: [Line]) {
 // Whether these are just the orders, of those last read, that a suspension takes coverage from,
 // each under that suspension and with the steps that it was judged by.
 pub spec fn are_shown_exact(lines: [Line]) -> Bool {
-  last load_judged returned judged
+  last load_filled returned filled
     and last batches.load returned handled
     and last register.load_for(_, wanted) returned known
     and wanted == handled
-    and are_exactly_the_losses(lines, known, judged, handled)
+    and are_exactly_the_losses(lines, known, filled, handled)
 }
 
 // The table's primary key sees to it that no two batches have one id.
 spec fn are_exactly_the_losses(
   lines: [Line],
   known: Register,
-  judged: [Judged],
+  filled: [Filled],
   handled: [Batch],
 ) -> Bool {
   has_distinct_ids = every a in handled {
@@ -233,13 +233,13 @@ spec fn are_exactly_the_losses(
   }
 
   not has_distinct_ids or every line: Line {
-    lines.has(line) == any order in judged {
+    lines.has(line) == any order in filled {
       any batch in handled {
         batch.id.value == order.batch_id
-          and line.judged == order.frozen(batch)
+          and line.judged == order.as_judged(batch)
           and any at in 0..known.suspensions.size {
             known.suspensions[at].id == line.suspension_id
-              and known.is_to_blame(at, order.part_of(batch), order.accepted_body_ids)
+              and known.is_to_blame(at, line.judged.part_of(batch), order.accepted_body_ids)
           }
       }
     }

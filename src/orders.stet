@@ -14,6 +14,7 @@ import ./coverage { Meat }
 import ./customers
 import ./fields { Day, Paging, Remark }
 import ./handling
+import ./judging { Judged, Version }
 import ./register
 
 pub fn add_routes(edit router: http.Router<Text>) {
@@ -42,20 +43,11 @@ pub data Order {
   details: Text,
   status: Status,
   batch_id: Int?,
-  // The customer's bodies, and how many steps the batch had and had lost, when it was allocated or
-  // delivered.
-  accepted_body_ids: List<Int>?,
-  step_count: Size? = none,
-  taken_back_count: Size = 0,
+  accepted_body_ids: List<Int>?,  // Its customer's, when it was allocated or delivered.
   delivered_on: Date?,  // It's none too if the order was delivered before days were recorded.
 }
 
-pub Order is Json {
-  writes_null = true
-  skip step_count
-  skip taken_back_count
-}
-
+pub Order is Json { writes_null = true }
 pub Order is Row, row_ids.Searchable
 
 data NewOrder is Json { meat: Meat, details: Remark = "" }
@@ -84,60 +76,6 @@ fn list_orders(caller: CustomerOrStaff, filter: Filter, paging: Paging) -> Page<
 
 fn show_order(caller: CustomerOrStaff, id: Int) -> Order {
   error.found(db.find<Order>(access.orders(caller), id))
-}
-
-// An order, with the batch, the bodies and the steps that it's judged by.
-pub data Judged is Row {
-  order_id: Int,
-  batch_id: Int,
-  accepted_body_ids: List<Int>,
-  step_count: Size?,       // It's none while the order goes by all that its batch has.
-  taken_back_count: Size,  // How many the batch had lost when its steps were counted.
-  delivered_on: Date?,
-}
-
-// The part of its batch's handling that the order goes by.
-pub fn Judged.part_of(self, batch: Batch) -> coverage.Batch {
-  // The claims about notices call this too, so they'd miss a slip in it.
-  claim if @step_count is none and @delivered_on is none { result == batch.to_check() }
-  claim if @step_count is some(count) {
-    result == batch.rewound(@taken_back_count)
-      .to_check()
-      .up_to(count, @delivered_on.map(day => day.day_number()))
-  }
-
-  step_count = @step_count else return batch.up_to(batch.steps.size, @delivered_on)
-  batch.rewound(@taken_back_count).up_to(step_count, @delivered_on)
-}
-
-// The same judgment, which no step that's added or taken back later can alter.
-pub fn Judged.frozen(self, batch: Batch) -> Judged {
-  claim if @step_count is none {
-    result.step_count == batch.steps.size and result.taken_back_count == batch.taken_back.size
-  } else {
-    result == self
-  }
-
-  claim Judged { ..result, step_count: @step_count, taken_back_count: @taken_back_count } == self
-
-  if @step_count is not none { return self }
-  Judged { ..copy self, step_count: batch.steps.size, taken_back_count: batch.taken_back.size }
-}
-
-// Returns those of these orders that have a batch. Until one is delivered, it goes by the bodies
-// that its customer accepts now. This takes ids alone, so that the database doesn't work out a long
-// condition for each chunk of a notice.
-pub fn load_judged(caller: CustomerOrStaff, edit tx: Tx, ids: [Int]) -> List<Judged> {
-  tx.all<Judged>("""
-    select id as order_id, batch_id, taken_back_count, delivered_on,
-      case when status = 'delivered' then step_count end as step_count,
-      case when status = 'delivered' then accepted_body_ids else array(
-        select body_id from {access.acceptances(caller)}
-        where acceptance.customer_id = customer_order.customer_id order by body_id)
-      end as accepted_body_ids
-    from {access.orders(caller)}
-    where id = any({ids}) and batch_id is not null and accepted_body_ids is not null
-    """)
 }
 
 // ## Offers
@@ -200,30 +138,39 @@ fn list_offers(caller: CustomerOrStaff, edit tx: Tx, id: Int, paging: Paging) ->
 
 // ## Filling an order
 
-fn find_unclosed(caller: CustomerOrStaff, edit tx: Tx, id: Int) -> Order {
-  order = error.found(tx.find<Order>(access.orders(caller), id))
-  if order.status.is_closed {
-    fail error.conflict("that order is {order.status}", code: "closed")
+// An order as it's stored. The counts are its batch's `Version` when it was last filled, which no
+// reply shows. They have their defaults if it has no batch.
+pub data OrderRow is Row { order: Order, step_count: Size? = none, taken_back_count: Size = 0 }
+
+fn OrderRow.filled(take order: Order, version: Version) -> OrderRow {
+  OrderRow { order, step_count: version.step_count, taken_back_count: version.taken_back_count }
+}
+
+fn find_unclosed(caller: CustomerOrStaff, edit tx: Tx, id: Int) -> OrderRow {
+  stored = error.found(tx.find<OrderRow>(access.orders(caller), id))
+  if stored.order.status.is_closed {
+    fail error.conflict("that order is {stored.order.status}", code: "closed")
   }
 
-  order
+  stored
 }
 
 // Every change to an order goes through here, so that main.stet can have a rule about them all.
-fn save(caller: CustomerOrStaff, edit tx: Tx, stored: Order, changed: Order) {
+fn save(caller: CustomerOrStaff, edit tx: Tx, stored: OrderRow, changed: OrderRow) {
   tx.save(access.orders_to_change(caller), stored, changed)
 }
 
 // Whether the order's batch, its customer's bodies and the register have all been read, and show
 // that the batch is covered: through the day of delivery if it's delivered, and otherwise in full.
-pub spec fn is_shown_covered(order: Order) -> Bool {
+pub spec fn is_shown_covered(changed: OrderRow) -> Bool {
+  order = changed.order
   any customers.accepted_bodies(_, _, customer_id) returned accepted {
     customer_id == order.customer_id
       and order.accepted_body_ids == some(accepted)
       and any batches.find returned some(batch) {
         order.batch_id == some(batch.id.value)
-          and order.step_count == some(batch.steps.size)
-          and order.taken_back_count == batch.taken_back.size
+          and changed.step_count == some(batch.steps.size)
+          and changed.taken_back_count == batch.taken_back.size
           and if order.status == :delivered {
             order.delivered_on is some(day) and is_found_deliverable(batch, accepted, day)
           } else {
@@ -242,22 +189,34 @@ spec fn is_found_covered(batch: Batch, accepted: [Int]) -> Bool {
 spec fn is_found_deliverable(batch: Batch, accepted: [Int], day: Date) -> Bool {
   handling.accounts_for(batch.to_check().steps, day.day_number())
     and any register.load_for(_, handled) returned known {
-      handled.has(batch)
-        and known.covers(batch.to_check().up_to(batch.steps.size, day.day_number()), accepted)
+      handled.has(batch) and known.covers(batch.to_check().through(day.day_number()), accepted)
     }
 }
 
 // This is the only way that an order gets a batch. The check and the write are in one serializable
 // transaction, so a suspension either comes first and is seen here, or comes after and sees the
 // order.
-fn fill(staff: Staff<Text>, edit tx: Tx, order: Order, batch: Batch, delivered_on: Date?) -> Order {
+fn fill(
+  staff: Staff<Text>,
+  edit tx: Tx,
+  stored: OrderRow,
+  batch: Batch,
+  delivered_on: Date?,
+) -> Order {
   claim before register.load_for { register.lock_to_rely_on returned _ }
 
   register.lock_to_rely_on(edit tx)
   caller = access.for_any_customer(staff)
-  accepted = customers.accepted_bodies(caller, edit tx, order.customer_id)
-  handled = batch.up_to(batch.steps.size, delivered_on)
-  if not register.load_for(edit tx, [batch]).covers(handled, accepted) {
+  accepted = customers.accepted_bodies(caller, edit tx, stored.order.customer_id)
+  judged = Judged {
+    order_id: stored.order.id.value,
+    batch_id: batch.id.value,
+    accepted_body_ids: accepted,
+    version: Version.latest(batch),
+    delivered_on,
+  }
+
+  if not register.load_for(edit tx, [batch]).covers(judged.part_of(batch), accepted) {
     fail error.conflict(
       "the customer's bodies don't cover every step of that batch",
       code: "not_covered",
@@ -265,16 +224,14 @@ fn fill(staff: Staff<Text>, edit tx: Tx, order: Order, batch: Batch, delivered_o
   }
 
   filled = Order {
-    ..copy order,
+    ..copy stored.order,
     status: if delivered_on is none { :allocated } else { :delivered },
     batch_id: batch.id.value,
     accepted_body_ids: accepted,
-    step_count: batch.steps.size,
-    taken_back_count: batch.taken_back.size,
     delivered_on,
   }
 
-  save(caller, edit tx, order, filled)
+  save(caller, edit tx, stored, OrderRow.filled(filled, judged.version))
   filled
 }
 
@@ -282,26 +239,27 @@ data Allocation is Json { batch_id: Int }
 
 // Until an order is delivered, another batch may take the place of the one that it has.
 fn allocate(staff: Staff<Text>, edit tx: Tx, id: Int, wanted: Allocation) -> Order {
-  order = find_unclosed(access.for_any_customer(staff), edit tx, id)
+  stored = find_unclosed(access.for_any_customer(staff), edit tx, id)
   batch = batches.find(edit tx, access.batches_for_staff(staff), wanted.batch_id)
     else fail fields.invalid("batch_id", "there's no batch {wanted.batch_id}")
   if batch.status != :available {
     fail error.conflict("that batch is no longer available", code: "unavailable")
   }
 
-  if batch.meat != order.meat {
+  if batch.meat != stored.order.meat {
     fail error.conflict("that batch is {batch.meat}", code: "wrong_meat")
   }
 
-  fill(staff, edit tx, order, batch, delivered_on: none)
+  fill(staff, edit tx, stored, batch, delivered_on: none)
 }
 
 data Delivery is Json { day: Day }
 
 // Coverage is checked again, since the register or the customer's bodies may have changed.
 fn deliver(staff: Staff<Text>, edit tx: Tx, id: Int, delivery: Delivery) -> Order {
-  order = find_unclosed(access.for_any_customer(staff), edit tx, id)
-  batch_id = order.batch_id else fail error.conflict("that order has no batch", code: "no_batch")
+  stored = find_unclosed(access.for_any_customer(staff), edit tx, id)
+  batch_id =
+    stored.order.batch_id else fail error.conflict("that order has no batch", code: "no_batch")
   batch = batches.find(edit tx, access.batches_for_staff(staff), batch_id)
     else panic("a foreign key keeps an order's batch")
   if batch.status == :withdrawn {
@@ -312,20 +270,18 @@ fn deliver(staff: Staff<Text>, edit tx: Tx, id: Int, delivery: Delivery) -> Orde
     fail error.conflict("no step of its batch includes that day", code: "unaccounted_day")
   }
 
-  fill(staff, edit tx, order, batch, delivered_on: delivery.day)
+  fill(staff, edit tx, stored, batch, delivered_on: delivery.day)
 }
 
 fn cancel(caller: CustomerOrStaff, edit tx: Tx, id: Int) -> Order {
-  order = find_unclosed(caller, edit tx, id)
+  stored = find_unclosed(caller, edit tx, id)
   canceled = Order {
-    ..copy order,
+    ..copy stored.order,
     status: :canceled,
     batch_id: none,
     accepted_body_ids: none,
-    step_count: none,
-    taken_back_count: 0,
   }
 
-  save(caller, edit tx, order, canceled)
+  save(caller, edit tx, stored, OrderRow { order: canceled })
   canceled
 }

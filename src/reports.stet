@@ -10,6 +10,7 @@ import ./access { CustomerOrStaff, SupplierOrStaff }
 import ./batches { Step }
 import ./coverage { Batch, Register }
 import ./fields { Paging }
+import ./judging
 import ./orders { Order }
 import ./register
 
@@ -44,10 +45,10 @@ data OrderReport is Json {
 
 fn report_on_order(caller: CustomerOrStaff, edit tx: Tx, id: Int) -> OrderReport {
   _ = error.found(tx.find<Order>(access.orders(caller), id))
-  order = orders.load_judged(caller, edit tx, [id]).pop()
+  order = judging.load_filled(caller, edit tx, [id]).pop()
     else fail error.conflict("that order has no batch", code: "no_batch")
   batch = error.found(batches.find(edit tx, access.ordered_batches(caller), order.batch_id))
-  (known, handled) = (register.load_for(edit tx, [batch]), order.part_of(batch))
+  (known, handled) = (register.load_for(edit tx, [batch]), order.as_judged(batch).part_of(batch))
   OrderReport {
     is_covered: known.covers(handled, order.accepted_body_ids),
     is_withdrawn: batch.status == :withdrawn,
