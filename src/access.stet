@@ -178,7 +178,8 @@ pub fn certificates_to_add(_: SupplierOrStaff) -> sql.Writable<Certificates, sql
   Certificates.rows().restrict_to("verified_by is null")
 }
 
-// main.stet limits who may call this.
+// Verifying an entry can leave an order owed to another notice, so main.stet keeps this to the
+// routes that verify and reject.
 pub fn certificates_for_staff(_: Staff<Text>) -> sql.Writable<Certificates, sql.Everyone> {
   Certificates.rows()
 }
@@ -197,7 +198,8 @@ pub Suspensions is row_ids.Table {
   fn column() -> row_ids.Column { Suspensions.whole().ids_in("id") }
 }
 
-// For a route that saves nothing. main.stet limits who may call this.
+// A change that read these out of turn could make a long notice start again, so main.stet keeps
+// this to routes that save nothing.
 pub fn suspensions_for_staff(_: Staff<Text>) -> sql.Rows<Suspensions> {
   Suspensions.rows().read_only()
 }
@@ -207,12 +209,13 @@ pub fn suspensions_to_rely_on(_: Staff<Text>) -> sql.Rows<Suspensions> {
   Suspensions.rows().read_only()
 }
 
-// main.stet limits who may call this.
+// main.stet keeps this to the functions that then bring the notices up to date.
 pub fn suspensions_to_change(_: Staff<Text>) -> sql.Writable<Suspensions, sql.Everyone> {
   Suspensions.rows()
 }
 
-// For the coverage check, whoever is asking. package.stet limits who may call this.
+// For the coverage check, whoever is asking. Only staff may see a suspension, so package.stet keeps
+// this to the modules that judge.
 pub fn standing_suspensions() -> sql.Rows<Suspensions> {
   Suspensions.rows().where("rescinded_at is null").read_only()
 }
@@ -222,7 +225,8 @@ Notices is tables.Shared { name = "notice" }
 
 pub fn notices(_: Staff<Text>) -> sql.Rows<Notices> { Notices.rows().read_only() }
 
-// A customer's change of bodies may add their own orders. main.stet limits who may call this.
+// main.stet keeps this to one function, whose lines have to be exact. A customer's change of bodies
+// may add their own orders.
 pub fn notices_to_add(caller: CustomerOrStaff) -> sql.Writable<Notices, sql.Everyone> {
   rows = Notices.rows()
   if caller.is_staff {
@@ -262,7 +266,8 @@ pub fn available_batches() -> sql.Rows<Batches> {
   Batches.rows().where("status = 'available'").read_only()
 }
 
-// For drawing up a notice, whoever set that off. package.stet limits who may call this.
+// For drawing up a notice, whoever set that off. It has every supplier's batches, so package.stet
+// keeps it to notices.stet, which replies to nobody.
 pub fn batches_to_judge() -> sql.Rows<Batches> { Batches.rows().read_only() }
 
 pub type Steps {}
@@ -272,14 +277,16 @@ pub fn steps_of(rows: sql.Rows<Batches>) -> sql.Rows<Steps> {
   Steps.rows().where("batch_id in (select id from {rows})").read_only()
 }
 
-// main.stet limits who may call this.
+// main.stet sees that a step is added only if its batch's story stays whole, and only by routes
+// that keep the notices up to date.
 pub fn steps_to_add(
   rows: sql.Writable<Batches, sql.Everyone>,
 ) -> sql.Writable<Steps, sql.Everyone> {
   Steps.rows().restrict_to("batch_id in (select id from {rows})")
 }
 
-// main.stet limits who may call this.
+// main.stet sees that only a last step is deleted, by the route that then brings the notices up to
+// date.
 pub fn steps_to_take_back(_: Staff<Text>) -> sql.Writable<Steps, sql.Everyone> { Steps.rows() }
 
 // Only the database adds to these, as a step is deleted.
@@ -297,7 +304,8 @@ pub fn customers(caller: CustomerOrStaff) -> sql.Rows<Accounts> {
   customers_to_change(caller).read_only()
 }
 
-// main.stet limits who may call this.
+// This reaches a customer's name and token too, so main.stet keeps it to the route that sets their
+// contact details.
 pub fn customers_to_change(caller: CustomerOrStaff) -> sql.Writable<Accounts, sql.Everyone> {
   rows = Accounts.rows().where("role = 'customer'")
   if caller.is_staff { rows } else { rows.where("id = {caller.id}") }
@@ -310,7 +318,8 @@ pub fn acceptances(caller: CustomerOrStaff) -> sql.Rows<Acceptances> {
   acceptances_to_change(caller).read_only()
 }
 
-// main.stet limits who may call this.
+// Allocated orders go by these, so main.stet keeps this to the route that then brings the notices
+// up to date.
 pub fn acceptances_to_change(caller: CustomerOrStaff) -> sql.Writable<Acceptances, sql.Everyone> {
   rows = Acceptances.rows()
   if caller.is_staff { rows } else { rows.restrict_to("customer_id = {caller.id}") }

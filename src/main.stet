@@ -22,73 +22,88 @@ import ./register
 import ./reports
 import ./suspensions
 
-// No route saves an order with a batch unless the same transaction has shown that it's covered.
+// These claims hold of every route, including one that's added later. A `never uses` claim names
+// the only code that may reach some rows, and a `before` claim says what has to come first in the
+// same transaction. Where a function of access.stet is named, it only makes the rows read-only.
+
+// ## An order gets only a covered batch
+
+// A new order has no batch, and every change to one goes through `save`.
+claim never uses access.orders_to_change except [access.orders, orders.place_order, orders.save]
+
 claim before orders.save(_, _, _, changed) inside db.change {
   changed.order.batch_id is none or orders.is_shown_covered(changed)
 }
 
-claim never uses access.orders_to_change except [access.orders, orders.place_order, orders.save]
+// ## A batch's steps tell its whole story
 
-// What any route adds to a notice is exact, by what the same transaction has just read.
-claim before notices.add_lines(_, _, lines) inside db.change { notices.are_shown_exact(lines) }
-claim never uses access.notices_to_add except [notices.add_lines]
+// Steps are saved only if the batch's whole list then passes the check on a new batch.
+claim never uses access.steps_to_add except [batches.save_steps]
 
-// Only these change what's covered. Each claims to bring the notices up to date, in one pass over
-// the orders, apart from `reject`, whose certificates never counted.
-claim never uses access.suspensions_to_change except [suspensions.suspend, suspensions.amend]
-claim never uses access.certificates_for_staff except [certificates.verify, certificates.reject]
-
-// Only this changes the bodies that an allocated order goes by, and it claims to do the same.
-claim never uses access.acceptances_to_change except [access.acceptances, customers.set_accepted]
-
-// Only these give a batch steps. A new one has no orders, and `add_steps` claims to do the same.
-claim never uses access.steps_to_add except [batches.add_batch, batches.add_steps]
-
-// No route saves steps unless the batch's whole list then passes the check on a new batch.
 claim before batches.save_steps(_, _, _, earlier, added) inside db.change {
   batches.is_whole_story(earlier + added)
 }
 
-claim never uses access.steps_to_add except [batches.save_steps]
+// A step is deleted only if it's the last, and not the slaughter. What's left then passes that
+// check too, by `handling.first_steps_tell_a_whole_story`.
+claim never uses access.steps_to_take_back except [batches.delete_step]
 
-// Only this route takes a step back. It's for staff, and claims to bring the notices up to date.
-claim never uses access.steps_to_take_back except [batches.take_back_step]
-
-// No route deletes a step unless it's the last, and not the slaughter. What's left then passes the
-// check on a new batch, by `handling.first_steps_tell_a_whole_story`.
 claim before batches.delete_step(_, _, batch_id, position) inside db.change {
   batches.is_shown_removable(batch_id, position)
 }
 
-claim never uses access.steps_to_take_back except [batches.delete_step]
+// ## A notice gains just the orders that lost their coverage
 
-// Only one route lets a customer write to their own account.
-claim never uses access.customers_to_change except [access.customers, customers.set_contact]
+claim never uses access.notices_to_add except [notices.add_lines]
+claim before notices.add_lines(_, _, lines) inside db.change { notices.are_shown_exact(lines) }
 
-// Orders are filled and notices are drawn up in turns, so that a busy shop can't hold off a notice.
-claim before orders.save(_, _, _, changed) inside db.change {
-  changed.order.batch_id is none or register.lock_to_rely_on returned _
-}
+// ## The notices follow every change to what's covered
+// An order's coverage rests on the suspensions, the verified certificates, its customer's bodies
+// and its batch's steps. Only these functions change those, and each has its own claim that it
+// brings the notices up to date. Two have no need to: `reject` deletes an entry that never counted,
+// and `add_batch` enters a batch that has no orders.
 
+claim never uses access.suspensions_to_change except [suspensions.suspend, suspensions.amend]
+claim never uses access.certificates_for_staff except [certificates.verify, certificates.reject]
+claim never uses access.acceptances_to_change except [access.acceptances, customers.set_accepted]
+claim never uses access.steps_to_add except [batches.add_batch, batches.add_steps]
+claim never uses access.steps_to_take_back except [batches.take_back_step]
+
+// ## Changes take turns, so that a busy shop can't hold off a notice
+// If a change read the suspensions and committed while one was being saved, that one might have to
+// start again. register.stet has the two locks that prevent it.
+
+// A change to the register or to a batch's steps runs alone.
 claim before notices.find_exposed inside db.change { register.lock_to_change returned _ }
 claim before notices.find_allocated_by_batch inside db.change { register.lock_to_change returned _ }
 
+// A change of bodies, an allocation and a delivery wait for those, but not for each other.
 claim before notices.find_allocated_by_customer inside db.change {
   register.lock_to_rely_on returned _
 }
 
-// Any other change that reads the suspensions takes its turn too. If it committed while one was
-// being saved, that one might have to start again.
+claim before orders.save(_, _, _, changed) inside db.change {
+  changed.order.batch_id is none or register.lock_to_rely_on returned _
+}
+
+// Any other change that reads the suspensions has one of the locks.
 claim before access.suspensions_to_rely_on inside db.change {
   register.lock_to_rely_on returned _ or register.lock_to_change returned _
 }
 
+// These routes read them with no lock, since they save nothing.
 claim never uses access.suspensions_for_staff except [
   suspensions.list_suspensions,
   suspensions.show_suspension,
   notice_pages.list_lines,
   notice_pages.list_customers,
 ]
+
+// ## Only one route lets a customer write to their own account
+
+claim never uses access.customers_to_change except [access.customers, customers.set_contact]
+
+// ## The server
 
 fn add_routes(edit router: http.Router<Text>) {
   accounts.add_routes(edit router)
