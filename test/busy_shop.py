@@ -6,7 +6,9 @@ import threading
 from concurrent.futures import ThreadPoolExecutor
 from contextlib import contextmanager
 
-from shop import Shop, call, day, listed, notice_size, send, serving, sql
+from shop import (
+    Shop, add_account, add_body, call, day, listed, notice, notice_size, send, serving, sql, suspend,
+)
 
 ORDERS = 450  # The server checks 200 at a time.
 
@@ -18,15 +20,15 @@ def long_lists(shop):
         call("PUT", f"/orders/{order}/batch", {"batch_id": batch})
     assert listed(f"/orders/{orders[0]}/offers") == batches
 
-    suspension = shop.suspend(day(5), day(ORDERS - 6))
-    assert listed(f"/suspensions/{suspension}/notice", "order_id") == orders[5:-5]
+    suspension = suspend(shop.certificate, day(5), day(ORDERS - 6))
+    assert notice(suspension) == orders[5:-5]
     assert listed(f"/suspensions/{suspension}/customers") == [shop.customer]
     assert listed(f"/orders/{orders[0]}/offers") == batches[:5] + batches[-5:]
 
-    correction = shop.suspend(day(9), day(ORDERS - 6))
-    assert listed(f"/suspensions/{correction}/notice", "order_id") == []
+    correction = suspend(shop.certificate, day(9), day(ORDERS - 6))
+    assert notice(correction) == []
     call("POST", f"/suspensions/{suspension}/rescind")
-    assert listed(f"/suspensions/{correction}/notice", "order_id") == orders[9:-5]
+    assert notice(correction) == orders[9:-5]
     call("POST", f"/suspensions/{correction}/rescind")
 
 
@@ -34,8 +36,8 @@ def largest_batch(shop):
     periods = [(f"{n * 100 + 1:04}-01-01", f"{min(n * 100 + 100, 9999):04}-12-31") for n in range(100)]
     batch, order = shop.add_batch("beef", periods), shop.order("beef")
     call("PUT", f"/orders/{order}/batch", {"batch_id": batch})
-    suspension = shop.suspend("9999-12-31", None)
-    assert listed(f"/suspensions/{suspension}/notice", "order_id") == [order]
+    suspension = suspend(shop.certificate, "9999-12-31")
+    assert notice(suspension) == [order]
     steps = call("GET", f"/orders/{order}/coverage")["steps"]
     assert [bool(step["covering_body_ids"]) for step in steps] == [True] * 99 + [False]
 
@@ -53,9 +55,9 @@ def race(shop, when):
     with ThreadPoolExecutor(4) as pool:
         allocations = [pool.submit(allocate, order) for order in orders]
         allocations[3].result()
-        suspension = shop.suspend(when, when)
+        suspension = suspend(shop.certificate, when, when)
     allocated = [order for order, done in zip(orders, allocations) if done.result()]
-    assert listed(f"/suspensions/{suspension}/notice", "order_id") == allocated
+    assert notice(suspension) == allocated
 
 
 @contextmanager
@@ -64,8 +66,8 @@ def trading(shop):
     while another caterer keeps changing the bodies that their allocated order goes by, and the
     supplier keeps adding steps to the batches that a notice would come to last."""
     is_closing = threading.Event()
-    caterer = call("POST", "/accounts", {"name": "Bo", "role": "customer"})["id"]
-    bodies = [shop.body, call("POST", "/bodies", {"name": f"HFA {shop.body}"})["id"]]
+    caterer = add_account("Bo", "customer")
+    bodies = [shop.body, add_body(f"HFA {shop.body}")]
     call("PUT", f"/customers/{caterer}/bodies", {"body_ids": bodies})
     pending = call("POST", f"/customers/{caterer}/orders", {"meat": "beef"})["id"]
     call("PUT", f"/orders/{pending}/batch", {"batch_id": shop.add_batch("beef", [(day(0), day(0))])})
@@ -89,7 +91,7 @@ def trading(shop):
         for batch, when in [row.split("|") for row in latest.split()] * 98:
             if is_closing.is_set():
                 return
-            shop.add_storage(batch, [(when, when)], copy=1)
+            shop.add_steps(batch, shop.storage([(when, when)]), copy=1)
 
     with ThreadPoolExecutor(4) as pool:
         traders = [pool.submit(trade, day(number)) for number in (2000, 2001)]
@@ -107,8 +109,8 @@ def long_notice_while_trading(shop):
     orders = 100_000
     shop.add_history(orders)
     with trading(shop):
-        mistaken = shop.suspend(day(0), day(999))
-        correction = shop.suspend(day(0), day(699))
+        mistaken = suspend(shop.certificate, day(0), day(999))
+        correction = suspend(shop.certificate, day(0), day(699))
         call("POST", f"/suspensions/{mistaken}/rescind")
     assert notice_size(mistaken) == notice_size(correction) == orders + 1
 
@@ -117,7 +119,7 @@ def many_later_suspensions(shop):
     """Coverage can be given back, however many suspensions have come since a long notice."""
     orders = 40_000
     shop.add_history(orders)
-    first = shop.suspend(day(0), None)
+    first = suspend(shop.certificate, day(0))
 
     # Each begins a day earlier than the last, and all of their notices are empty for now.
     sql(f"""
@@ -141,7 +143,7 @@ def many_allocated(shop):
     shop.add_history(orders, "allocated")
     token = call("POST", f"/accounts/{shop.customer}/token")["token"]
     shop.accept([], token=token)
-    suspension = shop.suspend(day(0), None)
+    suspension = suspend(shop.certificate, day(0))
     assert notice_size(suspension) == 0
     shop.accept([shop.body], token=token)
     assert notice_size(suspension) == orders
@@ -152,17 +154,10 @@ def many_on_one_batch(shop):
     shop goes on trading."""
     orders = 10_000
     batch = shop.add_batch("lamb", [(day(100), day(100))])
-    sql(f"""
-        alter table customer_order disable trigger order_is_added_filled;
-        insert into customer_order
-          (customer_id, meat, details, status, batch_id, accepted_body_ids, step_count)
-        select {shop.customer}, 'lamb', '', 'allocated', {batch}, array[{shop.body}], 1
-        from generate_series(1, {orders});
-        alter table customer_order enable trigger order_is_added_filled;
-        analyze customer_order""")
-    suspension = shop.suspend(day(199), day(199))
+    shop.fill_in_bulk(orders, ["allocated"])
+    suspension = suspend(shop.certificate, day(199), day(199))
     with trading(shop):
-        grown = shop.add_storage(batch, [(day(n), day(n)) for n in range(101, 200)])
+        grown = shop.add_steps(batch, shop.storage([(day(n), day(n)) for n in range(101, 200)]))
     assert len(grown["steps"]) == 100 and notice_size(suspension) == orders
 
     path = f"/suspensions/{suspension}/notice"
@@ -178,16 +173,9 @@ def many_taken_back(shop):
     orders = 5_000
     periods = [(day(n), day(n)) for n in range(100, 200)]
     batch = shop.add_batch("lamb", periods)
-    sql(f"""
-        alter table customer_order disable trigger order_is_added_filled;
-        insert into customer_order
-          (customer_id, meat, details, status, batch_id, accepted_body_ids, step_count, delivered_on)
-        select {shop.customer}, 'lamb', '', status, {batch}, array[{shop.body}], 100, day::date
-        from generate_series(1, {orders}),
-          (values ('allocated', null), ('delivered', '{day(199)}')) kinds (status, day);
-        alter table customer_order enable trigger order_is_added_filled;
-        analyze customer_order""")
-    last, second = shop.suspend(day(199), day(199)), shop.suspend(day(101), day(101))
+    shop.fill_in_bulk(orders, ["allocated", "delivered"])
+    last = suspend(shop.certificate, day(199), day(199))
+    second = suspend(shop.certificate, day(101), day(101))
     with trading(shop):
         assert len(call("DELETE", f"/batches/{batch}/steps/100")["steps"]) == 99
     assert (notice_size(last), notice_size(second)) == (2 * orders, orders)
@@ -205,7 +193,7 @@ def many_taken_back(shop):
     assert batch in listed(f"/orders/{shop.order('lamb')}/offers")
     for mistaken in (second, last):
         call("POST", f"/suspensions/{mistaken}/rescind")
-    middle = shop.suspend(day(150), day(150))
+    middle = suspend(shop.certificate, day(150), day(150))
     assert notice_size(middle) == orders
     first = call("GET", f"/suspensions/{middle}/notice")["items"][0]["order_id"]
     steps = [report["step"] for report in call("GET", f"/orders/{first}/coverage")["steps"]]
@@ -228,8 +216,8 @@ def piles_of_rows(shop):
     """No kind of row that another business may add, with no check by staff, stops the shop's work."""
     shop.add_history(2000)
     batch, order = shop.add_batch("veal", [(day(n), day(n)) for n in range(100)]), shop.order("veal")
-    rival = call("POST", "/accounts", {"name": "Tariq", "role": "supplier"})["id"]
-    caterer = call("POST", "/accounts", {"name": "Bo", "role": "customer"})["id"]
+    rival = add_account("Tariq", "supplier")
+    caterer = add_account("Bo", "customer")
     sql(f"""
         insert into certificate (body_id, premises_id, number, activities, meats, first_day, last_day)
         select body_id, premises_id, n || repeat('x', 190), activities, meats, first_day, last_day
@@ -252,8 +240,8 @@ def piles_of_rows(shop):
     call("PUT", f"/orders/{order}/batch", {"batch_id": batch})
     call("POST", f"/orders/{order}/deliver", {"day": day(99)})
     assert call("GET", f"/orders/{order}/coverage")["is_covered"]
-    suspension = shop.suspend(day(0), None)
-    assert len(listed(f"/suspensions/{suspension}/notice", "order_id")) == 2001
+    suspension = suspend(shop.certificate, day(0))
+    assert len(notice(suspension)) == 2001
     call("POST", f"/suspensions/{suspension}/rescind")
     assert listed(f"/orders/{order}/offers") == [batch]
 

@@ -8,29 +8,12 @@ import time
 from concurrent.futures import ThreadPoolExecutor
 from contextlib import contextmanager
 
-from shop import Shop, call, day, notice_size, send, serving, sql
+from shop import (
+    Shop, add_body, add_entry, add_premises, call, day, entry, notice_size, send, serving, sql, step,
+    suspend,
+)
 
 ORDERS = 200_000
-
-
-def add_premises(name):
-    return call("POST", "/premises", {"name": name, "address": "Bradford"})["id"]
-
-
-def entry(body, premises, number):
-    return {
-        "body_id": body, "premises_id": premises, "number": number,
-        "activities": ["slaughter", "cutting", "storage"], "meats": ["lamb"],
-        "first_day": day(0), "last_day": day(364),
-    }
-
-
-def enter_certificate(body, premises, number):
-    return call("POST", "/certificates", entry(body, premises, number))["id"]
-
-
-def suspend(certificate):
-    return call("POST", f"/certificates/{certificate}/suspensions", {"first_day": day(1)})["id"]
 
 
 @contextmanager
@@ -56,28 +39,23 @@ def rejecting(entries):
 
 def long_notice_while_rejecting(shop):
     store, depot = add_premises("Store"), add_premises("Depot")
-    at_store = enter_certificate(shop.body, store, "S-1")
+    at_store = add_entry(shop.body, store, "S-1")
     call("POST", f"/certificates/{at_store}/verify")
-    other_body = call("POST", "/bodies", {"name": "HFA"})["id"]
-    unverified = [enter_certificate(other_body, depot, f"D-{n}") for n in range(40)]
+    other_body = add_body("HFA")
+    unverified = [add_entry(other_body, depot, f"D-{n}") for n in range(40)]
     sql(f"""
         with added as (
           insert into batch (supplier_id, reference, meat)
           select {shop.supplier}, n, 'lamb' from generate_series(1, {ORDERS // 4}) n returning id)
         insert into step select id, at, activity, premises, '{day(2)}', last_day::date
         from added, (values (0, 'slaughter', {shop.plant}, '{day(2)}'), (1, 'storage', {store}, '{day(5)}'))
-          handled (at, activity, premises, last_day);
-        alter table customer_order disable trigger user;
-        insert into customer_order
-          (customer_id, meat, details, status, batch_id, accepted_body_ids, step_count, delivered_on)
-        select {shop.customer}, meat, '', 'delivered', id, array[{shop.body}], 2, '{day(5)}'
-        from batch, generate_series(1, 4) where supplier_id = {shop.supplier};
-        alter table customer_order enable trigger user;
-        analyze""")
+          handled (at, activity, premises, last_day)""")
+    shop.fill_in_bulk(4, ["delivered"])
+    sql("analyze")
 
     with rejecting(unverified):
-        first = suspend(shop.certificate)
-    second = suspend(at_store)
+        first = suspend(shop.certificate, day(1))
+    second = suspend(at_store, day(1))
     assert (notice_size(first), notice_size(second)) == (ORDERS, 0)
 
     sql("analyze")
@@ -115,10 +93,9 @@ def every_write(name):
     shop = Shop(name)
     batches = [shop.add_batch("lamb", [(day(n), day(n))] * 2) for n in range(5)]
     to_deliver, to_cancel = shop.filled_order(batches[0]), shop.filled_order(batches[0])
-    to_verify, to_reject = [enter_certificate(shop.body, shop.plant, number) for number in "VR"]
-    to_lift, to_rescind = [shop.suspend(day(100), None) for _ in range(2)]
-    step = {"activity": "storage", "premises_id": shop.plant, "first_day": day(1), "last_day": day(1)}
-    slaughter = {**step, "activity": "slaughter"}
+    to_verify, to_reject = [add_entry(shop.body, shop.plant, number) for number in "VR"]
+    to_lift, to_rescind = [suspend(shop.certificate, day(100)) for _ in range(2)]
+    slaughter, storage = [step(activity, shop.plant, day(1), day(1)) for activity in ("slaughter", "storage")]
     return [
         ("POST", "/accounts", {"name": name, "role": "staff"}),
         ("POST", f"/accounts/{shop.customer}/token"),
@@ -128,7 +105,7 @@ def every_write(name):
         ("POST", f"/certificates/{to_verify}/verify"),
         ("DELETE", f"/certificates/{to_reject}"),
         ("POST", "/batches", {"reference": "N", "meat": "lamb", "steps": [slaughter]}, shop.supplier_token),
-        ("POST", f"/batches/{batches[1]}/steps", {"steps": [step]}),
+        ("POST", f"/batches/{batches[1]}/steps", {"steps": [storage]}),
         ("DELETE", f"/batches/{batches[2]}/steps/2"),
         ("POST", f"/batches/{batches[3]}/sell-out"),
         ("POST", f"/batches/{batches[4]}/withdraw"),
@@ -151,7 +128,7 @@ def nothing_makes_it_start_again(change):
     if change == "suspend":
         request = (f"/certificates/{shop.certificate}/suspensions", {"first_day": day(1)})
     else:
-        mistaken, _ = suspend(shop.certificate), suspend(shop.certificate)
+        mistaken, _ = [suspend(shop.certificate, day(1)) for _ in range(2)]
         request = (f"/suspensions/{mistaken}/{change}", {"last_day": day(1)} if change == "lift" else None)
 
     # Every request has an idempotency key. This is a quiet day, when the earlier keys have expired.

@@ -2,41 +2,31 @@
 """Judges batches of many long steps against a large register, within a request's CPU time."""
 import json
 
-from shop import Shop, call, day, listed, send, serving, sql
+from shop import Shop, add_body, add_premises, call, day, listed, notice, send, serving, sql, step, suspend
 
 DAYS = 4000
+ALL_MEATS = ["beef", "veal", "lamb", "mutton", "goat", "chicken", "turkey", "duck"]
 
 
-def add_premises(name, count):
-    return [call("POST", "/premises", {"name": name, "address": f"Unit {n}"})["id"] for n in range(count)]
+def add_units(name, count):
+    return [add_premises(f"{name}, unit {n}") for n in range(count)]
 
 
-def certify(premises, bodies, entries, days_each):
-    """Each body renews one certificate at each of the premises, from day 0."""
+def certify_in_bulk(premises, bodies, entries, days_each, numbers=("R-1",)):
+    """Each body renews each number at each of the premises, from day 0. The entries aren't recorded
+    in the order of their days."""
     sql(f"""
         insert into certificate
           (body_id, premises_id, number, activities, meats, first_day, last_day, verified_by, verified_at)
-        select body, premises, 'R-1', array['slaughter', 'cutting', 'storage'], array['lamb'],
+        select body, premises, number, array['slaughter', 'cutting', 'storage'], array{ALL_MEATS},
           date '{day(0)}' + n * {days_each}, date '{day(0)}' + (n + 1) * {days_each} - 1, 1, now()
-        from unnest(array{premises}) premises, unnest(array{bodies}) body, generate_series(0, {entries - 1}) n""")
+        from unnest(array{premises}) premises, unnest(array{bodies}) body,
+          unnest(array{list(numbers)}) number, generate_series(0, {entries - 1}) n
+        order by md5(premises || ' ' || number || ' ' || n)""")
 
 
 def entry_at(premises, body):
     return sql(f"select min(id) from certificate where premises_id = {premises} and body_id = {body}")
-
-
-def suspend(premises, body, first, last=None):
-    period = {"first_day": day(first), "last_day": None if last is None else day(last)}
-    return call("POST", f"/certificates/{entry_at(premises, body)}/suspensions", period)["id"]
-
-
-def step(activity, premises, first, last):
-    return {"activity": activity, "premises_id": premises, "first_day": day(first), "last_day": day(last)}
-
-
-def enter(shop, reference, steps):
-    batch = {"reference": str(reference), "meat": "lamb", "steps": steps}
-    return call("POST", "/batches", batch, token=shop.supplier_token)["id"]
 
 
 def conflict(method, path, body):
@@ -45,48 +35,45 @@ def conflict(method, path, body):
     return json.loads(reply)["code"]
 
 
-def notice(suspension):
-    return listed(f"/suspensions/{suspension}/notice", "order_id")
-
-
 def steps_added_to_one_batch(shop):
-    other_body = call("POST", "/bodies", {"name": f"HFA {shop.body}"})["id"]
-    first, *others = premises = add_premises("Five years", 50)
-    certify(premises, [shop.body, other_body], 5, 365)
+    other_body = add_body(f"HFA {shop.body}")
+    first, *others = premises = add_units("Five years", 50)
+    certify_in_bulk(premises, [shop.body, other_body], 5, 365)
     for suspended in premises[:30]:
-        suspend(suspended, other_body, 5, 6)
-    batch = enter(shop, "L1", [step("slaughter", first, 0, 0)])
+        suspend(entry_at(suspended, other_body), day(5), day(6))
+    batch = shop.enter_batch("L1", [step("slaughter", first, day(0), day(0))])
     orders = [shop.filled_order(batch) for _ in range(200)]
-    added = [step("storage", store, 0, 1824) for store in others * 2] + [step("storage", first, 1, 2)]
-    call("POST", f"/batches/{batch}/steps", {"steps": added}, token=shop.supplier_token)
+    added = [step("storage", store, day(0), day(1824)) for store in others * 2]
+    shop.add_steps(batch, added + [step("storage", first, day(1), day(2))])
 
-    assert notice(suspend(first, shop.body, 1)) == orders
+    assert notice(suspend(entry_at(first, shop.body), day(1))) == orders
     assert conflict("POST", f"/orders/{orders[0]}/deliver", {"day": day(2)}) == "not_covered"
 
 
 def an_entry_for_each_day(shop):
-    [plant] = add_premises("Daily", 1)
-    certify([plant], [shop.body], 730, 1)
+    [plant] = add_units("Daily", 1)
+    certify_in_bulk([plant], [shop.body], 730, 1)
     for _ in range(20):
-        suspend(plant, shop.body, 0, 0)
+        suspend(entry_at(plant, shop.body), day(0), day(0))
     orders = []
     for n in range(1, 201):
-        batch = enter(shop, n, [step("slaughter", plant, n, n), step("storage", plant, n, n + 365)])
+        steps = [step("slaughter", plant, day(n), day(n)), step("storage", plant, day(n), day(n + 365))]
+        batch = shop.enter_batch(n, steps)
         orders.append(shop.filled_order(batch))
         call("POST", f"/orders/{orders[-1]}/deliver", {"day": day(n + 365)})
 
-    assert notice(suspend(plant, shop.body, 0)) == orders
+    assert notice(suspend(entry_at(plant, shop.body), day(0))) == orders
     assert conflict("PUT", f"/orders/{shop.order('lamb')}/batch", {"batch_id": batch}) == "not_covered"
 
 
 def offers_among_long_batches(shop):
-    other_body = call("POST", "/bodies", {"name": f"HFA {shop.body}"})["id"]
-    premises = add_premises("Ten years", 100)
-    certify(premises, [shop.body, other_body], 10, 365)
-    covered = [step(activity, premises[-1], 0, 3649) for activity in ["slaughter"] + ["storage"] * 98]
+    other_body = add_body(f"HFA {shop.body}")
+    premises = add_units("Ten years", 100)
+    certify_in_bulk(premises, [shop.body, other_body], 10, 365)
+    covered = [step(activity, premises[-1], day(0), day(3649)) for activity in ["slaughter"] + ["storage"] * 98]
     for n in range(200):
-        enter(shop, n, covered + [step("storage", premises[n % 100], 0, 3650)])
-    batch = enter(shop, "short", [step("slaughter", premises[0], 2, 2)])
+        shop.enter_batch(n, covered + [step("storage", premises[n % 100], day(0), day(3650))])
+    batch = shop.enter_batch("short", [step("slaughter", premises[0], day(2), day(2))])
 
     assert listed(f"/orders/{shop.order('lamb')}/offers") == [batch]
 
@@ -95,16 +82,9 @@ def lay_out_register(shop, premises, renewals):
     """Each of the premises has two certificates for all of the days, with that many entries each.
     The 1,000 suspensions are of one or the other, and never of both on one day. Neither entries nor
     suspensions are recorded in the order of their days."""
-    length, each = DAYS // renewals, 1000 // len(premises)
+    certify_in_bulk(premises, [shop.body], renewals, DAYS // renewals, numbers=("0", "1"))
+    each = 1000 // len(premises)
     sql(f"""
-        insert into certificate
-          (body_id, premises_id, number, activities, meats, first_day, last_day, verified_by, verified_at)
-        select {shop.body}, premises, number, array['slaughter', 'cutting', 'storage'],
-          array['beef', 'veal', 'lamb', 'mutton', 'goat', 'chicken', 'turkey', 'duck'],
-          date '{day(0)}' + n * {length}, date '{day(0)}' + (n + 1) * {length} - 1, 1, now()
-        from unnest(array{premises}) premises, generate_series(0, 1) number,
-          generate_series(0, {renewals - 1}) n
-        order by md5(premises || ' ' || number || ' ' || n);
         insert into suspension (id, certificate_id, entry_only, first_day, last_day, reason, recorded_by)
         select (select coalesce(max(id), 0) from suspension)
             + row_number() over (order by md5(premises || ' ' || n)),
@@ -118,7 +98,7 @@ def every_route_that_judges(premises_count, renewals, first_day):
     """Each of a chunk of orders has a batch of its own, whose 100 steps last from `first_day` to the
     end. Only the last step is at the plant, so a check has to get through all of the others."""
     shop = Shop(f"{premises_count} by {renewals} from {first_day}")
-    premises = add_premises(f"Shop {shop.body}", premises_count)
+    premises = add_units(f"Shop {shop.body}", premises_count)
     lay_out_register(shop, premises, renewals)
     sql(f"""
         with added as (
@@ -128,20 +108,14 @@ def every_route_that_judges(premises_count, renewals, first_day):
         select id, at, case at when 0 then 'slaughter' else 'storage' end,
           case at when 99 then {shop.plant} else (array{premises})[(id * 99 + at) % {premises_count} + 1] end,
           '{day(first_day)}', '{day(DAYS - 1)}'
-        from added, generate_series(0, 99) at;
-        alter table customer_order disable trigger order_is_added_filled;
-        insert into customer_order
-          (customer_id, meat, details, status, batch_id, accepted_body_ids, step_count)
-        select {shop.customer}, meat, '', 'allocated', id, array[{shop.body}], 100
-        from batch where supplier_id = {shop.supplier} order by id;
-        alter table customer_order enable trigger order_is_added_filled;
-        analyze batch, step, customer_order""")
+        from added, generate_series(0, 99) at""")
+    shop.fill_in_bulk(1, ["allocated"])
     filled = sql(f"select id, batch_id from customer_order where customer_id = {shop.customer} order by id")
     orders, batches = map(list, zip(*[map(int, row.split("|")) for row in filled.split()]))
     assert listed(f"/orders/{orders[0]}/offers") == batches
     assert call("GET", f"/orders/{orders[0]}/coverage")["is_covered"]
 
-    mistaken, correction = [shop.suspend(day(0), None) for _ in range(2)]
+    mistaken, correction = [suspend(shop.certificate, day(0)) for _ in range(2)]
     assert notice(mistaken) == orders and notice(correction) == []
     assert listed(f"/orders/{orders[0]}/offers") == []
     assert conflict("POST", f"/orders/{orders[0]}/deliver", {"day": day(DAYS - 1)}) == "not_covered"
@@ -151,7 +125,7 @@ def every_route_that_judges(premises_count, renewals, first_day):
     shop.accept([shop.body])
     call("POST", f"/certificates/{shop.certificate}/verify")
     call("DELETE", f"/batches/{batches[0]}/steps/100")
-    shop.add_storage(batches[0], [(day(first_day), day(DAYS - 1))])
+    shop.add_steps(batches[0], shop.storage([(day(first_day), day(DAYS - 1))]))
     call("POST", f"/suspensions/{mistaken}/lift", {"last_day": day(0)})
     call("POST", f"/suspensions/{mistaken}/rescind")
     assert notice(correction) == orders

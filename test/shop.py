@@ -44,10 +44,6 @@ def sql(statements):
     return subprocess.run(command, check=True, stdout=subprocess.PIPE, text=True).stdout.strip()
 
 
-def notice_size(suspension):
-    return int(sql(f"select count(*) from notice where suspension_id = {suspension}"))
-
-
 def wait_until_up(copy):
     for _ in range(600):
         try:
@@ -81,37 +77,74 @@ def day(number):
     return str(date(2025, 1, 1) + timedelta(number))
 
 
+def add_account(name, role):
+    return call("POST", "/accounts", {"name": name, "role": role})["id"]
+
+
+def add_body(name):
+    return call("POST", "/bodies", {"name": name})["id"]
+
+
+def add_premises(name):
+    return call("POST", "/premises", {"name": name, "address": "Bradford"})["id"]
+
+
+def entry(body, premises, number):
+    """The details of a certificate that's for all time."""
+    return {
+        "body_id": body, "premises_id": premises, "number": number,
+        "activities": ["slaughter", "storage"], "meats": ["lamb", "beef", "goat", "veal"],
+        "first_day": "0001-01-01", "last_day": "9999-12-31",
+    }
+
+
+def add_entry(body, premises, number):
+    return call("POST", "/certificates", entry(body, premises, number))["id"]
+
+
+def step(activity, premises, first, last):
+    return {"activity": activity, "premises_id": premises, "first_day": first, "last_day": last}
+
+
+def suspend(certificate, first, last=None):
+    period = {"first_day": first, "last_day": last}
+    return call("POST", f"/certificates/{certificate}/suspensions", period)["id"]
+
+
+def notice(suspension):
+    return listed(f"/suspensions/{suspension}/notice", "order_id")
+
+
+def notice_size(suspension):
+    return int(sql(f"select count(*) from notice where suspension_id = {suspension}"))
+
+
 class Shop:
-    """One supplier, one caterer, one body, and a plant whose certificate is for all time."""
+    """One supplier, one caterer, one body, and a plant that it certifies for all but cutting."""
 
     def __init__(self, name):
-        self.supplier = call("POST", "/accounts", {"name": "Sam", "role": "supplier"})["id"]
+        self.supplier = add_account("Sam", "supplier")
         self.supplier_token = call("POST", f"/accounts/{self.supplier}/token")["token"]
-        self.customer = call("POST", "/accounts", {"name": "Ann", "role": "customer"})["id"]
-        self.body = call("POST", "/bodies", {"name": name})["id"]
+        self.customer = add_account("Ann", "customer")
+        self.body = add_body(name)
         self.accept([self.body])
-        self.plant = call("POST", "/premises", {"name": name, "address": "Bradford"})["id"]
-        self.certificate = call("POST", "/certificates", {
-            "body_id": self.body, "premises_id": self.plant, "number": "C-1",
-            "activities": ["slaughter", "storage"], "meats": ["lamb", "beef", "goat", "veal"],
-            "first_day": "0001-01-01", "last_day": "9999-12-31",
-        })["id"]
+        self.plant = add_premises(name)
+        self.certificate = add_entry(self.body, self.plant, "C-1")
         call("POST", f"/certificates/{self.certificate}/verify")
 
-    def add_batch(self, meat, periods):
-        steps = [
-            {"activity": "storage" if at else "slaughter", "premises_id": self.plant,
-             "first_day": first, "last_day": last}
-            for at, (first, last) in enumerate(periods)
-        ]
-        batch = {"reference": f"{meat} {periods[0][0]}", "meat": meat, "steps": steps}
+    def enter_batch(self, reference, steps, meat="lamb"):
+        batch = {"reference": str(reference), "meat": meat, "steps": steps}
         return call("POST", "/batches", batch, token=self.supplier_token)["id"]
 
-    def add_storage(self, batch, periods, **options):
-        steps = [
-            {"activity": "storage", "premises_id": self.plant, "first_day": first, "last_day": last}
-            for first, last in periods
-        ]
+    def add_batch(self, meat, periods):
+        """Enters one that's slaughtered at the plant in the first period, and stored in the rest."""
+        steps = [step("slaughter", self.plant, *periods[0])] + self.storage(periods[1:])
+        return self.enter_batch(f"{meat} {periods[0][0]}", steps, meat)
+
+    def storage(self, periods):
+        return [step("storage", self.plant, first, last) for first, last in periods]
+
+    def add_steps(self, batch, steps, **options):
         return call("POST", f"/batches/{batch}/steps", {"steps": steps},
                     token=self.supplier_token, **options)
 
@@ -126,6 +159,27 @@ class Shop:
     def accept(self, bodies, **options):
         call("PUT", f"/customers/{self.customer}/bodies", {"body_ids": bodies}, **options)
 
+    def fill_in_bulk(self, per_batch, statuses):
+        """Gives each of the supplier's batches that many orders of each status. A delivery is on
+        its batch's last day.
+
+        The trigger order_is_added_filled is off meanwhile. It works out each new order's coverage,
+        which would take minutes for so many, and it refuses a batch that has since sold out."""
+        sql(f"""
+            analyze batch, step;
+            alter table customer_order disable trigger order_is_added_filled;
+            insert into customer_order
+              (customer_id, meat, details, status, batch_id, accepted_body_ids, step_count, delivered_on)
+            select {self.customer}, meat, '', status, id, array[{self.body}], step_count,
+              case when status = 'delivered' then last_day end
+            from (
+                select id, meat, count(*) as step_count, max(last_day) as last_day
+                from batch join step on batch_id = id where supplier_id = {self.supplier} group by id
+              ) handled, generate_series(1, {per_batch}) n, unnest(array{statuses}) status
+            order by n, id;
+            alter table customer_order enable trigger order_is_added_filled;
+            analyze customer_order""")
+
     def add_history(self, orders, status="delivered"):
         """Fills this many orders of lamb, four to a batch, over the first 700 days."""
         sql(f"""
@@ -134,16 +188,5 @@ class Shop:
               select {self.supplier}, n, 'lamb', 'sold_out' from generate_series(1, {orders // 4}) n
               returning id, date '{day(0)}' + reference::int % 700 as day)
             insert into step select id, at, (array['slaughter', 'storage'])[at + 1], {self.plant}, day, day
-            from added, generate_series(0, 1) at;
-            alter table customer_order disable trigger order_is_added_filled;
-            insert into customer_order
-              (customer_id, meat, details, status, batch_id, accepted_body_ids, step_count, delivered_on)
-            select {self.customer}, meat, '', '{status}', id, array[{self.body}], 2,
-              case when '{status}' = 'delivered' then date '{day(0)}' + reference::int % 700 end
-            from batch, generate_series(1, 4) where supplier_id = {self.supplier};
-            alter table customer_order enable trigger order_is_added_filled;
-            analyze batch, step, customer_order""")
-
-    def suspend(self, first, last):
-        period = {"first_day": first, "last_day": last}
-        return call("POST", f"/certificates/{self.certificate}/suspensions", period)["id"]
+            from added, generate_series(0, 1) at""")
+        self.fill_in_bulk(4, [status])
