@@ -22,9 +22,9 @@ import ./register
 import ./reports
 import ./suspensions
 
-// These claims hold of every route, including one that's added later. A `never uses` claim names
-// the only code that may reach some rows, and a `before` claim says what has to come first in the
-// same transaction. Where a function of access.stet is named, it only makes the rows read-only.
+// These claims hold of every route, including one that's added later. A `never uses` claim lists
+// the only code that may reach some rows, and any function of access.stet in that list only makes
+// them read-only. A `before` claim says what has to come first in the same transaction.
 
 // ## An order gets only a covered batch
 

@@ -164,7 +164,7 @@ class Shop:
         its batch's last day.
 
         The trigger order_is_added_filled is off meanwhile. It works out each new order's coverage,
-        which would take minutes for so many, and it refuses a batch that has since sold out."""
+        which is slow for so many, and it refuses a batch that has since sold out."""
         sql(f"""
             analyze batch, step;
             alter table customer_order disable trigger order_is_added_filled;
